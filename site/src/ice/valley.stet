@@ -1,0 +1,13 @@
+// The parts of the map that never move, in meters. The ice comes out from under the snow shelf at
+// the top, and goes under the rubble of the moraine at the bottom.
+import ./point { Point }
+
+pub const width = 60.0
+pub const height = 60.0
+pub const middle = width / 2.0
+pub const shelf_edge = 8.0
+pub const moraine_edge = 50.0
+
+pub const high_camp = Point(middle, 4.2)
+pub const ladder_store = Point(40.0, 54.0)
+pub const trailhead = Point(24.0, 63.0)
