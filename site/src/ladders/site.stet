@@ -1,0 +1,83 @@
+// Finds the places where a ladder could cross a crevasse.
+import ../ice/glacier { Glacier }
+import ../ice/outline { Outline }
+import ../ice/point { Point }
+import ../ice/valley
+
+// A ladder is only laid if each end is at least this many meters from the edge of its block.
+const least_foothold = 0.25
+
+// Lashing two ladders together uses up a meter, where they overlap.
+pub table Rig | ladders: Int | length: F64 {
+  single      | 1            | 4.0
+  lashed      | 2            | 7.0
+}
+
+// The crevasse between two blocks. A ladder's foot is staked to the first.
+pub data Gap { first: Int, second: Int }
+
+// Where a gap is crossed: from `near` on the lip of its first block, to `far` on its second.
+pub data Site { key gap: Gap, near: Point, far: Point }
+
+pub fn Site.new(glacier: Glacier, gap: Gap, tick: Int) -> Site {
+  (first, second) = (glacier.outline(gap.first, tick), glacier.outline(gap.second, tick))
+  var far = glacier.pose(gap.first, tick).center.mix(glacier.pose(gap.second, tick).center, 0.5)
+  var near = far
+
+  // Each round moves the crossing a little toward the narrow end of the crevasse. Going all the way
+  // would put it on a corner, where a ladder has no room.
+  for _ in 0..2 {
+    near = first.nearest_edge_point(far)
+    far = second.nearest_edge_point(near)
+  }
+
+  Site { gap, near, far }
+}
+
+pub fn Site.middle(self) -> Point { @near.mix(@far, 0.5) }
+pub fn Site.width(self) -> F64 { @near.distance_to(@far) }
+
+// Where the foot and the head of a ladder would be, if it were centered here.
+pub fn Site.ends(self, rig: Rig) -> (Point, Point) {
+  half = (@far - @near).unit() * (rig.length / 2.0)
+  (@middle() - half, @middle() + half)
+}
+
+pub fn Site.fits(self, rig: Rig, glacier: Glacier, tick: Int) -> Bool {
+  (foot, head) = @ends(rig)
+  is_foothold(foot, glacier.outline(@gap.first, tick))
+    and is_foothold(head, glacier.outline(@gap.second, tick))
+}
+
+pub fn Site.shortest_rig(self, glacier: Glacier, tick: Int) -> Rig? {
+  Rig.all.first_where(rig => @fits(rig, glacier, tick))
+}
+
+fn is_foothold(end: Point, block: Outline) -> Bool {
+  valley.shelf_edge < end.y < valley.moraine_edge and block.depth_of(end) >= least_foothold
+}
+
+// Every site that a ladder, or two lashed together, could cross now.
+pub fn survey(glacier: Glacier, tick: Int) -> List<Site> {
+  blocks = glacier.exposed(tick)
+  outlines = blocks.map(block => glacier.outline(block, tick))
+  var sites = List<Site>()
+  for later, second in blocks {
+    for earlier, first in blocks[..later] {
+      if outlines[earlier].clearance(outlines[later]).width > Rig.lashed.length { continue }
+      site = Site(glacier, Gap { first, second }, tick)
+      if site.shortest_rig(glacier, tick) is not none and site.is_clear_of(outlines) {
+        sites.push(site)
+      }
+    }
+  }
+
+  sites
+}
+
+// A site that passes close by a third block would cross that block, or another ladder.
+fn Site.is_clear_of(self, blocks: [Outline]) -> Bool {
+  middle = @middle()
+  blocks.count(block => block.nearest_edge_point(middle).distance_to(middle) < @width() / 2.0 + 0.1)
+    <= 2
+}
