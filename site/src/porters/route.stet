@@ -1,0 +1,149 @@
+// Finds the shortest route over a set of links. Lengths are in whole centimeters.
+import ../ice/point { Point }
+
+// `ground` names a piece of ground, within which one can walk anywhere in a straight line.
+pub data Spot { ground: Int, point: Point }
+
+// A one-way passage from one piece of ground to another.
+pub data Link { from: Spot, to: Spot }
+
+// `steps` has the positions of the links to take, in order.
+pub data Route { steps: List<Int>, length: Int }
+
+fn distance(from: Spot, to: Spot) -> u32 {
+  u32((from.point.distance_to(to.point) * 100.0).round().to_int_clamped(0, u32.max_value()))
+}
+
+// The length of the way from `start` to `goal` by these steps, or none if they don't join up.
+pub spec fn length_by(links: [Link], start: Spot, steps: [Int], goal: Spot) -> Int? {
+  if steps.is_empty() {
+    return if start.ground == goal.ground { Int(distance(start, goal)) } else { none }
+  }
+
+  link = try links.get(steps[0])
+  if link.from.ground != start.ground { return none }
+  rest = try length_by(links, link.to, steps[1..], goal)
+  Int(distance(start, link.from)) + Int(distance(link.from, link.to)) + rest
+}
+
+pub fn shortest_route(links: [Link], start: Spot, goal: Spot) -> Route? {
+  claim is_real(links, start, result, goal)
+  claim every steps: List<Int> { is_no_longer(result, length_by(links, start, steps, goal)) }
+
+  // This is Bellman and Ford's method. `onward` has the best route so far from each link's far end.
+  var onward = List<Route?>.filled(links.size, none)
+  loop {
+    invariant are_real(links, onward, goal)
+
+    if not improve(links, edit onward, goal) { break }
+  }
+
+  best = best_from(links, onward, start, goal)
+  prove every steps: List<Int> { is_no_longer(best, length_by(links, start, steps, goal)) } by {
+    settled_is_shortest(links, onward, start, best, steps, goal)
+  }
+
+  best
+}
+
+// Returns false if no route could be made shorter.
+fn improve(links: [Link], edit onward: List<Route?>, goal: Spot) -> Bool {
+  proved require are_real(links, onward, goal)
+  claim are_real(links, onward, goal)
+  claim result or are_settled(links, onward, goal)
+
+  var is_improved = false
+  for index, link in links {
+    invariant are_real(links, onward, goal)
+    invariant is_improved
+      or every i in 0..index { is_settled(links, onward, links[i].to, onward[i], goal) }
+
+    route = best_from(links, onward, link.to, goal) else continue
+    if onward[index] is some(known) and known.length <= route.length { continue }
+    onward[index] = route
+    is_improved = true
+  }
+
+  is_improved
+}
+
+// The best route that walks straight to the goal, or takes one link and then its onward route.
+fn best_from(links: [Link], onward: [Route?], start: Spot, goal: Spot) -> Route? {
+  proved require are_real(links, onward, goal)
+  claim is_real(links, start, result, goal)
+  claim is_settled(links, onward, start, result, goal)
+
+  var best: Route? = none
+  if start.ground == goal.ground { best = Route { steps: [], length: distance(start, goal) } }
+  for index, link in links {
+    invariant is_real(links, start, best, goal)
+    invariant is_no_longer(best, length_by(links, start, [], goal))
+    invariant every i in 0..index { is_no_longer(best, length_via(start, links[i], onward[i])) }
+
+    if link.from.ground != start.ground { continue }
+    rest = onward[index] else continue
+    length = Int(distance(start, link.from)) + Int(distance(link.from, link.to)) + rest.length
+    if best is some(known) and known.length <= length { continue }
+    best = Route { steps: [index] + rest.steps, length }
+  }
+
+  best
+}
+
+// The route, if there is one, leads to the goal and has the length that it says.
+pub spec fn is_real(links: [Link], start: Spot, route: Route?, goal: Spot) -> Bool {
+  if route is some(found) {
+    length_by(links, start, found.steps, goal) == found.length
+  } else {
+    true
+  }
+}
+
+// If there's a way of this length, then there's a route, and it's no longer.
+pub spec fn is_no_longer(route: Route?, length: Int?) -> Bool {
+  if length is some(limit) { route is some(found) and found.length <= limit } else { true }
+}
+
+spec fn are_real(links: [Link], onward: [Route?], goal: Spot) -> Bool {
+  onward.size == links.size
+    and every i in 0..links.size { is_real(links, links[i].to, onward[i], goal) }
+}
+
+spec fn length_via(start: Spot, link: Link, onward: Route?) -> Int? {
+  if link.from.ground != start.ground { return none }
+  Int(distance(start, link.from)) + Int(distance(link.from, link.to)) + (try onward).length
+}
+
+// No other first step would make the route shorter.
+spec fn is_settled(
+  links: [Link],
+  onward: [Route?],
+  start: Spot,
+  route: Route?,
+  goal: Spot,
+) -> Bool {
+  onward.size == links.size
+    and is_no_longer(route, length_by(links, start, [], goal))
+    and every i in 0..links.size { is_no_longer(route, length_via(start, links[i], onward[i])) }
+}
+
+spec fn are_settled(links: [Link], onward: [Route?], goal: Spot) -> Bool {
+  onward.size == links.size
+    and every i in 0..links.size { is_settled(links, onward, links[i].to, onward[i], goal) }
+}
+
+proof fn settled_is_shortest(
+  links: [Link],
+  onward: [Route?],
+  start: Spot,
+  route: Route?,
+  steps: [Int],
+  goal: Spot,
+) {
+  require are_settled(links, onward, goal), is_settled(links, onward, start, route, goal)
+  claim is_no_longer(route, length_by(links, start, steps, goal))
+
+  if steps.first() is some(step) and links.get(step) is some(link) {
+    settled_is_shortest(links, onward, link.to, onward[step], steps[1..], goal)
+  }
+}
