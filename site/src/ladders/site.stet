@@ -8,9 +8,9 @@ import ../ice/valley
 const least_foothold = 0.25
 
 // Lashing two ladders together uses up a meter, where they overlap.
-pub table Rig | ladders: Int | length: F64 {
-  single      | 1            | 4.0
-  lashed      | 2            | 7.0
+pub table Rig | ladders: Int | length: F64 | ticks_to_cross: Int {
+  single      | 1            | 4.0         | 40
+  lashed      | 2            | 7.0         | 64
 }
 
 // The crevasse between two blocks. A ladder's foot is staked to the first.

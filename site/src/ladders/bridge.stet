@@ -1,0 +1,54 @@
+// A ladder, or two lashed together, that has been laid over a crevasse.
+import ../ice/calendar { ticks_per_hour }
+import ../ice/glacier { Glacier }
+import ./sag { Pack }
+import ./seat { Seat }
+
+// A ladder that has come loose hangs by its stake for this long, and is then lost.
+pub const hours_to_fall = 16
+
+// `slack` is the millimeters of sag that past crossings have left behind.
+pub data Bridge { seat: Seat, slack: Int = 0, loose_since: Int? = none, crossing: Crossing? = none }
+
+pub data Porter { id: Int, pack: Pack }
+
+// A porter who is on a bridge from the tick `starts` to the tick `ends`.
+pub data Crossing { porter: Porter, is_from_foot: Bool, starts: Int, ends: Int }
+
+pub fn Bridge.ladders(self) -> Int { @seat.rig.ladders }
+pub fn Bridge.is_occupied(self) -> Bool { @crossing is not none }
+pub fn Bridge.falls_at(self) -> Int? { (try @loose_since) + hours_to_fall * ticks_per_hour }
+pub fn Bridge.has_fallen_by(self, tick: Int) -> Bool { @falls_at() is some(fall) and fall <= tick }
+
+// Whether it rests on ice at both ends, and can bear a porter with this pack.
+pub fn Bridge.holds(self, pack: Pack, glacier: Glacier, tick: Int) -> Bool {
+  @loose_since is none
+    and @seat.span(glacier, tick) is some(span)
+    and @slack <= sag.limit - sag.sag(span, pack)
+}
+
+// Whoever is on it will be held up at every tick until they step off.
+pub spec fn Bridge.is_safe_from(self, glacier: Glacier, now: Int) -> Bool {
+  crossing = @crossing else return true
+  now < crossing.ends
+    and every tick in now..crossing.ends { @holds(crossing.porter.pack, glacier, tick) }
+}
+
+// The bridge as it is at `tick`, given how it was a tick before.
+pub fn Bridge.aged(self, glacier: Glacier, tick: Int) -> Bridge {
+  claim identical(result.seat, @seat)
+  claim if @loose_since is none { not result.has_fallen_by(tick) }
+  claim if @is_safe_from(glacier, tick - 1) { result.is_safe_from(glacier, tick) }
+  claim result.crossing
+    == if @crossing is some(crossing) and tick < crossing.ends { @crossing } else { none }
+
+  span = @seat.span(glacier, tick)
+  var next = self
+  if @crossing is some(crossing) and crossing.ends <= tick {
+    next.crossing = none
+    if span is some(length) { next.slack += sag.stretch(length, crossing.porter.pack) }
+  }
+
+  if span is none and @loose_since is none { next.loose_since = tick }
+  next
+}

@@ -1,0 +1,179 @@
+// The ice and every ladder, at one tick. Only this file can move a ladder or put a porter on one.
+import ../ice/glacier { Glacier }
+import ./bridge { Bridge, Crossing, Porter }
+import ./sag { Pack }
+import ./seat { Seat }
+import ./site { Gap, Rig }
+
+pub const ladder_count = 7
+pub const most_carried = 3
+
+pub type Refusal =
+  | occupied
+  | no_ladder_there
+  | already_bridged
+  | too_wide
+  | none_in_hand
+  | hands_full
+
+pub type Icefall {
+  pub readonly glacier: Glacier,
+  pub readonly tick: Int = 0,
+  pub readonly bridges: Map<Gap, Bridge> = Map(),
+  pub readonly carried: Int = most_carried,
+  pub readonly stored: Int = ladder_count - most_carried,
+  pub readonly lost: Int = 0,
+}
+  // Every ladder is placed, carried, stored or lost, and the total never changes.
+  claim ladders_in(@bridges.values()) + @carried + @stored + @lost == ladder_count
+  claim 0 <= @carried <= most_carried and @stored >= 0 and @lost >= 0
+  // Nobody is ever on a ladder that has slipped, or that can't bear them.
+  claim every _, bridge in @bridges { bridge.is_safe_from(@glacier, @tick) }
+  claim every gap, bridge in @bridges { bridge.seat.gap == gap }
+
+pub fn Icefall.new(glacier: Glacier) -> Icefall { Icefall { glacier } }
+
+pub fn Icefall.placed(self) -> Int {
+  claim result + @carried + @stored + @lost == ladder_count
+
+  ladders_in(@bridges.values())
+}
+
+fn ladders_in(bridges: [Bridge]) -> Int { bridges.sum(bridge => bridge.ladders()) }
+
+// Every bridge that had someone on it is exactly as it was.
+pub spec fn Icefall.spares_porters_of(self, before: Icefall) -> Bool {
+  every gap, bridge in before.bridges {
+    if bridge.is_occupied() { @bridges.get(gap) is some(now) and identical(now, bridge) }
+  }
+}
+
+// Takes ladders from the store or leaves them there, to carry as near to `wanted` as it can.
+pub fn Icefall.visit_store(edit self, wanted: Int) {
+  require 0 <= wanted <= most_carried
+  claim identical(@bridges, old @bridges) and @lost == old @lost
+
+  spare = @carried + @stored
+  @carried = min(wanted, spare)
+  @stored = spare - @carried
+}
+
+pub fn Icefall.lay(edit self, gap: Gap, rig: Rig) {
+  claim @spares_porters_of(old self) and @lost == old @lost
+  claim if fails { identical(self, old self) }
+
+  if @bridges.has(gap) { fail Refusal.already_bridged }
+  if @carried < rig.ladders { fail Refusal.none_in_hand }
+  seat = Seat.fit(@glacier, gap, rig, @tick) else fail Refusal.too_wide
+  @bridges[gap] = Bridge { seat }
+  @carried -= rig.ladders
+}
+
+// Lifts a bridge and centers it again as `rig`, which may lash a second ladder to it.
+pub fn Icefall.reseat(edit self, gap: Gap, rig: Rig) {
+  claim @spares_porters_of(old self) and @lost == old @lost
+  claim if fails { identical(self, old self) }
+
+  carried = @carried + @ladders_to_lift(gap) - rig.ladders
+  if carried < 0 { fail Refusal.none_in_hand }
+  if carried > most_carried { fail Refusal.hands_full }
+  seat = Seat.fit(@glacier, gap, rig, @tick) else fail Refusal.too_wide
+  @bridges[gap] = Bridge { seat }
+  @carried = carried
+}
+
+pub fn Icefall.salvage(edit self, gap: Gap) {
+  claim @spares_porters_of(old self) and @lost == old @lost
+  claim if fails { identical(self, old self) } else { not @bridges.has(gap) }
+  claim succeeds
+    == ((old @bridges).get(gap) is some(bridge)
+      and not bridge.is_occupied()
+      and old @carried + bridge.ladders() <= most_carried)
+
+  carried = @carried + @ladders_to_lift(gap)
+  if carried > most_carried { fail Refusal.hands_full }
+  @bridges.swap_remove(gap)
+  @carried = carried
+}
+
+fn Icefall.ladders_to_lift(self, gap: Gap) -> Int {
+  bridge = @bridges.get(gap) else fail Refusal.no_ladder_there
+  if bridge.is_occupied() { fail Refusal.occupied }
+  bridge.ladders()
+}
+
+// Whether a bridge would hold a porter who stepped on now, all the way across.
+pub fn Icefall.would_hold(self, bridge: Bridge, pack: Pack) -> Bool {
+  claim result == every tick in @tick..@tick + bridge.seat.rig.ticks_to_cross {
+    bridge.holds(pack, @glacier, tick)
+  }
+
+  for tick in @tick..@tick + bridge.seat.rig.ticks_to_cross {
+    if not bridge.holds(pack, @glacier, tick) { return false }
+  }
+
+  true
+}
+
+// Returns false if the porter has to wait.
+pub fn Icefall.board(edit self, gap: Gap, porter: Porter, is_from_foot: Bool) -> Bool {
+  claim @spares_porters_of(old self) and @lost == old @lost
+  claim result
+    == ((old @bridges).get(gap) is some(bridge)
+      and not bridge.is_occupied()
+      and (old self).would_hold(bridge, porter.pack))
+  claim if result {
+    @bridges.get(gap)?.crossing?.porter == porter
+  } else {
+    identical(self, old self)
+  }
+
+  bridge = @bridges.get(gap) else return false
+  if bridge.is_occupied() or not @would_hold(bridge, porter.pack) { return false }
+  crossing = Crossing {
+    porter,
+    is_from_foot,
+    starts: @tick,
+    ends: @tick + bridge.seat.rig.ticks_to_cross,
+  }
+
+  @bridges[gap] = Bridge { ..bridge, crossing }
+  true
+}
+
+// Moves the ice on by a tick. Crossings end, ladders come loose, and loose ones fall.
+pub fn Icefall.creep(edit self) {
+  claim @carried == old @carried and @stored == old @stored
+
+  // A ladder is never lost without first hanging loose, so it never falls from under anyone.
+  claim every gap, bridge in old @bridges {
+    if bridge.loose_since is none { @bridges.has(gap) }
+  }
+
+  claim every gap, bridge in old @bridges {
+    if bridge.crossing is some(crossing) and @tick < crossing.ends {
+      @bridges.get(gap)?.crossing == crossing
+    }
+  }
+
+  @age_bridges()
+  @lose_fallen()
+}
+
+fn Icefall.age_bridges(edit self) {
+  claim identical(self, Icefall { ..old self, tick: @tick, bridges: @bridges })
+    and @tick == old @tick + 1
+  claim every gap, bridge in old @bridges {
+    @bridges.get(gap) is some(now) and identical(now, bridge.aged(@glacier, @tick))
+  }
+
+  @tick += 1
+  for _, edit bridge in @bridges { bridge = bridge.aged(@glacier, @tick) }
+}
+
+fn Icefall.lose_fallen(edit self) {
+  tick = @tick
+  placed = @placed()
+  @bridges.retain((_, bridge) => not bridge.has_fallen_by(tick))
+  @lost += placed - ladders_in(@bridges.values())
+}

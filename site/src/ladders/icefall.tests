@@ -1,0 +1,75 @@
+import ../ice/calendar { ticks_per_hour }
+import ../ice/fixtures { one_crevasse }
+
+const gap = Gap { first: 0, second: 1 }
+const heavy = Porter { id: 1, pack: :heavy }
+const light = Porter { id: 2, pack: :light }
+
+fn bridged(width: F64, rig: Rig, widening: F64 = 0.0) -> Icefall {
+  var icefall = Icefall(one_crevasse(width, widening: widening))
+  icefall.lay(gap, rig)
+  icefall
+}
+
+fn pass(edit icefall: Icefall, ticks: Int) {
+  for _ in 0..ticks { icefall.creep() }
+}
+
+fn tally(icefall: Icefall) -> (Int, Int, Int, Int) {
+  (icefall.placed(), icefall.carried, icefall.stored, icefall.lost)
+}
+
+test "ladders move between the ice, the keeper's back and the store" {
+  var icefall = bridged(2.0, :single)
+  expect tally(icefall) == (1, 2, 4, 0)
+  expect icefall.lay(gap, :single) fails Refusal.already_bridged
+  icefall.reseat(gap, :lashed)
+  expect tally(icefall) == (2, 1, 4, 0)
+  icefall.visit_store(2)
+  expect icefall.salvage(gap) fails Refusal.hands_full
+  icefall.visit_store(0)
+  icefall.salvage(gap)
+  expect tally(icefall) == (0, 2, 5, 0)
+}
+
+test "an occupied ladder can't be lifted, and takes nobody else" {
+  var icefall = bridged(2.0, :single)
+  expect icefall.board(gap, heavy, true)
+  pass(edit icefall, Rig.single.ticks_to_cross - 1)
+  expect not icefall.board(gap, light, true)
+  expect icefall.salvage(gap) fails Refusal.occupied
+  expect icefall.reseat(gap, each(Rig.single, Rig.lashed)) fails Refusal.occupied
+  pass(edit icefall, 1)
+  icefall.salvage(gap)
+}
+
+test "each load leaves a long span lower, until it has to be reseated" {
+  // Over 4.4 meters, a heavy porter sags 290 millimeters and leaves 7 of them behind.
+  var icefall = bridged(4.4, :lashed)
+  for _ in 0..2 {
+    expect icefall.board(gap, heavy, true)
+    pass(edit icefall, Rig.lashed.ticks_to_cross)
+  }
+
+  expect icefall.bridges[gap].slack == 14
+  expect not icefall.board(gap, heavy, true)
+  expect icefall.would_hold(icefall.bridges[gap], :medium)
+  icefall.reseat(gap, :lashed)
+  expect icefall.board(gap, heavy, true)
+}
+
+test "nobody steps onto a ladder that will slip before they're across" {
+  var icefall = bridged(2.0, :single, widening: 0.1)
+  pass(edit icefall, 10 * ticks_per_hour - 5)
+  expect icefall.bridges[gap].holds(:light, icefall.glacier, icefall.tick)
+  expect not icefall.board(gap, light, true)
+}
+
+test "a ladder that slips hangs for 16 hours, and is then lost" {
+  var icefall = bridged(2.0, :single, widening: 0.1)
+  pass(edit icefall, 26 * ticks_per_hour - 2)
+  expect tally(icefall) == (1, 2, 4, 0)
+  expect icefall.reseat(gap, :single) fails Refusal.too_wide
+  pass(edit icefall, 3)
+  expect tally(icefall) == (0, 2, 4, 1)
+}
