@@ -1,11 +1,15 @@
 // Finds the shortest route over a set of links. Lengths are in whole centimeters.
 import ../ice/point { Point }
+import ../ladders/site { Gap }
+import ./ground { Ground }
 
-// `ground` names a piece of ground, within which one can walk anywhere in a straight line.
-pub data Spot { ground: Int, point: Point }
+// Within one piece of ground, a porter can walk anywhere in a straight line.
+pub data Spot { ground: Ground, point: Point }
 
-// A one-way passage from one piece of ground to another.
-pub data Link { from: Spot, to: Spot }
+// A one-way passage from one piece of ground to another, by a ladder or on foot.
+pub data Link { from: Spot, to: Spot, ladder: Gap? = none }
+
+pub fn Link.reversed(self) -> Link { Link { from: @to, to: @from, ladder: @ladder } }
 
 // `steps` has the positions of the links to take, in order.
 pub data Route { steps: List<Int>, length: Int }

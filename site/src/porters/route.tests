@@ -1,4 +1,4 @@
-fn spot(ground: Int, x: F64, y: F64) -> Spot { Spot { ground, point: Point(x, y) } }
+fn spot(block: Int, x: F64, y: F64) -> Spot { Spot { ground: :block(block), point: Point(x, y) } }
 
 const start = spot(0, 0.0, 0.0)
 const goal = spot(9, 0.0, 10.0)
