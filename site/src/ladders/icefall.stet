@@ -141,8 +141,9 @@ pub fn Icefall.board(edit self, gap: Gap, porter: Porter, is_from_foot: Bool) ->
   true
 }
 
-// Moves the ice on by a tick. Crossings end, ladders come loose, and loose ones fall.
-pub fn Icefall.creep(edit self) {
+// Moves the ice on by a tick, in which ladders may come loose, and loose ones fall. Returns the
+// bridges whose crossings have now ended, as they were with their porters on them.
+pub fn Icefall.creep(edit self) -> ignorable List<Bridge> {
   claim @carried == old @carried and @stored == old @stored
 
   // A ladder is never lost without first hanging loose, so it never falls from under anyone.
@@ -156,8 +157,10 @@ pub fn Icefall.creep(edit self) {
     }
   }
 
+  crossed = @bridges.values().filter(bridge => bridge.crossing?.ends == @tick + 1)
   @age_bridges()
   @lose_fallen()
+  crossed
 }
 
 fn Icefall.age_bridges(edit self) {

@@ -18,6 +18,9 @@ fn distance(from: Spot, to: Spot) -> u32 {
   u32((from.point.distance_to(to.point) * 100.0).round().to_int_clamped(0, u32.max_value()))
 }
 
+// If a link could have no length, stepping over it and back for ever would tie with going on.
+fn Link.length(self) -> u32 { max(distance(@from, @to), 1) }
+
 // The length of the way from `start` to `goal` by these steps, or none if they don't join up.
 pub spec fn length_by(links: [Link], start: Spot, steps: [Int], goal: Spot) -> Int? {
   if steps.is_empty() {
@@ -27,7 +30,7 @@ pub spec fn length_by(links: [Link], start: Spot, steps: [Int], goal: Spot) -> I
   link = try links.get(steps[0])
   if link.from.ground != start.ground { return none }
   rest = try length_by(links, link.to, steps[1..], goal)
-  Int(distance(start, link.from)) + Int(distance(link.from, link.to)) + rest
+  Int(distance(start, link.from)) + Int(link.length()) + rest
 }
 
 pub fn shortest_route(links: [Link], start: Spot, goal: Spot) -> Route? {
@@ -86,7 +89,7 @@ fn best_from(links: [Link], onward: [Route?], start: Spot, goal: Spot) -> Route?
 
     if link.from.ground != start.ground { continue }
     rest = onward[index] else continue
-    length = Int(distance(start, link.from)) + Int(distance(link.from, link.to)) + rest.length
+    length = Int(distance(start, link.from)) + Int(link.length()) + rest.length
     if best is some(known) and known.length <= length { continue }
     best = Route { steps: [index] + rest.steps, length }
   }
@@ -115,7 +118,7 @@ spec fn are_real(links: [Link], onward: [Route?], goal: Spot) -> Bool {
 
 spec fn length_via(start: Spot, link: Link, onward: Route?) -> Int? {
   if link.from.ground != start.ground { return none }
-  Int(distance(start, link.from)) + Int(distance(link.from, link.to)) + (try onward).length
+  Int(distance(start, link.from)) + Int(link.length()) + (try onward).length
 }
 
 // No other first step would make the route shorter.

@@ -16,8 +16,11 @@ test "a route is chosen by its length, and not by how many links it takes" {
   expect shortest_route([lower], start, goal) is none
 }
 
-test "links of no length that go round in a circle don't trap the search" {
+test "a route doesn't step back over a link whose ends are at one point" {
   (here, there) = (spot(0, 0.0, 5.0), spot(9, 0.0, 5.0))
   links = [Link { from: there, to: here }, Link { from: here, to: there }]
-  expect shortest_route(links, start, goal) == Route { steps: [1], length: 1000 }
+  expect shortest_route(links, start, goal) == Route { steps: [1], length: 1001 }
+
+  onward = Link { from: there, to: spot(8, 0.0, 6.0) }
+  expect shortest_route(links + [onward], there, spot(8, 0.0, 7.0))?.steps == [2]
 }

@@ -1,0 +1,51 @@
+import ../ice/fixtures { one_crevasse, slab }
+import ../ice/glacier { Glacier }
+import ../ladders/site { Gap }
+
+const gap = Gap { first: 0, second: 1 }
+
+fn pass(edit caravan: Caravan, edit icefall: Icefall, hours: Int) {
+  for _ in 0..hours * ticks_per_hour {
+    for bridge in icefall.creep() { caravan.step_off(bridge, icefall) }
+    caravan.advance(edit icefall)
+  }
+}
+
+test "with no route, eight of each pack wait at base camp and the rest turn back" {
+  var caravan = Caravan(), icefall = Icefall(one_crevasse(2.0))
+  pass(edit caravan, edit icefall, 48)
+  expect (caravan.arrivals, caravan.walkers.size, caravan.turned_back) == (30, 24, 6)
+  expect caravan.walkers.all(walker => walker.plan == :wait and walker.ground == :moraine)
+}
+
+test "the first line delivers its 1, 2, 3, 1 and 2 loads" {
+  var caravan = Caravan(), icefall = Icefall(one_crevasse(2.0))
+  icefall.lay(gap, :single)
+  pass(edit caravan, edit icefall, 20)
+  expect (caravan.finished, caravan.loads) == (5, 9)
+}
+
+test "lighter porters pass those whom the only ladder can't bear" {
+  var caravan = Caravan(), icefall = Icefall(one_crevasse(5.2))
+  icefall.lay(gap, :lashed)
+  pass(edit caravan, edit icefall, 20)
+  expect (caravan.finished, caravan.loads) == (2, 2)
+  expect caravan.walkers.all(walker => (walker.plan == :wait) == (walker.porter.pack != :light))
+}
+
+test "porters who are cut off wait on their block, and go on when the route is mended" {
+  upper = Gap { first: 1, second: 2 }
+  var caravan = Caravan()
+  var icefall = Icefall(Glacier([slab(44.0, 53.0), slab(15.0, 42.0), slab(5.0, 13.0)]))
+  icefall.lay(gap, :single)
+  icefall.lay(upper, :single)
+  pass(edit caravan, edit icefall, 8)
+  icefall.salvage(upper)
+  pass(edit caravan, edit icefall, 20)
+  expect caravan.finished == 0 and caravan.walkers.all(walker => walker.plan == :wait)
+  expect caravan.walkers.count(walker => walker.ground == :block(1)) == 4
+
+  icefall.lay(upper, :single)
+  pass(edit caravan, edit icefall, 8)
+  expect caravan.finished > 0
+}
