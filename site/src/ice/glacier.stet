@@ -37,3 +37,11 @@ pub fn Glacier.exposed(self, tick: Int) -> List<Int> {
     bottom > valley.shelf_edge and top < valley.moraine_edge
   })
 }
+
+pub fn Glacier.block_at(self, point: Point, tick: Int) -> Int? {
+  for block in 0..@blocks.value.size {
+    if @shape(block).contains(@pose(block, tick).to_local(point)) { return block }
+  }
+
+  none
+}

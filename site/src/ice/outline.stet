@@ -37,6 +37,15 @@ pub fn Outline.reach(self, direction: Point) -> F64 {
   furthest
 }
 
+pub fn Outline.contains(self, point: Point) -> Bool {
+  for index in 0..@corners.size {
+    edge = @edge(index)
+    if (edge.from - point).dot(edge.outward()) <= 0.0 { return false }
+  }
+
+  true
+}
+
 // How far `point` is from the nearest edge. It's negative for a point outside.
 pub fn Outline.depth_of(self, point: Point) -> F64 {
   var depth = F64.infinity()

@@ -1,5 +1,6 @@
 const slab = Outline.box(0.0, 0.0, 10.0, 6.0)
 
+expect slab.contains(Point(9.9, 2.0)) and not slab.contains(Point(10.1, 2.0))
 expect slab.depth_of(Point(3.0, 2.0)) == 2.0
 expect slab.depth_of(Point(11.0, 2.0)) == -1.0
 expect slab.distance_out(Point(3.0, 2.0), Point(1.0, 0.0)) == 7.0

@@ -12,7 +12,7 @@ pub type Refusal =
   | occupied
   | no_ladder_there
   | already_bridged
-  | too_wide
+  | no_foothold
   | none_in_hand
   | hands_full
 
@@ -64,7 +64,7 @@ pub fn Icefall.lay(edit self, gap: Gap, rig: Rig) {
 
   if @bridges.has(gap) { fail Refusal.already_bridged }
   if @carried < rig.ladders { fail Refusal.none_in_hand }
-  seat = Seat.fit(@glacier, gap, rig, @tick) else fail Refusal.too_wide
+  seat = Seat.fit(@glacier, gap, rig, @tick) else fail Refusal.no_foothold
   @bridges[gap] = Bridge { seat }
   @carried -= rig.ladders
 }
@@ -77,7 +77,7 @@ pub fn Icefall.reseat(edit self, gap: Gap, rig: Rig) {
   carried = @carried + @ladders_to_lift(gap) - rig.ladders
   if carried < 0 { fail Refusal.none_in_hand }
   if carried > most_carried { fail Refusal.hands_full }
-  seat = Seat.fit(@glacier, gap, rig, @tick) else fail Refusal.too_wide
+  seat = Seat.fit(@glacier, gap, rig, @tick) else fail Refusal.no_foothold
   @bridges[gap] = Bridge { seat }
   @carried = carried
 }

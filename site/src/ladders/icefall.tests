@@ -69,7 +69,7 @@ test "a ladder that slips hangs for 16 hours, and is then lost" {
   var icefall = bridged(2.0, :single, widening: 0.1)
   pass(edit icefall, 26 * ticks_per_hour - 2)
   expect tally(icefall) == (1, 2, 4, 0)
-  expect icefall.reseat(gap, :single) fails Refusal.too_wide
+  expect icefall.reseat(gap, :single) fails Refusal.no_foothold
   pass(edit icefall, 3)
   expect tally(icefall) == (0, 2, 4, 1)
 }

@@ -40,7 +40,7 @@ pub fn Seat.ends(self, glacier: Glacier, tick: Int) -> Ends {
 pub fn Seat.span(self, glacier: Glacier, tick: Int) -> Span? {
   ends = @ends(glacier, tick)
   (first, second) = (glacier.outline(@gap.first, tick), glacier.outline(@gap.second, tick))
-  is_resting = first.depth_of(ends.foot) > 0.0 and second.depth_of(ends.head) > 0.0
+  is_resting = first.contains(ends.foot) and second.contains(ends.head)
   if not is_resting or ends.is_in_rubble() { return none }
 
   along = (ends.head - ends.foot).unit()

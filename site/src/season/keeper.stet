@@ -1,0 +1,110 @@
+// The keeper works through the player's orders in turn. With a rope and no load, the keeper needs
+// no ladder to get about, but climbing through a crevasse is slow.
+import ../ice/point { Point }
+import ../ice/valley
+import ../ladders/icefall { Icefall, Refusal, most_carried }
+import ../ladders/site { Gap, Site }
+import ../porters/ground { Ground }
+import ./order { Order }
+
+// Meters a tick.
+const stride = 0.3
+const stride_in_crevasse = 0.16
+
+pub const ticks_per_job = 24
+
+pub type Activity =
+  | resting
+  | fetching
+  | stowing
+  | walking
+  | working(ticks: Int)
+  | waiting_for_porter
+
+pub type Keeper {
+  pub readonly position: Point = valley.ladder_store,
+  pub readonly activity: Activity = :resting,
+  pub readonly orders: List<Order> = [],
+  pub readonly is_in_crevasse: Bool = false,
+}
+
+pub fn Keeper.new() -> Keeper { Keeper {} }
+
+pub fn Keeper.order_at(self, gap: Gap) -> Order? { @orders.first_where(order => order.gap == gap) }
+
+// A gap has one order at most, so a new one replaces the old.
+pub fn Keeper.give(edit self, order: Order) {
+  @cancel(order.gap)
+  @orders.push(order)
+}
+
+pub fn Keeper.cancel(edit self, gap: Gap) {
+  if @orders.first()?.gap == gap { @activity = :resting }
+  @orders.retain(order => order.gap != gap)
+}
+
+// Returns the reason, if the keeper has had to give up on an order.
+pub fn Keeper.advance(edit self, edit icefall: Icefall) -> Refusal? {
+  @ride_ice(icefall)
+  order = copy @orders.first() else {
+    if @is_in_crevasse { @walk_to(valley.ladder_store) }
+    return none
+  }
+
+  @work_on(order, edit icefall) catch refusal {
+    @cancel(order.gap)
+    return refusal
+  }
+
+  none
+}
+
+fn Keeper.work_on(edit self, order: Order, edit icefall: Icefall) {
+  needed = order.ladders_needed(icefall)
+  if needed > icefall.carried + icefall.stored { fail Refusal.none_in_hand }
+
+  if needed > icefall.carried {
+    @activity = :fetching
+    if @walk_to(valley.ladder_store) { icefall.visit_store(most_carried) }
+  } else if icefall.carried - needed > most_carried {
+    @activity = :stowing
+    if @walk_to(valley.ladder_store) { icefall.visit_store(most_carried + needed) }
+  } else if not @walk_to(workplace(order.gap, icefall)) {
+    @activity = :walking
+  } else if @ticks_worked() < ticks_per_job {
+    @activity = :working(@ticks_worked() + 1)
+  } else if icefall.bridges.get(order.gap)?.is_occupied() == true {
+    @activity = :waiting_for_porter
+  } else {
+    order.carry_out(edit icefall)
+    @cancel(order.gap)
+  }
+}
+
+pub fn Keeper.ticks_worked(self) -> Int {
+  match @activity {
+    :resting | :fetching | :stowing | :walking => 0
+    :working(ticks) => ticks
+    :waiting_for_porter => ticks_per_job
+  }
+}
+
+// The keeper works from a step behind the lip.
+fn workplace(gap: Gap, icefall: Icefall) -> Point {
+  center = icefall.glacier.pose(gap.first, icefall.tick).center
+  Site(icefall.glacier, gap, icefall.tick).near.step_toward(center, 1.2)
+}
+
+fn Keeper.walk_to(edit self, goal: Point) -> ignorable Bool {
+  @position = @position.step_toward(goal, if @is_in_crevasse { stride_in_crevasse } else { stride })
+  @position == goal
+}
+
+// Moves the keeper as far as the ground underfoot has moved in the last tick.
+fn Keeper.ride_ice(edit self, icefall: Icefall) {
+  (glacier, tick) = (icefall.glacier, icefall.tick)
+  underfoot = Ground.at(@position, glacier, tick - 1)
+  @is_in_crevasse = underfoot is none
+  ground = underfoot else return
+  @position = ground.pose(glacier, tick).to_map(ground.pose(glacier, tick - 1).to_local(@position))
+}

@@ -1,0 +1,37 @@
+// What the player can ask the keeper to do.
+import ../ladders/icefall { Icefall, Refusal }
+import ../ladders/site { Gap, Rig, Site }
+
+pub type Job = lay | reseat | lash | salvage
+
+pub data Order { key gap: Gap, job: Job }
+
+// What would lie over the gap if the order were carried out now, which after a salvage is nothing.
+// It fails if the ice or the ladders there rule the order out.
+pub fn Order.outcome(self, icefall: Icefall) -> Rig? {
+  site = Site(icefall.glacier, @gap, icefall.tick)
+  rig = match (@job, icefall.bridges.get(@gap)?.seat.rig) {
+    (:lay, none) => site.shortest_rig(icefall.glacier, icefall.tick) else fail Refusal.no_foothold
+    (:lay, some(_)) => fail Refusal.already_bridged
+    (_, none) => fail Refusal.no_ladder_there
+    (:reseat, some(present)) => present
+    (:lash, some(_)) => Rig.lashed
+    (:salvage, some(_)) => return none
+  }
+
+  if not site.fits(rig, icefall.glacier, icefall.tick) { fail Refusal.no_foothold }
+  rig
+}
+
+// How many ladders the order takes off the keeper's back. It's negative if it adds to them.
+pub fn Order.ladders_needed(self, icefall: Icefall) -> Int {
+  (@outcome(icefall)?.ladders else 0) - (icefall.bridges.get(@gap)?.ladders() else 0)
+}
+
+pub fn Order.carry_out(self, edit icefall: Icefall) {
+  match @outcome(icefall) {
+    none => icefall.salvage(@gap)
+    some(rig) if @job == :lay => icefall.lay(@gap, rig)
+    some(rig) => icefall.reseat(@gap, rig)
+  }
+}

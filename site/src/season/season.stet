@@ -1,0 +1,43 @@
+// One whole game: the ice and its ladders, the porters and the keeper.
+import ../ice/calendar { last_tick }
+import ../ice/glacier { Glacier }
+import ../ladders/icefall { Icefall, Refusal }
+import ../ladders/site { Gap }
+import ../porters/caravan { Caravan }
+import ./keeper { Keeper }
+import ./order { Order }
+
+pub type Mishap = came_loose | lost(ladders: Int) | gave_up(Refusal)
+
+pub type Season {
+  pub readonly icefall: Icefall,
+  pub readonly caravan: Caravan = Caravan(),
+  pub readonly keeper: Keeper = Keeper(),
+}
+
+pub fn Season.new(glacier: Glacier) -> Season { Season { icefall: Icefall(glacier) } }
+
+pub fn Season.is_over(self) -> Bool { @icefall.tick >= last_tick }
+pub fn Season.give(edit self, order: Order) { @keeper.give(order) }
+pub fn Season.cancel(edit self, gap: Gap) { @keeper.cancel(gap) }
+
+// Runs one tick, and returns what went wrong in it.
+pub fn Season.advance(edit self) -> ignorable List<Mishap> {
+  if @is_over() { return [] }
+  lost_before = @icefall.lost
+  for bridge in @icefall.creep() { @caravan.step_off(bridge, @icefall) }
+
+  // The keeper acts between one porter's stepping off and the next one's stepping on. Otherwise a
+  // busy ladder could never be mended.
+  refusal = @keeper.advance(edit @icefall)
+  @caravan.advance(edit @icefall)
+
+  var mishaps = List<Mishap>()
+  if @icefall.bridges.any((_, bridge) => bridge.loose_since == @icefall.tick) {
+    mishaps.push(:came_loose)
+  }
+
+  if @icefall.lost > lost_before { mishaps.push(:lost(@icefall.lost - lost_before)) }
+  if refusal is some(reason) { mishaps.push(:gave_up(reason)) }
+  mishaps
+}

@@ -1,0 +1,79 @@
+import ../ice/calendar { ticks_per_hour }
+import ../ice/fixtures { one_crevasse, slab }
+import ./keeper { Activity }
+import ./order { Job }
+
+fn gap(number: Int) -> Gap { Gap { first: number, second: number + 1 } }
+fn order(job: Job, number: Int) -> Order { Order { gap: gap(number), job } }
+
+// Six slabs, one above the other, with five crevasses of this width between them.
+fn staircase(width: F64) -> Season {
+  Season(Glacier(List.filled_by(6, i => slab(43.0 - 8.0 * F64(i) + width, 51.0 - 8.0 * F64(i)))))
+}
+
+fn pass(edit season: Season, hours: Int) -> ignorable List<Mishap> {
+  var mishaps = List<Mishap>()
+  for _ in 0..hours * ticks_per_hour { mishaps += season.advance() }
+  mishaps
+}
+
+fn tally(season: Season) -> (Int, Int, Int) {
+  (season.icefall.placed(), season.icefall.carried, season.icefall.stored)
+}
+
+test "the keeper goes to the store for more ladders, and to make room for a salvaged one" {
+  var season = staircase(2.0)
+  for number in 0..4 { season.give(order(:lay, number)) }
+  expect pass(edit season, 20).is_empty()
+  expect tally(season) == (4, 2, 1)
+
+  for number in 0..2 { season.give(order(:salvage, number)) }
+  expect pass(edit season, 20).is_empty()
+  expect tally(season) == (2, 3, 2)
+}
+
+test "wide gaps take two ladders each, until there aren't enough" {
+  var season = staircase(4.0)
+  for number in 0..4 { season.give(order(:lay, number)) }
+  expect pass(edit season, 30) == [Mishap.gave_up(:none_in_hand)]
+  expect tally(season) == (6, 1, 0) and season.keeper.orders.is_empty()
+}
+
+test "an order that's given twice is done once, and one that's canceled isn't done" {
+  var season = staircase(2.0)
+  for number in [0, 0, 1] { season.give(order(:lay, number)) }
+  season.cancel(gap(1))
+  expect pass(edit season, 10).is_empty()
+  expect season.icefall.bridges.keys() == [gap(0)]
+}
+
+test "the keeper waits for a porter to step off, and lifts the ladder before the next steps on" {
+  var season = Season(one_crevasse(2.0))
+  season.give(order(:lay, 0))
+  while season.icefall.bridges.get(gap(0))?.is_occupied() != true { season.advance() }
+  season.give(order(:salvage, 0))
+  for _ in 0..39 { season.advance() }
+  expect season.keeper.activity == Activity.waiting_for_porter and tally(season) == (1, 2, 4)
+  season.advance()
+  expect tally(season) == (0, 3, 4)
+  expect season.caravan.walkers.count(walker => walker.ground == :block(1)) == 1
+}
+
+test "a ladder that comes loose is lost, unless a second is lashed to it in time" {
+  var season = Season(one_crevasse(3.0, widening: 0.05))
+  season.give(order(:lay, 0))
+  expect pass(edit season, 14) == [Mishap.came_loose]
+
+  var neglected = copy season
+  neglected.give(order(:reseat, 0))
+  expect pass(edit neglected, 16) == [Mishap.gave_up(:no_foothold), Mishap.lost(1)]
+
+  season.give(order(:lash, 0))
+  expect pass(edit season, 16).is_empty() and tally(season) == (2, 1, 4)
+}
+
+test "the season ends after ten days, in which 150 porters arrive" {
+  var season = staircase(2.0)
+  pass(edit season, 250)
+  expect season.is_over() and season.icefall.tick == 9600 and season.caravan.arrivals == 150
+}
