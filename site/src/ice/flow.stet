@@ -9,10 +9,10 @@ import ./point { Point, Pose }
 import ./valley
 
 // In this many hours before the season, the ice fills the valley.
-const hours_to_fill = 350
+const hours_to_fill = 520
 
 // Meters an hour, under the shelf.
-const feed_speed = 0.13
+const feed_speed = 0.1
 
 // Blocks that come closer than this push each other apart.
 const narrowest_crevasse = 1.0
@@ -40,9 +40,9 @@ fn Slider.new(fragment: Fragment, edit rng: Rng) -> Slider {
   Slider {
     outline: fragment.outline,
     pose: Pose { center: fragment.center },
-    pace: between(edit rng, 0.86, 1.14),
-    spin: between(edit rng, -0.005, 0.005),
-    surge_hours: between(edit rng, 50.0, 110.0),
+    pace: between(edit rng, 0.9, 1.1),
+    spin: between(edit rng, -0.003, 0.003),
+    surge_hours: between(edit rng, 70.0, 140.0),
   }
 }
 
@@ -56,8 +56,8 @@ fn Slider.slide(edit self, hour: Int) {
   }
 
   // The ice speeds up and fans out as it falls, which is what widens the crevasses.
-  surge = 1.0 + 0.35 * (tau * F64(hour + hours_to_fill) / @surge_hours).sin()
-  speed = feed_speed * (1.08 + 0.4 * min(descent, 1.0)) * @pace * surge
+  surge = 1.0 + 0.12 * (tau * F64(hour + hours_to_fill) / @surge_hours).sin()
+  speed = feed_speed * (1.05 + 0.3 * min(descent, 1.0)) * @pace * surge
   @pose.center += Point((@pose.center.x - valley.middle) * 0.003, 1.0) * speed
   @pose.angle += @spin
 }

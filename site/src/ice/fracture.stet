@@ -5,10 +5,10 @@ import ./outline { Outline }
 import ./point { Point }
 import ./valley
 
-const rows = 12
-const row_height = 7.6
+const rows = 11
+const row_height = 8.4
 const column_width = 8.6
-const crack_width = 1.3
+const crack_width = 1.1
 
 // The outline is measured from the center.
 pub data Fragment { center: Point, outline: Outline }
@@ -36,7 +36,7 @@ fn scatter(edit rng: Rng) -> List<Point> {
 }
 
 fn cell(center: Point, centers: [Point]) -> Outline {
-  var outline = Outline.box(-4.4, -4.8, 4.4, 4.8)
+  var outline = Outline.box(-4.4, -5.2, 4.4, 5.2)
   for other in centers {
     if other == center { continue }
     outline = outline.cut((other - center).unit(), (center.distance_to(other) - crack_width) / 2.0)

@@ -1,5 +1,6 @@
 // Lists the links that are open to a porter.
 import ../ice/glacier { Glacier }
+import ../ice/outline { Outline }
 import ../ice/point { Point }
 import ../ice/valley
 import ../ladders/icefall { Icefall }
@@ -56,9 +57,7 @@ pub fn ramps(glacier: Glacier, tick: Int) -> List<Link> {
   for block in glacier.exposed(tick) {
     outline = glacier.outline(block, tick)
     for (bank, y) in [(Ground.moraine, valley.moraine_edge), (Ground.shelf, valley.shelf_edge)] {
-      (left, right) = outline.chord_at(y) else continue
-      if right - left < narrowest_ramp { continue }
-      point = Point((left + right) / 2.0, y)
+      point = ramp_at(outline, y) else continue
       link = Link { from: Spot { ground: bank, point }, to: Spot { ground: :block(block), point } }
       links.push(link)
       links.push(link.reversed())
@@ -66,6 +65,11 @@ pub fn ramps(glacier: Glacier, tick: Int) -> List<Link> {
   }
 
   links
+}
+
+pub fn ramp_at(block: Outline, bank_edge: F64) -> Point? {
+  (left, right) = try block.chord_at(bank_edge)
+  if right - left < narrowest_ramp { none } else { Point((left + right) / 2.0, bank_edge) }
 }
 
 // The links of the shortest way from `start` to the high camp, in order.

@@ -8,8 +8,8 @@ import ../porters/ground { Ground }
 import ./order { Order }
 
 // Meters a tick.
-const stride = 0.3
-const stride_in_crevasse = 0.16
+const stride = 0.42
+const stride_in_crevasse = 0.22
 
 pub const ticks_per_job = 24
 

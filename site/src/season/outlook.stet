@@ -1,0 +1,81 @@
+// What the player is told about a bridge, or about one that they might lay.
+import ../ice/calendar { last_tick, ticks_per_hour }
+import ../ice/valley
+import ../ladders/bridge { Bridge }
+import ../ladders/icefall { Icefall }
+import ../ladders/sag { Pack }
+import ../ladders/seat { Seat, Span }
+import ../porters/route { Link }
+import ../porters/trail
+import ./order { Order }
+
+pub const hours_foreseen = 72
+
+// A bridge that will come loose in fewer hours than this is flagged.
+pub const hours_of_warning = 12
+
+// The hours are whole ones that are sure to pass first.
+pub type Fate = lasts | slips(hours: Int) | meets_rubble(hours: Int)
+
+pub type Outlook = resting(span: Span, heaviest: Pack?, fate: Fate) | loose(hours_left: Int)
+
+pub fn Outlook.of(bridge: Bridge, icefall: Icefall) -> Outlook {
+  if bridge.falls_at() is some(fall) { return :loose((fall - icefall.tick) / ticks_per_hour) }
+  span = bridge.seat.span(icefall.glacier, icefall.tick)
+    else panic("a bridge that isn't loose has a span")
+  :resting(
+    span,
+    Pack.all.last_where(pack => icefall.would_hold(bridge, pack)),
+    fate_of(bridge.seat, icefall),
+  )
+}
+
+// The outlook for the bridge that an order would leave, if it were carried out now.
+pub fn Outlook.after(order: Order, icefall: Icefall) -> Outlook? {
+  rig = try order.outcome(icefall)
+  Outlook.of(Bridge { seat: try Seat.fit(icefall.glacier, order.gap, rig, icefall.tick) }, icefall)
+}
+
+fn fate_of(seat: Seat, icefall: Icefall) -> Fate {
+  for hours in 0..hours_foreseen {
+    tick = end_of_hour(hours, icefall)
+    if seat.span(icefall.glacier, tick) is not none { continue }
+    return if seat.ends(icefall.glacier, tick).is_in_rubble() {
+      :meets_rubble(hours)
+    } else {
+      :slips(hours)
+    }
+  }
+
+  :lasts
+}
+
+// The hours until it comes loose, or if it has, until it falls.
+pub fn Outlook.hours_left(self) -> Int? {
+  match self {
+    :loose(hours) | :resting(_, _, :slips(hours) | :meets_rubble(hours)) => hours
+    :resting(_, _, :lasts) => none
+  }
+}
+
+// The hours that are left to act in, if the bridge needs attention.
+pub fn Outlook.countdown(self) -> Int? {
+  hours = try @hours_left()
+  if self is :loose(_) or hours < hours_of_warning { hours } else { none }
+}
+
+// For a step from a block onto the shelf, the whole hours until the block breaks away, if that's
+// foreseen.
+pub fn hours_until_break(link: Link, icefall: Icefall) -> Int? {
+  (:block(block), :shelf) = (link.from.ground, link.to.ground) else return none
+  for hours in 0..hours_foreseen {
+    outline = icefall.glacier.outline(block, end_of_hour(hours, icefall))
+    if trail.ramp_at(outline, valley.shelf_edge) is none { return hours }
+  }
+
+  none
+}
+
+fn end_of_hour(hours_ahead: Int, icefall: Icefall) -> Int {
+  min(icefall.tick + (hours_ahead + 1) * ticks_per_hour, last_tick)
+}

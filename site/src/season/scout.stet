@@ -1,0 +1,67 @@
+// Suggests where to lay ladders.
+import graph
+import ../ice/calendar { hours_per_day }
+import ../ladders/bridge { Bridge }
+import ../ladders/icefall { Icefall }
+import ../ladders/seat { Seat }
+import ../ladders/site { Gap, Site, survey }
+import ../porters/ground { Ground }
+import ../porters/trail
+import ./order { Order }
+import ./outlook { Outlook, hours_until_break }
+
+// `gap` is none for a hop that needs no ladder.
+type Hop { from: Ground, to: Ground, cost: u32, gap: Gap? }
+
+// The gaps that have no bridge, and where one would bear at least a light porter.
+pub fn open_sites(icefall: Icefall) -> List<Site> {
+  (glacier, tick) = (icefall.glacier, icefall.tick)
+  survey(glacier, tick).filter(site => {
+    not icefall.bridges.has(site.gap)
+      and site.shortest_rig(glacier, tick) is some(rig)
+      and Seat.fit(glacier, site.gap, rig, tick) is some(seat)
+      and Bridge { seat }.holds(:light, glacier, tick)
+  })
+}
+
+// The gaps along a good way up, from the lowest, whether or not they're bridged yet. It prefers few
+// and narrow ones, but looks only a day ahead, so a player can do better.
+pub fn suggest(icefall: Icefall, sites: [Site]) -> List<Gap> {
+  hops = hops_of(icefall, sites)
+  var nodes = Map<Ground, Bool>()
+  (start, goal) = (nodes.position_or_insert(:moraine, true), nodes.position_or_insert(:shelf, true))
+  edges = hops.map(
+    hop => (nodes.position_or_insert(hop.from, true), nodes.position_or_insert(hop.to, true))
+  )
+  network = graph.Network.from_edges(nodes.size, edges) else panic("every edge joins two nodes")
+  path = network.shortest_path(start, goal, hops.map(hop => hop.cost)) else return []
+  path.edges.filter_map(edge => hops[edge].gap)
+}
+
+fn hops_of(icefall: Icefall, sites: [Site]) -> List<Hop> {
+  var hops = trail.open_links(icefall, :light).map(link => {
+    is_fleeting = hours_until_break(link, icefall) is some(hours) and hours < hours_per_day
+    Hop {
+      from: link.from.ground,
+      to: link.to.ground,
+      cost: if is_fleeting { 400 } else { 1 },
+      gap: link.ladder,
+    }
+  })
+
+  for site in sites {
+    (first, second) = (Ground.block(site.gap.first), Ground.block(site.gap.second))
+    cost = cost_of(site, icefall)
+    hops.push(Hop { from: first, to: second, cost, gap: site.gap })
+    hops.push(Hop { from: second, to: first, cost, gap: site.gap })
+  }
+
+  hops
+}
+
+fn cost_of(site: Site, icefall: Icefall) -> u32 {
+  outlook = Outlook.after(Order { gap: site.gap, job: :lay }, icefall) catch _ { none }
+  is_fleeting = outlook?.hours_left() is some(hours) and hours < hours_per_day
+  cost = 100.0 + 8.0 * site.width() * site.width() + (if is_fleeting { 250.0 } else { 0.0 })
+  u32(cost.to_int_clamped(0, 1000))
+}
