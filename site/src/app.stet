@@ -1,11 +1,11 @@
 import ./game
-import ./map/valley_map { ValleyMap }
+import ./map/live_map { LiveMap }
 
 view Page() {
   <main class="dark">
     <div class="stage">
       <div class="board">
-        <ValleyMap label="The icefall" glacier={game.glacier} tick={game.tick}></ValleyMap>
+        <LiveMap/>
       </div>
     </div>
     <aside>

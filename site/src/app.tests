@@ -15,3 +15,11 @@ test "the ice creeps only while the clock runs" {
   wait(1s)
   expect first_block(tab) != at_first
 }
+
+test "with no ladders laid, the first line of porters waits at base camp" {
+  tab = open_tab("/?glacier=1")
+  expect tab.count(css(".keeper .spare")) == 3 and tab.count(css(".store .spare")) == 4
+  tab.click("Play")
+  wait(4s)
+  expect tab.count(css(".porter.waiting")) == 5 and tab.count(css(".porter .bundle")) == 9
+}

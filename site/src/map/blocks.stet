@@ -11,7 +11,11 @@ pub view Blocks(glacier: Glacier, blocks: [Int], tick: Int) {
   for band in 0..band_depths.size {
     <g class="walls band-{band}">
       for block in blocks {
-        <Wall shape={glacier.shape(block)} pose={glacier.pose(block, tick)} depth={band_depths[band]}/>
+        <Wall
+          shape={glacier.shape(block)}
+          pose={glacier.pose(block, tick)}
+          depth={band_depths[band]}
+        />
       }
     </g>
   }

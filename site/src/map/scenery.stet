@@ -17,7 +17,8 @@ pub view Scenery() {
 // Fills from a ragged line at `edge` to `far`.
 fn bank(edge: F64, far: F64) -> Text {
   var rng = random.new(1)
-  line = List.filled_by(101, i => Point(2.0 * F64(i) - margin, edge + between(edit rng, -0.22, 0.22)))
+  line =
+    List.filled_by(101, i => Point(2.0 * F64(i) - margin, edge + between(edit rng, -0.22, 0.22)))
   svg.closed_path(line + [Point(valley.width + margin, far), Point(-margin, far)])
 }
 
@@ -34,7 +35,10 @@ pub view ShelfWall() {
 
 view Shelf() {
   <path class="shelf" d={shelf}/>
-  <path class="drift" d="M-9 3q12-4 25-1q-13-1-25 1M42 5.6q9-3 21-1.5q-11-.2-21 1.5M8 6q6-1.6 12-.6q-6-.1-12 .6M40 1q8-2 17-.6q-9-.3-17 .6"/>
+  <path
+    class="drift"
+    d="M-9 3q12-4 25-1q-13-1-25 1M42 5.6q9-3 21-1.5q-11-.2-21 1.5M8 6q6-1.6 12-.6q-6-.1-12 .6M40 1q8-2 17-.6q-9-.3-17 .6"
+  />
 }
 
 const ridge_rows = 17
@@ -71,9 +75,14 @@ fn stones(seed: Int) -> Text {
   var rng = random.new(seed), path = ""
   for _ in 0..420 {
     // They lie thickest along the edge of the ice.
-    at = Point(between(edit rng, -35.0, 95.0), valley.moraine_edge + 0.2 + 14.0 * rng.float().powi(3))
+    at = Point(
+      between(edit rng, -35.0, 95.0),
+      valley.moraine_edge + 0.2 + 14.0 * rng.float().powi(3),
+    )
     size = between(edit rng, 0.12, if at.y < valley.moraine_edge + 1.0 { 0.6 } else { 0.3 })
-    path += svg.closed_path(List.filled_by(5, i => at + Point.heading(F64(i) * 1.26 + rng.float()) * size))
+    path += svg.closed_path(
+      List.filled_by(5, i => at + Point.heading(F64(i) * 1.26 + rng.float()) * size)
+    )
   }
 
   path

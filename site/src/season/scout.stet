@@ -1,14 +1,13 @@
 // Suggests where to lay ladders.
 import graph
-import ../ice/calendar { hours_per_day }
+import ../ice/calendar { hours_per_day, ticks_per_hour }
 import ../ladders/bridge { Bridge }
 import ../ladders/icefall { Icefall }
 import ../ladders/seat { Seat }
 import ../ladders/site { Gap, Site, survey }
 import ../porters/ground { Ground }
 import ../porters/trail
-import ./order { Order }
-import ./outlook { Outlook, hours_until_break }
+import ./outlook { hours_until_break }
 
 // `gap` is none for a hop that needs no ladder.
 type Hop { from: Ground, to: Ground, cost: u32, gap: Gap? }
@@ -18,8 +17,7 @@ pub fn open_sites(icefall: Icefall) -> List<Site> {
   (glacier, tick) = (icefall.glacier, icefall.tick)
   survey(glacier, tick).filter(site => {
     not icefall.bridges.has(site.gap)
-      and site.shortest_rig(glacier, tick) is some(rig)
-      and Seat.fit(glacier, site.gap, rig, tick) is some(seat)
+      and seat_at(site, icefall) is some(seat)
       and Bridge { seat }.holds(:light, glacier, tick)
   })
 }
@@ -60,8 +58,13 @@ fn hops_of(icefall: Icefall, sites: [Site]) -> List<Hop> {
 }
 
 fn cost_of(site: Site, icefall: Icefall) -> u32 {
-  outlook = Outlook.after(Order { gap: site.gap, job: :lay }, icefall) catch _ { none }
-  is_fleeting = outlook?.hours_left() is some(hours) and hours < hours_per_day
+  tomorrow = icefall.tick + hours_per_day * ticks_per_hour
+  is_fleeting = seat_at(site, icefall)?.span(icefall.glacier, tomorrow) is none
   cost = 100.0 + 8.0 * site.width() * site.width() + (if is_fleeting { 250.0 } else { 0.0 })
   u32(cost.to_int_clamped(0, 1000))
+}
+
+fn seat_at(site: Site, icefall: Icefall) -> Seat? {
+  rig = try site.shortest_rig(icefall.glacier, icefall.tick)
+  Seat.fit(icefall.glacier, site.gap, rig, icefall.tick)
 }

@@ -1,4 +1,4 @@
-import ../ice/calendar { season_hours, ticks_per_hour }
+import ../ice/calendar { season_hours }
 import ../ice/flow
 import ../ladders/icefall { ladder_count }
 import ./order { Job, Order }

@@ -1,0 +1,24 @@
+// The map of the season that's being played.
+import ../game
+import ./ladders { Ladder, Store, Way }
+import ./people { Porters, TheKeeper }
+import ./valley_map { ValleyMap }
+
+pub view LiveMap() {
+  live bridges = game.season.icefall.bridges.values()
+
+  <ValleyMap label="The icefall" glacier={game.glacier} tick={game.tick}>
+    <Way points={game.report.way}/>
+    for bridge in @bridges key bridge.seat.gap {
+      <Ladder bridge={bridge} glacier={game.glacier} tick={game.tick}/>
+    }
+    <Store ladders={game.season.icefall.stored}/>
+    <Porters
+      walkers={game.season.caravan.walkers}
+      bridges={@bridges}
+      glacier={game.glacier}
+      tick={game.tick}
+    />
+    <TheKeeper keeper={game.season.keeper} ladders={game.season.icefall.carried}/>
+  </ValleyMap>
+}

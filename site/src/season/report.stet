@@ -1,0 +1,61 @@
+// How things stand across the whole icefall. It takes too long to work out at every tick.
+import ../ice/point { Point }
+import ../ladders/icefall { Icefall }
+import ../ladders/sag { Pack }
+import ../ladders/site { Gap }
+import ../porters/route { Link }
+import ../porters/trail
+import ./outlook { Outlook, hours_of_warning, hours_until_break }
+import ./scout
+
+// `is_used` says whether the bridge is on the way up from base camp, for any pack.
+pub type Standing = open(is_suggested: Bool) | bridged(outlook: Outlook, is_used: Bool)
+
+pub data Marker { key gap: Gap, at: Point, standing: Standing }
+
+// The place where the route's last block will soon break away from the shelf.
+pub data Break { at: Point, hours: Int }
+
+// The markers keep one order, roughly from the bottom up. `way` is the line that light porters
+// take, and is empty if there's none.
+pub data Report {
+  markers: List<Marker>,
+  open_to: List<Pack>,
+  way: List<Point>,
+  coming_break: Break?,
+}
+
+pub fn Report.new(icefall: Icefall) -> Report {
+  ways = Pack.all.map(pack => trail.way_up(trail.open_links(icefall, pack), trail.trailhead))
+  links = ways.flat_map(way => copy way else [])
+  markers = site_markers(icefall) + bridge_markers(icefall, links)
+  Report {
+    markers: markers.sorted_by(marker => (marker.gap.first, marker.gap.second)),
+    open_to: Pack.all.filter(pack => ways[Int(pack)] is not none),
+    way: trail.trace_way(icefall, :light) else [],
+    coming_break: links.filter_map(link => break_at(link, icefall)).min_by(it => it.hours),
+  }
+}
+
+fn site_markers(icefall: Icefall) -> List<Marker> {
+  sites = scout.open_sites(icefall)
+  suggested = scout.suggest(icefall, sites)
+  sites.map(site => Marker {
+    gap: site.gap,
+    at: site.middle(),
+    standing: :open(suggested.has(site.gap)),
+  })
+}
+
+fn bridge_markers(icefall: Icefall, used: [Link]) -> List<Marker> {
+  icefall.bridges.map((gap, bridge) => Marker {
+    gap,
+    at: bridge.seat.ends(icefall.glacier, icefall.tick).middle(),
+    standing: :bridged(Outlook.of(bridge, icefall), used.any(link => link.ladder == gap)),
+  })
+}
+
+fn break_at(link: Link, icefall: Icefall) -> Break? {
+  hours = try hours_until_break(link, icefall)
+  if hours < hours_of_warning { Break { at: link.to.point, hours } } else { none }
+}

@@ -1,0 +1,24 @@
+import ../ice/fixtures { slab }
+import ../ice/glacier { Glacier }
+
+test "a report says who can get up, and which ladders they use" {
+  (middle, side) = (Gap { first: 0, second: 1 }, Gap { first: 2, second: 3 })
+  var icefall = Icefall(Glacier([
+    slab(33.0, 53.0),
+    slab(5.0, 28.0),
+    slab(5.0, 28.0, x: 50.0),
+    slab(33.5, 53.0, x: 50.0),
+  ]))
+  expect Report(icefall).open_to.is_empty() and Report(icefall).way.is_empty()
+  expect Report(icefall).markers.map(it => it.standing)
+    == [Standing.open(true), Standing.open(false)]
+
+  icefall.lay(middle, :lashed)
+  icefall.visit_store(2)
+  icefall.lay(side, :lashed)
+  expect Report(icefall).open_to == [Pack.light, Pack.medium]
+  expect Report(icefall).markers.map(it => it.standing) == [
+    Standing.bridged(:resting(500, Pack.medium, :lasts), true),
+    Standing.bridged(:resting(550, Pack.light, :lasts), false),
+  ]
+}
