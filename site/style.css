@@ -3,6 +3,18 @@
 @palette { color: #3b9fc7; gray: cool }
 
 :root {
+  --background: #0d1826;
+  --popover: #14233a;
+  --card: #14233a;
   --ladder: #ff8a3d;
   --font-heading: "Iowan Old Style", "Palatino Linotype", Palatino, Georgia, serif;
+}
+
+/* The card that follows the pointer mustn't cover the next gap along. */
+#gap-facts {
+  padding: 0.25rem;
+  border-radius: var(--radius);
+  background: var(--popover);
+  opacity: 0.94;
+  pointer-events: none;
 }

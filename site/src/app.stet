@@ -1,3 +1,5 @@
+import widgets/toasts
+import ./controls/markers { Markers }
 import ./game
 import ./map/live_map { LiveMap }
 
@@ -6,6 +8,7 @@ view Page() {
     <div class="stage">
       <div class="board">
         <LiveMap/>
+        <Markers/>
       </div>
     </div>
     <aside>
@@ -14,5 +17,6 @@ view Page() {
         if game.is_running { "Pause" } else { "Play" }
       </button>
     </aside>
+    <toasts.ToastList/>
   </main>
 }

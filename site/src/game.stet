@@ -1,9 +1,13 @@
 // The page's state: the season that's being played, and the clock that drives it.
 import router
+import widgets/toasts
 import ./ice/calendar { ticks_per_hour }
 import ./ice/flow
+import ./ladders/site { Gap }
+import ./season/order { Order }
 import ./season/report { Report }
 import ./season/season { Season }
+import ./words
 
 const ticks_per_second = 30.0
 
@@ -14,21 +18,38 @@ pub var season = Season(@glacier)
 pub var report = Report(@season.icefall)
 pub var is_running = false
 
+// The gap whose menu is open. The clock stands still while the player reads it.
+pub var inspected: Gap? = none
+
 pub live tick = @season.icefall.tick
 
 fn random_seed() -> Int { 1 + Random.below(9999) }
 
 pub fn toggle_clock() { @is_running = not @is_running }
+pub fn inspect(gap: Gap?) { @inspected = gap }
+pub fn cancel(gap: Gap) { @season.cancel(gap) }
+
+// The first order starts the season.
+pub fn give(order: Order) {
+  if @season.refusal(order) is some(reason) {
+    toasts.show(words.refusal(reason), kind: :warning)
+    return
+  }
+
+  @season.give(order)
+  if @tick == 0 { @is_running = true }
+}
 
 fn advance() {
   orders_before = @season.keeper.orders.size
   mishaps = @season.advance()
+  for mishap in mishaps { toasts.show(words.mishap(mishap), kind: :warning) }
   is_eventful = @season.keeper.orders.size != orders_before or not mishaps.is_empty()
   if is_eventful or @tick % (ticks_per_hour / 2) == 0 { @report = Report(@season.icefall) }
 }
 
 task run_clock {
-  run while @is_running and not @season.is_over()
+  run while @is_running and @inspected is none and not @season.is_over()
 
   var last_frame = await Window.next_frame()
   var ticks_due = 0.0

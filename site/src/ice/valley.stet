@@ -9,6 +9,6 @@ pub const shelf_edge = 8.0
 pub const moraine_edge = 50.0
 
 pub const high_camp = Point(middle, 4.2)
-pub const ladder_store = Point(40.0, 54.0)
+pub const ladder_store = Point(35.0, 54.0)
 pub const trailhead = Point(middle, 63.0)
 pub const waiting_ground = Point(29.0, 53.6)

@@ -14,7 +14,7 @@ pub view Camps() {
   <Tent at={Point(49.5, 55.0)} size={1.1}/>
   <Tent at={Point(54.5, 57.2)} size={0.9}/>
   <text x="9.6" y="58.4">"Base camp"</text>
-  <text x="40.2" y="58.4">"Store"</text>
+  <text x="41" y="57.2">"Store"</text>
 }
 
 view Tent(at: Point, size: F64) {

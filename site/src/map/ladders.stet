@@ -46,7 +46,7 @@ pub view SpareLadder() {
 }
 
 pub view Store(ladders: Int) {
-  <g class="store" transform={svg.moved(valley.ladder_store + Point(-3.0, 2.6))}>
+  <g class="store" transform={svg.moved(valley.ladder_store + Point(2.8, 1.2))}>
     <path class="rack" d="M-.8 0v-2h7.8v2"/>
     for place in 0..ladders {
       <g transform="translate({place} 0) skewX(-6)"><SpareLadder/></g>

@@ -1,4 +1,5 @@
 // The map of the season that's being played.
+import ../controls/pointing
 import ../game
 import ./ladders { Ladder, Store, Way }
 import ./people { Porters, TheKeeper }
@@ -11,6 +12,9 @@ pub view LiveMap() {
     <Way points={game.report.way}/>
     for bridge in @bridges key bridge.seat.gap {
       <Ladder bridge={bridge} glacier={game.glacier} tick={game.tick}/>
+    }
+    for bridge in pointing.planned key bridge.seat.gap {
+      <Ladder bridge={bridge} glacier={game.glacier} tick={game.tick} is_planned={true}/>
     }
     <Store ladders={game.season.icefall.stored}/>
     <Porters

@@ -1,5 +1,7 @@
 // What the player can ask the keeper to do.
+import ../ladders/bridge { Bridge }
 import ../ladders/icefall { Icefall, Refusal }
+import ../ladders/seat { Seat }
 import ../ladders/site { Gap, Rig, Site }
 
 pub type Job = lay | reseat | lash | salvage
@@ -21,6 +23,12 @@ pub fn Order.outcome(self, icefall: Icefall) -> Rig? {
 
   if not site.fits(rig, icefall.glacier, icefall.tick) { fail Refusal.no_foothold }
   rig
+}
+
+// The bridge that the order would leave, if it can be carried out now and leaves one.
+pub fn Order.preview(self, icefall: Icefall) -> Bridge? {
+  rig = try (@outcome(icefall) catch _ { none })
+  Bridge { seat: try Seat.fit(icefall.glacier, @gap, rig, icefall.tick) }
 }
 
 // How many ladders the order takes off the keeper's back. It's negative if it adds to them.

@@ -32,8 +32,7 @@ pub fn Outlook.of(bridge: Bridge, icefall: Icefall) -> Outlook {
 
 // The outlook for the bridge that an order would leave, if it were carried out now.
 pub fn Outlook.after(order: Order, icefall: Icefall) -> Outlook? {
-  rig = try order.outcome(icefall)
-  Outlook.of(Bridge { seat: try Seat.fit(icefall.glacier, order.gap, rig, icefall.tick) }, icefall)
+  Outlook.of(try order.preview(icefall), icefall)
 }
 
 fn fate_of(seat: Seat, icefall: Icefall) -> Fate {

@@ -21,6 +21,16 @@ pub fn Season.is_over(self) -> Bool { @icefall.tick >= last_tick }
 pub fn Season.give(edit self, order: Order) { @keeper.give(order) }
 pub fn Season.cancel(edit self, gap: Gap) { @keeper.cancel(gap) }
 
+// Why an order isn't worth giving, as the ice is now and counting the orders that are ahead of it.
+pub fn Season.refusal(self, order: Order) -> Refusal? {
+  needed = order.ladders_needed(@icefall) catch reason { return reason }
+
+  // An earlier order that the ice has since ruled out will be dropped, and take no ladders.
+  ahead = @keeper.orders.filter(other => other.gap != order.gap)
+  promised = ahead.sum(other => other.ladders_needed(@icefall) catch _ { 0 })
+  if needed > max(@icefall.carried + @icefall.stored - promised, 0) { :none_in_hand } else { none }
+}
+
 // Runs one tick, and returns what went wrong in it.
 pub fn Season.advance(edit self) -> ignorable List<Mishap> {
   if @is_over() { return [] }

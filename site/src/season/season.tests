@@ -77,3 +77,14 @@ test "the season ends after ten days, in which 150 porters arrive" {
   pass(edit season, 250)
   expect season.is_over() and season.icefall.tick == 9600 and season.caravan.arrivals == 150
 }
+
+test "an order is refused if those ahead of it will use up the ladders, until one frees some" {
+  var season = staircase(4.0)
+  season.give(order(:lay, 0))
+  pass(edit season, 5)
+  for number in 1..3 { season.give(order(:lay, number)) }
+  expect season.refusal(order(:lay, 2)) is none
+  expect season.refusal(order(:lay, 3)) == Refusal.none_in_hand
+  season.give(order(:salvage, 0))
+  expect season.refusal(order(:lay, 3)) is none
+}

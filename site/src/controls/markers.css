@@ -1,0 +1,70 @@
+.markers { position: absolute; inset: 0; outline: none; }
+
+.marker {
+  position: absolute;
+  display: flex;
+  align-items: center;
+  justify-content: center;
+  width: 6.4%;
+  min-width: 0;
+  height: 6.4%;
+  min-height: 0;
+  padding: 0;
+  border-radius: 50%;
+  background: none;
+  translate: -50% -50%;
+  cursor: pointer;
+}
+
+.marker:hover, .marker:focus-visible { outline: 2px solid var(--ladder); }
+
+.free::before {
+  content: "";
+  width: 20%;
+  height: 20%;
+  border: 1.5px solid #fff;
+  border-radius: 50%;
+  background: #0c2f50;
+}
+
+.suggested::before {
+  width: 36%;
+  height: 36%;
+  border-width: 2px;
+  background: var(--ladder);
+  animation: beckon 1.6s infinite;
+}
+
+@keyframes beckon {
+  from { box-shadow: 0 0 0 0 var(--ladder); }
+  to { box-shadow: 0 0 0 1.8cqmin transparent; }
+}
+
+@media (prefers-reduced-motion) {
+  .suggested::before { animation: none; }
+}
+
+.turn, .flag {
+  border-radius: 1em;
+  color: #fff;
+  font-size: max(0.625rem, 1.55cqmin);
+  font-weight: 700;
+  line-height: 1.6;
+  box-shadow: 0 1px 3px #0007;
+}
+
+.turn { min-width: 1.6em; background: #c81e2c; text-align: center; }
+
+.flag {
+  position: absolute;
+  left: 85%;
+  z-index: 1;
+  padding: 0 0.55em;
+  background: #34445c;
+  white-space: nowrap;
+  pointer-events: none;
+}
+
+.soon { background: #ffd23f; color: #2b2100; }
+.dire { background: #c81e2c; color: #fff; }
+.break { translate: -50% -90%; }

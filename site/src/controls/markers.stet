@@ -1,0 +1,101 @@
+// The buttons that lie over the map, one for each gap that has a ladder or could take one.
+import widgets/floating
+import ../game
+import ../ice/valley
+import ../ladders/site { Gap }
+import ../season/order { Order }
+import ../season/report { Break, Marker }
+import ../words
+import ./gap_card { GapFacts, GapMenu, beside }
+import ./pointing
+
+pub view Markers() {
+  <div class="markers" role="group" aria-label="Crevasses" tabindex="-1">
+    for marker in game.report.markers { <MarkerButton marker={marker}/> }
+    if game.report.coming_break is some(coming) { <BreakWarning coming={coming}/> }
+  </div>
+  if game.inspected is some(gap) {
+    <GapMenu gap={gap} anchor={anchor_of(gap)}/>
+  } else if pointing.hovered is some(gap) {
+    <floating.Panel key={gap} id="gap-facts" anchor={anchor_of(gap)} placement={beside}>
+      <GapFacts gap={gap}/>
+    </floating.Panel>
+  }
+}
+
+fn anchor_of(gap: Gap) -> floating.Anchor { :element("#gap-{gap.first}-{gap.second}") }
+fn percent(meters: F64, whole: F64) -> F64 { (meters / whole * 100.0).round_to(2) }
+
+fn name_of(marker: Marker) -> Text {
+  place = "{marker.gap.first}–{marker.gap.second}"
+  match marker.standing {
+    :open(true) => "Suggested gap {place}"
+    :open(false) => "Gap {place}"
+    :bridged(_, _) => "Ladder {place}"
+  }
+}
+
+// The few words that hang beside a ladder when it needs attention.
+fn flag_of(marker: Marker) -> Text? {
+  :bridged(outlook, is_used) = marker.standing else return none
+  match outlook {
+    :loose(hours) => "lost in {words.hours(hours)}"
+    _ if outlook.countdown() is some(hours) => "loose in {words.hours(hours)}"
+    :resting(_, heaviest, _) if heaviest != :heavy => "sagging"
+    _ if not is_used and not game.report.open_to.is_empty() => "off route"
+    else => none
+  }
+}
+
+// A finger can't hover to read about a gap, so it always gets the menu.
+fn press(marker: Marker, is_touch: Bool) {
+  pointing.leave()
+  is_free = marker.standing is :open(_) and game.season.keeper.order_at(marker.gap) is none
+  if is_free and not is_touch {
+    game.give(Order { gap: marker.gap, job: :lay })
+  } else {
+    game.inspect(marker.gap)
+  }
+}
+
+view MarkerButton(marker: Marker) {
+  live turn = game.season.keeper.orders.find_where(order => order.gap == marker.gap)
+
+  <button
+    id="gap-{marker.gap.first}-{marker.gap.second}"
+    class="plain marker"
+    class.free={marker.standing is :open(_) and @turn is none}
+    class.suggested={marker.standing == :open(true) and @turn is none}
+    class.bridged={marker.standing is :bridged(_, _)}
+    style.left="{percent(marker.at.x, valley.width)}%"
+    style.top="{percent(marker.at.y, valley.height)}%"
+    aria-label={name_of(marker)}
+    aria-describedby={if pointing.hovered == marker.gap { "gap-facts" } else { none }}
+    on.click={press(marker, event.touch)}
+    on.pointerenter={if not event.touch { pointing.enter(marker.gap) }}
+    on.pointerleave={pointing.leave()}
+    on.keyup={if event.key == "Tab" { pointing.enter(marker.gap) }}
+    on.blur={pointing.leave()}
+  >
+    if @turn is some(place) { <span class="turn">"{place + 1}"</span> }
+    if marker.standing is :bridged(outlook, _) and flag_of(marker) is some(flag) {
+      <span
+        class="flag"
+        class.soon={outlook.countdown() is not none}
+        class.dire={outlook is :loose(_)}
+      >
+        {flag}
+      </span>
+    }
+  </button>
+}
+
+view BreakWarning(coming: Break) {
+  <span
+    class="flag soon break"
+    style.left="{percent(coming.at.x, valley.width)}%"
+    style.top="{percent(coming.at.y, valley.height)}%"
+  >
+    "breaks away in {words.hours(coming.hours)}"
+  </span>
+}

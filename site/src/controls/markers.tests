@@ -1,0 +1,70 @@
+import test_tabs { css, wait }
+import ../player { first_marker, lay_suggested, open_game, wait_for_keeper }
+
+with test_tabs
+
+test "pointing at a gap previews a ladder, and a click has the keeper lay it" {
+  tab = open_game()
+  tab.hover(first_marker(tab, "suggested"))
+  expect tab.count(css(".planned")) == 1 and tab.has_text(css(".facts"), "One ladder would span")
+  tab.click(first_marker(tab, "suggested"))
+  expect tab.texts(css(".turn")) == ["1"] and tab.count(css(".ladder")) == 0
+  wait_for_keeper(tab)
+  expect tab.count(css(".planned")) == 0 and tab.count(css(".ladder")) == 1
+  expect tab.count(css(".keeper .spare")) == 2
+}
+
+test "a double click orders one ladder, and the order can be canceled" {
+  tab = open_game()
+  tab.double_click(first_marker(tab, "suggested"))
+  expect tab.texts(css(".turn")) == ["1"]
+  tab.click("Cancel the order")
+  wait(5s)
+  expect tab.count(css(".turn")) == 0 and tab.count(css(".ladder")) == 0
+}
+
+test "a ladder can be lashed to a second, and both salvaged" {
+  tab = open_game()
+  tab.click(first_marker(tab, "suggested"))
+  wait_for_keeper(tab)
+  tab.click(css(".bridged"))
+  tab.click(css(".job-lash"))
+  wait_for_keeper(tab)
+  expect tab.count(css(".ladder .lashing")) == 1 and tab.count(css(".keeper .spare")) == 1
+
+  tab.click(css(".bridged"))
+  expect tab.texts(css(".job b")) == ["Reseat", "Salvage"]
+  tab.click(css(".job-salvage"))
+  wait_for_keeper(tab)
+  expect tab.count(css(".ladder")) == 0 and tab.count(css(".keeper .spare")) == 3
+}
+
+test "more ladders can't be ordered than there are" {
+  tab = open_game()
+  for _ in 0..8 { tab.click(first_marker(tab, "free")) }
+  expect tab.is_visible("Too few spare ladders. Salvage some first.")
+  expect tab.count(css(".turn")) + tab.count(css(".planned .lashing")) == 7
+}
+
+test "the suggested line opens a way, and the clock waits while a menu is open" {
+  set_time_limit(2m)
+  tab = open_game()
+  lay_suggested(tab)
+  expect tab.count(css(".way")) == 1 and tab.count(css(".porter.waiting")) == 0
+
+  tab.click(first_marker(tab, "bridged"))
+  before = tab.attribute(css(".keeper"), "transform")
+  wait(2s)
+  expect tab.attribute(css(".keeper"), "transform") == before
+  tab.press("escape")
+  wait(2s)
+  expect tab.attribute(css(".keeper"), "transform") != before
+}
+
+test "a finger reads about a gap before it orders a ladder" {
+  tab = open_game()
+  tab.tap(first_marker(tab, "suggested"))
+  expect tab.count(css(".turn")) == 0 and tab.has_text(css(".facts"), "One ladder would span")
+  tab.tap(css(".job-lay"))
+  expect tab.count(css(".turn")) == 1
+}

@@ -1,0 +1,23 @@
+// Steps that the page tests share.
+import test_tabs { BrowserTab, css, open_tab, wait }
+
+pub fn open_game(glacier: Int = 1) -> BrowserTab {
+  tab = open_tab("/?glacier={glacier}")
+  tab.set_frame_rate(5)
+  tab
+}
+
+// The name of the first marker that has this class.
+pub fn first_marker(tab: BrowserTab, kind: Str) -> Text {
+  tab.name_of(css(".marker.{kind}:not(.marker.{kind} ~ *)"))
+}
+
+// Orders every ladder that's suggested, and waits until they're laid.
+pub fn lay_suggested(tab: BrowserTab) {
+  while tab.count(css(".suggested")) > 0 { tab.click(first_marker(tab, "suggested")) }
+  wait_for_keeper(tab)
+}
+
+pub fn wait_for_keeper(tab: BrowserTab) {
+  while tab.count(css(".turn")) > 0 { wait(200ms) }
+}

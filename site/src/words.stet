@@ -1,0 +1,57 @@
+// How the page puts the game's facts into words.
+import ./ladders/icefall { Refusal }
+import ./ladders/sag { Pack }
+import ./ladders/site { Rig }
+import ./season/order { Job }
+import ./season/outlook { Fate }
+import ./season/season { Mishap }
+
+pub fn hours(count: Int) -> Text {
+  if count == 0 { "<1 h" } else { "{count} h" }
+}
+
+pub fn meters(centimeters: Int) -> Text { "{(F64(centimeters) / 100.0).to_fixed(1)} m" }
+
+pub table rig(kind: Rig) -> Str {
+  :single => "One ladder"
+  :lashed => "Two lashed ladders"
+}
+
+pub table job(kind: Job) -> Str {
+  :lay     => "Lay"
+  :reseat  => "Reseat"
+  :lash    => "Lash on a second"
+  :salvage => "Salvage"
+}
+
+pub table bearing(heaviest: Pack?) -> Str {
+  some(:heavy)  => "bears everyone"
+  some(:medium) => "no heavy packs"
+  some(:light)  => "light packs only"
+  none          => "nobody can cross"
+}
+
+pub fn fate(foreseen: Fate) -> Text {
+  match foreseen {
+    :lasts => "No slip in sight"
+    :slips(count) => "Slips in {hours(count)}"
+    :meets_rubble(count) => "Meets the rubble in {hours(count)}"
+  }
+}
+
+pub table refusal(reason: Refusal) -> Str {
+  :occupied        => "A porter is on that ladder."
+  :no_ladder_there => "That ladder has gone."
+  :already_bridged => "That gap has a ladder already."
+  :no_foothold     => "It wouldn't rest on ice at both ends."
+  :none_in_hand    => "Too few spare ladders. Salvage some first."
+  :hands_full      => "The keeper can't carry any more."
+}
+
+pub fn mishap(what: Mishap) -> Text {
+  match what {
+    :came_loose => "A ladder has come loose!"
+    :lost(ladders) => "The glacier has taken {ladders.with_noun("ladder", "ladders")}."
+    :gave_up(reason) => "The keeper dropped an order. {refusal(reason)}"
+  }
+}
