@@ -22,12 +22,14 @@ pub fn fracture(edit rng: Rng) -> List<Fragment> {
 pub fn between(edit rng: Rng, low: F64, high: F64) -> F64 { low + (high - low) * rng.float() }
 
 fn scatter(edit rng: Rng) -> List<Point> {
+  // The rows are slanted, so that a row's blocks break from the shelf one after another.
+  slant = if rng.chance(0.5) { 0.17 } else { -0.17 }
   var centers = List<Point>()
   for row in 0..rows {
     columns = 5 + row % 2
     for column in 0..columns {
       x = valley.middle + (F64(column) - F64(columns - 1) / 2.0) * column_width
-      y = valley.shelf_edge - F64(row + 1) * row_height
+      y = valley.shelf_edge - F64(row + 1) * row_height + (x - valley.middle) * slant
       centers.push(Point(x + between(edit rng, -1.7, 1.7), y + between(edit rng, -1.9, 1.9)))
     }
   }

@@ -57,7 +57,7 @@ pub fn Outline.depth_of(self, point: Point) -> F64 {
   depth
 }
 
-// How far one can go in `direction` from a point inside, before reaching the edge.
+// How many times `direction` one can go from a point inside, before reaching the edge.
 pub fn Outline.distance_out(self, from: Point, direction: Point) -> F64 {
   var distance = F64.infinity()
   for index in 0..@corners.size {

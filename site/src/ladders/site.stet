@@ -21,11 +21,13 @@ pub data Site { key gap: Gap, near: Point, far: Point }
 
 pub fn Site.new(glacier: Glacier, gap: Gap, tick: Int) -> Site {
   (first, second) = (glacier.outline(gap.first, tick), glacier.outline(gap.second, tick))
-  var far = glacier.pose(gap.first, tick).center.mix(glacier.pose(gap.second, tick).center, 0.5)
-  var near = far
+  (from, to) = (glacier.pose(gap.first, tick).center, glacier.pose(gap.second, tick).center)
+  var near = from.mix(to, first.distance_out(from, to - from))
+  var far = near.mix(to.mix(from, second.distance_out(to, from - to)), 0.5)
 
-  // Each round moves the crossing a little toward the narrow end of the crevasse. Going all the way
-  // would put it on a corner, where a ladder has no room.
+  // The crossing starts on the line between the centers. Each round moves it a little toward the
+  // narrow end of the crevasse. Going all the way would put it on a corner, where a ladder has no
+  // room.
   for _ in 0..2 {
     near = first.nearest_edge_point(far)
     far = second.nearest_edge_point(near)
@@ -45,7 +47,8 @@ pub fn Site.ends(self, rig: Rig) -> (Point, Point) {
 
 pub fn Site.fits(self, rig: Rig, glacier: Glacier, tick: Int) -> Bool {
   (foot, head) = @ends(rig)
-  is_foothold(foot, glacier.outline(@gap.first, tick))
+  @middle().y > valley.shelf_edge
+    and is_foothold(foot, glacier.outline(@gap.first, tick))
     and is_foothold(head, glacier.outline(@gap.second, tick))
 }
 
@@ -54,7 +57,7 @@ pub fn Site.shortest_rig(self, glacier: Glacier, tick: Int) -> Rig? {
 }
 
 fn is_foothold(end: Point, block: Outline) -> Bool {
-  valley.shelf_edge < end.y < valley.moraine_edge and block.depth_of(end) >= least_foothold
+  end.y < valley.moraine_edge and block.depth_of(end) >= least_foothold
 }
 
 // Every site that a ladder, or two lashed together, could cross now.

@@ -22,6 +22,6 @@ test "no site passes over a third block" {
 }
 
 test "there are no sites under the shelf or the moraine" {
-  expect survey(Glacier([slab(9.5, 16.0), slab(2.0, 8.5)]), 0).is_empty()
+  expect survey(Glacier([slab(8.4, 16.0), slab(2.0, 7.4)]), 0).is_empty()
   expect survey(Glacier([slab(49.5, 56.0), slab(42.0, 48.5)]), 0).is_empty()
 }

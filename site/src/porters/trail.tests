@@ -29,3 +29,10 @@ fn ladders_taken(icefall: Icefall, pack: Pack) -> List<Gap> {
   way = way_up(open_links(icefall, pack), trailhead) else panic("there's a way")
   way.filter_map(link => link.ladder)
 }
+
+test "a ladder can land on the shelf, as soon as the crevasse below that shows" {
+  var icefall = Icefall(Glacier([slab(9.4, 53.0), slab(0.0, 7.6)]))
+  icefall.lay(gap, :single)
+  expect trace_way(icefall, :light)?.map(point => point.y.round_to(1))
+    == [63.0, 50.0, 50.0, 10.5, 6.5, 4.2]
+}
