@@ -3,9 +3,9 @@
 @palette { color: #3b9fc7; gray: cool }
 
 :root {
-  --background: #0d1826;
-  --popover: #14233a;
-  --card: #14233a;
+  --background: light-dark(#fff, #0d1826);
+  --popover: light-dark(#fff, #14233a);
+  --card: light-dark(#fff, #14233a);
   --ladder: #ff8a3d;
   --font-heading: "Iowan Old Style", "Palatino Linotype", Palatino, Georgia, serif;
 }

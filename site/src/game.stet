@@ -9,7 +9,8 @@ import ./season/report { Report }
 import ./season/season { Season }
 import ./words
 
-const ticks_per_second = 30.0
+// The clock stands still while the player reads one of these.
+pub type Overlay = menu(Gap) | help
 
 // A link such as "?glacier=12" always gives the same ice.
 pub var seed = router.query("glacier")?.to_int() else random_seed()
@@ -17,16 +18,18 @@ pub live glacier = flow.generate(@seed)
 pub var season = Season(@glacier)
 pub var report = Report(@season.icefall)
 pub var is_running = false
-
-// The gap whose menu is open. The clock stands still while the player reads it.
-pub var inspected: Gap? = none
+pub var is_fast = false
+pub var overlay: Overlay? = none
 
 pub live tick = @season.icefall.tick
+live ticks_per_second = if @is_fast { 120.0 } else { 30.0 }
 
 fn random_seed() -> Int { 1 + Random.below(9999) }
 
 pub fn toggle_clock() { @is_running = not @is_running }
-pub fn inspect(gap: Gap?) { @inspected = gap }
+pub fn toggle_speed() { @is_fast = not @is_fast }
+pub fn open(wanted: Overlay) { @overlay = wanted }
+pub fn close_overlay() { @overlay = none }
 pub fn cancel(gap: Gap) { @season.cancel(gap) }
 
 // The first order starts the season.
@@ -49,7 +52,7 @@ fn advance() {
 }
 
 task run_clock {
-  run while @is_running and @inspected is none and not @season.is_over()
+  run while @is_running and @overlay is none and not @season.is_over()
 
   var last_frame = await Window.next_frame()
   var ticks_due = 0.0
@@ -57,7 +60,7 @@ task run_clock {
     now = await Window.next_frame()
 
     // A hidden tab gets no frames, so a long gap counts as a short one.
-    ticks_due += min(now - last_frame, 250.0) / 1000.0 * ticks_per_second
+    ticks_due += min(now - last_frame, 250.0) / 1000.0 * @ticks_per_second
     last_frame = now
     while ticks_due >= 1.0 {
       advance()

@@ -2,9 +2,14 @@
 import ./ladders/icefall { Refusal }
 import ./ladders/sag { Pack }
 import ./ladders/site { Rig }
+import ./season/keeper { Activity }
 import ./season/order { Job }
 import ./season/outlook { Fate }
 import ./season/season { Mishap }
+
+pub fn loads(count: Int) -> Str {
+  if count == 1 { "load" } else { "loads" }
+}
 
 pub fn hours(count: Int) -> Text {
   if count == 0 { "<1 h" } else { "{count} h" }
@@ -22,6 +27,15 @@ pub table job(kind: Job) -> Str {
   :reseat  => "Reseat"
   :lash    => "Lash on a second"
   :salvage => "Salvage"
+}
+
+pub table activity(doing: Activity) -> Str {
+  :resting            => "The keeper awaits orders"
+  :fetching           => "The keeper is fetching more"
+  :stowing            => "The keeper is storing some first"
+  :walking            => "The keeper is on the way"
+  :working(_)         => "The keeper is at work"
+  :waiting_for_porter => "The keeper waits for a porter"
 }
 
 pub table bearing(heaviest: Pack?) -> Str {

@@ -68,7 +68,7 @@ pub view GapMenu(gap: Gap, anchor: floating.Anchor) {
     anchor={anchor}
     placement={beside}
     popup_label="Orders"
-    on.close={game.inspect(none)}
+    on.close={game.close_overlay()}
   >
     <GapFacts gap={gap}/>
     <hr/>

@@ -14,7 +14,7 @@ pub view Markers() {
     for marker in game.report.markers { <MarkerButton marker={marker}/> }
     if game.report.coming_break is some(coming) { <BreakWarning coming={coming}/> }
   </div>
-  if game.inspected is some(gap) {
+  if game.overlay is some(:menu(gap)) {
     <GapMenu gap={gap} anchor={anchor_of(gap)}/>
   } else if pointing.hovered is some(gap) {
     <floating.Panel key={gap} id="gap-facts" anchor={anchor_of(gap)} placement={beside}>
@@ -54,7 +54,7 @@ fn press(marker: Marker, is_touch: Bool) {
   if is_free and not is_touch {
     game.give(Order { gap: marker.gap, job: :lay })
   } else {
-    game.inspect(marker.gap)
+    game.open(:menu(marker.gap))
   }
 }
 

@@ -1,0 +1,27 @@
+import ../ice/calendar { ticks_per_hour }
+import ../ice/fixtures { one_crevasse, slab }
+import ../ice/glacier { Glacier }
+import ../ladders/icefall { Icefall }
+import ../ladders/site { Gap }
+import ../season/order { Order }
+
+fn hours_after_laying(glacier: Glacier, hours: Int) -> Advice {
+  var icefall = Icefall(glacier)
+  Order { gap: Gap { first: 0, second: 1 }, job: :lay }.carry_out(edit icefall)
+  for _ in 0..hours * ticks_per_hour { icefall.creep() }
+  advise(Report(icefall), true)
+}
+
+expect hours_after_laying(one_crevasse(2.0, widening: 0.05), 1) == :open
+expect hours_after_laying(one_crevasse(2.0, widening: 0.05), 10) == :slipping
+expect hours_after_laying(one_crevasse(2.0, widening: 0.05), 21) == :loose
+expect hours_after_laying(one_crevasse(2.0, widening: 0.05), 37) == :closed
+expect hours_after_laying(one_crevasse(5.0), 1) == :sagging
+
+expect hours_after_laying(Glacier([slab(30.0, 53.0, speed: 0.3), slab(5.0, 28.0, speed: 0.3)]), 1)
+  == :breaking
+
+expect hours_after_laying(
+  Glacier([slab(30.0, 53.0, x: 50.0), slab(5.0, 28.0, x: 50.0), slab(5.0, 53.0)]),
+  1,
+) == :spare

@@ -1,0 +1,41 @@
+// The instructions, and the keyboard's shortcuts.
+import widgets/dialog
+import widgets/shortcuts
+import ../ice/calendar { season_days }
+import ../ladders/bridge { hours_to_fall }
+import ../ladders/icefall { ladder_count, most_carried }
+
+pub type Shortcut = pause | hurry | help
+
+pub const commands = [
+  shortcuts.Command { id: Shortcut.pause, label: "Pause or play", keys: "p" },
+  shortcuts.Command { id: Shortcut.hurry, label: "Fast or normal speed", keys: "f" },
+  shortcuts.Command { id: Shortcut.help, label: "Show this help", keys: "?" },
+]
+
+pub view Help(on.close) {
+  <dialog.Dialog aria-label="Instructions" on.close={on.close()}>
+    <h2>"How to play"</h2>
+    <p>
+      "You have {ladder_count} ladders and {season_days} days to get as many loads as you can to the high camp. Porters take the shortest way that will hold them, or else they wait. When too many are held up, newcomers turn back."
+    </p>
+    <ul>
+      <li>
+        <b>"Lay. "</b>
+        "Click a dot in a crevasse, and the keeper goes to bridge it. The keeper carries {most_carried} ladders, and fetches more from the store."
+      </li>
+      <li>
+        <b>"Reseat. "</b>
+        "As a gap opens, its ladder is dragged off the ice. Long spans also sag further with each load. Reseating centers a ladder and takes up the slack."
+      </li>
+      <li><b>"Lash. "</b>"Two ladders reach further than one, but are slower to cross."</li>
+      <li>
+        <b>"Salvage. "</b>
+        "Your whole route creeps downhill, so take ladders from the bottom and use them at the top. One that slips or meets the rubble is lost {hours_to_fall} hours later."
+      </li>
+    </ul>
+    <p>"The clock stops while a menu is open, and you can give orders while it's paused."</p>
+    <shortcuts.Sheet commands={commands} class="wide-only"/>
+    <footer><button class="primary" on.click={on.close()}>"Back to the ice"</button></footer>
+  </dialog.Dialog>
+}
