@@ -49,7 +49,7 @@ pub fn fate(foreseen: Fate) -> Text {
   match foreseen {
     :lasts => "No slip in sight"
     :slips(count) => "Slips in {hours(count)}"
-    :meets_rubble(count) => "Meets the rubble in {hours(count)}"
+    :meets_rubble(count) => "Sinks into the rubble in {hours(count)}"
   }
 }
 

@@ -1,4 +1,5 @@
 .facts { display: grid; gap: 0.35rem; width: 17.5rem; padding: 0.5rem; }
+.brief { gap: 0; width: max-content; padding: 0.1rem 0.45rem; text-align: center; }
 .facts p { margin: 0; font-size: 0.82rem; }
 small { color: var(--muted-foreground); font-size: 0.75rem; }
 

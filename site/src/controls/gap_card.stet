@@ -10,13 +10,13 @@ import ../season/outlook { Outlook }
 import ../words
 import ./pointing
 
-pub const beside = floating.Placement { side: :right, align: :center, gap: 10 }
+const beside = floating.Placement { side: :right, align: :center, gap: 10 }
 
-pub view GapFacts(gap: Gap) {
+pub view GapFacts(gap: Gap, is_brief: Bool = false) {
   is_laid = game.season.icefall.bridges.has(gap)
   bridge = game.season.icefall.bridges.get(gap) else pointing.if_laid(gap) else return
 
-  <div class="facts">
+  <div class="facts" class.brief={is_brief}>
     match Outlook.of(bridge, game.season.icefall) {
       :loose(hours) => {
         <strong>"{words.rig(bridge.seat.rig)}, loose"</strong>
@@ -27,10 +27,10 @@ pub view GapFacts(gap: Gap) {
           "{words.rig(bridge.seat.rig)} {if is_laid { "over" } else { "would span" }} {words.meters(span)}"
         </strong>
         <p>"{words.fate(fate)} · {words.bearing(heaviest)}"</p>
-        <Sags span={span} slack={bridge.slack}/>
+        if not is_brief { <Sags span={span} slack={bridge.slack}/> }
       }
     }
-    if bridge.is_occupied() {
+    if bridge.is_occupied() and not is_brief {
       <p>"A porter is on it. The keeper will wait until it's clear."</p>
     }
   </div>

@@ -6,8 +6,10 @@ import ../ladders/site { Gap }
 import ../season/order { Order }
 import ../season/report { Break, Marker }
 import ../words
-import ./gap_card { GapFacts, GapMenu, beside }
+import ./gap_card { GapFacts, GapMenu }
 import ./pointing
+
+const below = floating.Placement { align: :center, gap: 12 }
 
 pub view Markers() {
   <div class="markers" role="group" aria-label="Crevasses" tabindex="-1">
@@ -17,8 +19,8 @@ pub view Markers() {
   if game.overlay is some(:menu(gap)) {
     <GapMenu gap={gap} anchor={anchor_of(gap)}/>
   } else if pointing.hovered is some(gap) {
-    <floating.Panel key={gap} id="gap-facts" anchor={anchor_of(gap)} placement={beside}>
-      <GapFacts gap={gap}/>
+    <floating.Panel key={gap} id="gap-facts" anchor={anchor_of(gap)} placement={below}>
+      <GapFacts gap={gap} is_brief={true}/>
     </floating.Panel>
   }
 }

@@ -41,13 +41,9 @@ test "a ladder can be lashed to a second, and both salvaged" {
 
 test "more ladders can't be ordered than there are" {
   tab = open_game()
-  for _ in 0..6 { tab.click(first_marker(tab, "free")) }
+  for _ in 0..7 { tab.click(first_marker(tab, "free")) }
+  for _ in 0..2 { tab.click(first_marker(tab, "suggested")) }
   expect tab.is_visible("Too few spare ladders. Salvage some first.")
-
-  // Five orders have taken six ladders, and the sixth gap would need two more.
-  expect tab.count(css(".turn")) == 5 and tab.count(css(".planned .lashing")) == 1
-  tab.click(first_marker(tab, "suggested"))
-  tab.click(first_marker(tab, "suggested"))
   expect tab.count(css(".turn")) + tab.count(css(".planned .lashing")) == 7
 }
 

@@ -2,8 +2,9 @@
 import ../ice/glacier { Glacier }
 import ./bridge { Bridge, Crossing, Porter }
 import ./sag { Pack }
-import ./seat { Seat }
+import ./seat { Ends, Seat }
 import ./site { Gap, Rig }
+import ../ice/point { Point }
 
 pub const ladder_count = 7
 pub const most_carried = 3
@@ -115,8 +116,8 @@ pub fn Icefall.would_hold(self, bridge: Bridge, pack: Pack) -> Bool {
   true
 }
 
-// Returns false if the porter has to wait.
-pub fn Icefall.board(edit self, gap: Gap, porter: Porter, is_from_foot: Bool) -> Bool {
+// Puts a porter on the end of a bridge that's nearer to `from`. Returns false if they have to wait.
+pub fn Icefall.board(edit self, gap: Gap, porter: Porter, from: Point) -> Bool {
   claim @spares_porters_of(old self) and @lost == old @lost
   claim result
     == ((old @bridges).get(gap) is some(bridge)
@@ -130,9 +131,10 @@ pub fn Icefall.board(edit self, gap: Gap, porter: Porter, is_from_foot: Bool) ->
 
   bridge = @bridges.get(gap) else return false
   if bridge.is_occupied() or not @would_hold(bridge, porter.pack) { return false }
+  Ends { foot, head } = bridge.seat.ends(@glacier, @tick)
   crossing = Crossing {
     porter,
-    is_from_foot,
+    is_from_foot: from.distance_to(foot) < from.distance_to(head),
     starts: @tick,
     ends: @tick + bridge.seat.rig.ticks_to_cross,
   }

@@ -2,6 +2,7 @@ import ../ice/calendar { ticks_per_hour }
 import ../ice/fixtures { one_crevasse }
 
 const gap = Gap { first: 0, second: 1 }
+const below = Point(30.0, 40.0)
 const heavy = Porter { id: 1, pack: :heavy }
 const light = Porter { id: 2, pack: :light }
 
@@ -34,9 +35,9 @@ test "ladders move between the ice, the keeper's back and the store" {
 
 test "an occupied ladder can't be lifted, and takes nobody else" {
   var icefall = bridged(2.0, :single)
-  expect icefall.board(gap, heavy, true)
+  expect icefall.board(gap, heavy, below)
   pass(edit icefall, Rig.single.ticks_to_cross - 1)
-  expect not icefall.board(gap, light, true)
+  expect not icefall.board(gap, light, below)
   expect icefall.salvage(gap) fails Refusal.occupied
   expect icefall.reseat(gap, each(Rig.single, Rig.lashed)) fails Refusal.occupied
   pass(edit icefall, 1)
@@ -47,22 +48,22 @@ test "each load leaves a long span lower, until it has to be reseated" {
   // Over 4.4 meters, a heavy porter sags 290 millimeters and leaves 7 of them behind.
   var icefall = bridged(4.4, :lashed)
   for _ in 0..2 {
-    expect icefall.board(gap, heavy, true)
+    expect icefall.board(gap, heavy, below)
     pass(edit icefall, Rig.lashed.ticks_to_cross)
   }
 
   expect icefall.bridges[gap].slack == 14
-  expect not icefall.board(gap, heavy, true)
+  expect not icefall.board(gap, heavy, below)
   expect icefall.would_hold(icefall.bridges[gap], :medium)
   icefall.reseat(gap, :lashed)
-  expect icefall.board(gap, heavy, true)
+  expect icefall.board(gap, heavy, below)
 }
 
 test "nobody steps onto a ladder that will slip before they're across" {
   var icefall = bridged(2.0, :single, widening: 0.1)
   pass(edit icefall, 10 * ticks_per_hour - 5)
   expect icefall.bridges[gap].holds(:light, icefall.glacier, icefall.tick)
-  expect not icefall.board(gap, light, true)
+  expect not icefall.board(gap, light, below)
 }
 
 test "a ladder that slips hangs for 16 hours, and is then lost" {
@@ -72,4 +73,11 @@ test "a ladder that slips hangs for 16 hours, and is then lost" {
   expect icefall.reseat(gap, :single) fails Refusal.no_foothold
   pass(edit icefall, 3)
   expect tally(icefall) == (0, 2, 4, 1)
+}
+
+test "a porter starts from the nearer end" {
+  var icefall = bridged(2.0, :single)
+  from = each(below, Point(30.0, 20.0))
+  expect icefall.board(gap, light, from)
+  expect icefall.bridges[gap].crossing?.is_from_foot == (from == below)
 }

@@ -17,11 +17,11 @@ test "a ladder's head slides to the lip as the crevasse opens, and then has no i
   expect reseated.span(glacier, 14 * ticks_per_hour) == 340
 }
 
-test "a ladder no longer rests on ice once an end reaches the rubble" {
+test "a ladder no longer rests on ice once both ends reach the rubble" {
   glacier = Glacier([slab(47.0, 55.0, speed: 0.5), slab(37.0, 45.0, speed: 0.5)])
   seat = Seat.fit(glacier, gap, :single, 0) else panic("it fits")
-  expect seat.span(glacier, 3 * ticks_per_hour) == 200
-  expect seat.span(glacier, 4 * ticks_per_hour) is none
+  expect seat.span(glacier, 11 * ticks_per_hour) == 200
+  expect seat.span(glacier, 12 * ticks_per_hour) is none
 }
 
 test "a ladder that's laid at any surveyed site rests there, and spans its width" {

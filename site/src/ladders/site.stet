@@ -47,17 +47,13 @@ pub fn Site.ends(self, rig: Rig) -> (Point, Point) {
 
 pub fn Site.fits(self, rig: Rig, glacier: Glacier, tick: Int) -> Bool {
   (foot, head) = @ends(rig)
-  @middle().y > valley.shelf_edge
-    and is_foothold(foot, glacier.outline(@gap.first, tick))
-    and is_foothold(head, glacier.outline(@gap.second, tick))
+  valley.shelf_edge < @middle().y < valley.moraine_edge
+    and glacier.outline(@gap.first, tick).depth_of(foot) >= least_foothold
+    and glacier.outline(@gap.second, tick).depth_of(head) >= least_foothold
 }
 
 pub fn Site.shortest_rig(self, glacier: Glacier, tick: Int) -> Rig? {
   Rig.all.first_where(rig => @fits(rig, glacier, tick))
-}
-
-fn is_foothold(end: Point, block: Outline) -> Bool {
-  end.y < valley.moraine_edge and block.depth_of(end) >= least_foothold
 }
 
 // Every site that a ladder, or two lashed together, could cross now.

@@ -23,5 +23,5 @@ test "no site passes over a third block" {
 
 test "there are no sites under the shelf or the moraine" {
   expect survey(Glacier([slab(8.4, 16.0), slab(2.0, 7.4)]), 0).is_empty()
-  expect survey(Glacier([slab(49.5, 56.0), slab(42.0, 48.5)]), 0).is_empty()
+  expect survey(Glacier([slab(50.6, 56.0), slab(42.0, 49.6)]), 0).is_empty()
 }

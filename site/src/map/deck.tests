@@ -8,7 +8,7 @@ fn drawn_sag(width: F64, pack: sag.Pack) -> F64 {
   gap = Gap { first: 0, second: 1 }
   var icefall = Icefall(one_crevasse(width))
   icefall.lay(gap, :lashed)
-  expect icefall.board(gap, Porter { id: 0, pack }, true)
+  expect icefall.board(gap, Porter { id: 0, pack }, Point(30.0, 40.0))
   deck = Deck(icefall.bridges[gap], icefall.glacier, 32)
   expect deck.point_at(0.0) == deck.ends.foot and deck.point_at(1.0) == deck.ends.head
   ((deck.point_at(0.5).y - deck.ends.middle().y) / sag_on_map.y * 1000.0).round()

@@ -31,7 +31,7 @@ pub view Help(on.close) {
       <li><b>"Lash. "</b>"Two ladders reach further than one, but are slower to cross."</li>
       <li>
         <b>"Salvage. "</b>
-        "Your whole route creeps downhill, so take ladders from the bottom and use them at the top. One that slips or meets the rubble is lost {hours_to_fall} hours later."
+        "Your whole route creeps downhill, so take ladders from the bottom and use them at the top. One that slips or sinks into the rubble is lost {hours_to_fall} hours later."
       </li>
     </ul>
     <p>"The clock stops while a menu is open, and you can give orders while it's paused."</p>

@@ -104,7 +104,7 @@ fn Caravan.move(edit self, take walker: Walker, edit icefall: Icefall) -> Walker
     :cross(link) => if @has_room(walker, link, icefall)
         and walker.walk_to(link.from.point, icefall) {
       gap = link.ladder else return @set_out(walker.porter, link.to, icefall)
-      if icefall.board(gap, walker.porter, walker.ground == :block(gap.first)) { return none }
+      if icefall.board(gap, walker.porter, link.from.point) { return none }
     }
   }
 

@@ -45,9 +45,8 @@ pub fn ladder_link(gap: Gap, ends: Ends) -> Link {
   Link { from: landing(gap.first, ends.foot), to: landing(gap.second, ends.head), ladder: gap }
 }
 
-// The part of a block that hasn't yet come out of the shelf counts as the shelf.
 fn landing(block: Int, point: Point) -> Spot {
-  Spot { ground: if point.y <= valley.shelf_edge { :shelf } else { :block(block) }, point }
+  Spot { ground: Ground.bank_at(point) else :block(block), point }
 }
 
 // A block that's partly under the moraine or the shelf is reached from it without a ladder.

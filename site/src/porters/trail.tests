@@ -36,3 +36,9 @@ test "a ladder can land on the shelf, as soon as the crevasse below that shows" 
   expect trace_way(icefall, :light)?.map(point => point.y.round_to(1))
     == [63.0, 50.0, 50.0, 10.5, 6.5, 4.2]
 }
+
+test "a ladder can start from the moraine, for as long as the crevasse above that shows" {
+  var icefall = Icefall(Glacier([slab(50.5, 58.0), slab(5.0, 48.5)]))
+  icefall.lay(gap, :single)
+  expect trace_way(icefall, :light)?.map(point => point.y) == [63.0, 51.5, 47.5, 8.0, 8.0, 4.2]
+}

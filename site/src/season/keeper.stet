@@ -47,7 +47,7 @@ pub fn Keeper.cancel(edit self, gap: Gap) {
 pub fn Keeper.advance(edit self, edit icefall: Icefall) -> Refusal? {
   @ride_ice(icefall)
   order = copy @orders.first() else {
-    if @is_in_crevasse { @walk_to(valley.ladder_store) }
+    @stand_aside(icefall)
     return none
   }
 
@@ -57,6 +57,15 @@ pub fn Keeper.advance(edit self, edit icefall: Icefall) -> Refusal? {
   }
 
   none
+}
+
+// With nothing to do, the keeper climbs out of any crevasse, and stands well back from the ladders.
+fn Keeper.stand_aside(edit self, icefall: Icefall) {
+  match Ground.at(@position, icefall.glacier, icefall.tick) {
+    none => @walk_to(valley.ladder_store)
+    some(:block(block)) => @walk_to(icefall.glacier.pose(block, icefall.tick).center)
+    some(:moraine | :shelf) => return
+  }
 }
 
 fn Keeper.work_on(edit self, order: Order, edit icefall: Icefall) {

@@ -14,7 +14,7 @@ expect if_laid(one_crevasse(5.5)) == Outlook.resting(550, Pack.light, :lasts)
 expect if_laid(one_crevasse(6.0)) == Outlook.resting(600, none, :lasts)
 
 test "a ladder that's carried toward the moraine is foreseen to meet it" {
-  glacier = Glacier([slab(47.0, 55.0, speed: 0.3), slab(37.0, 45.0, speed: 0.3)])
+  glacier = Glacier([slab(47.0, 55.0, speed: 0.9), slab(37.0, 45.0, speed: 0.9)])
   expect if_laid(glacier) == Outlook.resting(200, Pack.heavy, :meets_rubble(6))
 }
 

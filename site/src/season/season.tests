@@ -52,11 +52,13 @@ test "the keeper waits for a porter to step off, and lifts the ladder before the
   season.give(order(:lay, 0))
   while season.icefall.bridges.get(gap(0))?.is_occupied() != true { season.advance() }
   season.give(order(:salvage, 0))
-  for _ in 0..39 { season.advance() }
+
+  // The keeper gets there and is ready while the second porter is crossing.
+  for _ in 0..79 { season.advance() }
   expect season.keeper.activity == Activity.waiting_for_porter and tally(season) == (1, 2, 4)
   season.advance()
   expect tally(season) == (0, 3, 4)
-  expect season.caravan.walkers.count(walker => walker.ground == :block(1)) == 1
+  expect season.caravan.walkers.count(walker => walker.ground == :block(1)) == 2
 }
 
 test "a ladder that comes loose is lost, unless a second is lashed to it in time" {
