@@ -8,33 +8,35 @@ import ./svg
 const band_depths = [3.4, 2.2, 1.25, 0.5]
 
 pub view Blocks(glacier: Glacier, blocks: [Int], tick: Int) {
+  live poses = blocks.map(block => (block, glacier.pose(block, tick)))
+
   for band in 0..band_depths.size {
     <g class="walls band-{band}">
-      for block in blocks {
-        <Wall
-          shape={glacier.shape(block)}
-          pose={glacier.pose(block, tick)}
-          depth={band_depths[band]}
-        />
+      for (block, pose) in @poses key block {
+        // Rounding the angle saves working out the faces again at every tick.
+        <g transform={svg.moved(pose.center)}>
+          <Wall
+            glacier={glacier}
+            block={block}
+            angle={pose.angle.round_to(2)}
+            depth={band_depths[band]}
+          />
+        </g>
       }
     </g>
   }
-  for block in blocks {
-    <Top block={block} shape={glacier.shape(block)} pose={glacier.pose(block, tick)}/>
+  for (block, pose) in @poses key block {
+    <g class="block" transform={svg.placed(pose.center, pose.angle.to_degrees())}>
+      <Top glacier={glacier} block={block}/>
+    </g>
   }
 }
 
-view Wall(shape: Outline, pose: Pose, depth: F64) {
-  // Rounding saves working out the faces again at every tick.
-  live angle = pose.angle.round_to(2)
-  live turned = shape.placed(Pose { angle: @angle })
-  live sunny = faces(@turned, depth, is_sunny: true)
-  live shaded = faces(@turned, depth, is_sunny: false)
+view Wall(glacier: Glacier, block: Int, angle: F64, depth: F64) {
+  live turned = glacier.shape(block).placed(Pose { angle })
 
-  <g transform={svg.moved(pose.center)}>
-    <path class="sunny" d={@sunny}/>
-    <path class="shaded" d={@shaded}/>
-  </g>
+  <path class="sunny" d={faces(@turned, depth, is_sunny: true)}/>
+  <path class="shaded" d={faces(@turned, depth, is_sunny: false)}/>
 }
 
 // The sun is to the left.
@@ -52,20 +54,19 @@ fn faces(outline: Outline, depth: F64, is_sunny: Bool = true) -> Text {
   path
 }
 
-view Top(block: Int, shape: Outline, pose: Pose) {
-  live corners = svg.points(shape.corners)
-  live grain = Point.heading(F64(block) * 2.4)
-  live facet = svg.points(shape.cut(@grain, -1.3).corners)
-  live other_facet = svg.points(shape.cut(@grain.turned(Point.heading(1.9)), -2.0).corners)
+view Top(glacier: Glacier, block: Int) {
+  shape = glacier.shape(block)
+  grain = Point.heading(F64(block) * 2.4)
 
-  <g class="block" transform={svg.placed(pose.center, pose.angle.to_degrees())}>
-    <polygon class="snow" points={@corners}/>
-    <polygon class="facet" points={@facet}/>
-    <polygon class="facet" points={@other_facet}/>
-    <path
-      class="ripples"
-      transform="rotate({@grain.degrees()})"
-      d="M-.2-1.4q.8-.3 1.7 0M.5-.7q.7-.25 1.4 0M-.6 1.3q.5-.2 1.1 0"
-    />
-  </g>
+  <polygon class="snow" points={svg.points(shape.corners)}/>
+  <polygon class="facet" points={svg.points(shape.cut(grain, -1.3).corners)}/>
+  <polygon
+    class="facet"
+    points={svg.points(shape.cut(grain.turned(Point.heading(1.9)), -2.0).corners)}
+  />
+  <path
+    class="ripples"
+    transform="rotate({grain.degrees()})"
+    d="M-.2-1.4q.8-.3 1.7 0M.5-.7q.7-.25 1.4 0M-.6 1.3q.5-.2 1.1 0"
+  />
 }
