@@ -10,6 +10,8 @@
   --font-heading: "Iowan Old Style", "Palatino Linotype", Palatino, Georgia, serif;
 }
 
+.score b { color: #9edcee; font: 700 2.6rem/1 var(--font-heading); }
+
 /* The card that follows the pointer mustn't cover the next gap along. */
 #gap-facts {
   padding: 0.25rem;

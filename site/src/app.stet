@@ -2,6 +2,9 @@ import icons { Icon }
 import widgets/shortcuts
 import widgets/toasts
 import ./controls/markers { Markers }
+import ./ending/projector
+import ./ending/summary { Summary }
+import ./ending/time_lapse { TimeLapse }
 import ./game
 import ./map/live_map { LiveMap }
 import ./panel/dashboard { Dashboard }
@@ -11,7 +14,7 @@ var keys = shortcuts.Listener()
 
 fn press(key: KeyEvent) {
   match @keys.press(key, commands) else return {
-    :pause => game.toggle_clock()
+    :pause => if game.is_over { projector.toggle() } else { game.toggle_clock() }
     :hurry => game.toggle_speed()
     :help => game.open(:help)
   }
@@ -22,13 +25,17 @@ view Page() {
     <header><h1>"Keeper of the Icefall"</h1></header>
     <div class="stage">
       <div class="board">
-        <LiveMap/>
-        <Markers/>
+        if game.is_over {
+          <TimeLapse/>
+        } else {
+          <LiveMap/>
+          <Markers/>
+        }
       </div>
       if game.tick > 0 and not game.is_running { <p class="paused">"Paused"</p> }
     </div>
     <aside>
-      <Dashboard/>
+      if game.is_over { <Summary/> } else { <Dashboard/> }
       <footer>
         <button class="ghost small" on.click={game.open(:help)}>
           <Icon name={icons.book_open}/>"How to play"

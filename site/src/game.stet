@@ -22,6 +22,7 @@ pub var is_fast = false
 pub var overlay: Overlay? = none
 
 pub live tick = @season.icefall.tick
+pub live is_over = @season.is_over()
 live ticks_per_second = if @is_fast { 120.0 } else { 30.0 }
 
 fn random_seed() -> Int { 1 + Random.below(9999) }
@@ -52,7 +53,7 @@ fn advance() {
 }
 
 task run_clock {
-  run while @is_running and @overlay is none and not @season.is_over()
+  run while @is_running and @overlay is none and not @is_over
 
   var last_frame = await Window.next_frame()
   var ticks_due = 0.0

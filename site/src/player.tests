@@ -21,3 +21,9 @@ pub fn lay_suggested(tab: BrowserTab) {
 pub fn wait_for_keeper(tab: BrowserTab) {
   while tab.count(css(".turn")) > 0 { wait(200ms) }
 }
+
+// Lets a season that's under way run to its end.
+pub fn finish_season(tab: BrowserTab) {
+  tab.click("Fast")
+  while not tab.is_visible("The season is over") { wait(1s) }
+}

@@ -4,7 +4,6 @@ h2 { margin: 0; font-size: 1.1rem; }
 p, ul, dl, dd { margin: 0; padding: 0; }
 small { color: var(--muted-foreground); }
 
-.score b { font: 700 2.6rem/1 var(--font-heading); color: #9edcee; }
 .clock { display: flex; align-items: center; gap: 0.5rem; }
 .clock label { flex: 1; gap: 0.25rem; margin-inline-end: 0.4rem; }
 .clock progress { width: 100%; }

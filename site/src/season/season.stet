@@ -1,9 +1,10 @@
 // One whole game: the ice and its ladders, the porters and the keeper.
-import ../ice/calendar { last_tick }
+import ../ice/calendar { last_tick, ticks_per_hour }
 import ../ice/glacier { Glacier }
 import ../ladders/icefall { Icefall, Refusal }
 import ../ladders/site { Gap }
 import ../porters/caravan { Caravan }
+import ./film { Frame }
 import ./keeper { Keeper }
 import ./order { Order }
 
@@ -13,9 +14,13 @@ pub type Season {
   pub readonly icefall: Icefall,
   pub readonly caravan: Caravan = Caravan(),
   pub readonly keeper: Keeper = Keeper(),
+  pub readonly film: List<Frame>,
 }
 
-pub fn Season.new(glacier: Glacier) -> Season { Season { icefall: Icefall(glacier) } }
+pub fn Season.new(glacier: Glacier) -> Season {
+  icefall = Icefall(glacier)
+  Season { icefall, film: [Frame(icefall, Caravan())] }
+}
 
 pub fn Season.is_over(self) -> Bool { @icefall.tick >= last_tick }
 pub fn Season.give(edit self, order: Order) { @keeper.give(order) }
@@ -41,6 +46,7 @@ pub fn Season.advance(edit self) -> ignorable List<Mishap> {
   // busy ladder could never be mended.
   refusal = @keeper.advance(edit @icefall)
   @caravan.advance(edit @icefall)
+  if @icefall.tick % ticks_per_hour == 0 { @film.push(Frame(@icefall, @caravan)) }
 
   var mishaps = List<Mishap>()
   if @icefall.bridges.any((_, bridge) => bridge.loose_since == @icefall.tick) {

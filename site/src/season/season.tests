@@ -1,4 +1,3 @@
-import ../ice/calendar { ticks_per_hour }
 import ../ice/fixtures { one_crevasse, slab }
 import ./keeper { Activity }
 import ./order { Job }
@@ -89,4 +88,18 @@ test "an order is refused if those ahead of it will use up the ladders, until on
   expect season.refusal(order(:lay, 3)) == Refusal.none_in_hand
   season.give(order(:salvage, 0))
   expect season.refusal(order(:lay, 3)) is none
+}
+
+test "the film has each hour's ladders and way, and adds up each day's loads" {
+  var season = Season(one_crevasse(2.0))
+  pass(edit season, 1)
+  season.give(order(:lay, 0))
+  pass(edit season, 47)
+  expect season.film.size == 49 and season.film[48].tick == 48 * ticks_per_hour
+  expect season.film[..5].map(frame => frame.bridges.size) == [0, 0, 0, 1, 1]
+  expect film.hours_open(season.film) == 46
+
+  // A climb takes about 14 hours, and a line takes four more to finish. So the first day sees seven
+  // or eight porters in, and each later day fifteen.
+  expect film.loads_by_day(season.film) == [15, 30]
 }
