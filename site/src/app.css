@@ -38,8 +38,6 @@ aside {
   overflow-y: auto;
 }
 
-footer { display: flex; justify-content: space-between; margin-top: auto; }
-
 @media (max-aspect-ratio: 1) {
   main { grid-template: "title" auto "stage" 100vw "panel" 1fr / 100%; height: auto; }
   header { padding-block: 0.6rem; }

@@ -1,4 +1,3 @@
-import icons { Icon }
 import widgets/shortcuts
 import widgets/toasts
 import ./controls/markers { Markers }
@@ -8,6 +7,7 @@ import ./ending/time_lapse { TimeLapse }
 import ./game
 import ./map/live_map { LiveMap }
 import ./panel/dashboard { Dashboard }
+import ./panel/footer { Footer }
 import ./panel/help { Help, commands }
 
 var keys = shortcuts.Listener()
@@ -36,11 +36,7 @@ view Page() {
     </div>
     <aside>
       if game.is_over { <Summary/> } else { <Dashboard/> }
-      <footer>
-        <button class="ghost small" on.click={game.open(:help)}>
-          <Icon name={icons.book_open}/>"How to play"
-        </button>
-      </footer>
+      <Footer/>
     </aside>
     if game.overlay == :help { <Help on.close={game.close_overlay()}/> }
     <toasts.ToastList/>

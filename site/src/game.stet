@@ -4,13 +4,14 @@ import widgets/toasts
 import ./ice/calendar { ticks_per_hour }
 import ./ice/flow
 import ./ladders/site { Gap }
+import ./records
 import ./season/order { Order }
 import ./season/report { Report }
 import ./season/season { Season }
 import ./words
 
 // The clock stands still while the player reads one of these.
-pub type Overlay = menu(Gap) | help
+pub type Overlay = menu(Gap) | help | question
 
 // A link such as "?glacier=12" always gives the same ice.
 pub var seed = router.query("glacier")?.to_int() else random_seed()
@@ -26,6 +27,24 @@ pub live is_over = @season.is_over()
 live ticks_per_second = if @is_fast { 120.0 } else { 30.0 }
 
 fn random_seed() -> Int { 1 + Random.below(9999) }
+
+task show_seed_in_address {
+  restart on @seed
+
+  router.replace("?glacier={@seed}")
+}
+
+pub fn change_glacier() {
+  @seed = random_seed()
+  start_over()
+}
+
+pub fn start_over() {
+  @season = Season(@glacier)
+  @report = Report(@season.icefall)
+  @is_running = false
+  @is_fast = false
+}
 
 pub fn toggle_clock() { @is_running = not @is_running }
 pub fn toggle_speed() { @is_fast = not @is_fast }
@@ -50,6 +69,7 @@ fn advance() {
   for mishap in mishaps { toasts.show(words.mishap(mishap), kind: :warning) }
   is_eventful = @season.keeper.orders.size != orders_before or not mishaps.is_empty()
   if is_eventful or @tick % (ticks_per_hour / 2) == 0 { @report = Report(@season.icefall) }
+  if @is_over { records.add(@seed, @season.caravan.loads) }
 }
 
 task run_clock {
@@ -63,7 +83,7 @@ task run_clock {
     // A hidden tab gets no frames, so a long gap counts as a short one.
     ticks_due += min(now - last_frame, 250.0) / 1000.0 * @ticks_per_second
     last_frame = now
-    while ticks_due >= 1.0 {
+    while ticks_due >= 1.0 and not @is_over {
       advance()
       ticks_due -= 1.0
     }

@@ -7,6 +7,7 @@ const time_per_frame = 60ms
 pub var hour = 0
 pub var is_playing = false
 
+// A new season's film is shorter, for the moment before `hour` is wound back.
 pub live frame = game.season.film[min(@hour, game.season.film.size - 1)]
 
 pub fn toggle() {

@@ -29,4 +29,12 @@ test "a season ends with its loads, and a time-lapse of its trail" {
   tab.click("Pause time-lapse")
   expect tab.value("Hour of the season") == "20"
   expect tab.count(css(".ladder")) == 4 and tab.count(css(".latest .trace")) == 1
+
+  // Starting again in the middle of the time-lapse leaves nothing behind but the record.
+  tab.click("Play time-lapse")
+  tab.click("Try it again")
+  wait(1s)
+  expect tab.texts(css(".tally dd")) == ["0", "3", "4", "0"] and tab.count(css(".porter")) == 0
+  tab.reload()
+  expect tab.texts(css(".glacier")) == ["Glacier no. 1 · your best here is 22"]
 }
