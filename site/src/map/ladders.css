@@ -8,4 +8,4 @@ path, polyline { fill: none; }
 .spare .edge { stroke-width: 0.22; }
 .spare .metal { stroke-width: 0.12; }
 .rack { stroke: #54463a; stroke-width: 0.22; }
-.way { stroke: #5d83a6; stroke-width: 0.26; stroke-dasharray: 0.05 0.6; }
+.way { stroke: #3c6288; stroke-width: 0.26; stroke-dasharray: 0.05 0.6; }

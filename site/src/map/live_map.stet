@@ -2,6 +2,7 @@
 import ../controls/pointing
 import ../game
 import ./ladders { Ladder, Store, Way }
+import ./night { Night, darkness }
 import ./people { Porters, TheKeeper }
 import ./valley_map { ValleyMap }
 
@@ -9,6 +10,7 @@ pub view LiveMap() {
   live bridges = game.season.icefall.bridges.values()
 
   <ValleyMap label="The icefall" glacier={game.glacier} tick={game.tick}>
+    <Night tick={game.tick}/>
     <Way points={game.report.way}/>
     for bridge in @bridges key bridge.seat.gap {
       <Ladder bridge={bridge} glacier={game.glacier} tick={game.tick}/>
@@ -20,6 +22,7 @@ pub view LiveMap() {
     <Porters
       walkers={game.season.caravan.walkers}
       bridges={@bridges}
+      darkness={darkness(game.tick)}
       glacier={game.glacier}
       tick={game.tick}
     />

@@ -11,7 +11,13 @@ import ./svg
 
 data Figure { porter: Porter, at: Point, is_waiting: Bool }
 
-pub view Porters(walkers: [Walker], bridges: [Bridge], glacier: Glacier, tick: Int) {
+pub view Porters(
+  walkers: [Walker],
+  bridges: [Bridge],
+  glacier: Glacier,
+  tick: Int,
+  darkness: F64 = 0.0,
+) {
   on_foot = walkers.map(walker => Figure {
     porter: walker.porter,
     at: walker.ground.pose(glacier, tick).to_map(walker.local),
@@ -23,6 +29,18 @@ pub view Porters(walkers: [Walker], bridges: [Bridge], glacier: Glacier, tick: I
     at = Deck(bridge, glacier, tick).point_at(share_crossed(crossing, tick))
     some(Figure { porter: crossing.porter, at, is_waiting: false })
   })
+
+  if darkness > 0.0 {
+    for figure in on_foot + on_ladders key figure.porter.id {
+      <circle
+        transform={svg.moved(figure.at)}
+        cy="-1.4"
+        r="3"
+        fill="url(#lamplight)"
+        fill-opacity={darkness}
+      />
+    }
+  }
 
   // Those who are further down the hill are in front.
   for figure in (on_foot + on_ladders).sorted_by(it => it.at.y) key figure.porter.id {
