@@ -20,3 +20,5 @@
   opacity: 0.94;
   pointer-events: none;
 }
+
+.toasts { --toasts-inset: auto auto 1rem 1rem; }

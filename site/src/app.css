@@ -5,6 +5,7 @@ main {
 }
 
 header { grid-area: title; padding: 1rem 1.25rem 0; }
+header p { margin: 0; }
 h1 { margin: 0; font-size: 1.7rem; }
 
 .stage {

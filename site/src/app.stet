@@ -22,7 +22,10 @@ fn press(key: KeyEvent) {
 
 view Page() {
   <main class="dark" on.keydown={press(event)}>
-    <header><h1>"Keeper of the Icefall"</h1></header>
+    <header>
+      <h1>"Keeper of the Icefall"</h1>
+      <p class="muted wide-only">"Keep a way open on ice that never stops."</p>
+    </header>
     <div class="stage">
       <div class="board">
         if game.is_over {

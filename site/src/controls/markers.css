@@ -18,6 +18,8 @@
 
 .marker:hover, .marker:focus-visible { outline: 2px solid var(--ladder); }
 
+.bridged { z-index: 1; }
+
 .free::before {
   content: "";
   width: 20%;
@@ -65,6 +67,7 @@
   pointer-events: none;
 }
 
+.far-right .flag { right: 85%; left: auto; }
 .soon { background: #ffd23f; color: #2b2100; }
 .dire { background: #c81e2c; color: #fff; }
 .break { translate: -50% -90%; }

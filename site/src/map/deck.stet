@@ -44,7 +44,7 @@ pub fn Deck.point_at(self, share: F64) -> Point {
 
   // A ladder that has slipped tips down into the crevasse.
   overhang = share - @lip
-  @ends.foot.mix(@ends.head, @lip + overhang * 0.7) + Point(1.3, 0.9) * overhang
+  @ends.foot.mix(@ends.head, @lip + overhang * 0.85) + Point(1.3, 0.4) * overhang
 }
 
 // The direction of the rungs.

@@ -10,7 +10,7 @@ pub fn darkness(tick: Int) -> F64 {
 
 pub view Night(tick: Int) {
   <radialGradient id="lamplight">
-    <stop offset="0" stop-color="#fff0b8" stop-opacity="0.85"/>
+    <stop offset="0" stop-color="#fff0b8" stop-opacity="0.6"/>
     <stop offset="1" stop-color="#ffd97a" stop-opacity="0"/>
   </radialGradient>
   <rect
@@ -18,8 +18,8 @@ pub view Night(tick: Int) {
     y="-100"
     width="260"
     height="260"
-    fill="#101c54"
-    fill-opacity={darkness(tick) * 0.5}
+    fill="#0a2678"
+    fill-opacity={darkness(tick) * 0.4}
   />
 }
 

@@ -3,13 +3,12 @@ import ../ice/fixtures { one_crevasse, slab }
 import ../ice/glacier { Glacier }
 import ../ladders/icefall { Icefall }
 import ../ladders/site { Gap }
-import ../season/order { Order }
 
 fn hours_after_laying(glacier: Glacier, hours: Int) -> Advice {
   var icefall = Icefall(glacier)
   Order { gap: Gap { first: 0, second: 1 }, job: :lay }.carry_out(edit icefall)
   for _ in 0..hours * ticks_per_hour { icefall.creep() }
-  advise(Report(icefall), true)
+  advise(Report(icefall), [], true)
 }
 
 expect hours_after_laying(one_crevasse(2.0, widening: 0.05), 1) == :open
@@ -25,3 +24,9 @@ expect hours_after_laying(
   Glacier([slab(30.0, 53.0, x: 50.0), slab(5.0, 28.0, x: 50.0), slab(5.0, 53.0)]),
   1,
 ) == :spare
+
+test "the player isn't told to bridge gaps that are ordered already" {
+  report = Report(Icefall(one_crevasse(2.0)))
+  expect advise(report, [], true) == :closed
+  expect advise(report, [Order { gap: Gap { first: 0, second: 1 }, job: :lay }], true) == :in_hand
+}

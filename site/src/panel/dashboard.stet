@@ -9,7 +9,7 @@ import ../words
 import ./advice { advise }
 
 pub view Dashboard() {
-  live advice = advise(game.report, game.tick > 0)
+  live advice = advise(game.report, game.season.keeper.orders, game.tick > 0)
 
   <section aria-label="The season">
     <p class="score">

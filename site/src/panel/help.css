@@ -1,0 +1,2 @@
+li + li { margin-top: 0.4rem; }
+b { color: var(--ladder); }
