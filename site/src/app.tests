@@ -23,3 +23,19 @@ test "with no ladders laid, the first line of porters waits at base camp" {
   wait(4s)
   expect tab.count(css(".porter.waiting")) == 5 and tab.count(css(".porter .bundle")) == 9
 }
+
+test "the page fits a phone, either way up" {
+  tab = open_tab("/?glacier=1")
+  (width, height) = each((360, 740), (740, 360))
+  tab.resize(width, height)
+  expect not tab.overflows_horizontally(css("html"))
+  expect tab.bounding_box(css(".board")).width == 360.0
+}
+
+test "random clicks and keys break nothing, and lose count of no ladder" {
+  set_time_limit(5m)
+  tab = open_tab("/?glacier=1")
+  tab.set_frame_rate(5)
+  tab.run_random_steps(60)
+  expect tab.texts(css(".tally dd")).sum(count => count.to_int() else panic("it's a number")) == 7
+}

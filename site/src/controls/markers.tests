@@ -1,4 +1,4 @@
-import test_tabs { css, wait }
+import test_tabs { becomes_true, css, wait }
 import ../player { first_marker, lay_suggested, open_game, wait_for_keeper }
 
 with test_tabs
@@ -24,6 +24,7 @@ test "a double click orders one ladder, and the order can be canceled" {
 }
 
 test "a ladder can be lashed to a second, and both salvaged" {
+  set_time_limit(2m)
   tab = open_game()
   tab.click(first_marker(tab, "suggested"))
   wait_for_keeper(tab)
@@ -68,4 +69,32 @@ test "a finger reads about a gap before it orders a ladder" {
   expect tab.count(css(".turn")) == 0 and tab.has_text(css(".facts"), "One ladder would span")
   tab.tap(css(".job-lay"))
   expect tab.count(css(".turn")) == 1
+}
+
+test "a ladder can be laid and reseated from the keyboard" {
+  tab = open_game()
+  tab.press("tab")
+  expect tab.has_text(css(".facts"), "would span")
+  tab.press("enter")
+  wait_for_keeper(tab)
+  expect tab.is_focused(css(".bridged"))
+  tab.press("enter")
+  tab.press("r")
+  tab.press("enter")
+  expect tab.texts(css(".bridged .turn")) == ["1"] and tab.is_focused(css(".bridged"))
+}
+
+test "a salvage waits until the porter on the ladder has stepped off" {
+  set_time_limit(2m)
+  tab = open_game()
+  lay_suggested(tab)
+  wait(5s)
+  tab.click(first_marker(tab, "bridged"))
+  expect tab.has_text(css(".facts"), "A porter is on it")
+  tab.click(css(".job-salvage"))
+  tab.set_frame_rate(30)
+  expect becomes_true(8s, () => tab.is_visible("The keeper waits for a porter"))
+  expect tab.count(css(".ladder")) == 4
+  wait_for_keeper(tab)
+  expect tab.count(css(".ladder")) == 3
 }
