@@ -22,6 +22,18 @@ pub fn Bridge.has_fallen_by(self, tick: Int) -> Bool { @falls_at() is some(fall)
 
 // Whether it rests on ice at both ends, and can bear a porter with this pack.
 pub fn Bridge.holds(self, pack: Pack, glacier: Glacier, tick: Int) -> Bool {
+  claim if result {
+    glacier.outline(@seat.gap.first, tick).contains(@seat.ends(glacier, tick).foot)
+  }
+
+  claim if result {
+    glacier.outline(@seat.gap.second, tick).contains(@seat.ends(glacier, tick).head)
+  }
+
+  claim if result {
+    @seat.span(glacier, tick) is some(span) and @slack + sag.sag(span, pack) <= 300
+  }
+
   @loose_since is none
     and @seat.span(glacier, tick) is some(span)
     and @slack <= sag.limit - sag.sag(span, pack)

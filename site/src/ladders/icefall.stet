@@ -61,7 +61,7 @@ pub fn Icefall.visit_store(edit self, wanted: Int) {
 
 pub fn Icefall.lay(edit self, gap: Gap, rig: Rig) {
   claim @spares_porters_of(old self) and @lost == old @lost
-  claim if fails { identical(self, old self) }
+  claim if fails { identical(self, old self) } else { @bridges.get(gap)?.seat.rig == rig }
 
   if @bridges.has(gap) { fail Refusal.already_bridged }
   if @carried < rig.ladders { fail Refusal.none_in_hand }
@@ -73,7 +73,7 @@ pub fn Icefall.lay(edit self, gap: Gap, rig: Rig) {
 // Lifts a bridge and centers it again as `rig`, which may lash a second ladder to it.
 pub fn Icefall.reseat(edit self, gap: Gap, rig: Rig) {
   claim @spares_porters_of(old self) and @lost == old @lost
-  claim if fails { identical(self, old self) }
+  claim if fails { identical(self, old self) } else { @bridges.get(gap)?.seat.rig == rig }
 
   carried = @carried + @ladders_to_lift(gap) - rig.ladders
   if carried < 0 { fail Refusal.none_in_hand }

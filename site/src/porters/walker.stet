@@ -4,7 +4,7 @@ import ../ice/valley
 import ../ladders/bridge { Porter }
 import ../ladders/icefall { Icefall }
 import ./ground { Ground }
-import ./route { Link, Spot }
+import ./route { Link, Spot, shortest_route }
 import ./trail
 
 // Meters a tick.
@@ -26,6 +26,13 @@ pub fn Walker.position(self, icefall: Icefall) -> Point {
 
 // Heads for the first link of the shortest route, or waits if there's no route.
 pub fn Walker.choose_way(edit self, open_links: [Link], icefall: Icefall) {
+  spec here = (old self).position(icefall)
+  claim match shortest_route(open_links, Spot { ground: @ground, point: here }, trail.high_camp) {
+    none => @plan is :wait
+    some(route) if route.steps.is_empty() => @plan is :deliver
+    some(route) => @plan is :cross(link) and identical(link, open_links[route.steps[0]])
+  }
+
   point = @position(icefall)
 
   // A porter whose block carries them down to the moraine steps off there.

@@ -8,7 +8,14 @@ import ../porters/trail
 import ../porters/walker { Walker }
 
 // `way` is empty if there was no way up.
-pub data Frame { tick: Int, bridges: List<Bridge>, stored: Int, walkers: List<Walker>, loads: Int, way: List<Point> }
+pub data Frame {
+  tick: Int,
+  bridges: List<Bridge>,
+  stored: Int,
+  walkers: List<Walker>,
+  loads: Int,
+  way: List<Point>,
+}
 
 pub fn Frame.new(icefall: Icefall, caravan: Caravan) -> Frame {
   Frame {
@@ -22,7 +29,10 @@ pub fn Frame.new(icefall: Icefall, caravan: Caravan) -> Frame {
 }
 
 pub fn loads_by_day(film: [Frame]) -> List<Int> {
-  List.filled_by((film.size - 1) / hours_per_day, day => film[(day + 1) * hours_per_day].loads - film[day * hours_per_day].loads)
+  List.filled_by(
+    (film.size - 1) / hours_per_day,
+    day => film[(day + 1) * hours_per_day].loads - film[day * hours_per_day].loads,
+  )
 }
 
 pub fn hours_open(film: [Frame]) -> Int { film[1..].count(frame => not frame.way.is_empty()) }
