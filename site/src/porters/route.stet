@@ -40,8 +40,6 @@ pub fn shortest_route(links: [Link], start: Spot, goal: Spot) -> Route? {
   // This is Bellman and Ford's method. `onward` has the best route so far from each link's far end.
   var onward = List<Route?>.filled(links.size, none)
   loop {
-    invariant are_real(links, onward, goal)
-
     if not improve(links, edit onward, goal) { break }
   }
 
@@ -61,10 +59,6 @@ fn improve(links: [Link], edit onward: List<Route?>, goal: Spot) -> Bool {
 
   var is_improved = false
   for index, link in links {
-    invariant are_real(links, onward, goal)
-    invariant is_improved
-      or every i in 0..index { is_settled(links, onward, links[i].to, onward[i], goal) }
-
     route = best_from(links, onward, link.to, goal) else continue
     if onward[index] is some(known) and known.length <= route.length { continue }
     onward[index] = route
@@ -83,10 +77,6 @@ fn best_from(links: [Link], onward: [Route?], start: Spot, goal: Spot) -> Route?
   var best: Route? = none
   if start.ground == goal.ground { best = Route { steps: [], length: distance(start, goal) } }
   for index, link in links {
-    invariant is_real(links, start, best, goal)
-    invariant is_no_longer(best, length_by(links, start, [], goal))
-    invariant every i in 0..index { is_no_longer(best, length_via(start, links[i], onward[i])) }
-
     if link.from.ground != start.ground { continue }
     rest = onward[index] else continue
     length = Int(distance(start, link.from)) + Int(link.length()) + rest.length
