@@ -98,3 +98,23 @@ test "a salvage waits until the porter on the ladder has stepped off" {
   wait_for_keeper(tab)
   expect tab.count(css(".ladder")) == 3
 }
+
+test "a ladder that nobody needs is flagged, and so is the top block before it breaks away" {
+  set_time_limit(3m)
+  tab = open_game()
+  lay_suggested(tab)
+  expect tab.count(css(".flag")) == 0
+  spare = first_marker(tab, "free")
+  tab.click(spare)
+  wait_for_keeper(tab)
+  expect tab.texts(css(".flag")) == ["off route"]
+    and tab.has_text(spare.replace("Gap", "Ladder"), "off route")
+
+  // An hour takes a third of a second.
+  tab.click("Fast")
+  while not tab.is_visible("breaks away in 9 h") { wait(200ms) }
+  wait(2600ms)
+  expect tab.count(css(".way")) == 1
+  wait(1s)
+  expect tab.count(css(".way")) == 0
+}

@@ -49,3 +49,16 @@ test "porters who are cut off wait on their block, and go on when the route is m
   pass(edit caravan, edit icefall, 8)
   expect caravan.finished > 0
 }
+
+test "a crowd at a busy ladder stands in a line" {
+  var caravan = Caravan(), icefall = Icefall(one_crevasse(2.0))
+  pass(edit caravan, edit icefall, 12)
+  icefall.lay(gap, :lashed)
+  pass(edit caravan, edit icefall, 7)
+
+  // The ladder's foot is at y = 32.5.
+  line =
+    caravan.walkers.filter(it => it.ground == :block(0)).map(it => it.position(icefall).y).sorted()
+  expect line.size >= 6
+  for place in 0..6 { expect line[place].is_near(32.5 + F64(place) * 1.3, 0.12) }
+}
