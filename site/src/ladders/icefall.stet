@@ -173,6 +173,9 @@ fn Icefall.age_bridges(edit self) {
   }
 
   @tick += 1
+
+  // This is what `aged` asks for. Without the step, the proof needs the longer search.
+  prove every _, bridge in @bridges { bridge.is_safe_from(@glacier, @tick - 1) }
   for _, edit bridge in @bridges { bridge = bridge.aged(@glacier, @tick) }
 }
 
