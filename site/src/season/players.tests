@@ -1,0 +1,62 @@
+// Scripted players, for the tests that run whole seasons.
+import random { Rng }
+import ../ice/calendar { day_of, ticks_per_hour }
+import ../ladders/icefall { Icefall }
+import ../ladders/site { survey }
+import ./order { Job, Order }
+import ./outlook { Outlook }
+import ./scout { open_sites, suggest }
+import ./season { Season }
+
+// Each hour that the keeper is free, this mends what's flagged, salvages what's unused or lays
+// what's suggested.
+pub fn play_steadily(edit season: Season) {
+  is_free = season.icefall.tick % ticks_per_hour == 0 and season.keeper.orders.is_empty()
+  if is_free and next_order(season.icefall) is some(order) { season.give(order) }
+}
+
+// Keeps up a route as the steady player does, but neglects it for two days. Every few hours, it
+// cancels an order or gives one at random, which may be useless, harmful or impossible.
+pub fn play_erratically(edit season: Season, edit rng: Rng) {
+  if day_of(season.icefall.tick) is not 7..=8 { play_steadily(edit season) }
+  match rng.below(16 * ticks_per_hour) {
+    0 => if rng.choice(survey(season.icefall.glacier, season.icefall.tick)) is some(site) {
+      season.give(Order {
+        gap: site.gap,
+        job: if rng.chance(0.7) { :lay } else { any_job(edit rng) },
+      })
+    }
+    1 | 2 => if rng.choice(season.icefall.bridges.keys()) is some(gap) {
+      season.give(Order { gap, job: any_job(edit rng) })
+    }
+    3 | 4 => if rng.choice(season.keeper.orders) is some(order) { cancel(edit season, order) }
+    else => return
+  }
+}
+
+fn cancel(edit season: Season, order: Order) {
+  others = season.keeper.orders.filter(other => other != order)
+  season.cancel(order.gap)
+  expect season.keeper.orders == others
+}
+
+fn any_job(edit rng: Rng) -> Job { Job.all[rng.below(Job.all.size)] }
+
+fn next_order(icefall: Icefall) -> Order? {
+  way = suggest(icefall, open_sites(icefall))
+  for gap, bridge in icefall.bridges {
+    if not way.has(gap) { return Order { gap, job: :salvage } }
+    if Outlook.of(bridge, icefall).countdown() is none { continue }
+    job = [Job.reseat, Job.lash].first_where(job => would_last(Order { gap, job }, icefall))
+    return Order { gap, job: job else :salvage }
+  }
+
+  Order { gap: try way.first_where(gap => not icefall.bridges.has(gap)), job: :lay }
+}
+
+fn would_last(order: Order, icefall: Icefall) -> Bool {
+  (order.ladders_needed(icefall) <= icefall.carried + icefall.stored
+      and Outlook.after(order, icefall)?.countdown() is none) catch _ {
+    false
+  }
+}

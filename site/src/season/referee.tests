@@ -1,0 +1,169 @@
+// Plays whole seasons on generated glaciers, and holds every tick to the rules in README.md.
+import random
+import ../ice/calendar { ticks_per_hour }
+import ../ice/flow
+import ../ladders/icefall { Icefall }
+import ../ladders/sag { Pack }
+import ../porters/chart { Chart }
+import ../porters/route { Spot }
+import ../porters/walker { Walker }
+import ./order { Order }
+import ./players { play_erratically }
+import ./season { Mishap, Season }
+
+// The game measures each leg of a route in whole centimeters, so it can't tell apart two routes
+// that are within this many meters.
+const rounding = 0.1
+
+// What has to come up for the checks to have been put to use.
+type Incident =
+  | order_dropped
+  | ladder_lost
+  | keeper_held_up
+  | walked_on_shelf
+  | stranded
+  | too_heavy
+  | crossed_from_head
+
+// `charts` has one for each pack, from the last time that the porters had to choose.
+pub type Referee { charts: List<Chart>, incidents: Set<Incident> = Set() }
+
+pub fn Referee.new(season: Season) -> Referee { Referee { charts: charts_of(season.icefall) } }
+
+fn charts_of(icefall: Icefall) -> List<Chart> { Pack.all.map(pack => Chart(icefall, pack)) }
+
+// Runs one tick of the season, and checks it.
+pub fn Referee.advance(edit self, edit season: Season) {
+  before = copy season.icefall
+  walkers_before = copy season.caravan.walkers
+  first_order = copy season.keeper.orders.first()
+  mishaps = season.advance()
+  check_ladders(before, season.icefall, first_order)
+  check_head_count(season)
+  for walker in season.caravan.walkers { check_footing(walker, season.icefall) }
+  @check_choices(before, walkers_before, season)
+  @note_incidents(season, mishaps)
+}
+
+fn Referee.note_incidents(edit self, season: Season, mishaps: [Mishap]) {
+  walkers = season.caravan.walkers
+  for incident in Incident.all {
+    has_happened = match incident {
+      :order_dropped => mishaps.any(mishap => mishap is :gave_up(_))
+      :ladder_lost => mishaps.any(mishap => mishap is :lost(_))
+      :keeper_held_up => season.keeper.activity == :waiting_for_porter
+      :walked_on_shelf => walkers.any(walker => walker.ground == :shelf)
+      :stranded => walkers.any(walker => walker.plan == :wait and walker.ground is :block(_))
+      :too_heavy => walkers.any(
+        walker => walker.plan == :wait
+          and walkers.any(other => other.ground == walker.ground and other.plan != :wait)
+      )
+      :crossed_from_head =>
+        season.icefall.bridges.any((_, it) => it.crossing?.is_from_foot == false)
+    }
+
+    if has_happened { @incidents.add(incident) }
+  }
+}
+
+// A ladder is only moved as the keeper's first order says, and never from under a porter. Otherwise
+// it lies there until it has been loose for 16 hours.
+fn check_ladders(before: Icefall, after: Icefall, order: Order?) {
+  var fallen = 0
+  for gap, bridge in before.bridges {
+    now = after.bridges.get(gap)
+    if bridge.crossing is some(crossing) and after.tick < crossing.ends {
+      expect now == bridge
+    } else if bridge.loose_since == after.tick - 16 * ticks_per_hour {
+      fallen += bridge.ladders()
+      expect now is none
+    } else if now is none {
+      expect order == Order { gap, job: :salvage }
+    } else if now?.seat.rig != bridge.seat.rig {
+      expect order == Order { gap, job: :lash } and now?.seat.rig == :lashed
+    } else if now?.seat != bridge.seat {
+      expect order?.gap == gap and order?.job is some(:reseat | :lash)
+    }
+  }
+
+  expect after.lost == before.lost + fallen
+  for gap, _ in after.bridges {
+    expect before.bridges.has(gap) or order == Order { gap, job: :lay }
+  }
+}
+
+// Porters choose whenever a ladder is moved or stretched, every quarter of an hour, and as they
+// reach new ground. In between, they keep to their choice.
+fn Referee.check_choices(edit self, before: Icefall, walkers_before: [Walker], season: Season) {
+  icefall = season.icefall
+  must_choose = icefall.tick % (ticks_per_hour / 4) == 0 or have_ladders_changed(before, icefall)
+  if must_choose { @charts = charts_of(icefall) }
+  for walker in season.caravan.walkers {
+    earlier =
+      walkers_before.first_where(it => it.porter == walker.porter and it.ground == walker.ground)
+    if must_choose or earlier is none {
+      check_choice(walker, @charts[Int(walker.porter.pack)], icefall)
+    } else {
+      expect earlier?.plan == walker.plan
+    }
+  }
+}
+
+fn have_ladders_changed(before: Icefall, after: Icefall) -> Bool {
+  before.bridges.size != after.bridges.size
+    or before.bridges.any(
+      (gap, bridge) => after.bridges.get(gap)?.seat != bridge.seat
+        or after.bridges.get(gap)?.slack != bridge.slack
+    )
+}
+
+// A porter takes the shortest way that will hold them, or else waits.
+fn check_choice(walker: Walker, ways: Chart, icefall: Icefall) {
+  here = Spot { ground: walker.ground, point: walker.position(icefall) }
+  match walker.plan {
+    :wait => expect ways.shortest_from(here) is none
+    :deliver => expect walker.ground == :shelf
+    :cross(link) => expect ways.shortest_by(here, link) is some(chosen)
+      and ways.shortest_from(here) is some(shortest)
+      and chosen <= shortest + rounding
+  }
+}
+
+fn check_head_count(season: Season) {
+  caravan = season.caravan
+  on_ladders = season.icefall.bridges.count((_, bridge) => bridge.is_occupied())
+  expect caravan.arrivals
+    == caravan.walkers.size + on_ladders + caravan.finished + caravan.turned_back
+}
+
+// Nobody stands over a crevasse.
+fn check_footing(walker: Walker, icefall: Icefall) {
+  at = walker.position(icefall)
+  match walker.ground {
+    :block(block) => expect icefall.glacier.shape(block).depth_of(walker.local) > -0.01
+    :moraine => expect 0.0 < at.x < 60.0 and 50.0 <= at.y <= 63.0
+    :shelf => expect 0.0 < at.x < 60.0 and 0.0 < at.y <= 8.0
+  }
+}
+
+fn erratic_season(seed: Int) -> ignorable Set<Incident> {
+  var season = Season(flow.generate(seed)), rng = random.new(seed)
+  var referee = Referee(season)
+  while not season.is_over() {
+    play_erratically(edit season, edit rng)
+    referee.advance(edit season)
+  }
+
+  referee.incidents
+}
+
+// A season takes some seconds, so the seeds are listed and not generated.
+test "the rules hold all season, whatever the player orders or cancels" {
+  set_time_limit(5m)
+  erratic_season(each(1..=7))
+}
+
+test "the rules hold in a season that has every kind of incident" {
+  set_time_limit(5m)
+  expect erratic_season(8) == Set.of(Incident.all)
+}
