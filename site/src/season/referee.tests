@@ -9,6 +9,7 @@ import ../porters/route { Spot }
 import ../porters/walker { Walker }
 import ./order { Order }
 import ./players { play_erratically }
+import ./roster { Roster, check_stride }
 import ./season { Mishap, Season }
 
 // The game measures each leg of a route in whole centimeters, so it can't tell apart two routes
@@ -26,7 +27,11 @@ type Incident =
   | crossed_from_head
 
 // `charts` has one for each pack, from the last time that the porters had to choose.
-pub type Referee { charts: List<Chart>, incidents: Set<Incident> = Set() }
+pub type Referee {
+  charts: List<Chart>,
+  roster: Roster = Roster(),
+  incidents: Set<Incident> = Set(),
+}
 
 pub fn Referee.new(season: Season) -> Referee { Referee { charts: charts_of(season.icefall) } }
 
@@ -39,7 +44,7 @@ pub fn Referee.advance(edit self, edit season: Season) {
   first_order = copy season.keeper.orders.first()
   mishaps = season.advance()
   check_ladders(before, season.icefall, first_order)
-  check_head_count(season)
+  @roster.check(season)
   for walker in season.caravan.walkers { check_footing(walker, season.icefall) }
   @check_choices(before, walkers_before, season)
   @note_incidents(season, mishaps)
@@ -106,6 +111,8 @@ fn Referee.check_choices(edit self, before: Icefall, walkers_before: [Walker], s
     } else {
       expect earlier?.plan == walker.plan
     }
+
+    if earlier is some(was) { check_stride(was, walker, season) }
   }
 }
 
@@ -127,13 +134,6 @@ fn check_choice(walker: Walker, ways: Chart, icefall: Icefall) {
       and ways.shortest_from(here) is some(shortest)
       and chosen <= shortest + rounding
   }
-}
-
-fn check_head_count(season: Season) {
-  caravan = season.caravan
-  on_ladders = season.icefall.bridges.count((_, bridge) => bridge.is_occupied())
-  expect caravan.arrivals
-    == caravan.walkers.size + on_ladders + caravan.finished + caravan.turned_back
 }
 
 // Nobody stands over a crevasse.
