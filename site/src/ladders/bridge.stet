@@ -20,19 +20,13 @@ pub fn Bridge.is_occupied(self) -> Bool { @crossing is not none }
 pub fn Bridge.falls_at(self) -> Int? { (try @loose_since) + hours_to_fall * ticks_per_hour }
 pub fn Bridge.has_fallen_by(self, tick: Int) -> Bool { @falls_at() is some(fall) and fall <= tick }
 
-// Whether it rests on ice at both ends, and can bear a porter with this pack.
+// Whether it rests on ice at both ends, and can bear a porter with this pack. One that has come
+// loose has tipped into the crevasse, so it doesn't hold even if that closes again.
 pub fn Bridge.holds(self, pack: Pack, glacier: Glacier, tick: Int) -> Bool {
-  claim if result {
-    glacier.outline(@seat.gap.first, tick).contains(@seat.ends(glacier, tick).foot)
-  }
-
-  claim if result {
-    glacier.outline(@seat.gap.second, tick).contains(@seat.ends(glacier, tick).head)
-  }
-
-  claim if result {
-    @seat.span(glacier, tick) is some(span) and @slack + sag.sag(span, pack) <= 300
-  }
+  claim result
+    == (@loose_since is none
+      and @seat.rests(glacier, tick)
+      and @slack + sag.sag(@seat.span(glacier, tick) else 0, pack) <= 300)
 
   @loose_since is none
     and @seat.span(glacier, tick) is some(span)

@@ -31,6 +31,11 @@ pub type Icefall {
   // Nobody is ever on a ladder that has slipped, or that can't bear them.
   claim every _, bridge in @bridges { bridge.is_safe_from(@glacier, @tick) }
   claim every gap, bridge in @bridges { bridge.seat.gap == gap }
+  // An occupied ladder can't be lifted, and only the passing of time loses one.
+  claim every method except [creep, age_bridges, lose_fallen] {
+    @spares_porters_of(old self) and @lost == old @lost and @tick == old @tick
+  }
+  claim every method { identical(@glacier, old @glacier) }
 
 pub fn Icefall.new(glacier: Glacier) -> Icefall { Icefall { glacier } }
 
@@ -49,10 +54,26 @@ pub spec fn Icefall.spares_porters_of(self, before: Icefall) -> Bool {
   }
 }
 
+// The store, and the bridges at all other gaps, are exactly as they were.
+pub spec fn Icefall.differs_only_at(self, gap: Gap, before: Icefall) -> Bool {
+  @stored == before.stored and every other: Gap {
+    other == gap or identical(@bridges.get(other), before.bridges.get(other))
+  }
+}
+
+// The gap has a bridge that's centered on it, taut and free.
+pub spec fn Icefall.is_newly_laid(self, gap: Gap, rig: Rig) -> Bool {
+  Seat.fit(@glacier, gap, rig, @tick) is some(seat)
+    and seat.rig == rig
+    and @bridges.get(gap) is some(bridge)
+    and identical(bridge, Bridge { seat })
+}
+
 // Takes ladders from the store or leaves them there, to carry as near to `wanted` as it can.
 pub fn Icefall.visit_store(edit self, wanted: Int) {
   require 0 <= wanted <= most_carried
-  claim identical(@bridges, old @bridges) and @lost == old @lost
+  claim identical(@bridges, old @bridges)
+  claim @carried == min(wanted, old @carried + old @stored)
 
   spare = @carried + @stored
   @carried = min(wanted, spare)
@@ -60,8 +81,12 @@ pub fn Icefall.visit_store(edit self, wanted: Int) {
 }
 
 pub fn Icefall.lay(edit self, gap: Gap, rig: Rig) {
-  claim @spares_porters_of(old self) and @lost == old @lost
-  claim if fails { identical(self, old self) } else { @bridges.get(gap)?.seat.rig == rig }
+  claim @differs_only_at(gap, old self)
+  claim if fails { identical(self, old self) } else { @is_newly_laid(gap, rig) }
+  claim succeeds
+    == (not (old @bridges).has(gap)
+      and old @carried >= rig.ladders
+      and Seat.fit(@glacier, gap, rig, @tick) is not none)
 
   if @bridges.has(gap) { fail Refusal.already_bridged }
   if @carried < rig.ladders { fail Refusal.none_in_hand }
@@ -72,8 +97,13 @@ pub fn Icefall.lay(edit self, gap: Gap, rig: Rig) {
 
 // Lifts a bridge and centers it again as `rig`, which may lash a second ladder to it.
 pub fn Icefall.reseat(edit self, gap: Gap, rig: Rig) {
-  claim @spares_porters_of(old self) and @lost == old @lost
-  claim if fails { identical(self, old self) } else { @bridges.get(gap)?.seat.rig == rig }
+  claim @differs_only_at(gap, old self)
+  claim if fails { identical(self, old self) } else { @is_newly_laid(gap, rig) }
+  claim succeeds
+    == ((old @bridges).get(gap) is some(bridge)
+      and not bridge.is_occupied()
+      and 0 <= old @carried + bridge.ladders() - rig.ladders <= most_carried
+      and Seat.fit(@glacier, gap, rig, @tick) is not none)
 
   carried = @carried + @ladders_to_lift(gap) - rig.ladders
   if carried < 0 { fail Refusal.none_in_hand }
@@ -84,7 +114,7 @@ pub fn Icefall.reseat(edit self, gap: Gap, rig: Rig) {
 }
 
 pub fn Icefall.salvage(edit self, gap: Gap) {
-  claim @spares_porters_of(old self) and @lost == old @lost
+  claim @differs_only_at(gap, old self)
   claim if fails { identical(self, old self) } else { not @bridges.has(gap) }
   claim succeeds
     == ((old @bridges).get(gap) is some(bridge)
@@ -118,13 +148,18 @@ pub fn Icefall.would_hold(self, bridge: Bridge, pack: Pack) -> Bool {
 
 // Puts a porter on the end of a bridge that's nearer to `from`. Returns false if they have to wait.
 pub fn Icefall.board(edit self, gap: Gap, porter: Porter, from: Point) -> Bool {
-  claim @spares_porters_of(old self) and @lost == old @lost
+  claim @differs_only_at(gap, old self) and @carried == old @carried
   claim result
     == ((old @bridges).get(gap) is some(bridge)
       and not bridge.is_occupied()
       and (old self).would_hold(bridge, porter.pack))
   claim if result {
-    @bridges.get(gap)?.crossing?.porter == porter
+    @bridges.get(gap) is some(bridge)
+      and bridge.crossing is some(crossing)
+      and identical(bridge, Bridge { ..(old @bridges)[gap], crossing })
+      and crossing.porter == porter
+      and crossing.starts == @tick
+      and crossing.ends == @tick + bridge.seat.rig.ticks_to_cross
   } else {
     identical(self, old self)
   }

@@ -1,5 +1,5 @@
 import ../ice/calendar { ticks_per_hour }
-import ../ice/fixtures { one_crevasse }
+import ../ice/fixtures { one_crevasse, slab }
 
 const gap = Gap { first: 0, second: 1 }
 const below = Point(30.0, 40.0)
@@ -80,4 +80,17 @@ test "a porter starts from the nearer end" {
   from = each(below, Point(30.0, 20.0))
   expect icefall.board(gap, light, from)
   expect icefall.bridges[gap].crossing?.is_from_foot == (from == below)
+}
+
+test "a ladder that has slipped stays loose if the crevasse closes again, until it's reseated" {
+  // The crevasse is 2 meters wide, but opens to 3.5 in the first hour and closes in the second.
+  var lower = slab(30.0, 53.0)
+  lower.track[1].center.y += 1.5
+  var icefall = Icefall(Glacier([lower, slab(5.0, 28.0)]))
+  icefall.lay(gap, :single)
+  pass(edit icefall, 2 * ticks_per_hour)
+  expect icefall.bridges[gap].seat.span(icefall.glacier, icefall.tick) == 200
+  expect not icefall.board(gap, light, below)
+  icefall.reseat(gap, :single)
+  expect icefall.board(gap, light, below)
 }

@@ -39,8 +39,17 @@ pub fn Seat.ends(self, glacier: Glacier, tick: Int) -> Ends {
   Ends { foot, head: foot + (aim - foot).unit() * @rig.length }
 }
 
-// Returns none unless the ladder rests on ice at both ends.
+// Each end is on its block, and the ladder isn't being buried.
+pub spec fn Seat.rests(self, glacier: Glacier, tick: Int) -> Bool {
+  ends = @ends(glacier, tick)
+  glacier.outline(@gap.first, tick).contains(ends.foot)
+    and glacier.outline(@gap.second, tick).contains(ends.head)
+    and not ends.is_in_rubble()
+}
+
 pub fn Seat.span(self, glacier: Glacier, tick: Int) -> Span? {
+  claim (result is not none) == @rests(glacier, tick)
+
   ends = @ends(glacier, tick)
   (first, second) = (glacier.outline(@gap.first, tick), glacier.outline(@gap.second, tick))
   is_resting = first.contains(ends.foot) and second.contains(ends.head)

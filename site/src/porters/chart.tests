@@ -26,6 +26,7 @@ pub fn Chart.new(icefall: Icefall, pack: Pack) -> Chart {
       rest = try chart.shortest_from(link.to)
       some(Passage { link, to_camp: link.from.point.distance_to(link.to.point) + rest })
     })
+
     nearest = candidates.min_by(it => it.to_camp) else return chart
     uncharted.retain(link => link != nearest.link)
     chart.passages.push(nearest)
@@ -67,7 +68,10 @@ fn ramps(icefall: Icefall) -> List<Link> {
       [one, other] = lips(corners, Point(-100.0, y), Point(200.0, y)) else continue
       if one.distance_to(other) < 1.0 { continue }
       point = (one + other) / 2.0
-      links += both_ways(Link { from: Spot { ground: bank, point }, to: Spot { ground: :block(block), point } })
+      links += both_ways(Link {
+        from: Spot { ground: bank, point },
+        to: Spot { ground: :block(block), point },
+      })
     }
   }
 
@@ -134,7 +138,8 @@ fn lips(corners: [Point], start: Point, end: Point) -> List<Point> {
   found
 }
 
-// This is positive on one side of the line through `a` and `b`, and grows with the distance from it.
+// This is positive on one side of the line through `a` and `b`, and grows with the distance from
+// it.
 fn side(a: Point, b: Point, point: Point) -> F64 {
   (b.x - a.x) * (point.y - a.y) - (b.y - a.y) * (point.x - a.x)
 }
