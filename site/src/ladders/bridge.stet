@@ -20,6 +20,11 @@ pub fn Bridge.is_occupied(self) -> Bool { @crossing is not none }
 pub fn Bridge.falls_at(self) -> Int? { (try @loose_since) + hours_to_fall * ticks_per_hour }
 pub fn Bridge.has_fallen_by(self, tick: Int) -> Bool { @falls_at() is some(fall) and fall <= tick }
 
+// How many of these bridges the porter is on.
+pub spec fn times_on(bridges: [Bridge], porter: Porter) -> Int {
+  bridges.count(bridge => bridge.crossing?.porter == porter)
+}
+
 // Whether it rests on ice at both ends, and can bear a porter with this pack. One that has come
 // loose has tipped into the crevasse, so it doesn't hold even if that closes again.
 pub fn Bridge.holds(self, pack: Pack, glacier: Glacier, tick: Int) -> Bool {
@@ -35,6 +40,8 @@ pub fn Bridge.holds(self, pack: Pack, glacier: Glacier, tick: Int) -> Bool {
 
 // Whoever is on it will be held up at every tick until they step off.
 pub spec fn Bridge.is_safe_from(self, glacier: Glacier, now: Int) -> Bool {
+  opaque
+
   crossing = @crossing else return true
   now < crossing.ends
     and every tick in now..crossing.ends { @holds(crossing.porter.pack, glacier, tick) }
@@ -43,7 +50,15 @@ pub spec fn Bridge.is_safe_from(self, glacier: Glacier, now: Int) -> Bool {
 // The bridge as it is at `tick`, given how it was a tick before.
 pub fn Bridge.aged(self, glacier: Glacier, tick: Int) -> Bridge {
   claim identical(result.seat, @seat)
-  claim if @loose_since is none { not result.has_fallen_by(tick) }
+
+  // It comes loose just when it stops resting on the ice, and then stays loose.
+  claim result.loose_since
+    == if @loose_since is none and not @seat.rests(glacier, tick) {
+      some(tick)
+    } else {
+      @loose_since
+    }
+
   claim if @is_safe_from(glacier, tick - 1) { result.is_safe_from(glacier, tick) }
   claim result.crossing
     == if @crossing is some(crossing) and tick < crossing.ends { @crossing } else { none }

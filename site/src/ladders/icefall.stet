@@ -1,6 +1,7 @@
 // The ice and every ladder, at one tick. Only this file can move a ladder or put a porter on one.
+import ../ice/calendar { ticks_per_hour }
 import ../ice/glacier { Glacier }
-import ./bridge { Bridge, Crossing, Porter }
+import ./bridge { Bridge, Crossing, Porter, times_on }
 import ./sag { Pack }
 import ./seat { Ends, Seat }
 import ./site { Gap, Rig }
@@ -27,12 +28,16 @@ pub type Icefall {
 }
   // Every ladder is placed, carried, stored or lost, and the total never changes.
   claim ladders_in(@bridges.values()) + @carried + @stored + @lost == ladder_count
-  claim 0 <= @carried <= most_carried and @stored >= 0 and @lost >= 0
+  claim 0 <= @carried <= most_carried and @stored >= 0 and @lost >= 0 and @tick >= 0
   // Nobody is ever on a ladder that has slipped, or that can't bear them.
   claim every _, bridge in @bridges { bridge.is_safe_from(@glacier, @tick) }
   claim every gap, bridge in @bridges { bridge.seat.gap == gap }
+  // No ladder hangs loose for as long as 16 hours.
+  claim every _, bridge in @bridges {
+    if bridge.loose_since is some(since) { since <= @tick < since + 16 * ticks_per_hour }
+  }
   // An occupied ladder can't be lifted, and only the passing of time loses one.
-  claim every method except [creep, age_bridges, lose_fallen] {
+  claim every method except [creep] {
     @spares_porters_of(old self) and @lost == old @lost and @tick == old @tick
   }
   claim every method { identical(@glacier, old @glacier) }
@@ -181,7 +186,16 @@ pub fn Icefall.board(edit self, gap: Gap, porter: Porter, from: Point) -> Bool {
 // Moves the ice on by a tick, in which ladders may come loose, and loose ones fall. Returns the
 // bridges whose crossings have now ended, as they were with their porters on them.
 pub fn Icefall.creep(edit self) -> ignorable List<Bridge> {
-  claim @carried == old @carried and @stored == old @stored
+  claim @tick == old @tick + 1 and @carried == old @carried and @stored == old @stored
+
+  // A ladder is lost just when it has been loose for 16 hours, and the others only age.
+  claim every gap, bridge in old @bridges {
+    @bridges.has(gap) == (bridge.loose_since != @tick - 16 * ticks_per_hour)
+  }
+
+  claim every gap, bridge in @bridges {
+    (old @bridges).get(gap) is some(before) and identical(bridge, before.aged(@glacier, @tick))
+  }
 
   // A ladder is never lost without first hanging loose, so it never falls from under anyone.
   claim every gap, bridge in old @bridges {
@@ -194,29 +208,75 @@ pub fn Icefall.creep(edit self) -> ignorable List<Bridge> {
     }
   }
 
-  crossed = @bridges.values().filter(bridge => bridge.crossing?.ends == @tick + 1)
-  @age_bridges()
-  @lose_fallen()
+  claim identical(result, (old @bridges).values().filter(bridge => bridge.crossing?.ends == @tick))
+
+  // Whoever was on a ladder is either still on it or handed back, and never both.
+  claim every porter: Porter {
+    times_on((old @bridges).values(), porter)
+      == times_on(@bridges.values(), porter) + times_on(result, porter)
+  }
+
+  (tick, placed) = (@tick + 1, @placed())
+  crossed = @bridges.values().filter(bridge => bridge.crossing?.ends == tick)
+  prove every porter: Porter {
+    times_on(@bridges.values(), porter)
+      == times_on(crossed, porter) + times_still_on(@bridges.values(), porter, tick)
+  }
+
+  @tick = tick
+  age(edit @bridges, @glacier, tick)
+  drop_fallen(edit @bridges, tick)
+  @lost += placed - ladders_in(@bridges.values())
   crossed
 }
 
-fn Icefall.age_bridges(edit self) {
-  claim identical(self, Icefall { ..old self, tick: @tick, bridges: @bridges })
-    and @tick == old @tick + 1
-  claim every gap, bridge in old @bridges {
-    @bridges.get(gap) is some(now) and identical(now, bridge.aged(@glacier, @tick))
-  }
-
-  @tick += 1
-
-  // This is what `aged` asks for. Without the step, the proof needs the longer search.
-  prove every _, bridge in @bridges { bridge.is_safe_from(@glacier, @tick - 1) }
-  for _, edit bridge in @bridges { bridge = bridge.aged(@glacier, @tick) }
+spec fn times_still_on(bridges: [Bridge], porter: Porter, tick: Int) -> Int {
+  bridges.count(bridge => bridge.crossing is some(it) and it.porter == porter and tick < it.ends)
 }
 
-fn Icefall.lose_fallen(edit self) {
-  tick = @tick
-  placed = @placed()
-  @bridges.retain((_, bridge) => not bridge.has_fallen_by(tick))
-  @lost += placed - ladders_in(@bridges.values())
+fn age(edit bridges: Map<Gap, Bridge>, glacier: Glacier, tick: Int) {
+  proved require tick > 0
+  proved require every _, bridge in bridges { bridge.is_safe_from(glacier, tick - 1) }
+  claim every _, bridge in bridges { bridge.is_safe_from(glacier, tick) }
+  claim every gap, _ in old bridges { bridges.has(gap) }
+  claim every gap, bridge in bridges {
+    (old bridges).get(gap) is some(before)
+      and identical(bridge, before.aged(glacier, tick))
+      and (bridge.loose_since == before.loose_since
+        or (before.loose_since is none and bridge.loose_since == tick))
+  }
+
+  claim ladders_in(bridges.values()) == ladders_in((old bridges).values())
+  claim every porter: Porter {
+    times_on(bridges.values(), porter) == times_still_on((old bridges).values(), porter, tick)
+  }
+
+  spec before = bridges.values()
+  for _, edit bridge in bridges { bridge = bridge.aged(glacier, tick) }
+  prove bridges.size == before.size and every i in 0..before.size {
+    bridges.values()[i].crossing
+      == if before[i].crossing is some(it) and tick < it.ends { before[i].crossing } else { none }
+  }
+}
+
+fn drop_fallen(edit bridges: Map<Gap, Bridge>, tick: Int) {
+  proved require every _, bridge in bridges {
+    bridge.loose_since is none or not bridge.is_occupied()
+  }
+
+  claim every gap, bridge in old bridges {
+    bridges.has(gap) != (bridge.loose_since is some(since) and since + 16 * ticks_per_hour <= tick)
+  }
+
+  claim every gap, bridge in bridges {
+    (old bridges).get(gap) is some(before) and identical(before, bridge)
+  }
+
+  claim every porter: Porter {
+    times_on(bridges.values(), porter) == times_on((old bridges).values(), porter)
+  }
+
+  claim ladders_in(bridges.values()) <= ladders_in((old bridges).values())
+
+  bridges.retain((_, bridge) => not bridge.has_fallen_by(tick))
 }
