@@ -40,6 +40,8 @@ pub type Icefall {
   claim every method except [creep] {
     @spares_porters_of(old self) and @lost == old @lost and @tick == old @tick
   }
+  // Moving ladders puts no porter on one, and takes none off.
+  claim every method except [creep, board] { @has_porters_of(old self) }
   claim every method { identical(@glacier, old @glacier) }
 
 pub fn Icefall.new(glacier: Glacier) -> Icefall { Icefall { glacier } }
@@ -57,6 +59,25 @@ pub spec fn Icefall.spares_porters_of(self, before: Icefall) -> Bool {
   every gap, bridge in before.bridges {
     if bridge.is_occupied() { @bridges.get(gap) is some(now) and identical(now, bridge) }
   }
+}
+
+// Each porter who had more than a tick to go is still on the same ladder, which hasn't been moved.
+pub spec fn Icefall.keeps_crossings_of(self, before: Icefall) -> Bool {
+  every gap, bridge in before.bridges {
+    if bridge.crossing is some(crossing) and before.tick + 1 < crossing.ends {
+      @bridges.get(gap) is some(now)
+        and identical(now.seat, bridge.seat)
+        and now.crossing == crossing
+    }
+  }
+}
+
+pub spec fn Icefall.has_porters_of(self, before: Icefall) -> Bool {
+  every porter: Porter { @times_aboard(porter) == before.times_aboard(porter) }
+}
+
+pub spec fn Icefall.times_aboard(self, porter: Porter) -> Int {
+  times_on(@bridges.values(), porter)
 }
 
 // The store, and the bridges at all other gaps, are exactly as they were.
@@ -169,6 +190,11 @@ pub fn Icefall.board(edit self, gap: Gap, porter: Porter, from: Point) -> Bool {
     identical(self, old self)
   }
 
+  claim every other: Porter {
+    @times_aboard(other)
+      == (old self).times_aboard(other) + (if result and other == porter { 1 } else { 0 })
+  }
+
   bridge = @bridges.get(gap) else return false
   if bridge.is_occupied() or not @would_hold(bridge, porter.pack) { return false }
   Ends { foot, head } = bridge.seat.ends(@glacier, @tick)
@@ -202,18 +228,12 @@ pub fn Icefall.creep(edit self) -> ignorable List<Bridge> {
     if bridge.loose_since is none { @bridges.has(gap) }
   }
 
-  claim every gap, bridge in old @bridges {
-    if bridge.crossing is some(crossing) and @tick < crossing.ends {
-      @bridges.get(gap)?.crossing == crossing
-    }
-  }
-
+  claim @keeps_crossings_of(old self)
   claim identical(result, (old @bridges).values().filter(bridge => bridge.crossing?.ends == @tick))
 
   // Whoever was on a ladder is either still on it or handed back, and never both.
   claim every porter: Porter {
-    times_on((old @bridges).values(), porter)
-      == times_on(@bridges.values(), porter) + times_on(result, porter)
+    (old self).times_aboard(porter) == @times_aboard(porter) + times_on(result, porter)
   }
 
   (tick, placed) = (@tick + 1, @placed())
@@ -242,6 +262,7 @@ fn age(edit bridges: Map<Gap, Bridge>, glacier: Glacier, tick: Int) {
   claim every gap, bridge in bridges {
     (old bridges).get(gap) is some(before)
       and identical(bridge, before.aged(glacier, tick))
+      and identical(bridge.seat, before.seat)
       and (bridge.loose_since == before.loose_since
         or (before.loose_since is none and bridge.loose_since == tick))
   }

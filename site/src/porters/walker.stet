@@ -1,5 +1,5 @@
 // A porter who is on foot, and not on a ladder.
-import ../ice/point { Point }
+import ../ice/point { Point, Pose }
 import ../ice/valley
 import ../ladders/bridge { Porter }
 import ../ladders/icefall { Icefall }
@@ -24,6 +24,10 @@ pub fn Walker.position(self, icefall: Icefall) -> Point {
   @ground.pose(icefall.glacier, icefall.tick).to_map(@local)
 }
 
+pub spec fn Walker.is_at_high_camp(self) -> Bool {
+  @ground == :shelf and @local == Pose {}.to_local(valley.high_camp)
+}
+
 // Heads for the first link of the shortest route, or waits if there's no route.
 pub fn Walker.choose_way(edit self, open_links: [Link], icefall: Icefall) {
   spec here = (old self).position(icefall)
@@ -32,6 +36,9 @@ pub fn Walker.choose_way(edit self, open_links: [Link], icefall: Icefall) {
     some(route) if route.steps.is_empty() => @plan is :deliver
     some(route) => @plan is :cross(link) and identical(link, open_links[route.steps[0]])
   }
+
+  claim @porter == old @porter
+  claim if @plan is :deliver { @ground == :shelf }
 
   point = @position(icefall)
 

@@ -45,6 +45,8 @@ pub fn Keeper.cancel(edit self, gap: Gap) {
 
 // Returns the reason, if the keeper has had to give up on an order.
 pub fn Keeper.advance(edit self, edit icefall: Icefall) -> Refusal? {
+  claim icefall.has_porters_of(old icefall) and icefall.spares_porters_of(old icefall)
+
   @ride_ice(icefall)
   order = copy @orders.first() else {
     @stand_aside(icefall)

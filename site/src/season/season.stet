@@ -1,6 +1,7 @@
 // One whole game: the ice and its ladders, the porters and the keeper.
 import ../ice/calendar { last_tick, ticks_per_hour }
 import ../ice/glacier { Glacier }
+import ../ladders/bridge { Porter, times_on }
 import ../ladders/icefall { Icefall, Refusal }
 import ../ladders/site { Gap }
 import ../porters/caravan { Caravan }
@@ -16,6 +17,13 @@ pub type Season {
   pub readonly keeper: Keeper = Keeper(),
   pub readonly film: List<Frame>,
 }
+  // Every porter who has arrived is in just one place, with the pack that they brought: on foot, on
+  // a ladder, at the high camp or gone home. Nobody else is anywhere.
+  claim every porter: Porter {
+    @caravan.times_missing(porter) == @icefall.times_aboard(porter)
+  }
+  // Whatever the player orders, no ladder is moved or lost while a porter is on it.
+  claim every method { @icefall.keeps_crossings_of(old @icefall) }
 
 pub fn Season.new(glacier: Glacier) -> Season {
   icefall = Icefall(glacier)
@@ -40,7 +48,15 @@ pub fn Season.refusal(self, order: Order) -> Refusal? {
 pub fn Season.advance(edit self) -> ignorable List<Mishap> {
   if @is_over() { return [] }
   lost_before = @icefall.lost
-  for bridge in @icefall.creep() { @caravan.step_off(bridge, @icefall) }
+  crossed = @icefall.creep()
+  for at, bridge in crossed {
+    invariant every porter: Porter {
+      @caravan.times_missing(porter)
+        == @icefall.times_aboard(porter) + times_on(crossed[at..], porter)
+    }
+
+    @caravan.step_off(bridge, @icefall)
+  }
 
   // The keeper acts between one porter's stepping off and the next one's stepping on. Otherwise a
   // busy ladder could never be mended.
