@@ -11,6 +11,10 @@ pub data Link { from: Spot, to: Spot, ladder: Gap? = none }
 
 pub fn Link.reversed(self) -> Link { Link { from: @to, to: @from, ladder: @ladder } }
 
+pub spec fn is_among(link: Link, links: [Link]) -> Bool {
+  any listed in links { identical(listed, link) }
+}
+
 // `steps` has the positions of the links to take, in order.
 pub data Route { steps: List<Int>, length: Int }
 

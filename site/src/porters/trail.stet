@@ -8,7 +8,7 @@ import ../ladders/sag { Pack }
 import ../ladders/seat { Ends }
 import ../ladders/site { Gap }
 import ./ground { Ground }
-import ./route { Link, Spot, shortest_route }
+import ./route { Link, Spot, is_among, shortest_route }
 
 pub const trailhead = Spot { ground: :moraine, point: valley.trailhead }
 pub const high_camp = Spot { ground: :shelf, point: valley.high_camp }
@@ -16,7 +16,48 @@ pub const high_camp = Spot { ground: :shelf, point: valley.high_camp }
 // A block has to meet the moraine or the shelf along this many meters to be walked onto.
 const narrowest_ramp = 1.0
 
+// A link is open to a porter if it's a ramp or a ladder that would hold them, in either direction.
+pub spec fn is_open(link: Link, icefall: Icefall, pack: Pack) -> Bool {
+  back = Link { ..link, from: link.to, to: link.from }
+  is_ramp_onto_block(link, icefall.glacier, icefall.tick)
+    or is_ramp_onto_block(back, icefall.glacier, icefall.tick)
+    or is_ladder_from_foot(link, icefall, pack)
+    or is_ladder_from_foot(back, icefall, pack)
+}
+
+pub spec fn is_ramp_onto_block(link: Link, glacier: Glacier, tick: Int) -> Bool {
+  (:moraine | :shelf, :block(block), none) =
+    (link.from.ground, link.to.ground, link.ladder) else return false
+  edge = if link.from.ground == :moraine { valley.moraine_edge } else { valley.shelf_edge }
+  glacier.exposed(tick).has(block)
+    and ramp_at(glacier.outline(block, tick), edge) is some(point)
+    and identical(link.from.point, point)
+    and identical(link.to.point, point)
+}
+
+pub spec fn is_ladder_from_foot(link: Link, icefall: Icefall, pack: Pack) -> Bool {
+  gap = link.ladder else return false
+  bridge = icefall.bridges.get(gap) else return false
+  icefall.would_hold(bridge, pack)
+    and is_landing(link.from, gap.first, bridge.seat.ends(icefall.glacier, icefall.tick).foot)
+    and is_landing(link.to, gap.second, bridge.seat.ends(icefall.glacier, icefall.tick).head)
+}
+
+// A ladder's end is on its block, unless that part of the block is under a bank.
+pub spec fn is_landing(spot: Spot, block: Int, end: Point) -> Bool {
+  identical(spot.point, end) and match (end.y >= valley.moraine_edge, end.y <= valley.shelf_edge) {
+    (true, _) => spot.ground == :moraine
+    (false, true) => spot.ground == :shelf
+    (false, false) => spot.ground is :block(under) and under == block
+  }
+}
+
 pub fn open_links(icefall: Icefall, pack: Pack) -> List<Link> {
+  claim every link in result { is_open(link, icefall, pack) }
+  claim every link: Link {
+    if is_open(link, icefall, pack) { is_among(link, result) }
+  }
+
   // Every ladder that would hold this porter is open, and no other.
   claim every link in result {
     if link.ladder is some(gap) {
@@ -32,13 +73,38 @@ pub fn open_links(icefall: Icefall, pack: Pack) -> List<Link> {
 
   var links = ramps(icefall.glacier, icefall.tick)
   for gap, bridge in icefall.bridges {
+    invariant every link: Link {
+      if is_ramp_onto_block(link, icefall.glacier, icefall.tick) { has_both_ways(links, link) }
+    }
+
+    invariant every link: Link {
+      if is_ladder_from_foot(link, icefall, pack)
+          and link.ladder is some(done)
+          and not _rest.has(done) {
+        has_both_ways(links, link)
+      }
+    }
+
     if not icefall.would_hold(bridge, pack) { continue }
-    link = ladder_link(gap, bridge.seat.ends(icefall.glacier, icefall.tick))
-    links.push(link)
-    links.push(link.reversed())
+    add_both_ways(edit links, ladder_link(gap, bridge.seat.ends(icefall.glacier, icefall.tick)))
   }
 
   links
+}
+
+pub spec fn has_both_ways(links: [Link], link: Link) -> Bool {
+  is_among(link, links) and is_among(link.reversed(), links)
+}
+
+fn add_both_ways(edit links: List<Link>, link: Link) {
+  claim identical(links, old links + [link, link.reversed()])
+  claim has_both_ways(links, link)
+  claim every other: Link {
+    if has_both_ways(old links, other) { has_both_ways(links, other) }
+  }
+
+  links.push(link)
+  links.push(link.reversed())
 }
 
 pub fn ladder_link(gap: Gap, ends: Ends) -> Link {
@@ -52,15 +118,30 @@ fn landing(block: Int, point: Point) -> Spot {
 // A block that's partly under the moraine or the shelf is reached from it without a ladder.
 pub fn ramps(glacier: Glacier, tick: Int) -> List<Link> {
   claim every link in result { link.ladder is none }
+  claim every link in result {
+    is_ramp_onto_block(link, glacier, tick) or is_ramp_onto_block(link.reversed(), glacier, tick)
+  }
+
+  claim every link: Link {
+    if is_ramp_onto_block(link, glacier, tick) { has_both_ways(result, link) }
+  }
 
   var links = List<Link>()
-  for block in glacier.exposed(tick) {
+  blocks = glacier.exposed(tick)
+  for at, block in blocks {
+    invariant every ramp: Link {
+      if is_ramp_onto_block(ramp, glacier, tick)
+          and ramp.to.ground is :block(done)
+          and blocks[..at].has(done) {
+        has_both_ways(links, ramp)
+      }
+    }
+
     outline = glacier.outline(block, tick)
     for (bank, y) in [(Ground.moraine, valley.moraine_edge), (Ground.shelf, valley.shelf_edge)] {
       point = ramp_at(outline, y) else continue
       link = Link { from: Spot { ground: bank, point }, to: Spot { ground: :block(block), point } }
-      links.push(link)
-      links.push(link.reversed())
+      add_both_ways(edit links, link)
     }
   }
 
