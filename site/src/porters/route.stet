@@ -15,6 +15,10 @@ pub spec fn is_among(link: Link, links: [Link]) -> Bool {
   any listed in links { identical(listed, link) }
 }
 
+pub spec fn are_among(way: [Link], links: [Link]) -> Bool {
+  every link in way { is_among(link, links) }
+}
+
 // `steps` has the positions of the links to take, in order.
 pub data Route { steps: List<Int>, length: Int }
 
@@ -37,9 +41,22 @@ pub spec fn length_by(links: [Link], start: Spot, steps: [Int], goal: Spot) -> I
   Int(distance(start, link.from)) + Int(link.length()) + rest
 }
 
+// The same, for a way that's given by its links.
+pub spec fn length_along(start: Spot, way: [Link], goal: Spot) -> Int? {
+  if way.is_empty() {
+    return if start.ground == goal.ground { Int(distance(start, goal)) } else { none }
+  }
+
+  if way[0].from.ground != start.ground { return none }
+  rest = try length_along(way[0].to, way[1..], goal)
+  Int(distance(start, way[0].from)) + Int(way[0].length()) + rest
+}
+
 pub fn shortest_route(links: [Link], start: Spot, goal: Spot) -> Route? {
   claim is_real(links, start, result, goal)
-  claim every steps: List<Int> { is_no_longer(result, length_by(links, start, steps, goal)) }
+  claim every way: List<Link> {
+    if are_among(way, links) { is_no_longer(result, length_along(start, way, goal)) }
+  }
 
   // This is Bellman and Ford's method. `onward` has the best route so far from each link's far end.
   var onward = List<Route?>.filled(links.size, none)
@@ -48,8 +65,10 @@ pub fn shortest_route(links: [Link], start: Spot, goal: Spot) -> Route? {
   }
 
   best = best_from(links, onward, start, goal)
-  prove every steps: List<Int> { is_no_longer(best, length_by(links, start, steps, goal)) } by {
-    settled_is_shortest(links, onward, start, best, steps, goal)
+  prove every way: List<Link> {
+    if are_among(way, links) { is_no_longer(best, length_along(start, way, goal)) }
+  } by {
+    settled_is_shortest(links, onward, start, best, way, goal)
   }
 
   best
@@ -138,13 +157,22 @@ proof fn settled_is_shortest(
   onward: [Route?],
   start: Spot,
   route: Route?,
-  steps: [Int],
+  way: [Link],
   goal: Spot,
 ) {
   require are_settled(links, onward, goal), is_settled(links, onward, start, route, goal)
-  claim is_no_longer(route, length_by(links, start, steps, goal))
+  require are_among(way, links)
+  claim is_no_longer(route, length_along(start, way, goal))
 
-  if steps.first() is some(step) and links.get(step) is some(link) {
-    settled_is_shortest(links, onward, link.to, onward[step], steps[1..], goal)
+  if way.first() is some(link) and links.find_where(it => identical(it, link)) is some(step) {
+    settled_is_shortest(links, onward, link.to, onward[step], way[1..], goal)
   }
+}
+
+pub proof fn lengths_agree(links: [Link], start: Spot, steps: [Int], way: [Link], goal: Spot) {
+  require way.size == steps.size
+  require every i, step in steps { 0 <= step < links.size and identical(way[i], links[step]) }
+  claim length_along(start, way, goal) == length_by(links, start, steps, goal)
+
+  if way.first() is some(link) { lengths_agree(links, link.to, steps[1..], way[1..], goal) }
 }

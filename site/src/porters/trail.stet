@@ -8,7 +8,7 @@ import ../ladders/sag { Pack }
 import ../ladders/seat { Ends }
 import ../ladders/site { Gap }
 import ./ground { Ground }
-import ./route { Link, Spot, is_among, shortest_route }
+import ./route { Link, Spot, are_among, is_among, length_along, lengths_agree, shortest_route }
 
 pub const trailhead = Spot { ground: :moraine, point: valley.trailhead }
 pub const high_camp = Spot { ground: :shelf, point: valley.high_camp }
@@ -155,8 +155,45 @@ pub fn ramp_at(block: Outline, bank_edge: F64) -> Point? {
 
 // The links of the shortest way from `start` to the high camp, in order.
 pub fn way_up(links: [Link], start: Spot) -> List<Link>? {
-  route = try shortest_route(links, start, high_camp)
-  route.steps.map(step => links[step])
+  claim if result is some(way) {
+    are_among(way, links) and length_along(start, way, high_camp) is not none
+  }
+
+  claim every other: List<Link> {
+    if are_among(other, links) { is_as_short(result, other, start) }
+  }
+
+  steps = (try shortest_route(links, start, high_camp)).steps
+  way = steps.map(step => links[step])
+  proof lengths_agree(links, start, steps, way, high_camp)
+  way
+}
+
+// If `other` leads from `start` to the high camp, then there's a way that does, and it's no longer.
+pub spec fn is_as_short(way: List<Link>?, other: [Link], start: Spot) -> Bool {
+  limit = length_along(start, other, high_camp) else return true
+  way is some(found) and length_along(start, found, high_camp) is some(length) and length <= limit
+}
+
+// The way that's found is open all along. No way over the ice is shorter, and none is found only if
+// there's none.
+pub proof fn way_is_shortest_on_the_ice(
+  icefall: Icefall,
+  pack: Pack,
+  start: Spot,
+  other: List<Link>,
+) {
+  claim if open_links(icefall, pack) returns links and way_up(links, start) returns some(way) {
+    is_open_all_along(way, icefall, pack)
+  }
+
+  claim if open_links(icefall, pack) returns links and way_up(links, start) returns way {
+    if is_open_all_along(other, icefall, pack) { is_as_short(way, other, start) }
+  }
+}
+
+pub spec fn is_open_all_along(way: [Link], icefall: Icefall, pack: Pack) -> Bool {
+  every link in way { is_open(link, icefall, pack) }
 }
 
 // The line that a porter with this pack would walk from the trailhead, if there's a way up.

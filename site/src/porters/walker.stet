@@ -4,7 +4,7 @@ import ../ice/valley
 import ../ladders/bridge { Porter }
 import ../ladders/icefall { Icefall }
 import ./ground { Ground }
-import ./route { Link, Spot, shortest_route }
+import ./route { Link, Spot }
 import ./trail
 
 // Meters a tick.
@@ -31,12 +31,13 @@ pub spec fn Walker.is_at_high_camp(self) -> Bool {
 // Heads for the first link of the shortest route, or waits if there's no route.
 pub fn Walker.choose_way(edit self, open_links: [Link], icefall: Icefall) {
   spec here = (old self).position(icefall)
-  claim match shortest_route(open_links, Spot { ground: @ground, point: here }, trail.high_camp) {
+  claim match trail.way_up(open_links, Spot { ground: @ground, point: here }) {
     none => @plan is :wait
-    some(route) if route.steps.is_empty() => @plan is :deliver
-    some(route) => @plan is :cross(link) and identical(link, open_links[route.steps[0]])
+    some(way) if way.is_empty() => @plan is :deliver
+    some(way) => @plan is :cross(link) and identical(link, way[0])
   }
 
+  claim @ground == if here.y > valley.moraine_edge + 0.5 { :moraine } else { old @ground }
   claim @porter == old @porter
   claim if @plan is :deliver { @ground == :shelf }
 
