@@ -31,6 +31,8 @@ fn Link.length(self) -> u32 { max(distance(@from, @to), 1) }
 
 // The length of the way from `start` to `goal` by these steps, or none if they don't join up.
 pub spec fn length_by(links: [Link], start: Spot, steps: [Int], goal: Spot) -> Int? {
+  claim (result else 0) >= 0
+
   if steps.is_empty() {
     return if start.ground == goal.ground { Int(distance(start, goal)) } else { none }
   }
@@ -53,6 +55,7 @@ pub spec fn length_along(start: Spot, way: [Link], goal: Spot) -> Int? {
 }
 
 pub fn shortest_route(links: [Link], start: Spot, goal: Spot) -> Route? {
+  claim terminates
   claim is_real(links, start, result, goal)
   claim every way: List<Link> {
     if are_among(way, links) { is_no_longer(result, length_along(start, way, goal)) }
@@ -61,6 +64,8 @@ pub fn shortest_route(links: [Link], start: Spot, goal: Spot) -> Route? {
   // This is Bellman and Ford's method. `onward` has the best route so far from each link's far end.
   var onward = List<Route?>.filled(links.size, none)
   loop {
+    decreases (unreached(onward), total_length(onward))
+
     if not improve(links, edit onward, goal) { break }
   }
 
@@ -79,9 +84,16 @@ fn improve(links: [Link], edit onward: List<Route?>, goal: Spot) -> Bool {
   proved require are_real(links, onward, goal)
   claim are_real(links, onward, goal)
   claim result or are_settled(links, onward, goal)
+  claim if result { is_progress(onward, old onward) }
 
   var is_improved = false
   for index, link in links {
+    invariant if is_improved {
+      is_progress(onward, old onward)
+    } else {
+      identical(onward, old onward)
+    }
+
     route = best_from(links, onward, link.to, goal) else continue
     if onward[index] is some(known) and known.length <= route.length { continue }
     onward[index] = route
@@ -123,6 +135,15 @@ pub spec fn is_real(links: [Link], start: Spot, route: Route?, goal: Spot) -> Bo
 pub spec fn is_no_longer(route: Route?, length: Int?) -> Bool {
   if length is some(limit) { route is some(found) and found.length <= limit } else { true }
 }
+
+// Each round reaches more links, or else shortens some route, so the rounds come to an end.
+spec fn is_progress(onward: [Route?], before: [Route?]) -> Bool {
+  unreached(onward) < unreached(before)
+    or (unreached(onward) == unreached(before) and 0 <= total_length(onward) < total_length(before))
+}
+
+spec fn unreached(onward: [Route?]) -> Int { onward.count(route => route is none) }
+spec fn total_length(onward: [Route?]) -> Int { onward.sum(route => max(route?.length else 0, 0)) }
 
 spec fn are_real(links: [Link], onward: [Route?], goal: Spot) -> Bool {
   onward.size == links.size
