@@ -94,3 +94,11 @@ test "a ladder that has slipped stays loose if the crevasse closes again, until 
   icefall.reseat(gap, :single)
   expect icefall.board(gap, light, below)
 }
+
+test "a lighter porter leaves less sag behind" {
+  (porter, millimeters) = each((light, 3), (heavy, 6))
+  var icefall = bridged(4.0, :lashed)
+  expect icefall.board(gap, porter, below)
+  pass(edit icefall, Rig.lashed.ticks_to_cross)
+  expect icefall.bridges[gap].slack == millimeters
+}

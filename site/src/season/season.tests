@@ -103,3 +103,67 @@ test "the film has each hour's ladders and way, and adds up each day's loads" {
   // or eight porters in, and each later day fifteen.
   expect film.loads_by_day(season.film) == [15, 30]
 }
+
+test "a frame has the store, the porters, and a way that only light porters can take" {
+  var season = Season(one_crevasse(5.5))
+  season.give(order(:lay, 0))
+  pass(edit season, 4)
+  frame = season.film[4]
+  expect (frame.stored, frame.walkers.size) == (4, 5)
+  expect frame.way.map(point => point.y) == [63.0, 50.0, 50.0, 34.25, 27.25, 8.0, 8.0, 4.2]
+}
+
+test "orders are done in the order that they were given" {
+  var season = staircase(2.0)
+  for number in [1, 2, 0] { season.give(order(:lay, number)) }
+  pass(edit season, 10)
+  expect season.icefall.bridges.keys() == [gap(1), gap(2), gap(0)]
+}
+
+test "a job starts afresh if it's replaced, but not if another is ordered or canceled" {
+  var season = staircase(2.0)
+  season.give(order(:lay, 0))
+  while season.keeper.ticks_worked() < 10 { season.advance() }
+  season.give(order(:lay, 1))
+  season.cancel(gap(1))
+  expect season.keeper.ticks_worked() == 10
+  season.give(order(:lay, 0))
+  expect season.keeper.ticks_worked() == 0
+}
+
+test "a lashed pair stays a pair when it's reseated, and a full keeper makes room for both" {
+  var season = staircase(2.0)
+  for job in [Job.lay, :lash, :reseat] {
+    season.give(order(job, 0))
+    expect pass(edit season, 5).is_empty()
+  }
+
+  expect tally(season) == (2, 1, 4)
+  for (job, number) in [(Job.lay, 1), (Job.lay, 2), (Job.salvage, 1), (Job.salvage, 0)] {
+    season.give(order(job, number))
+    expect pass(edit season, 8).is_empty()
+  }
+
+  expect tally(season) == (1, 3, 3)
+}
+
+test "the last ladder can be used" {
+  var season = staircase(2.0)
+  for number in 0..5 { season.give(order(:lay, number)) }
+  pass(edit season, 20)
+  for number in 0..2 { season.give(order(:lash, number)) }
+  expect pass(edit season, 20).is_empty() and tally(season) == (7, 0, 0)
+}
+
+test "a ladder can be reseated however many others have been promised" {
+  var season = staircase(4.0)
+  for number in 0..5 { season.give(order(:lay, number)) }
+  while season.icefall.placed() == 0 { season.advance() }
+  expect season.refusal(order(:reseat, 0)) is none
+}
+
+test "a lashed pair is lost as two ladders" {
+  var season = Season(one_crevasse(6.0, widening: 0.05))
+  season.give(order(:lay, 0))
+  expect pass(edit season, 30) == [Mishap.came_loose, Mishap.lost(2)]
+}
