@@ -47,6 +47,11 @@ pub spec fn Bridge.is_safe_from(self, glacier: Glacier, now: Int) -> Bool {
     and every tick in now..crossing.ends { @holds(crossing.porter.pack, glacier, tick) }
 }
 
+// The crossing, unless it's over by `tick`.
+pub spec fn Bridge.crossing_at(self, tick: Int) -> Crossing? {
+  if @crossing is some(crossing) and tick < crossing.ends { @crossing } else { none }
+}
+
 // The bridge as it is at `tick`, given how it was a tick before.
 pub fn Bridge.aged(self, glacier: Glacier, tick: Int) -> Bridge {
   claim identical(result.seat, @seat)
@@ -60,8 +65,7 @@ pub fn Bridge.aged(self, glacier: Glacier, tick: Int) -> Bridge {
     }
 
   claim if @is_safe_from(glacier, tick - 1) { result.is_safe_from(glacier, tick) }
-  claim result.crossing
-    == if @crossing is some(crossing) and tick < crossing.ends { @crossing } else { none }
+  claim result.crossing == @crossing_at(tick)
 
   span = @seat.span(glacier, tick)
   var next = self

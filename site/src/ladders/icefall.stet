@@ -237,12 +237,7 @@ pub fn Icefall.creep(edit self) -> ignorable List<Bridge> {
   }
 
   (tick, placed) = (@tick + 1, @placed())
-  crossed = @bridges.values().filter(bridge => bridge.crossing?.ends == tick)
-  prove every porter: Porter {
-    times_on(@bridges.values(), porter)
-      == times_on(crossed, porter) + times_still_on(@bridges.values(), porter, tick)
-  }
-
+  crossed = ending_at(@bridges.values(), tick)
   @tick = tick
   age(edit @bridges, @glacier, tick)
   drop_fallen(edit @bridges, tick)
@@ -250,8 +245,20 @@ pub fn Icefall.creep(edit self) -> ignorable List<Bridge> {
   crossed
 }
 
+fn ending_at(bridges: [Bridge], tick: Int) -> List<Bridge> {
+  proved require every bridge in bridges {
+    if bridge.crossing is some(crossing) { tick <= crossing.ends }
+  }
+
+  claim every porter: Porter {
+    times_on(bridges, porter) == times_on(result, porter) + times_still_on(bridges, porter, tick)
+  }
+
+  bridges.filter(bridge => bridge.crossing?.ends == tick)
+}
+
 spec fn times_still_on(bridges: [Bridge], porter: Porter, tick: Int) -> Int {
-  bridges.count(bridge => bridge.crossing is some(it) and it.porter == porter and tick < it.ends)
+  bridges.count(bridge => bridge.crossing_at(tick)?.porter == porter)
 }
 
 fn age(edit bridges: Map<Gap, Bridge>, glacier: Glacier, tick: Int) {
@@ -263,6 +270,7 @@ fn age(edit bridges: Map<Gap, Bridge>, glacier: Glacier, tick: Int) {
     (old bridges).get(gap) is some(before)
       and identical(bridge, before.aged(glacier, tick))
       and identical(bridge.seat, before.seat)
+      and bridge.crossing == before.crossing_at(tick)
       and (bridge.loose_since == before.loose_since
         or (before.loose_since is none and bridge.loose_since == tick))
   }
@@ -274,10 +282,8 @@ fn age(edit bridges: Map<Gap, Bridge>, glacier: Glacier, tick: Int) {
 
   spec before = bridges.values()
   for _, edit bridge in bridges { bridge = bridge.aged(glacier, tick) }
-  prove bridges.size == before.size and every i in 0..before.size {
-    bridges.values()[i].crossing
-      == if before[i].crossing is some(it) and tick < it.ends { before[i].crossing } else { none }
-  }
+  prove bridges.size == before.size
+  prove every i in 0..before.size { bridges.values()[i].crossing == before[i].crossing_at(tick) }
 }
 
 fn drop_fallen(edit bridges: Map<Gap, Bridge>, tick: Int) {
