@@ -175,21 +175,17 @@ pub spec fn is_as_short(way: List<Link>?, other: [Link], start: Spot) -> Bool {
   way is some(found) and length_along(start, found, high_camp) is some(length) and length <= limit
 }
 
-// The way that's found is open all along. No way over the ice is shorter, and none is found only if
-// there's none.
-pub proof fn way_is_shortest_on_the_ice(
-  icefall: Icefall,
-  pack: Pack,
-  start: Spot,
-  other: List<Link>,
-) {
-  claim if open_links(icefall, pack) returns links and way_up(links, start) returns some(way) {
-    is_open_all_along(way, icefall, pack)
+pub fn way_over_ice(icefall: Icefall, pack: Pack, start: Spot) -> List<Link>? {
+  // The way is open all along. No open way is shorter, and none is found only if there's none.
+  claim if result is some(way) {
+    is_open_all_along(way, icefall, pack) and length_along(start, way, high_camp) is not none
   }
 
-  claim if open_links(icefall, pack) returns links and way_up(links, start) returns way {
-    if is_open_all_along(other, icefall, pack) { is_as_short(way, other, start) }
+  claim every other: List<Link> {
+    if is_open_all_along(other, icefall, pack) { is_as_short(result, other, start) }
   }
+
+  way_up(open_links(icefall, pack), start)
 }
 
 pub spec fn is_open_all_along(way: [Link], icefall: Icefall, pack: Pack) -> Bool {
@@ -198,6 +194,6 @@ pub spec fn is_open_all_along(way: [Link], icefall: Icefall, pack: Pack) -> Bool
 
 // The line that a porter with this pack would walk from the trailhead, if there's a way up.
 pub fn trace_way(icefall: Icefall, pack: Pack) -> List<Point>? {
-  way = try way_up(open_links(icefall, pack), trailhead)
+  way = try way_over_ice(icefall, pack, trailhead)
   [trailhead.point] + way.flat_map(link => [link.from.point, link.to.point]) + [high_camp.point]
 }

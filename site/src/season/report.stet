@@ -26,7 +26,7 @@ pub data Report {
 }
 
 pub fn Report.new(icefall: Icefall) -> Report {
-  ways = Pack.all.map(pack => trail.way_up(trail.open_links(icefall, pack), trail.trailhead))
+  ways = Pack.all.map(pack => trail.way_over_ice(icefall, pack, trail.trailhead))
   links = ways.flat_map(way => copy way else [])
   markers = site_markers(icefall) + bridge_markers(icefall, links)
   Report {
