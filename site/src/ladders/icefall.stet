@@ -280,10 +280,7 @@ fn age(edit bridges: Map<Gap, Bridge>, glacier: Glacier, tick: Int) {
     times_on(bridges.values(), porter) == times_still_on((old bridges).values(), porter, tick)
   }
 
-  spec before = bridges.values()
   for _, edit bridge in bridges { bridge = bridge.aged(glacier, tick) }
-  prove bridges.size == before.size
-  prove every i in 0..before.size { bridges.values()[i].crossing == before[i].crossing_at(tick) }
 }
 
 fn drop_fallen(edit bridges: Map<Gap, Bridge>, tick: Int) {

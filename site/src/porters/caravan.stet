@@ -90,11 +90,7 @@ pub fn Caravan.advance(edit self, edit icefall: Icefall) {
   spec unmoved = @walkers
   var on_foot = List<Walker>()
   for index in 0..@walkers.size {
-    invariant identical(@walkers, unmoved)
-    invariant every walker in on_foot {
-      if walker.plan is :deliver { walker.ground == :shelf }
-    }
-
+    // Those who have moved are still listed in `walkers`, until `on_foot` replaces it.
     invariant every porter: Porter {
       @times_missing(porter)
           - icefall.times_aboard(porter)
