@@ -31,29 +31,50 @@ Where the brief was silent, these were decided:
 - Each pair of neighboring blocks has one place to cross. A ladder is 4 m long, and a lashed pair 7 m. Either takes one porter at a time.
 - Sag grows with the porter's weight and the square of the span, and a ladder bears a porter if it would sag 30 cm at most. Each crossing leaves a little sag behind, until the ladder is reseated.
 - A ladder only counts as holding a porter if it would hold for the whole crossing, so nobody ever falls.
-- A ladder that slips off the ice, or lies wholly in the moraine's rubble, is lost 16 hours later.
-- A block that meets the moraine or the snow shelf is walked onto without a ladder, at the middle of where they meet.
-- "Shortest" is by distance, and ignores queues. Porters choose again whenever a ladder is moved or stretched, and every quarter of a game hour as the ice creeps.
+- A ladder that slips off the ice, or lies wholly in the moraine's rubble, is loose, and is lost 16 hours later. It holds nobody until the keeper has reseated or lashed it, even if the crevasse closes again.
+- A block that meets the moraine or the snow shelf along a meter or more is walked onto without a ladder, by a ramp at the middle of where they meet. A porter whose block carries them half a meter into the moraine steps off there.
+- "Shortest" is by distance, with each leg rounded to a centimeter, and ignores queues. Porters choose again as they reach new ground, whenever a ladder is moved or stretched, and every quarter of a game hour as the ice creeps.
 - A porter turns back if eight with the same pack are already waiting or on their way.
 - The keeper carries three ladders, needs none to get about, and waits for a porter to step off before lifting one.
 
 ## What's proved
 
-The proofs cover calls that return. They don't show that the code never panics, or that the route search ends.
+The proofs cover calls that return, and don't show that the code never panics. They take the geometry as given: where the blocks, the ramps and a ladder's ends are, and how long a span or a walk is.
 
-- The placed, carried, stored and lost ladders always add up to seven (`ladders/icefall.stet`).
-- Laying, reseating, lashing and salvaging leave every occupied ladder exactly as it was, and change nothing if they're refused. A salvage succeeds just when there's a ladder there, nobody is on it and the keeper has room.
-- A porter who tries to step onto a ladder does so just when it's free and would hold them all the way over. Whenever a porter is on a ladder, each end is within its block's outline and the sag is within the limit. The geometry that finds the ends, the outlines and the span is only tested.
-- A ladder is never lost without first hanging loose.
-- The ladders listed as open to a porter are just those that would hold them (`porters/trail.stet`). Given such a list, the route that's found is real, no other is shorter, and none is found only if there's none (`porters/route.stet`). A porter who chooses a way heads for that route's first step, or waits if there's none (`porters/walker.stet`).
-- A longer span or a heavier pack never sags less. From a meter up, a span that's 10 cm longer always sags more (`ladders/sag.stet`).
+**Ladders** (`ladders/icefall.stet`, `bridge.stet` and `sag.stet`)
+
+- The placed, carried, stored and lost ladders always add up to seven.
+- Whatever the player orders, no ladder is moved or lost while a porter is on it (`season/season.stet`).
+- Laying succeeds just when the gap has no ladder, the keeper carries enough and they fit. Reseating, lashing and salvaging succeed just when there's a ladder with nobody on it, the keeper would be left carrying from none to three, and any that are put back fit.
+- Those moves, and a porter's stepping on, change nothing if they're refused. They never change the store or another gap's ladder.
+- A ladder holds a porter just when it isn't loose, each end is on its block, it isn't wholly in the rubble, and it would sag 30 cm at most.
+- A porter who tries to step onto a ladder does so just when it's free and would hold them all the way over. It then holds at every tick until they step off.
+- As the ice creeps, a ladder comes loose just when an end leaves its block or both reach the rubble. It's lost just when it has been loose for 16 hours, and in no other way.
+- A longer span or a heavier pack never sags less. From a meter up, a span that's 10 cm longer always sags more.
+
+**Routes** (`porters/trail.stet`, `route.stet` and `walker.stet`)
+
+- The links that are listed as open to a porter are just the ramps and the ladders that would hold them. Each runs both ways, and a ladder's joins its two ends and the ground under them.
+- The way that's found is open all along, and leads to the high camp. No open way is shorter, and none is found only if there's none. The search always ends.
+- Given a list of links, a porter who chooses heads for the first on the shortest way, or waits if there's no way. That they choose in time, and from a fresh list for their own pack, is only tested.
+
+**Porters and the score** (`season/season.stet` and `porters/caravan.stet`)
+
+- Every porter who has arrived is in just one place, with the pack that they brought: on foot, on a ladder, at the high camp or gone home. The ones who are handed back from the ladders at a tick are just those whose crossings end then.
+- The score is the loads in the packs of the porters who have finished, and each of them stood at the high camp as they did. The counts of those who finished and who turned back are right too. That porters get anywhere at all, and who turns back, are only tested.
 
 ## What's only tested
 
 - The geometry, and that generated glaciers fill the valley, don't overlap and can be bridged at the start. Nothing promises that a way can be kept open at every hour.
-- That porters choose again in time and from the right list, walk where they chose, stay on the ice and are all accounted for.
-- The keeper's errands, the forecasts, the scout, the advice, the score and the time-lapse.
+- How the parts work together. A referee (`season/referee.tests`) watches every tick of 16 seasons on generated glaciers. In half of them, the player also gives poor orders, cancels some and neglects the route. It checks that:
+  - each porter's choice, or their waiting, agrees to within 10 cm with a model that works out the spans, the links and the shortest way for itself (`porters/chart.tests`);
+  - porters walk where they chose unless they're held up at a ladder, never jump, and stay on their block (to within a centimeter), the moraine or the shelf;
+  - the right ones turn back, and the score is that of the porters whom it followed to the camp (`season/roster.tests`);
+  - a ladder is only moved by the keeper's first order.
+- The keeper's errands, the sag that a crossing leaves behind, the forecasts, the scout, the advice and the time-lapse.
 - All that the page shows. Its tests play whole seasons, read back the figures, and measure the drawn ladders, porters and trail against the drawn ice.
+
+None of the rules rests on a check at run time.
 
 ## The code
 
