@@ -97,7 +97,7 @@ pub spec fn Icefall.is_newly_laid(self, gap: Gap, rig: Rig) -> Bool {
 
 // Takes ladders from the store or leaves them there, to carry as near to `wanted` as it can.
 pub fn Icefall.visit_store(edit self, wanted: Int) {
-  require 0 <= wanted <= most_carried
+  proved require 0 <= wanted <= most_carried
   claim identical(@bridges, old @bridges)
   claim @carried == min(wanted, old @carried + old @stored)
 
