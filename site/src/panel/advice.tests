@@ -30,3 +30,8 @@ test "the player isn't told to bridge gaps that are ordered already" {
   expect advise(report, [], true) == :closed
   expect advise(report, [Order { gap: Gap { first: 0, second: 1 }, job: :lay }], true) == :in_hand
 }
+
+test "a ladder that lands on the shelf isn't taken for a block that's breaking away" {
+  // The ladder's head is at y = 7.2, on the shelf.
+  expect hours_after_laying(Glacier([slab(10.0, 53.0), slab(0.0, 8.4)]), 1) == :open
+}

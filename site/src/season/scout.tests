@@ -1,5 +1,7 @@
 import ../ice/calendar { season_hours }
+import ../ice/fixtures { slab }
 import ../ice/flow
+import ../ice/glacier { Glacier }
 import ../ladders/icefall { ladder_count }
 import ./order { Order }
 import ./players { play_steadily }
@@ -11,6 +13,19 @@ test "every glacier can be opened on its first day with the ladders that there a
   icefall = Icefall(flow.generate(seed))
   gaps = suggest(icefall, open_sites(icefall))
   expect 2 <= gaps.sum(gap => Order { gap, job: :lay }.ladders_needed(icefall)) <= ladder_count
+}
+
+test "the scout keeps to a ladder that lands on the shelf, and doesn't ask for another" {
+  var icefall = Icefall(Glacier([
+    slab(10.0, 53.0),
+    slab(0.0, 8.4),
+    slab(14.0, 53.0, x: 50.0),
+    slab(0.0, 12.0, x: 50.0),
+  ]))
+  gap = Gap { first: 0, second: 1 }
+  expect suggest(icefall, open_sites(icefall)) == [gap]
+  icefall.lay(gap, :single)
+  expect suggest(icefall, open_sites(icefall)) == [gap]
 }
 
 // Plays a season under a referee. Returns the loads that were delivered.
