@@ -1,10 +1,12 @@
 // What the player is told about a bridge, or about one that they might lay.
 import ../ice/calendar { last_tick, ticks_per_hour }
+import ../ice/glacier { Glacier }
 import ../ice/valley
 import ../ladders/bridge { Bridge }
 import ../ladders/icefall { Icefall }
 import ../ladders/sag { Pack }
 import ../ladders/seat { Seat, Span }
+import ../porters/ground { Ground }
 import ../porters/route { Link }
 import ../porters/trail
 import ./order { Order }
@@ -63,16 +65,28 @@ pub fn Outlook.countdown(self) -> Int? {
   if self is :loose(_) or hours < hours_of_warning { hours } else { none }
 }
 
-// For a step from a block onto the shelf, the whole hours until the block breaks away, if that's
-// foreseen.
+// For a ramp or a ladder onto the shelf, the whole hours until the ice under it breaks away, if
+// that's foreseen.
 pub fn hours_until_break(link: Link, icefall: Icefall) -> Int? {
-  (:block(block), :shelf) = (link.from.ground, link.to.ground) else return none
+  (:block(_), :shelf) = (link.from.ground, link.to.ground) else return none
   for hours in 0..hours_foreseen {
-    outline = icefall.glacier.outline(block, end_of_hour(hours, icefall))
-    if trail.ramp_at(outline, valley.shelf_edge) is none { return hours }
+    if not leads_to_shelf(link, icefall, end_of_hour(hours, icefall)) { return hours }
   }
 
   none
+}
+
+// A ladder is carried off the shelf in time, and then leads there only by way of a ramp.
+fn leads_to_shelf(link: Link, icefall: Icefall, tick: Int) -> Bool {
+  glacier = icefall.glacier
+  gap = link.ladder else return is_joined_to_shelf(link.from.ground, glacier, tick)
+  moved = trail.ladder_link(gap, icefall.bridges[gap].seat.ends(glacier, tick))
+  [moved.from, moved.to].any(end => is_joined_to_shelf(end.ground, glacier, tick))
+}
+
+fn is_joined_to_shelf(ground: Ground, glacier: Glacier, tick: Int) -> Bool {
+  :block(block) = ground else return ground == :shelf
+  trail.ramp_at(glacier.outline(block, tick), valley.shelf_edge) is not none
 }
 
 fn end_of_hour(hours_ahead: Int, icefall: Icefall) -> Int {
