@@ -1,4 +1,5 @@
 import ../ice/fixtures { one_crevasse, slab }
+import ../ice/flow
 import ../ice/glacier { Glacier }
 import ../ladders/site { Gap }
 
@@ -31,6 +32,18 @@ test "the countdown starts twelve hours before a slip, and then counts to the fa
   }
 
   expect countdowns == [none, some(9), some(4), some(15), some(10)]
+}
+
+test "a slip is foreseen even if the crevasse closes again within the hour" {
+  narrow = Gap { first: 23, second: 29 }
+  var icefall = Icefall(flow.generate(107))
+  for _ in 0..3300 { icefall.creep() }
+  Order { gap: narrow, job: :lay }.carry_out(edit icefall)
+  foreseen = Outlook.of(icefall.bridges[narrow], icefall).hours_left()
+
+  for _ in 0..37 * ticks_per_hour { icefall.creep() }
+  expect icefall.bridges[narrow].loose_since == 3300 + 36 * ticks_per_hour + 8
+  expect foreseen == 36
 }
 
 test "a block is foreseen to break away from the shelf" {
