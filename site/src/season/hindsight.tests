@@ -1,14 +1,34 @@
 // Holds each forecast to what then happens, as the ice creeps on a tick at a time.
 import ../ice/calendar { ticks_per_hour }
 import ../ice/fixtures { slab }
-import ../ice/glacier { Glacier }
+import ../ice/glacier { Block, Glacier }
 import ../ladders/icefall { Icefall }
 import ../ladders/site { Gap }
 import ../porters/trail
-import ./outlook { hours_of_warning }
+import ./outlook { Outlook, hours_foreseen, hours_of_warning }
 import ./report { Report }
 
 const gap = Gap { first: 0, second: 1 }
+
+// At this hour alone, a block is so much further downhill.
+type Lurch { hour: Int, decimeters: Int } where 2 <= hour <= 80 and 5 <= decimeters <= 20
+
+// A tick in the season's first hour.
+type Start = Int where 0 <= it < ticks_per_hour
+
+fn lurching(take block: Block, lurches: [Lurch]) -> Block {
+  for lurch in lurches {
+    block.track[lurch.hour].center.y += F64(lurch.decimeters) / 10.0
+  }
+
+  block
+}
+
+fn icefall_at(start: Start, glacier: Glacier) -> Icefall {
+  var icefall = Icefall(glacier)
+  for _ in 0..start { icefall.creep() }
+  icefall
+}
 
 // The whole hours that pass before something first happens, if it does within `hours`.
 fn hours_until(take icefall: Icefall, hours: Int, has_happened: fn(Icefall) -> Bool) -> Int? {
@@ -20,6 +40,11 @@ fn hours_until(take icefall: Icefall, hours: Int, has_happened: fn(Icefall) -> B
   none
 }
 
+fn check_break(icefall: Icefall) {
+  expect Report(icefall).coming_break?.hours
+    == hours_until(icefall, hours_of_warning, later => trail.trace_way(later, :light) is none)
+}
+
 test "a break is foretold just when the way then closes at the shelf" {
   // Two blocks slide together, and the crack between them is bridged if it shows. So the way ends
   // in a ramp from either block, or in the ladder.
@@ -27,6 +52,16 @@ test "a break is foretold just when the way then closes at the shelf" {
   var icefall =
     Icefall(Glacier([slab(lip + 2.0, 53.0, speed: speed), slab(lip - depth, lip, speed: speed)]))
   if lip > 7.0 { icefall.lay(gap, :single) }
-  expect Report(icefall).coming_break?.hours
-    == hours_until(icefall, hours_of_warning, later => trail.trace_way(later, :light) is none)
+  check_break(icefall)
+}
+
+test "a break is foretold to the hour, however the ice moves" (start: Start, lurches: [Lurch]) {
+  check_break(icefall_at(start, Glacier([lurching(slab(7.0, 53.0), lurches)])))
+}
+
+test "a slip is foretold to the hour, however the ice moves" (start: Start, lurches: [Lurch]) {
+  var icefall = icefall_at(start, Glacier([lurching(slab(30.0, 53.0), lurches), slab(5.0, 28.0)]))
+  icefall.lay(gap, :single)
+  expect Outlook.of(icefall.bridges[gap], icefall).hours_left()
+    == hours_until(icefall, hours_foreseen, later => later.bridges[gap].loose_since is not none)
 }
