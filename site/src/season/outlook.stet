@@ -38,17 +38,10 @@ pub fn Outlook.after(order: Order, icefall: Icefall) -> Outlook? {
 }
 
 fn fate_of(seat: Seat, icefall: Icefall) -> Fate {
-  for hours in 0..hours_foreseen {
-    tick = end_of_hour(hours, icefall)
-    if seat.span(icefall.glacier, tick) is not none { continue }
-    return if seat.ends(icefall.glacier, tick).is_in_rubble() {
-      :meets_rubble(hours)
-    } else {
-      :slips(hours)
-    }
-  }
-
-  :lasts
+  (glacier, now) = (icefall.glacier, icefall.tick)
+  slip = foresee(now, tick => seat.span(glacier, tick) is none) else return :lasts
+  hours = hours_between(now, slip)
+  if seat.ends(glacier, slip).is_in_rubble() { :meets_rubble(hours) } else { :slips(hours) }
 }
 
 // The hours until it comes loose, or if it has, until it falls.
@@ -69,11 +62,8 @@ pub fn Outlook.countdown(self) -> Int? {
 // that's foreseen.
 pub fn hours_until_break(link: Link, icefall: Icefall) -> Int? {
   (:block(_), :shelf) = (link.from.ground, link.to.ground) else return none
-  for hours in 0..hours_foreseen {
-    if not leads_to_shelf(link, icefall, end_of_hour(hours, icefall)) { return hours }
-  }
-
-  none
+  parting = try foresee(icefall.tick, tick => not leads_to_shelf(link, icefall, tick))
+  hours_between(icefall.tick, parting)
 }
 
 // A ladder is carried off the shelf in time, and then leads there only by way of a ramp.
@@ -89,6 +79,20 @@ fn is_joined_to_shelf(ground: Ground, glacier: Glacier, tick: Int) -> Bool {
   trail.ramp_at(glacier.outline(block, tick), valley.shelf_edge) is not none
 }
 
-fn end_of_hour(hours_ahead: Int, icefall: Icefall) -> Int {
-  min(icefall.tick + (hours_ahead + 1) * ticks_per_hour, last_tick)
+// The first tick after `now` at which something happens, if that's within the hours foreseen. It
+// would take too long to try them all. But blocks only change course on the hour, so a crevasse
+// that opens and closes again is at its widest then.
+fn foresee(now: Int, happens_at: fn(Int) -> Bool) -> Int? {
+  horizon = min(now + hours_foreseen * ticks_per_hour, last_tick)
+  for hour in now / ticks_per_hour..horizon.ceil_div(ticks_per_hour) {
+    (start, end) = (max(hour * ticks_per_hour, now), min((hour + 1) * ticks_per_hour, horizon))
+    if not happens_at(end) { continue }
+    for tick in start + 1..=end {
+      if happens_at(tick) { return tick }
+    }
+  }
+
+  none
 }
+
+fn hours_between(now: Int, later: Int) -> Int { (later - now - 1) / ticks_per_hour }
