@@ -23,6 +23,20 @@ test "a double click orders one ladder, and the order can be canceled" {
   expect tab.count(css(".turn")) == 0 and tab.count(css(".ladder")) == 0
 }
 
+test "an order can still be seen and canceled once its gap has grown too wide to be any use" {
+  tab = open_game(glacier: 84)
+  tab.click(first_marker(tab, "suggested"))
+  tab.click("Gap 14–19")
+  expect becomes_true(8s, () => tab.count(css(".ladder")) == 1)
+  wait(200ms)
+  expect tab.is_visible("The keeper is on the way")
+  expect tab.texts(css(".turn")) == ["1"] and tab.count(css(".planned")) == 1
+  tab.click("Gap 14–19")
+  expect tab.has_text(css(".facts"), "nobody can cross")
+  tab.click("Cancel the order")
+  expect tab.is_visible("The keeper awaits orders")
+}
+
 test "a ladder can be lashed to a second, and both salvaged" {
   set_time_limit(2m)
   tab = open_game()
