@@ -17,7 +17,7 @@ pub type Overlay = menu(Gap) | help | question
 pub var seed = router.query("glacier")?.to_int() else random_seed()
 pub live glacier = flow.generate(@seed)
 pub var season = Season(@glacier)
-pub var report = Report(@season.icefall)
+pub var report = Report(@season.icefall, @season.keeper.orders)
 pub var is_running = false
 pub var is_fast = false
 pub var overlay: Overlay? = none
@@ -41,7 +41,7 @@ pub fn change_glacier() {
 
 pub fn start_over() {
   @season = Season(@glacier)
-  @report = Report(@season.icefall)
+  @report = Report(@season.icefall, @season.keeper.orders)
   @is_running = false
   @is_fast = false
 }
@@ -68,7 +68,10 @@ fn advance() {
   mishaps = @season.advance()
   for mishap in mishaps { toasts.show(words.mishap(mishap), kind: :warning) }
   is_eventful = @season.keeper.orders.size != orders_before or not mishaps.is_empty()
-  if is_eventful or @tick % (ticks_per_hour / 2) == 0 { @report = Report(@season.icefall) }
+  if is_eventful or @tick % (ticks_per_hour / 2) == 0 {
+    @report = Report(@season.icefall, @season.keeper.orders)
+  }
+
   if @is_over { records.add(@seed, @season.caravan.loads) }
 }
 

@@ -8,7 +8,7 @@ fn hours_after_laying(glacier: Glacier, hours: Int) -> Advice {
   var icefall = Icefall(glacier)
   Order { gap: Gap { first: 0, second: 1 }, job: :lay }.carry_out(edit icefall)
   for _ in 0..hours * ticks_per_hour { icefall.creep() }
-  advise(Report(icefall), [], true)
+  advise(Report(icefall, []), [], true)
 }
 
 expect hours_after_laying(one_crevasse(2.0, widening: 0.05), 1) == :open
@@ -26,7 +26,7 @@ expect hours_after_laying(
 ) == :spare
 
 test "the player isn't told to bridge gaps that are ordered already" {
-  report = Report(Icefall(one_crevasse(2.0)))
+  report = Report(Icefall(one_crevasse(2.0)), [])
   expect advise(report, [], true) == :closed
   expect advise(report, [Order { gap: Gap { first: 0, second: 1 }, job: :lay }], true) == :in_hand
 }

@@ -41,7 +41,7 @@ fn hours_until(take icefall: Icefall, hours: Int, has_happened: fn(Icefall) -> B
 }
 
 fn check_break(icefall: Icefall) {
-  expect Report(icefall).coming_break?.hours
+  expect Report(icefall, []).coming_break?.hours
     == hours_until(icefall, hours_of_warning, later => trail.trace_way(later, :light) is none)
 }
 

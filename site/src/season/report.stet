@@ -5,6 +5,7 @@ import ../ladders/sag { Pack }
 import ../ladders/site { Gap }
 import ../porters/route { Link }
 import ../porters/trail
+import ./order { Order }
 import ./outlook { Outlook, hours_of_warning, hours_until_break }
 import ./scout
 
@@ -25,7 +26,11 @@ pub data Report {
   coming_break: Break?,
 }
 
-pub fn Report.new(icefall: Icefall) -> Report {
+pub fn Report.new(icefall: Icefall, orders: [Order]) -> Report {
+  // A player can only act through a marker, so every ladder and every order has one.
+  claim every gap, _ in icefall.bridges { is_marked(gap, result.markers) }
+  claim every order in orders { is_marked(order.gap, result.markers) }
+
   ways = Pack.all.map(pack => trail.way_over_ice(icefall, pack, trail.trailhead))
   links = ways.flat_map(way => copy way else [])
   markers = site_markers(icefall) + bridge_markers(icefall, links)
@@ -36,6 +41,8 @@ pub fn Report.new(icefall: Icefall) -> Report {
     coming_break: links.filter_map(link => break_at(link, icefall)).min_by(it => it.hours),
   }
 }
+
+pub fn is_marked(gap: Gap, markers: [Marker]) -> Bool { markers.any(marker => marker.gap == gap) }
 
 fn site_markers(icefall: Icefall) -> List<Marker> {
   sites = scout.open_sites(icefall)
