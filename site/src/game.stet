@@ -17,7 +17,7 @@ pub type Overlay = menu(Gap) | help | question
 pub var seed = router.query("glacier")?.to_int() else random_seed()
 pub live glacier = flow.generate(@seed)
 pub var season = Season(@glacier)
-pub var report = Report(@season.icefall, @season.keeper.orders)
+pub var report = report_on(@season)
 pub var is_running = false
 pub var is_fast = false
 pub var overlay: Overlay? = none
@@ -27,6 +27,7 @@ pub live is_over = @season.is_over()
 live ticks_per_second = if @is_fast { 120.0 } else { 30.0 }
 
 fn random_seed() -> Int { 1 + Random.below(9999) }
+fn report_on(now: Season) -> Report { Report(now.icefall, now.keeper.orders) }
 
 task show_seed_in_address {
   restart on @seed
@@ -41,7 +42,7 @@ pub fn change_glacier() {
 
 pub fn start_over() {
   @season = Season(@glacier)
-  @report = Report(@season.icefall, @season.keeper.orders)
+  @report = report_on(@season)
   @is_running = false
   @is_fast = false
 }
@@ -68,10 +69,7 @@ fn advance() {
   mishaps = @season.advance()
   for mishap in mishaps { toasts.show(words.mishap(mishap), kind: :warning) }
   is_eventful = @season.keeper.orders.size != orders_before or not mishaps.is_empty()
-  if is_eventful or @tick % (ticks_per_hour / 2) == 0 {
-    @report = Report(@season.icefall, @season.keeper.orders)
-  }
-
+  if is_eventful or @tick % (ticks_per_hour / 2) == 0 { @report = report_on(@season) }
   if @is_over { records.add(@seed, @season.caravan.loads) }
 }
 

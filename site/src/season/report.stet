@@ -2,7 +2,7 @@
 import ../ice/point { Point }
 import ../ladders/icefall { Icefall }
 import ../ladders/sag { Pack }
-import ../ladders/site { Gap }
+import ../ladders/site { Gap, Site }
 import ../porters/route { Link }
 import ../porters/trail
 import ./order { Order }
@@ -33,9 +33,8 @@ pub fn Report.new(icefall: Icefall, orders: [Order]) -> Report {
 
   ways = Pack.all.map(pack => trail.way_over_ice(icefall, pack, trail.trailhead))
   links = ways.flat_map(way => copy way else [])
-  markers = site_markers(icefall) + bridge_markers(icefall, links)
   Report {
-    markers: markers.sorted_by(marker => (marker.gap.first, marker.gap.second)),
+    markers: markers_of(icefall, orders, links),
     open_to: Pack.all.filter(pack => ways[Int(pack)] is not none),
     way: trail.trace_way(icefall, :light) else [],
     coming_break: links.filter_map(link => break_at(link, icefall)).min_by(it => it.hours),
@@ -43,6 +42,22 @@ pub fn Report.new(icefall: Icefall, orders: [Order]) -> Report {
 }
 
 pub fn is_marked(gap: Gap, markers: [Marker]) -> Bool { markers.any(marker => marker.gap == gap) }
+
+fn markers_of(icefall: Icefall, orders: [Order], used: [Link]) -> List<Marker> {
+  claim every gap, _ in icefall.bridges { is_marked(gap, result) }
+  claim every order in orders { is_marked(order.gap, result) }
+
+  var markers = bridge_markers(icefall, used) + site_markers(icefall)
+
+  // A gap may stop being worth offering while its order waits.
+  for order in orders {
+    if is_marked(order.gap, markers) { continue }
+    site = Site(icefall.glacier, order.gap, icefall.tick)
+    markers.push(Marker { gap: order.gap, at: site.middle(), standing: :open(false) })
+  }
+
+  markers.sorted_by(marker => (marker.gap.first, marker.gap.second))
+}
 
 fn site_markers(icefall: Icefall) -> List<Marker> {
   sites = scout.open_sites(icefall)
