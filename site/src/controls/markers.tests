@@ -132,3 +132,10 @@ test "a ladder that nobody needs is flagged, and so is the top block before it b
   wait(1s)
   expect tab.count(css(".way")) == 0
 }
+
+test "a click on a glowing dot orders that gap, and not the one beside it" {
+  tab = open_game(glacier: 2892)
+  tab.resize(1280, 800)
+  tab.click("Suggested gap 14–19")
+  expect tab.texts(css("#gap-14-19 .turn")) == ["1"]
+}
