@@ -1,4 +1,4 @@
-import test_tabs { becomes_true, css, wait }
+import test_tabs { BrowserTab, becomes_true, css, wait }
 import ../player { first_marker, lay_suggested, open_game, wait_for_keeper }
 
 with test_tabs
@@ -138,4 +138,42 @@ test "a click on a glowing dot orders that gap, and not the one beside it" {
   tab.resize(1280, 800)
   tab.click("Suggested gap 14–19")
   expect tab.texts(css("#gap-14-19 .turn")) == ["1"]
+}
+
+// The markers that are near enough to another for it to reach over part of their dot.
+fn crowded_markers(tab: BrowserTab) -> List<Text> {
+  markers = List.filled_by(tab.count(css(".marker")), i => css(".marker:nth-child({i + 1})"))
+  boxes = markers.map(marker => tab.bounding_box(marker))
+  var crowded = List<Text>()
+  for index, box in boxes {
+    if boxes.count(other => (other.x - box.x).hypot(other.y - box.y) < box.width * 0.6) > 1 {
+      crowded.push(css("#{tab.attribute(markers[index], "id") else panic("a marker has an id")}"))
+    }
+  }
+
+  crowded
+}
+
+fn check_dot_is_reached(tab: BrowserTab, marker: Str) {
+  width = tab.bounding_box(marker).width
+  for (x, y) in [(0.5, 0.5), (0.43, 0.5), (0.57, 0.5), (0.5, 0.43), (0.5, 0.57)] {
+    tab.hover(css("h1"))
+    tab.point_at(marker, x * width, y * width)
+    expect tab.attribute(marker, "aria-describedby") == "gap-facts"
+  }
+}
+
+test "the pointer finds each dot and ladder, whatever is on the gap beside it" {
+  set_time_limit(5m)
+  tab = open_game(glacier: each(67, 131, 2888, 2892))
+  tab.resize(1280, 800)
+  crowded = crowded_markers(tab)
+  expect crowded.size >= 2
+  for next in crowded {
+    for marker in crowded { check_dot_is_reached(tab, marker) }
+    tab.click(next)
+    wait_for_keeper(tab)
+  }
+
+  for marker in crowded { check_dot_is_reached(tab, marker) }
 }
