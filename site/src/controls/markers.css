@@ -1,5 +1,8 @@
 .markers { position: absolute; inset: 0; outline: none; }
 
+/* Markers can overlap, so their parts are layered across them all: each one's middle takes the
+   pointer first, then the rest of a ladder's, then the rest of a free gap's. A z-index or a
+   transform on a marker itself would undo that. */
 .marker {
   position: absolute;
   display: flex;
@@ -9,25 +12,20 @@
   min-width: 0;
   height: 6.4%;
   min-height: 0;
+  margin: -3.2%;
   padding: 0;
   border-radius: 50%;
   background: none;
-  translate: -50% -50%;
   cursor: pointer;
 }
 
 .marker:hover, .marker:focus-visible { outline: 2px solid var(--ladder); }
 
-.bridged { z-index: 1; }
+.marker::before, .bridged::after { content: ""; position: absolute; border-radius: 50%; }
+.marker::before { z-index: 2; width: 20%; height: 20%; }
+.bridged::after { inset: 0; z-index: 1; }
 
-.free::before {
-  content: "";
-  width: 20%;
-  height: 20%;
-  border: 1.5px solid #fff;
-  border-radius: 50%;
-  background: #0c2f50;
-}
+.free::before { border: 1.5px solid #fff; background: #0c2f50; }
 
 .suggested::before {
   width: 36%;
@@ -47,6 +45,7 @@
 }
 
 .turn, .flag {
+  z-index: 3;
   border-radius: 1em;
   color: #fff;
   font-size: max(0.625rem, 1.55cqmin);
@@ -60,7 +59,6 @@
 .flag {
   position: absolute;
   left: 85%;
-  z-index: 1;
   padding: 0 0.55em;
   background: #34445c;
   white-space: nowrap;
