@@ -25,3 +25,8 @@ test "there are no sites under the shelf or the moraine" {
   expect survey(Glacier([slab(8.4, 16.0), slab(2.0, 7.4)]), 0).is_empty()
   expect survey(Glacier([slab(50.6, 56.0), slab(42.0, 49.6)]), 0).is_empty()
 }
+
+test "a crevasse that shows has a site, even if the block beyond it is under a bank" {
+  expect survey(Glacier([slab(9.4, 53.0), slab(0.0, 7.6)]), 0).size == 1
+  expect survey(Glacier([slab(50.5, 58.0), slab(5.0, 48.5)]), 0).size == 1
+}
