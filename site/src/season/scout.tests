@@ -3,6 +3,7 @@ import ../ice/fixtures { slab }
 import ../ice/flow
 import ../ice/glacier { Glacier }
 import ../ladders/icefall { ladder_count }
+import ../porters/trail
 import ./order { Order }
 import ./players { play_steadily }
 import ./referee { Referee }
@@ -26,6 +27,19 @@ test "the scout keeps to a ladder that lands on the shelf, and doesn't ask for a
   expect suggest(icefall, open_sites(icefall)) == [gap]
   icefall.lay(gap, :single)
   expect suggest(icefall, open_sites(icefall)) == [gap]
+}
+
+test "wherever a crevasse is, it glows just when a ladder there would open the way" {
+  gap = Gap { first: 0, second: 1 }
+  lip = 2.05 + 0.5 * F64(each(0..104))
+  width = each(1.2, 3.0, 5.0, 6.2, 7.0)
+  icefall = Icefall(Glacier([slab(lip + width, 70.0), slab(-10.0, lip)]))
+
+  var bridged = copy icefall
+  if Order { gap, job: :lay }.preview(icefall) is some(bridge) { bridged.lay(gap, bridge.seat.rig) }
+  would_open =
+    trail.trace_way(icefall, :light) is none and trail.trace_way(bridged, :light) is not none
+  expect suggest(icefall, open_sites(icefall)).has(gap) == would_open
 }
 
 // Plays a season under a referee. Returns the loads that were delivered.
