@@ -31,10 +31,15 @@ pub fn Glacier.outline(self, block: Int, tick: Int) -> Outline {
 
 // The blocks that show between the shelf and the moraine.
 pub fn Glacier.exposed(self, tick: Int) -> List<Int> {
+  @blocks_between(valley.shelf_edge, valley.moraine_edge, tick)
+}
+
+// The blocks that have some part between two level lines.
+pub fn Glacier.blocks_between(self, upper: F64, lower: F64, tick: Int) -> List<Int> {
   List.filled_by(@blocks.value.size, block => block).filter(block => {
     outline = @outline(block, tick)
     (top, bottom) = (-outline.reach(Point(0.0, -1.0)), outline.reach(Point(0.0, 1.0)))
-    bottom > valley.shelf_edge and top < valley.moraine_edge
+    bottom > upper and top < lower
   })
 }
 

@@ -58,7 +58,9 @@ pub fn Site.shortest_rig(self, glacier: Glacier, tick: Int) -> Rig? {
 
 // Every site that a ladder, or two lashed together, could cross now.
 pub fn survey(glacier: Glacier, tick: Int) -> List<Site> {
-  blocks = glacier.exposed(tick)
+  // Half of a ladder may lie beyond the edge of a bank, on a block that's wholly under it.
+  reach = Rig.lashed.length / 2.0
+  blocks = glacier.blocks_between(valley.shelf_edge - reach, valley.moraine_edge + reach, tick)
   outlines = blocks.map(block => glacier.outline(block, tick))
   var sites = List<Site>()
   for later, second in blocks {

@@ -59,19 +59,27 @@ pub fn Outlook.countdown(self) -> Int? {
 }
 
 // For a ramp or a ladder onto the shelf, the whole hours until the ice under it breaks away, if
-// that's foreseen.
+// that's foreseen. The ladder may be one that could be laid now.
 pub fn hours_until_break(link: Link, icefall: Icefall) -> Int? {
   (:block(_), :shelf) = (link.from.ground, link.to.ground) else return none
-  parting = try foresee(icefall.tick, tick => not leads_to_shelf(link, icefall, tick))
-  hours_between(icefall.tick, parting)
+  (glacier, now) = (icefall.glacier, icefall.tick)
+  parting = match link.ladder {
+    none => foresee(now, tick => not is_joined_to_shelf(link.from.ground, glacier, tick))
+    some(gap) => {
+      seat = icefall.bridges.get(gap)?.seat
+        else Order { gap, job: :lay }.preview(icefall)?.seat
+        else panic("the ladder is laid or could be")
+      foresee(now, tick => not leads_to_shelf(seat, glacier, tick))
+    }
+  }
+
+  hours_between(now, try parting)
 }
 
 // A ladder is carried off the shelf in time, and then leads there only by way of a ramp.
-fn leads_to_shelf(link: Link, icefall: Icefall, tick: Int) -> Bool {
-  glacier = icefall.glacier
-  gap = link.ladder else return is_joined_to_shelf(link.from.ground, glacier, tick)
-  moved = trail.ladder_link(gap, icefall.bridges[gap].seat.ends(glacier, tick))
-  [moved.from, moved.to].any(end => is_joined_to_shelf(end.ground, glacier, tick))
+fn leads_to_shelf(seat: Seat, glacier: Glacier, tick: Int) -> Bool {
+  link = trail.ladder_link(seat.gap, seat.ends(glacier, tick))
+  [link.from, link.to].any(end => is_joined_to_shelf(end.ground, glacier, tick))
 }
 
 fn is_joined_to_shelf(ground: Ground, glacier: Glacier, tick: Int) -> Bool {

@@ -6,6 +6,7 @@ import ../ladders/icefall { Icefall }
 import ../ladders/seat { Seat }
 import ../ladders/site { Gap, Site, survey }
 import ../porters/ground { Ground }
+import ../porters/route { Link }
 import ../porters/trail
 import ./outlook { hours_until_break }
 
@@ -37,29 +38,30 @@ pub fn suggest(icefall: Icefall, sites: [Site]) -> List<Gap> {
 }
 
 fn hops_of(icefall: Icefall, sites: [Site]) -> List<Hop> {
-  var hops = trail.open_links(icefall, :light).map(link => {
-    is_fleeting = hours_until_break(link, icefall) is some(hours) and hours < hours_per_day
-    Hop {
-      from: link.from.ground,
-      to: link.to.ground,
-      cost: if is_fleeting { 400 } else { 1 },
-      gap: link.ladder,
-    }
-  })
-
+  var hops = trail.open_links(icefall, :light).map(link => Hop(link, 1, icefall))
   for site in sites {
-    (first, second) = (Ground.block(site.gap.first), Ground.block(site.gap.second))
-    cost = cost_of(site, icefall)
-    hops.push(Hop { from: first, to: second, cost, gap: site.gap })
-    hops.push(Hop { from: second, to: first, cost, gap: site.gap })
+    seat = seat_at(site, icefall) else panic("an open site has a seat")
+    link = trail.ladder_link(site.gap, seat.ends(icefall.glacier, icefall.tick))
+    cost = cost_of(site, seat, icefall)
+    hops += [Hop(link, cost, icefall), Hop(link.reversed(), cost, icefall)]
   }
 
   hops
 }
 
-fn cost_of(site: Site, icefall: Icefall) -> u32 {
+fn Hop.new(link: Link, cost: u32, icefall: Icefall) -> Hop {
+  is_fleeting = hours_until_break(link, icefall) is some(hours) and hours < hours_per_day
+  Hop {
+    from: link.from.ground,
+    to: link.to.ground,
+    cost: if is_fleeting { cost + 400 } else { cost },
+    gap: link.ladder,
+  }
+}
+
+fn cost_of(site: Site, seat: Seat, icefall: Icefall) -> u32 {
   tomorrow = icefall.tick + hours_per_day * ticks_per_hour
-  is_fleeting = seat_at(site, icefall)?.span(icefall.glacier, tomorrow) is none
+  is_fleeting = seat.span(icefall.glacier, tomorrow) is none
   cost = 100.0 + 8.0 * site.width() * site.width() + (if is_fleeting { 250.0 } else { 0.0 })
   u32(cost.to_int_clamped(0, 1000))
 }
