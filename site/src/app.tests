@@ -24,6 +24,13 @@ test "with no ladders laid, the first line of porters waits at base camp" {
   expect tab.count(css(".porter.waiting")) == 5 and tab.count(css(".porter .bundle")) == 9
 }
 
+test "a player who is told to click the glowing gaps has some to click" {
+  set_time_limit(2m)
+  tab = open_tab("/?glacier={each(7934, 18779, 22614, 36240, 57287)}")
+  expect tab.has_text(css(".advice"), "Click the glowing gaps")
+  expect tab.count(css(".suggested")) > 0
+}
+
 test "the page fits a phone, either way up" {
   tab = open_tab("/?glacier=1")
   (width, height) = each((360, 740), (740, 360))
