@@ -2,9 +2,9 @@
 import router
 import widgets/toasts
 import ./ice/calendar { ticks_per_hour }
-import ./ice/flow
 import ./ladders/site { Gap }
 import ./records
+import ./season/opening
 import ./season/order { Order }
 import ./season/report { Report }
 import ./season/season { Season }
@@ -15,7 +15,7 @@ pub type Overlay = menu(Gap) | help | question
 
 // A link such as "?glacier=12" always gives the same ice.
 pub var seed = router.query("glacier")?.to_int() else random_seed()
-pub live glacier = flow.generate(@seed)
+pub live glacier = opening.glacier(@seed)
 pub var season = Season(@glacier)
 pub var report = report_on(@season)
 pub var is_running = false
