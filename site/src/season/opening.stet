@@ -5,10 +5,16 @@ import ../ladders/icefall { Icefall, ladder_count }
 import ./order { Order }
 import ./scout
 
+// About one seed in 13,000 gives ice on which no line can be laid, and another stands in for it.
 pub fn glacier(seed: Int) -> Glacier {
   claim can_be_opened(result)
 
-  flow.generate(seed)
+  for attempt in 0..10 {
+    ice = flow.generate(seed +% attempt * 1_000_000)
+    if can_be_opened(ice) { return ice }
+  }
+
+  panic("one of ten glaciers can be opened")
 }
 
 // At the start, the scout has a line to suggest, and there are enough ladders for it.

@@ -4,6 +4,7 @@ import ../ice/flow
 import ../ice/glacier { Glacier }
 import ../ladders/icefall { ladder_count }
 import ../porters/trail
+import ./opening
 import ./order { Order }
 import ./players { play_steadily }
 import ./referee { Referee }
@@ -11,7 +12,7 @@ import ./season { Season }
 
 test "every glacier can be opened on its first day with the ladders that there are" (seed: u16) {
   set_time_limit(2m)
-  icefall = Icefall(flow.generate(seed))
+  icefall = Icefall(opening.glacier(seed))
   gaps = suggest(icefall, open_sites(icefall))
   expect 2 <= gaps.sum(gap => Order { gap, job: :lay }.ladders_needed(icefall)) <= ladder_count
 }
