@@ -19,6 +19,18 @@ test "leaving a season that's under way asks first, and then starts afresh" {
   expect tab.address() != "/?glacier=1"
 }
 
+test "a reload asks first, but only if it would throw a season away" {
+  tab = open_game()
+  tab.reload()
+  expect tab.browser_messages().is_empty()
+
+  tab.click("Play")
+  wait(1s)
+  tab.click("Pause")
+  tab.reload()
+  expect tab.browser_messages() == ["Leave site?"]
+}
+
 test "the address names the glacier, so a reload or a friend gets the same ice" {
   tab = open_tab(each("/", "/?glacier=khumbu", "/?glacier=-9223372036854775808"))
   at_first = tab.screen()
@@ -35,4 +47,6 @@ test "a season with no ladders delivers nothing, and doesn't replace a better re
   expect tab.is_visible("The high camp went hungry.")
   expect tab.texts(css(".results dd")) == ["0 of 150", "0 of 240", "0 of 7"]
   expect tab.texts(css(".glacier")) == ["Glacier no. 1 · your best here is 140"]
+  tab.reload()
+  expect tab.browser_messages().is_empty()
 }
