@@ -24,6 +24,7 @@ pub var overlay: Overlay? = none
 
 pub live tick = @season.icefall.tick
 pub live is_over = @season.is_over()
+pub live is_under_way = @tick > 0 and not @is_over
 live ticks_per_second = if @is_fast { 120.0 } else { 30.0 }
 
 fn random_seed() -> Int { 1 + Random.below(9999) }
@@ -33,6 +34,12 @@ task show_seed_in_address {
   restart on @seed
 
   router.replace("?glacier={@seed}")
+}
+
+task ask_before_leaving {
+  run while @is_under_way
+
+  await router.ask_before_leaving("Abandon this season?")
 }
 
 pub fn change_glacier() {

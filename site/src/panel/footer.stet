@@ -7,7 +7,7 @@ import ../records
 action leave_glacier() {
   skip if running
 
-  if game.tick > 0 and not game.is_over {
+  if game.is_under_way {
     game.open(:question)
     is_sure = await dialog.confirm(
       "Abandon this season?",
