@@ -67,6 +67,13 @@ pub fn Bridge.aged(self, glacier: Glacier, tick: Int) -> Bridge {
   claim if @is_safe_from(glacier, tick - 1) { result.is_safe_from(glacier, tick) }
   claim result.crossing == @crossing_at(tick)
 
+  // It never tightens by itself, and only a crossing stretches it, by a fortieth of its sag.
+  claim result.slack >= @slack
+  claim result.slack - @slack == match (@crossing, @seat.span(glacier, tick)) {
+    (some(over), some(width)) if over.ends <= tick => sag.sag(width, over.porter.pack) / 40
+    else => 0
+  }
+
   span = @seat.span(glacier, tick)
   var next = self
   if @crossing is some(crossing) and crossing.ends <= tick {

@@ -32,6 +32,8 @@ pub type Icefall {
   // Nobody is ever on a ladder that has slipped, or that can't bear them.
   claim every _, bridge in @bridges { bridge.is_safe_from(@glacier, @tick) }
   claim every gap, bridge in @bridges { bridge.seat.gap == gap }
+  // Otherwise a ladder could be counted as bearing a porter who would bend it past the limit.
+  claim every _, bridge in @bridges { bridge.slack >= 0 }
   // No ladder hangs loose for as long as 16 hours.
   claim every _, bridge in @bridges {
     if bridge.loose_since is some(since) { since <= @tick < since + 16 * ticks_per_hour }
