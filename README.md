@@ -8,6 +8,15 @@ It's written in Stet, whose pages are experimental, and it has only been tried i
     stet test           # some of the page tests need Chromium
     stet prove
 
+## Questions for the owner
+
+1. Should a ladder that has slipped hold again if its crevasse closes? Today it doesn't. On generated ice, about one slip in 60 is back over its block before the ladder would be lost.
+2. Should a season be saved? Today the browser asks before it's left, and it's then lost, as it is if a phone discards the tab.
+3. Should a way be possible at every hour? Today that's only promised for the start. Later the ice may, rarely, leave none for hours, and the advice still speaks of glowing gaps.
+4. Should the moraine itself hold up a ladder's end? Today only the block under it does, so an end that's drawn on the rubble can still slip.
+5. Should the keeper drop an order to lay a ladder that by then would bear nobody? Today it's carried out unless the player cancels it.
+6. May two ladders lie across each other? Today they occasionally do, and both hold.
+
 ## How to play
 
 - **Click a dot in a crevasse,** and the keeper walks out to lay a ladder there. The glowing dots are a scout's suggestion, which you can often beat.
@@ -15,7 +24,7 @@ It's written in Stet, whose pages are experimental, and it has only been tried i
 - **Your route creeps downhill,** so salvage ladders at the bottom, and use them on the cracks that open at the top.
 - P pauses, F speeds the clock up, and Tab and Enter work on the gaps. On a touch screen, a tap opens a gap's menu.
 
-The address names the glacier, so a friend can play the same one. The browser keeps your best score on each. It doesn't keep a season that's under way, so a reload starts that again.
+The address names the glacier, so a friend can play the same one. The browser keeps your best score on each. It doesn't keep a season that's under way, so it asks before you reload or leave.
 
 ## The rules
 
@@ -28,8 +37,8 @@ From the brief:
 
 Where the brief was silent, these were decided:
 
-- Each pair of neighboring blocks has one place to cross. A ladder is 4 m long, and a lashed pair 7 m. Either takes one porter at a time.
-- Sag grows with the porter's weight and the square of the span, and a ladder bears a porter if it would sag 30 cm at most. Each crossing leaves a little sag behind, until the ladder is reseated.
+- Each pair of neighboring blocks has one place to cross, even if one of them is under the shelf or the moraine, so long as the middle of the crevasse shows. A ladder is 4 m long, and a lashed pair 7 m. Either takes one porter at a time.
+- Sag grows with the porter's weight and the square of the span, and a ladder bears a porter if it would sag 30 cm at most. Each crossing leaves a fortieth of its sag behind, until the ladder is reseated. That's rounded down to a millimeter, so spans up to about 1.6 m never slacken.
 - A ladder only counts as holding a porter if it would hold for the whole crossing, so nobody ever falls.
 - A ladder that slips off the ice, or lies wholly in the moraine's rubble, is loose, and is lost 16 hours later. It holds nobody until the keeper has reseated or lashed it, even if the crevasse closes again.
 - A block that meets the moraine or the snow shelf along a meter or more is walked onto without a ladder, by a ramp at the middle of where they meet. A porter whose block carries them half a meter into the moraine steps off there.
@@ -50,6 +59,7 @@ The proofs cover calls that return, and don't show that the code never panics. T
 - A ladder holds a porter just when it isn't loose, each end is on its block, it isn't wholly in the rubble, and it would sag 30 cm at most.
 - A porter who tries to step onto a ladder does so just when it's free and would hold them all the way over. It then holds at every tick until they step off.
 - As the ice creeps, a ladder comes loose just when an end leaves its block or both reach the rubble. It's lost just when it has been loose for 16 hours, and in no other way.
+- As time passes, a ladder's slack only grows, and only by that fortieth as a crossing ends. It's never negative.
 - A longer span or a heavier pack never sags less. From a meter up, a span that's 10 cm longer always sags more.
 
 **Routes** (`porters/trail.stet`, `route.stet` and `walker.stet`)
@@ -63,18 +73,23 @@ The proofs cover calls that return, and don't show that the code never panics. T
 - Every porter who has arrived is in just one place, with the pack that they brought: on foot, on a ladder, at the high camp or gone home. The ones who are handed back from the ladders at a tick are just those whose crossings end then.
 - The score is the loads in the packs of the porters who have finished, and each of them stood at the high camp as they did. The counts of those who finished and who turned back are right too. That porters get anywhere at all, and who turns back, are only tested.
 
+**Markers** (`season/report.stet`)
+
+- A report has a marker for every ladder, and for every order that it's given. That the page keeps a fresh report and draws it is only tested.
+
 ## What's only tested
 
-- The geometry, and that generated glaciers fill the valley, don't overlap and can be bridged at the start. Nothing promises that a way can be kept open at every hour.
+- The geometry, and that generated glaciers fill the valley and don't overlap.
 - How the parts work together. A referee (`season/referee.tests`) watches every tick of 16 seasons on generated glaciers. In half of them, the player also gives poor orders, cancels some and neglects the route. It checks that:
   - each porter's choice, or their waiting, agrees to within 10 cm with a model that works out the spans, the links and the shortest way for itself (`porters/chart.tests`);
   - porters walk where they chose unless they're held up at a ladder, never jump, and stay on their block (to within a centimeter), the moraine or the shelf;
   - the right ones turn back, and the score is that of the porters whom it followed to the camp (`season/roster.tests`);
   - a ladder is only moved by the keeper's first order.
-- The keeper's errands, the sag that a crossing leaves behind, the forecasts, the scout, the advice and the time-lapse.
+- The forecasts, which `season/hindsight.tests` holds to what the ice then does. The flags on the map may be half a game hour old.
+- The keeper's errands, the scout, the advice and the time-lapse.
 - All that the page shows. Its tests play whole seasons, read back the figures, and measure the drawn ladders, porters and trail against the drawn ice.
 
-None of the rules rests on a check at run time.
+One rule rests on a check at run time. Each glacier is checked for a suggested line that seven ladders can bridge at the start, and other ice stands in if it has none (`season/opening.stet`). That the scout's line does open a way is only tested.
 
 ## The code
 
@@ -85,7 +100,7 @@ It's all in site/src.
 | ice/ | Geometry, and the glacier, whose whole season is worked out from its seed |
 | ladders/ | Where a ladder fits, how it sags and slips, and the count of them all |
 | porters/ | Routes, and the porters who walk them |
-| season/ | The keeper, the tick that drives everything, the forecasts and the film |
+| season/ | The choice of ice, the keeper, the tick that drives everything, the forecasts and the film |
 | game.stet, records.stet | The page's state |
 | map/, controls/, panel/, ending/ | The views |
 
