@@ -10,12 +10,7 @@ It's written in Stet, whose pages are experimental, and it has only been tried i
 
 ## Questions for the owner
 
-1. Should a ladder that has slipped hold again if its crevasse closes? Today it doesn't. On generated ice, about one slip in 60 is back over its block before the ladder would be lost.
-2. Should a season be saved? Today the browser asks before it's left, and it's then lost, as it is if a phone discards the tab.
-3. Should a way be possible at every hour? Today that's only promised for the start. Later the ice may, rarely, leave none for hours, and the advice still speaks of glowing gaps.
-4. Should the moraine itself hold up a ladder's end? Today only the block under it does, so an end that's drawn on the rubble can still slip.
-5. Should the keeper drop an order to lay a ladder that by then would bear nobody? Today it's carried out unless the player cancels it.
-6. May two ladders lie across each other? Today they occasionally do, and both hold.
+1. Should the keeper drop an order to lay a ladder that by then would bear nobody? Today it's carried out unless the player cancels it.
 
 ## How to play
 
@@ -35,12 +30,20 @@ From the brief:
 3. Porters take the shortest route whose ladders rest on ice at both ends and can bear them, or else they wait.
 4. Longer spans sag more under each load.
 
+From the owner, since:
+
+- A slipped ladder stays loose even if its crevasse closes.
+- A season isn't saved.
+- A way is promised only at the start. Later the ice may leave none for hours, and the season goes on.
+- The moraine itself doesn't hold up a ladder's end. Only the block under it does.
+- Two ladders may lie across each other, and both hold.
+
 Where the brief was silent, these were decided:
 
 - Each pair of neighboring blocks has one place to cross, even if one of them is under the shelf or the moraine, so long as the middle of the crevasse shows. A ladder is 4 m long, and a lashed pair 7 m. Either takes one porter at a time.
 - Sag grows with the porter's weight and the square of the span, and a ladder bears a porter if it would sag 30 cm at most. Each crossing leaves a fortieth of its sag behind, until the ladder is reseated. That's rounded down to a millimeter, so spans up to about 1.6 m never slacken.
 - A ladder only counts as holding a porter if it would hold for the whole crossing, so nobody ever falls.
-- A ladder that slips off the ice, or lies wholly in the moraine's rubble, is loose, and is lost 16 hours later. It holds nobody until the keeper has reseated or lashed it, even if the crevasse closes again.
+- A ladder that slips off the ice, or lies wholly in the moraine's rubble, is loose, and is lost 16 hours later. It holds nobody until the keeper has reseated or lashed it.
 - A block that meets the moraine or the snow shelf along a meter or more is walked onto without a ladder, by a ramp at the middle of where they meet. A porter whose block carries them half a meter into the moraine steps off there.
 - "Shortest" is by distance, with each leg rounded to a centimeter, and ignores queues. Porters choose again as they reach new ground, whenever a ladder is moved or stretched, and every quarter of a game hour as the ice creeps.
 - A porter turns back if eight with the same pack are already waiting or on their way.
