@@ -1,5 +1,7 @@
 import ../ice/fixtures { one_crevasse, slab }
+import ../words
 import ./keeper { Activity }
+import ./opening
 import ./order { Job }
 
 fn gap(number: Int) -> Gap { Gap { first: number, second: number + 1 } }
@@ -166,4 +168,18 @@ test "a lashed pair is lost as two ladders" {
   var season = Season(one_crevasse(6.0, widening: 0.05))
   season.give(order(:lay, 0))
   expect pass(edit season, 30) == [Mishap.came_loose, Mishap.lost(2)]
+}
+
+test "an order for a ladder that nobody could cross is dropped, and its ladders are kept" {
+  var season = Season(opening.glacier(84))
+  for (first, second) in [(4, 10), (14, 19)] {
+    wanted = Order { gap: Gap { first, second }, job: :lay }
+    expect season.refusal(wanted) is none
+    season.give(wanted)
+  }
+
+  messages = pass(edit season, 12).map(words.mishap)
+  expect season.icefall.bridges.keys() == [Gap { first: 4, second: 10 }]
+  expect tally(season) == (1, 2, 4) and season.keeper.orders.is_empty()
+  expect messages == ["The keeper dropped an order. Nobody could cross a ladder there."]
 }
