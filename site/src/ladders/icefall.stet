@@ -45,6 +45,10 @@ pub type Icefall {
   // Moving ladders puts no porter on one, and takes none off.
   claim every method except [creep, board] { @has_porters_of(old self) }
   claim every method { identical(@glacier, old @glacier) }
+  // A newly laid ladder bears at least a light porter.
+  claim every method {
+    every gap, bridge in @bridges { (old @bridges).has(gap) or @would_hold(bridge, :light) }
+  }
 
 pub fn Icefall.new(glacier: Glacier) -> Icefall { Icefall { glacier } }
 
