@@ -8,10 +8,6 @@ It's written in Stet, whose pages are experimental, and it has only been tried i
     stet test           # some of the page tests need Chromium
     stet prove
 
-## Questions for the owner
-
-1. Should the keeper drop an order to lay a ladder that by then would bear nobody? Today it's carried out unless the player cancels it.
-
 ## How to play
 
 - **Click a dot in a crevasse,** and the keeper walks out to lay a ladder there. The glowing dots are a scout's suggestion, which you can often beat.
@@ -32,6 +28,7 @@ From the brief:
 
 From the owner, since:
 
+- The keeper drops an order to lay a ladder that would bear nobody, keeps the ladders and says why. That's judged from the time that the order's turn comes, until it's laid. Reseating and lashing are still carried out, since they can save a ladder.
 - A slipped ladder stays loose even if its crevasse closes.
 - A season isn't saved.
 - A way is promised only at the start. Later the ice may leave none for hours, and the season goes on.
@@ -57,7 +54,8 @@ The proofs cover calls that return, and don't show that the code never panics. T
 
 - The placed, carried, stored and lost ladders always add up to seven.
 - Whatever the player orders, no ladder is moved or lost while a porter is on it (`season/season.stet`).
-- Laying succeeds just when the gap has no ladder, the keeper carries enough and they fit. Reseating, lashing and salvaging succeed just when there's a ladder with nobody on it, the keeper would be left carrying from none to three, and any that are put back fit.
+- A newly laid ladder bears at least a light porter, for a whole crossing.
+- Laying succeeds just when the gap has no ladder, the keeper carries enough, and they fit and would bear a light porter. Reseating, lashing and salvaging succeed just when there's a ladder with nobody on it, the keeper would be left carrying from none to three, and any that are put back fit.
 - Those moves, and a porter's stepping on, change nothing if they're refused. They never change the store or another gap's ladder.
 - A ladder holds a porter just when it isn't loose, each end is on its block, it isn't wholly in the rubble, and it would sag 30 cm at most.
 - A porter who tries to step onto a ladder does so just when it's free and would hold them all the way over. It then holds at every tick until they step off.

@@ -58,6 +58,7 @@ pub table refusal(reason: Refusal) -> Str {
   :no_ladder_there => "That ladder has gone."
   :already_bridged => "That gap has a ladder already."
   :no_foothold     => "It wouldn't rest on ice at both ends."
+  :bears_nobody    => "Nobody could cross a ladder there."
   :none_in_hand    => "Too few spare ladders. Salvage some first."
   :hands_full      => "The keeper can't carry any more."
 }

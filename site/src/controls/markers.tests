@@ -27,14 +27,13 @@ test "an order can still be seen and canceled once its gap has grown too wide to
   tab = open_game(glacier: 84)
   tab.click(first_marker(tab, "suggested"))
   tab.click("Gap 14–19")
-  expect becomes_true(8s, () => tab.count(css(".ladder")) == 1)
-  wait(200ms)
-  expect tab.is_visible("The keeper is on the way")
-  expect tab.texts(css(".turn")) == ["1"] and tab.count(css(".planned")) == 1
+  wait(2s)
+  expect tab.texts(css("#gap-14-19 .turn")) == ["2"] and tab.count(css(".planned")) == 2
   tab.click("Gap 14–19")
   expect tab.has_text(css(".facts"), "nobody can cross")
   tab.click("Cancel the order")
-  expect tab.is_visible("The keeper awaits orders")
+  expect tab.texts(css(".turn")) == ["1"]
+  expect becomes_true(1s, () => tab.count(css("#gap-14-19")) == 0)
 }
 
 test "a ladder can be lashed to a second, and both salvaged" {

@@ -15,6 +15,7 @@ pub type Refusal =
   | no_ladder_there
   | already_bridged
   | no_foothold
+  | bears_nobody
   | none_in_hand
   | hands_full
 
@@ -118,11 +119,13 @@ pub fn Icefall.lay(edit self, gap: Gap, rig: Rig) {
   claim succeeds
     == (not (old @bridges).has(gap)
       and old @carried >= rig.ladders
-      and Seat.fit(@glacier, gap, rig, @tick) is not none)
+      and Seat.fit(@glacier, gap, rig, @tick) is some(seat)
+      and (old self).would_hold(Bridge { seat }, :light))
 
   if @bridges.has(gap) { fail Refusal.already_bridged }
   if @carried < rig.ladders { fail Refusal.none_in_hand }
   seat = Seat.fit(@glacier, gap, rig, @tick) else fail Refusal.no_foothold
+  if not @would_hold(Bridge { seat }, :light) { fail Refusal.bears_nobody }
   @bridges[gap] = Bridge { seat }
   @carried -= rig.ladders
 }

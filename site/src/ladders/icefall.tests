@@ -83,12 +83,12 @@ test "a porter starts from the nearer end" {
 }
 
 test "a ladder that has slipped stays loose if the crevasse closes again, until it's reseated" {
-  // The crevasse is 2 meters wide, but opens to 3.5 in the first hour and closes in the second.
+  // The crevasse is 2 meters wide, but opens to 3.5 in the second hour and closes in the third.
   var lower = slab(30.0, 53.0)
-  lower.track[1].center.y += 1.5
+  lower.track[2].center.y += 1.5
   var icefall = Icefall(Glacier([lower, slab(5.0, 28.0)]))
   icefall.lay(gap, :single)
-  pass(edit icefall, 2 * ticks_per_hour)
+  pass(edit icefall, 3 * ticks_per_hour)
   expect icefall.bridges[gap].seat.span(icefall.glacier, icefall.tick) == 200
   expect not icefall.board(gap, light, below)
   icefall.reseat(gap, :single)

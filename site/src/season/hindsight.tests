@@ -60,8 +60,9 @@ test "a break is foretold to the hour, however the ice moves" (start: Start, lur
 }
 
 test "a slip is foretold to the hour, however the ice moves" (start: Start, lurches: [Lurch]) {
-  var icefall = icefall_at(start, Glacier([lurching(slab(30.0, 53.0), lurches), slab(5.0, 28.0)]))
+  var icefall = Icefall(Glacier([lurching(slab(30.0, 53.0), lurches), slab(5.0, 28.0)]))
   icefall.lay(gap, :single)
+  for _ in 0..start { icefall.creep() }
   expect Outlook.of(icefall.bridges[gap], icefall).hours_left()
     == hours_until(icefall, hours_foreseen, later => later.bridges[gap].loose_since is not none)
 }

@@ -71,6 +71,7 @@ fn Keeper.stand_aside(edit self, icefall: Icefall) {
 }
 
 fn Keeper.work_on(edit self, order: Order, edit icefall: Icefall) {
+  if order.is_wasteful(icefall) { fail Refusal.bears_nobody }
   needed = order.ladders_needed(icefall)
   if needed > icefall.carried + icefall.stored { fail Refusal.none_in_hand }
 

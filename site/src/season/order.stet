@@ -31,6 +31,12 @@ pub fn Order.preview(self, icefall: Icefall) -> Bridge? {
   Bridge { seat: try Seat.fit(icefall.glacier, @gap, rig, icefall.tick) }
 }
 
+// Whether it would now lay a ladder that nobody could cross. Reseating or lashing one is still
+// worth doing then, since that can save it.
+pub fn Order.is_wasteful(self, icefall: Icefall) -> Bool {
+  @job == :lay and @preview(icefall) is some(bridge) and not icefall.would_hold(bridge, :light)
+}
+
 // How many ladders the order takes off the keeper's back. It's negative if it adds to them.
 pub fn Order.ladders_needed(self, icefall: Icefall) -> Int {
   (@outcome(icefall)?.ladders else 0) - (icefall.bridges.get(@gap)?.ladders() else 0)

@@ -37,7 +37,7 @@ test "wherever a crevasse is, it glows just when a ladder there would open the w
   icefall = Icefall(Glacier([slab(lip + width, 70.0), slab(-10.0, lip)]))
 
   var bridged = copy icefall
-  if Order { gap, job: :lay }.preview(icefall) is some(bridge) { bridged.lay(gap, bridge.seat.rig) }
+  Order { gap, job: :lay }.carry_out(edit bridged) catch :no_foothold | :bears_nobody {}
   would_open =
     trail.trace_way(icefall, :light) is none and trail.trace_way(bridged, :light) is not none
   expect suggest(icefall, open_sites(icefall)).has(gap) == would_open

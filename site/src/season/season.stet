@@ -39,7 +39,7 @@ pub fn Season.refusal(self, order: Order) -> Refusal? {
   needed = order.ladders_needed(@icefall) catch reason { return reason }
 
   // An earlier order that the ice has since ruled out will be dropped, and take no ladders.
-  ahead = @keeper.orders.filter(other => other.gap != order.gap)
+  ahead = @keeper.orders.filter(other => other.gap != order.gap and not other.is_wasteful(@icefall))
   promised = ahead.sum(other => other.ladders_needed(@icefall) catch _ { 0 })
   if needed > max(@icefall.carried + @icefall.stored - promised, 0) { :none_in_hand } else { none }
 }

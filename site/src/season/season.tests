@@ -165,9 +165,9 @@ test "a ladder can be reseated however many others have been promised" {
 }
 
 test "a lashed pair is lost as two ladders" {
-  var season = Season(one_crevasse(6.0, widening: 0.05))
+  var season = Season(one_crevasse(5.5, widening: 0.05))
   season.give(order(:lay, 0))
-  expect pass(edit season, 30) == [Mishap.came_loose, Mishap.lost(2)]
+  expect pass(edit season, 40) == [Mishap.came_loose, Mishap.lost(2)]
 }
 
 test "an order for a ladder that nobody could cross is dropped, and its ladders are kept" {
@@ -182,4 +182,31 @@ test "an order for a ladder that nobody could cross is dropped, and its ladders 
   expect season.icefall.bridges.keys() == [Gap { first: 4, second: 10 }]
   expect tally(season) == (1, 2, 4) and season.keeper.orders.is_empty()
   expect messages == ["The keeper dropped an order. Nobody could cross a ladder there."]
+}
+
+test "the keeper doesn't set out to lay a ladder that's no use, and goes on to the next order" {
+  var season = Season(Glacier([slab(40.0, 53.0), slab(22.0, 34.0), slab(5.0, 20.0)]))
+  for number in 0..2 { season.give(order(:lay, number)) }
+  expect season.advance() == [Mishap.gave_up(:bears_nobody)]
+  expect pass(edit season, 8).is_empty() and season.icefall.bridges.keys() == [gap(1)]
+}
+
+test "an order that will be dropped keeps no ladders from those behind it" {
+  var season = staircase(6.0)
+  for number in 0..3 { season.give(order(:lay, number)) }
+  expect season.refusal(order(:lay, 3)) is none
+}
+
+test "a ladder is still lashed or reseated if nobody could then cross it" {
+  // The crevasse opens from 3 meters to 6 in the fifth hour.
+  var lower = slab(31.0, 54.0)
+  for edit pose in lower.track[5..] { pose.center.y += 3.0 }
+  var season = Season(Glacier([lower, slab(5.0, 28.0)]))
+  season.give(order(:lay, 0))
+  expect pass(edit season, 6) == [Mishap.came_loose]
+  for job in [Job.lash, :reseat] {
+    season.give(order(job, 0))
+    expect pass(edit season, 20).is_empty() and tally(season) == (2, 1, 4)
+    expect not season.icefall.would_hold(season.icefall.bridges[gap(0)], :light)
+  }
 }
