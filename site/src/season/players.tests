@@ -2,11 +2,20 @@
 import random { Rng }
 import ../ice/calendar { day_of, ticks_per_hour }
 import ../ladders/icefall { Icefall }
-import ../ladders/site { survey }
+import ../ladders/site { Gap, survey }
+import ./opening
 import ./order { Job, Order }
 import ./outlook { Outlook }
 import ./scout { open_sites, suggest }
 import ./season { Season }
+
+// Orders these gaps at the start, and then only watches for so many hours.
+pub fn lay_and_leave(glacier: Int, gaps: [(Int, Int)], hours: Int) -> Season {
+  var season = Season(opening.glacier(glacier))
+  for (first, second) in gaps { season.give(Order { gap: Gap { first, second }, job: :lay }) }
+  for _ in 0..hours * ticks_per_hour { season.advance() }
+  season
+}
 
 // Each hour that the keeper is free, this mends what's flagged, salvages what's unused or lays
 // what's suggested.

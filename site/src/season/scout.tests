@@ -3,10 +3,11 @@ import ../ice/fixtures { slab }
 import ../ice/flow
 import ../ice/glacier { Glacier }
 import ../ladders/icefall { ladder_count }
+import ../ladders/sag { Pack }
 import ../porters/trail
 import ./opening
 import ./order { Order }
-import ./players { play_steadily }
+import ./players { lay_and_leave, play_steadily }
 import ./referee { Referee }
 import ./season { Season }
 
@@ -41,6 +42,16 @@ test "wherever a crevasse is, it glows just when a ladder there would open the w
   would_open =
     trail.trace_way(icefall, :light) is none and trail.trace_way(bridged, :light) is not none
   expect suggest(icefall, open_sites(icefall)).has(gap) == would_open
+}
+
+test "the scout's line takes no more ladders than are left" {
+  icefall = lay_and_leave(13, [(7, 12), (12, 18), (18, 23), (23, 28)], 32).icefall
+  expect (icefall.placed(), icefall.carried + icefall.stored) == (5, 2)
+  expect Pack.all.filter(pack => trail.trace_way(icefall, pack) is not none) == [Pack.light]
+  ladders = suggest(icefall, open_sites(icefall)).sum(
+    gap => icefall.bridges.get(gap)?.ladders() else Order { gap, job: :lay }.ladders_needed(icefall)
+  )
+  expect 0 < ladders <= 7
 }
 
 // Plays a season under a referee. Returns the loads that were delivered.
