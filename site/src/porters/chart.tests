@@ -58,9 +58,9 @@ pub fn are_same(a: Spot, b: Spot) -> Bool {
   a.ground == b.ground and a.point.distance_to(b.point) < 1e-6
 }
 
-fn both_ways(link: Link) -> List<Link> { [link, Link { ..link, from: link.to, to: link.from }] }
+pub fn both_ways(link: Link) -> List<Link> { [link, Link { ..link, from: link.to, to: link.from }] }
 
-fn ramps(icefall: Icefall) -> List<Link> {
+pub fn ramps(icefall: Icefall) -> List<Link> {
   var links = List<Link>()
   for block in icefall.glacier.exposed(icefall.tick) {
     corners = icefall.glacier.outline(block, icefall.tick).corners

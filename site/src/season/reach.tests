@@ -1,0 +1,74 @@
+// Holds the scout to a slow, plain model of the lines that are within reach. It tries every line,
+// and takes the ramps, the landings and what a ladder bears from the porters' model.
+import random
+import ../ice/calendar { ticks_per_hour }
+import ../ice/flow
+import ../ladders/bridge { Bridge }
+import ../ladders/icefall { Icefall }
+import ../ladders/sag { Pack }
+import ../porters/chart { bears_all_the_way, both_ways, foot_to_head }
+import ../porters/ground { Ground }
+import ../porters/route { Link }
+import ./order { Order }
+import ./players { play_erratically }
+import ./scout { open_sites, suggest }
+import ./season { Season }
+
+type Crossing { link: Link, ladders: Int }
+
+// A ladder at each dot, and each laid one as it is, reseated and lashed.
+fn possible_bridges(icefall: Icefall) -> List<Bridge> {
+  orders = open_sites(icefall).map(site => Order { gap: site.gap, job: :lay })
+    + icefall.bridges.keys()
+      .flat_map(gap => [Order { gap, job: :reseat }, Order { gap, job: :lash }])
+  icefall.bridges.values() + orders.filter_map(order => order.preview(icefall))
+}
+
+fn crossings(icefall: Icefall, pack: Pack) -> List<Crossing> {
+  var found = chart.ramps(icefall).map(link => Crossing { link, ladders: 0 })
+  for bridge in possible_bridges(icefall) {
+    if not bears_all_the_way(bridge, pack, icefall) { continue }
+    for link in both_ways(foot_to_head(bridge, icefall, icefall.tick)) {
+      found.push(Crossing { link, ladders: if bridge.seat.rig == :single { 1 } else { 2 } })
+    }
+  }
+
+  found
+}
+
+// Whether these links, from the moraine, can be carried on to the shelf with so many more ladders.
+fn goes_on(so_far: [Link], ladders: Int, choices: [Crossing]) -> Bool {
+  here = so_far.last()?.to.ground else Ground.moraine
+  here == :shelf or choices.any(next => {
+    next.link.from.ground == here
+      and next.ladders <= ladders
+      and so_far.all(link => link.from.ground != next.link.to.ground)
+      and so_far.all(link => link.ladder is none or link.ladder != next.link.ladder)
+      and goes_on(so_far + [next.link], ladders - next.ladders, choices)
+  })
+}
+
+fn is_within_reach(icefall: Icefall, pack: Pack) -> Bool {
+  goes_on([], 7 - icefall.lost, crossings(icefall, pack))
+}
+
+fn check_scout(icefall: Icefall) {
+  line = suggest(icefall, open_sites(icefall))
+  ladders = line.sum(
+    gap => icefall.bridges.get(gap)?.ladders() else Order { gap, job: :lay }.ladders_needed(icefall)
+  )
+  expect ladders <= 7 - icefall.lost
+  expect (not line.is_empty()) == is_within_reach(icefall, :light)
+}
+
+// A season takes some seconds, so the seeds are listed and not generated.
+test "the scout suggests a line just when one is within reach, whatever the player has done" {
+  set_time_limit(5m)
+  seed = each(1..=8)
+  var season = Season(flow.generate(seed)), rng = random.new(seed)
+  while not season.is_over() {
+    if season.icefall.tick % (5 * ticks_per_hour) == 0 { check_scout(season.icefall) }
+    play_erratically(edit season, edit rng)
+    season.advance()
+  }
+}
