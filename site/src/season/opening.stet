@@ -2,7 +2,6 @@
 import ../ice/flow
 import ../ice/glacier { Glacier }
 import ../ladders/icefall { Icefall, ladder_count }
-import ./order { Order }
 import ./scout
 
 // About one seed in 13,000 gives ice on which no line can be laid, and another stands in for it.
@@ -17,10 +16,8 @@ pub fn glacier(seed: Int) -> Glacier {
   panic("one of ten glaciers can be opened")
 }
 
-// At the start, the scout has a line to suggest, and there are enough ladders for it.
+// At the start, the scout has a line to suggest, with gaps to bridge and enough ladders for them.
 pub fn can_be_opened(ice: Glacier) -> Bool {
   icefall = Icefall(ice)
-  line = scout.suggest(icefall, scout.open_sites(icefall))
-    .map(gap => Order { gap, job: :lay }.preview(icefall) else panic("an open site has a seat"))
-  0 < line.sum(bridge => bridge.ladders()) <= ladder_count
+  0 < scout.suggest(icefall, scout.open_sites(icefall)).sum(hop => hop.ladders) <= ladder_count
 }

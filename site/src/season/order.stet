@@ -31,6 +31,14 @@ pub fn Order.preview(self, icefall: Icefall) -> Bridge? {
   Bridge { seat: try Seat.fit(icefall.glacier, @gap, rig, icefall.tick) }
 }
 
+// The bridge over a gap as a job would leave it now, or with no job, as it is.
+pub fn bridge_after(job: Job?, gap: Gap, icefall: Icefall) -> Bridge? {
+  match job {
+    some(wanted) => Order { gap, job: wanted }.preview(icefall)
+    none => icefall.bridges.get(gap)
+  }
+}
+
 // Whether it would now lay a ladder that nobody could cross. Reseating or lashing one is still
 // worth doing then, since that can save it.
 pub fn Order.is_wasteful(self, icefall: Icefall) -> Bool {

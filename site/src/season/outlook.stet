@@ -9,7 +9,7 @@ import ../ladders/seat { Seat, Span }
 import ../porters/ground { Ground }
 import ../porters/route { Link }
 import ../porters/trail
-import ./order { Order }
+import ./order { Job, Order, bridge_after }
 
 pub const hours_foreseen = 72
 
@@ -59,16 +59,14 @@ pub fn Outlook.countdown(self) -> Int? {
 }
 
 // For a ramp or a ladder onto the shelf, the whole hours until the ice under it breaks away, if
-// that's foreseen. The ladder may be one that could be laid now.
-pub fn hours_until_break(link: Link, icefall: Icefall) -> Int? {
+// that's foreseen. With a job, the ladder is taken as that would leave it.
+pub fn hours_until_break(link: Link, icefall: Icefall, job: Job? = none) -> Int? {
   (:block(_), :shelf) = (link.from.ground, link.to.ground) else return none
   (glacier, now) = (icefall.glacier, icefall.tick)
   parting = match link.ladder {
     none => foresee(now, tick => not is_joined_to_shelf(link.from.ground, glacier, tick))
     some(gap) => {
-      seat = icefall.bridges.get(gap)?.seat
-        else Order { gap, job: :lay }.preview(icefall)?.seat
-        else panic("the ladder is laid or could be")
+      seat = bridge_after(job, gap, icefall)?.seat else panic("the ladder is laid or could be")
       foresee(now, tick => not leads_to_shelf(seat, glacier, tick))
     }
   }

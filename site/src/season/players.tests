@@ -51,8 +51,12 @@ fn cancel(edit season: Season, order: Order) {
 
 fn any_job(edit rng: Rng) -> Job { Job.all[rng.below(Job.all.size)] }
 
+pub fn suggested_gaps(icefall: Icefall) -> List<Gap> {
+  suggest(icefall, open_sites(icefall)).filter_map(hop => hop.gap)
+}
+
 fn next_order(icefall: Icefall) -> Order? {
-  way = suggest(icefall, open_sites(icefall))
+  way = suggested_gaps(icefall)
   for gap, bridge in icefall.bridges {
     if not way.has(gap) { return Order { gap, job: :salvage } }
     if Outlook.of(bridge, icefall).countdown() is none { continue }

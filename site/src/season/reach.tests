@@ -9,6 +9,7 @@ import ../ladders/sag { Pack }
 import ../porters/chart { bears_all_the_way, both_ways, foot_to_head }
 import ../porters/ground { Ground }
 import ../porters/route { Link }
+import ./line { Hop }
 import ./order { Order }
 import ./players { play_erratically }
 import ./scout { open_sites, suggest }
@@ -24,9 +25,9 @@ fn possible_bridges(icefall: Icefall) -> List<Bridge> {
   icefall.bridges.values() + orders.filter_map(order => order.preview(icefall))
 }
 
-fn crossings(icefall: Icefall, pack: Pack) -> List<Crossing> {
+fn crossings(bridges: [Bridge], pack: Pack, icefall: Icefall) -> List<Crossing> {
   var found = chart.ramps(icefall).map(link => Crossing { link, ladders: 0 })
-  for bridge in possible_bridges(icefall) {
+  for bridge in bridges {
     if not bears_all_the_way(bridge, pack, icefall) { continue }
     for link in both_ways(foot_to_head(bridge, icefall, icefall.tick)) {
       found.push(Crossing { link, ladders: if bridge.seat.rig == :single { 1 } else { 2 } })
@@ -48,17 +49,25 @@ fn goes_on(so_far: [Link], ladders: Int, choices: [Crossing]) -> Bool {
   })
 }
 
-fn is_within_reach(icefall: Icefall, pack: Pack) -> Bool {
-  goes_on([], 7 - icefall.lost, crossings(icefall, pack))
+// Whether the ladders that are left can make a line for this pack out of some of these bridges.
+fn can_join(bridges: [Bridge], pack: Pack, icefall: Icefall) -> Bool {
+  goes_on([], 7 - icefall.lost, crossings(bridges, pack, icefall))
+}
+
+fn bridges_on(line: [Hop], icefall: Icefall) -> List<Bridge> {
+  line.filter_map(hop => {
+    gap = try hop.gap
+    job = hop.job else return some(icefall.bridges[gap])
+    some(Order { gap, job }.preview(icefall) else panic("the job can be done"))
+  })
 }
 
 fn check_scout(icefall: Icefall) {
-  line = suggest(icefall, open_sites(icefall))
-  ladders = line.sum(
-    gap => icefall.bridges.get(gap)?.ladders() else Order { gap, job: :lay }.ladders_needed(icefall)
-  )
-  expect ladders <= 7 - icefall.lost
-  expect (not line.is_empty()) == is_within_reach(icefall, :light)
+  suggested = bridges_on(suggest(icefall, open_sites(icefall)), icefall)
+  expect suggested.sum(bridge => bridge.ladders()) <= 7 - icefall.lost
+  expect can_join(suggested, :light, icefall)
+    == can_join(possible_bridges(icefall), :light, icefall)
+  expect suggested.is_empty() or can_join(suggested, :light, icefall)
 }
 
 // A season takes some seconds, so the seeds are listed and not generated.

@@ -160,10 +160,10 @@ fn erratic_season(seed: Int) -> ignorable Set<Incident> {
 // A season takes some seconds, so the seeds are listed and not generated.
 test "the rules hold all season, whatever the player orders or cancels" {
   set_time_limit(5m)
-  erratic_season(each(1..=7))
+  erratic_season(each(1..=8))
 }
 
 test "the rules hold in a season that has every kind of incident" {
   set_time_limit(5m)
-  expect erratic_season(8) == Set.of(Incident.all)
+  expect erratic_season(9) == Set.of(Incident.all)
 }

@@ -61,11 +61,11 @@ fn markers_of(icefall: Icefall, orders: [Order], used: [Link]) -> List<Marker> {
 
 fn site_markers(icefall: Icefall) -> List<Marker> {
   sites = scout.open_sites(icefall)
-  suggested = scout.suggest(icefall, sites)
+  line = scout.suggest(icefall, sites)
   sites.map(site => Marker {
     gap: site.gap,
     at: site.middle(),
-    standing: :open(suggested.has(site.gap)),
+    standing: :open(line.any(hop => hop.gap == site.gap)),
   })
 }
 

@@ -1,17 +1,14 @@
-// Suggests where to lay ladders.
-import graph
+// Suggests where to lay ladders, and which to reseat or lash.
 import ../ice/calendar { hours_per_day, ticks_per_hour }
 import ../ladders/bridge { Bridge }
-import ../ladders/icefall { Icefall }
+import ../ladders/icefall { Icefall, ladder_count }
 import ../ladders/seat { Seat }
 import ../ladders/site { Gap, Site, survey }
-import ../porters/ground { Ground }
 import ../porters/route { Link }
 import ../porters/trail
+import ./line { Hop, cheapest_line }
+import ./order { Job, bridge_after }
 import ./outlook { hours_until_break }
-
-// `gap` is none for a hop that needs no ladder.
-type Hop { from: Ground, to: Ground, cost: u32, gap: Gap? }
 
 // The gaps that have no bridge, and where one would bear at least a light porter.
 pub fn open_sites(icefall: Icefall) -> List<Site> {
@@ -23,47 +20,60 @@ pub fn open_sites(icefall: Icefall) -> List<Site> {
   })
 }
 
-// The gaps along a good way up, from the lowest, whether or not they're bridged yet. It prefers few
-// and narrow ones, but looks only a day ahead, so a player can do better.
-pub fn suggest(icefall: Icefall, sites: [Site]) -> List<Gap> {
-  hops = hops_of(icefall, sites)
-  var nodes = Map<Ground, Bool>()
-  (start, goal) = (nodes.position_or_insert(:moraine, true), nodes.position_or_insert(:shelf, true))
-  edges = hops.map(
-    hop => (nodes.position_or_insert(hop.from, true), nodes.position_or_insert(hop.to, true))
-  )
-  network = graph.Network.from_edges(nodes.size, edges) else panic("every edge joins two nodes")
-  path = network.shortest_path(start, goal, hops.map(hop => hop.cost)) else return []
-  path.edges.filter_map(edge => hops[edge].gap)
+// A good line up that the ladders which are left can make, or nothing if there's none. It prefers
+// few new ladders and narrow gaps, but looks only a day ahead, so a player can do better.
+pub fn suggest(icefall: Icefall, sites: [Site]) -> List<Hop> {
+  cheapest_line(hops_of(icefall, sites), ladder_count - icefall.lost) else []
 }
 
 fn hops_of(icefall: Icefall, sites: [Site]) -> List<Hop> {
-  var hops = trail.open_links(icefall, :light).map(link => Hop(link, 1, icefall))
-  for site in sites {
-    seat = seat_at(site, icefall) else panic("an open site has a seat")
-    link = trail.ladder_link(site.gap, seat.ends(icefall.glacier, icefall.tick))
-    cost = cost_of(site, seat, icefall)
-    hops += [Hop(link, cost, icefall), Hop(link.reversed(), cost, icefall)]
+  var hops = trail.ramps(icefall.glacier, icefall.tick).map(link => Hop {
+    from: link.from.ground,
+    to: link.to.ground,
+    cost: 1 + cost_of_break(link, none, icefall),
+  })
+
+  for site in sites { hops += hops_over(site.gap, :lay, icefall) }
+  for gap, bridge in icefall.bridges {
+    hops += hops_over(gap, none, icefall) + hops_over(gap, :reseat, icefall)
+    if bridge.seat.rig == :single { hops += hops_over(gap, :lash, icefall) }
   }
 
   hops
 }
 
-fn Hop.new(link: Link, cost: u32, icefall: Icefall) -> Hop {
-  is_fleeting = hours_until_break(link, icefall) is some(hours) and hours < hours_per_day
-  Hop {
+// Both ways over a gap once the job is done, or with no job as it is, if anyone could then cross.
+fn hops_over(gap: Gap, job: Job?, icefall: Icefall) -> List<Hop> {
+  bridge = bridge_after(job, gap, icefall) else return []
+  if not icefall.would_hold(bridge, :light) { return [] }
+  cost = cost_of(job, bridge.seat, icefall)
+  forward = trail.ladder_link(gap, bridge.seat.ends(icefall.glacier, icefall.tick))
+  [forward, forward.reversed()].map(link => Hop {
     from: link.from.ground,
     to: link.to.ground,
-    cost: if is_fleeting { cost + 400 } else { cost },
-    gap: link.ladder,
-  }
+    gap,
+    job,
+    ladders: bridge.ladders(),
+    cost: cost + cost_of_break(link, job, icefall),
+  })
 }
 
-fn cost_of(site: Site, seat: Seat, icefall: Icefall) -> u32 {
+// Mending a ladder costs less than any new one.
+fn cost_of(job: Job?, seat: Seat, icefall: Icefall) -> Size {
+  if job != :lay {
+    return if job is none { 1 } else if job == :reseat { 20 } else { 50 }
+  }
+
   tomorrow = icefall.tick + hours_per_day * ticks_per_hour
   is_fleeting = seat.span(icefall.glacier, tomorrow) is none
-  cost = 100.0 + 8.0 * site.width() * site.width() + (if is_fleeting { 250.0 } else { 0.0 })
-  u32(cost.to_int_clamped(0, 1000))
+  width = Site(icefall.glacier, seat.gap, icefall.tick).width()
+  cost = 100.0 + 8.0 * width * width + (if is_fleeting { 250.0 } else { 0.0 })
+  cost.to_int_clamped(0, 1000)
+}
+
+fn cost_of_break(link: Link, job: Job?, icefall: Icefall) -> Size {
+  is_fleeting = hours_until_break(link, icefall, job: job) is some(hours) and hours < hours_per_day
+  if is_fleeting { 400 } else { 0 }
 }
 
 fn seat_at(site: Site, icefall: Icefall) -> Seat? {

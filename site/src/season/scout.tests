@@ -2,19 +2,18 @@ import ../ice/calendar { season_hours }
 import ../ice/fixtures { slab }
 import ../ice/flow
 import ../ice/glacier { Glacier }
-import ../ladders/icefall { ladder_count }
 import ../ladders/sag { Pack }
 import ../porters/trail
 import ./opening
 import ./order { Order }
-import ./players { lay_and_leave, play_steadily }
+import ./players { lay_and_leave, play_steadily, suggested_gaps }
 import ./referee { Referee }
 import ./season { Season }
 
 test "every glacier can be opened on its first day with the ladders that there are" (seed: u16) {
   set_time_limit(2m)
   icefall = Icefall(opening.glacier(seed))
-  gaps = suggest(icefall, open_sites(icefall))
+  gaps = suggested_gaps(icefall)
   expect 2 <= gaps.sum(gap => Order { gap, job: :lay }.ladders_needed(icefall)) <= ladder_count
 }
 
@@ -26,9 +25,9 @@ test "the scout keeps to a ladder that lands on the shelf, and doesn't ask for a
     slab(0.0, 12.0, x: 50.0),
   ]))
   gap = Gap { first: 0, second: 1 }
-  expect suggest(icefall, open_sites(icefall)) == [gap]
+  expect suggested_gaps(icefall) == [gap]
   icefall.lay(gap, :single)
-  expect suggest(icefall, open_sites(icefall)) == [gap]
+  expect suggested_gaps(icefall) == [gap]
 }
 
 test "wherever a crevasse is, it glows just when a ladder there would open the way" {
@@ -41,16 +40,14 @@ test "wherever a crevasse is, it glows just when a ladder there would open the w
   Order { gap, job: :lay }.carry_out(edit bridged) catch :no_foothold | :bears_nobody {}
   would_open =
     trail.trace_way(icefall, :light) is none and trail.trace_way(bridged, :light) is not none
-  expect suggest(icefall, open_sites(icefall)).has(gap) == would_open
+  expect suggested_gaps(icefall).has(gap) == would_open
 }
 
 test "the scout's line takes no more ladders than are left" {
   icefall = lay_and_leave(13, [(7, 12), (12, 18), (18, 23), (23, 28)], 32).icefall
   expect (icefall.placed(), icefall.carried + icefall.stored) == (5, 2)
   expect Pack.all.filter(pack => trail.trace_way(icefall, pack) is not none) == [Pack.light]
-  ladders = suggest(icefall, open_sites(icefall)).sum(
-    gap => icefall.bridges.get(gap)?.ladders() else Order { gap, job: :lay }.ladders_needed(icefall)
-  )
+  ladders = suggest(icefall, open_sites(icefall)).sum(hop => hop.ladders)
   expect 0 < ladders <= 7
 }
 

@@ -1,0 +1,20 @@
+fn hop(from: Ground, to: Ground, ladders: Size, cost: Size) -> Hop {
+  Hop { from, to, ladders, cost }
+}
+
+test "a dearer start is taken if the cheap one would leave too few ladders for the rest" {
+  (cheap, dear) = (hop(:moraine, :block(0), 2, 1), hop(:moraine, :block(0), 1, 9))
+  top = hop(:block(0), :shelf, 1, 1)
+  expect cheapest_line([cheap, dear, top], 3) == [cheap, top]
+  expect cheapest_line([cheap, dear, top], 2) == [dear, top]
+  expect cheapest_line([cheap, dear, top], 1) is none
+}
+
+test "a line doesn't use one ladder both as it lies and as it would if it were lashed" {
+  gap = Gap { first: 0, second: 1 }
+  lashed = Hop { ..hop(:moraine, :block(1), 2, 1), gap, job: :lash }
+  as_it_lies = Hop { ..hop(:block(1), :block(0), 1, 1), gap }
+  (top, detour) = (hop(:block(0), :shelf, 0, 1), hop(:moraine, :block(1), 2, 9))
+  expect cheapest_line([lashed, as_it_lies, top], 7) is none
+  expect cheapest_line([lashed, as_it_lies, top, detour], 7) == [detour, as_it_lies, top]
+}
