@@ -6,6 +6,7 @@ import ../ladders/sag { Pack }
 import ../porters/trail
 import ./opening
 import ./order { Order }
+import ./outlook { Outlook }
 import ./players { lay_and_leave, play_steadily, suggested_gaps }
 import ./referee { Referee }
 import ./season { Season }
@@ -49,6 +50,17 @@ test "the scout's line takes no more ladders than are left" {
   expect Pack.all.filter(pack => trail.trace_way(icefall, pack) is not none) == [Pack.light]
   ladders = suggest(icefall, open_sites(icefall)).sum(hop => hop.ladders)
   expect 0 < ladders <= 7
+}
+
+test "the opening line bears everyone, if a line can" {
+  icefall = Icefall(opening.glacier(62))
+  gaps = suggested_gaps(icefall)
+  expect not gaps.is_empty() and not gaps.has(Gap { first: 11, second: 16 })
+  for gap in gaps {
+    expect Outlook.after(Order { gap, job: :lay }, icefall) is some(:resting(_, some(:heavy), _))
+  }
+
+  expect gaps.sum(gap => Order { gap, job: :lay }.ladders_needed(icefall)) <= 7
 }
 
 // Plays a season under a referee. Returns the loads that were delivered.
