@@ -54,6 +54,10 @@ fn can_join(bridges: [Bridge], pack: Pack, icefall: Icefall) -> Bool {
   goes_on([], 7 - icefall.lost, crossings(bridges, pack, icefall))
 }
 
+fn heaviest_over(bridges: [Bridge], icefall: Icefall) -> Pack? {
+  Pack.all.last_where(pack => can_join(bridges, pack, icefall))
+}
+
 fn bridges_on(line: [Hop], icefall: Icefall) -> List<Bridge> {
   line.filter_map(hop => {
     gap = try hop.gap
@@ -65,13 +69,12 @@ fn bridges_on(line: [Hop], icefall: Icefall) -> List<Bridge> {
 fn check_scout(icefall: Icefall) {
   suggested = bridges_on(suggest(icefall, open_sites(icefall)), icefall)
   expect suggested.sum(bridge => bridge.ladders()) <= 7 - icefall.lost
-  expect can_join(suggested, :light, icefall)
-    == can_join(possible_bridges(icefall), :light, icefall)
+  expect heaviest_over(suggested, icefall) == heaviest_over(possible_bridges(icefall), icefall)
   expect suggested.is_empty() or can_join(suggested, :light, icefall)
 }
 
 // A season takes some seconds, so the seeds are listed and not generated.
-test "the scout suggests a line just when one is within reach, whatever the player has done" {
+test "whatever the player has done, the scout's line is within reach and bears all that any does" {
   set_time_limit(5m)
   seed = each(1..=8)
   var season = Season(flow.generate(seed)), rng = random.new(seed)
