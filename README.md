@@ -29,7 +29,7 @@ From the brief:
 From the owner, since:
 
 - A *line* joins base camp to the high camp by ramps, dots and laid ladders, and bears at least light packs. A laid ladder counts as it is, or as it would be if reseated or lashed now, even if it's loose. A line is *within reach* if its ladders, laid and new, number no more than those that aren't lost.
-- The scout suggests only a line within reach, and suggests one whenever there is one.
+- The scout suggests only a line within reach, and suggests one whenever there is one. It bears the heaviest pack that any of them bears. Among those, the scout prefers few new ladders, narrow gaps and a line that lasts.
 - The keeper drops an order to lay a ladder that would bear nobody, keeps the ladders and says why. That's judged from the time that the order's turn comes, until it's laid. Reseating and lashing are still carried out, since they can save a ladder.
 - A slipped ladder stays loose even if its crevasse closes.
 - A season isn't saved.

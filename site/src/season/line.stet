@@ -1,4 +1,5 @@
-// Finds the cheapest line from the moraine to the shelf that so many ladders can make.
+// Finds the best line from the moraine to the shelf that so many ladders can make.
+import ../ladders/sag { Pack }
 import ../ladders/site { Gap }
 import ../porters/ground { Ground }
 import ./order { Job }
@@ -11,13 +12,27 @@ pub data Hop {
   gap: Gap? = none,
   job: Job? = none,
   ladders: Size = 0,
+  heaviest: Pack = :heavy,
   cost: Size,
 }
 
 // Some hops that lead on from the moraine, with where they end and their totals.
 type Trek { hops: List<Hop> = [], end: Ground = :moraine, ladders: Int = 0, cost: Int = 0 }
 
-pub fn cheapest_line(hops: [Hop], ladders: Int) -> List<Hop>? {
+fn Hop.bears(self, pack: Pack) -> Bool { pack.kilograms <= @heaviest.kilograms }
+
+// The cheapest of the lines that bear the heaviest pack that any does.
+pub fn best_line(hops: [Hop], ladders: Int) -> List<Hop>? {
+  line_for(:heavy, hops, ladders)
+    else line_for(:medium, hops, ladders)
+    else line_for(:light, hops, ladders)
+}
+
+fn line_for(pack: Pack, hops: [Hop], ladders: Int) -> List<Hop>? {
+  cheapest_line(hops.filter(hop => hop.bears(pack)), ladders)
+}
+
+fn cheapest_line(hops: [Hop], ladders: Int) -> List<Hop>? {
   way = try cheapest_way(hops, ladders)
   (one, other) = find_clash(way) else return way
 

@@ -18,3 +18,11 @@ test "a line doesn't use one ladder both as it lies and as it would if it were l
   expect cheapest_line([lashed, as_it_lies, top], 7) is none
   expect cheapest_line([lashed, as_it_lies, top, detour], 7) == [detour, as_it_lies, top]
 }
+
+test "a line for heavier packs is taken whatever it costs, if there are ladders for it" {
+  light = Hop { ..hop(:moraine, :shelf, 1, 1), heaviest: :light }
+  medium = Hop { ..hop(:moraine, :shelf, 2, 500), heaviest: :medium }
+  heavy = hop(:moraine, :shelf, 3, 900)
+  expect [0, 1, 2, 3].map(ladders => best_line([light, medium, heavy], ladders) else [])
+    == [[], [light], [medium], [heavy]]
+}

@@ -6,7 +6,7 @@ import ../ladders/seat { Seat }
 import ../ladders/site { Gap, Site, survey }
 import ../porters/route { Link }
 import ../porters/trail
-import ./line { Hop, cheapest_line }
+import ./line { Hop, best_line }
 import ./order { Job, bridge_after }
 import ./outlook { hours_until_break }
 
@@ -20,10 +20,11 @@ pub fn open_sites(icefall: Icefall) -> List<Site> {
   })
 }
 
-// A good line up that the ladders which are left can make, or nothing if there's none. It prefers
-// few new ladders and narrow gaps, but looks only a day ahead, so a player can do better.
+// A line up that the ladders which are left can make, or nothing if there's none. It bears the
+// heaviest pack that any such line does. After that it prefers few new ladders and narrow gaps, but
+// looks only a day ahead, so a player can do better.
 pub fn suggest(icefall: Icefall, sites: [Site]) -> List<Hop> {
-  cheapest_line(hops_of(icefall, sites), ladder_count - icefall.lost) else []
+  best_line(hops_of(icefall, sites), ladder_count - icefall.lost) else []
 }
 
 fn hops_of(icefall: Icefall, sites: [Site]) -> List<Hop> {
@@ -45,7 +46,7 @@ fn hops_of(icefall: Icefall, sites: [Site]) -> List<Hop> {
 // Both ways over a gap once the job is done, or with no job as it is, if anyone could then cross.
 fn hops_over(gap: Gap, job: Job?, icefall: Icefall) -> List<Hop> {
   bridge = bridge_after(job, gap, icefall) else return []
-  if not icefall.would_hold(bridge, :light) { return [] }
+  heaviest = icefall.heaviest_on(bridge) else return []
   cost = cost_of(job, bridge.seat, icefall)
   forward = trail.ladder_link(gap, bridge.seat.ends(icefall.glacier, icefall.tick))
   [forward, forward.reversed()].map(link => Hop {
@@ -54,6 +55,7 @@ fn hops_over(gap: Gap, job: Job?, icefall: Icefall) -> List<Hop> {
     gap,
     job,
     ladders: bridge.ladders(),
+    heaviest,
     cost: cost + cost_of_break(link, job, icefall),
   })
 }

@@ -44,12 +44,12 @@ test "wherever a crevasse is, it glows just when a ladder there would open the w
   expect suggested_gaps(icefall).has(gap) == would_open
 }
 
-test "the scout's line takes no more ladders than are left" {
+test "the scout's line takes no more ladders than are left, and bears everyone" {
   icefall = lay_and_leave(13, [(7, 12), (12, 18), (18, 23), (23, 28)], 32).icefall
   expect (icefall.placed(), icefall.carried + icefall.stored) == (5, 2)
   expect Pack.all.filter(pack => trail.trace_way(icefall, pack) is not none) == [Pack.light]
-  ladders = suggest(icefall, open_sites(icefall)).sum(hop => hop.ladders)
-  expect 0 < ladders <= 7
+  line = suggest(icefall, open_sites(icefall))
+  expect 0 < line.sum(hop => hop.ladders) <= 7 and line.all(hop => hop.heaviest == :heavy)
 }
 
 test "the opening line bears everyone, if a line can" {
