@@ -1,17 +1,21 @@
-// Holds the scout to a slow, plain model of the lines that are within reach. It tries every line,
-// and takes the ramps, the landings and what a ladder bears from the porters' model.
+// Holds the scout and the advice to a slow, plain model of the lines that are within reach. It
+// tries every line, and takes the ramps, the landings and what a ladder bears from the porters'
+// model.
+import graph
 import random
 import ../ice/calendar { ticks_per_hour }
 import ../ice/flow
 import ../ladders/bridge { Bridge }
 import ../ladders/icefall { Icefall }
 import ../ladders/sag { Pack }
+import ../panel/advice { advise }
 import ../porters/chart { bears_all_the_way, both_ways, foot_to_head }
 import ../porters/ground { Ground }
 import ../porters/route { Link }
 import ./line { Hop }
 import ./order { Order }
 import ./players { play_erratically }
+import ./report { Report }
 import ./scout { open_sites, suggest }
 import ./season { Season }
 
@@ -66,20 +70,57 @@ fn bridges_on(line: [Hop], icefall: Icefall) -> List<Bridge> {
   })
 }
 
-fn check_scout(icefall: Icefall) {
-  suggested = bridges_on(suggest(icefall, open_sites(icefall)), icefall)
+fn can_join_with_any_number(bridges: [Bridge], icefall: Icefall) -> Bool {
+  links = crossings(bridges, :light, icefall).map(it => it.link)
+  graph
+    .reachable(
+      [Ground.moraine],
+      ground => links.filter(link => link.from.ground == ground).map(link => link.to.ground),
+    )
+    .has(:shelf)
+}
+
+fn check_scout(suggested: [Bridge], icefall: Icefall) {
   expect suggested.sum(bridge => bridge.ladders()) <= 7 - icefall.lost
   expect heaviest_over(suggested, icefall) == heaviest_over(possible_bridges(icefall), icefall)
   expect suggested.is_empty() or can_join(suggested, :light, icefall)
 }
 
+// What the advice has to say, if there's no way up or a ladder is loose.
+fn words_due(suggested: [Bridge], icefall: Icefall) -> Literal? {
+  if icefall.bridges.any((_, bridge) => bridge.loose_since is not none) { return "is loose" }
+  if can_join(icefall.bridges.values(), :light, icefall) { return none }
+  if not can_join_with_any_number(possible_bridges(icefall), icefall) {
+    return "ice leaves no line"
+  }
+
+  if suggested.is_empty() { return "Too few ladders" }
+
+  laid = suggested.filter_map(bridge => icefall.bridges.get(bridge.seat.gap)?.ladders())
+  if suggested.sum(bridge => bridge.ladders()) > laid.sum() + icefall.carried + icefall.stored {
+    return "Salvage"
+  }
+
+  if laid.size < suggested.size { "Bridge the glowing gaps" } else { "Reseat or lash" }
+}
+
+fn check(icefall: Icefall) {
+  suggested = bridges_on(suggest(icefall, open_sites(icefall)), icefall)
+  check_scout(suggested, icefall)
+  given = advise(Report(icefall, []), [], true)
+  match words_due(suggested, icefall) {
+    some(due) => expect "{given.headline}. {given.detail}".contains(due)
+    none => expect given.headline != "There's no way up"
+  }
+}
+
 // A season takes some seconds, so the seeds are listed and not generated.
-test "whatever the player has done, the scout's line is within reach and bears all that any does" {
+test "the scout and the advice agree with the model, whatever the player has done" {
   set_time_limit(5m)
   seed = each(1..=8)
   var season = Season(flow.generate(seed)), rng = random.new(seed)
   while not season.is_over() {
-    if season.icefall.tick % (5 * ticks_per_hour) == 0 { check_scout(season.icefall) }
+    if season.icefall.tick % (5 * ticks_per_hour) == 0 { check(season.icefall) }
     play_erratically(edit season, edit rng)
     season.advance()
   }
