@@ -3,7 +3,7 @@ import widgets/floating
 import ../game
 import ../ice/valley
 import ../ladders/site { Gap }
-import ../season/order { Order }
+import ../season/order { Job, Order }
 import ../season/report { Break, Marker }
 import ../words
 import ./gap_card { GapFacts, GapMenu }
@@ -39,6 +39,16 @@ fn name_of(marker: Marker) -> Text {
 
 // The few words that hang beside a ladder when it needs attention.
 fn flag_of(marker: Marker) -> Text? {
+  warning = warning_of(marker)
+  job = job_for(marker) else return warning
+  if warning is some(text) { "{text} · {job.name}" } else { job.name }
+}
+
+fn job_for(marker: Marker) -> Job? {
+  game.report.suggestion.orders().first_where(order => order.gap == marker.gap)?.job
+}
+
+fn warning_of(marker: Marker) -> Text? {
   :bridged(outlook, is_used) = marker.standing else return none
   match outlook {
     :loose(hours) => "lost in {words.hours(hours)}"

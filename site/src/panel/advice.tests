@@ -3,6 +3,8 @@ import ../ice/fixtures { one_crevasse, slab }
 import ../ice/glacier { Glacier }
 import ../ladders/icefall { Icefall }
 import ../ladders/site { Gap }
+import ../season/order { Job }
+import ../season/players { lay_and_leave }
 
 fn hours_after_laying(glacier: Glacier, hours: Int) -> Advice {
   var icefall = Icefall(glacier)
@@ -29,6 +31,27 @@ test "the player isn't told to bridge gaps that are ordered already" {
   report = Report(Icefall(one_crevasse(2.0)), [])
   expect advise(report, [], true) == :closed
   expect advise(report, [Order { gap: Gap { first: 0, second: 1 }, job: :lay }], true) == :in_hand
+}
+
+test "the advice asks for a mend, if that's all that keeps the way shut" {
+  // The ladder will slip within the hour, so nobody steps onto it.
+  gap = Gap { first: 0, second: 1 }
+  var icefall = Icefall(one_crevasse(2.0, widening: 0.05))
+  icefall.lay(gap, :single)
+  for _ in 0..20 * ticks_per_hour - 10 { icefall.creep() }
+  report = Report(icefall, [])
+  expect report.suggestion.orders() == [Order { gap, job: :reseat }]
+  expect advise(report, [], true) == :mend
+  expect advise(report, [Order { gap, job: :reseat }], true) == :in_hand
+}
+
+test "the advice is to salvage first, until every order for the line has been given" {
+  season = lay_and_leave(20, [(8, 13), (13, 18), (18, 24), (24, 29)], 90)
+  report = Report(season.icefall, [])
+  orders = report.suggestion.orders()
+  expect orders.map(order => order.job) == [Job.salvage, :salvage, :lay, :lay, :lay, :lay]
+  expect advise(report, orders[2..], true) == :salvage
+  expect advise(report, orders, true) == :in_hand
 }
 
 test "a ladder that lands on the shelf isn't taken for a block that's breaking away" {

@@ -28,6 +28,9 @@ pub fn best_line(hops: [Hop], ladders: Int) -> List<Hop>? {
     else line_for(:light, hops, ladders)
 }
 
+// Whether any number of ladders would do.
+pub fn has_line(hops: [Hop]) -> Bool { cheapest_line(hops, Int.max_value()) is not none }
+
 fn line_for(pack: Pack, hops: [Hop], ladders: Int) -> List<Hop>? {
   cheapest_line(hops.filter(hop => hop.bears(pack)), ladders)
 }

@@ -52,7 +52,7 @@ fn cancel(edit season: Season, order: Order) {
 fn any_job(edit rng: Rng) -> Job { Job.all[rng.below(Job.all.size)] }
 
 pub fn suggested_gaps(icefall: Icefall) -> List<Gap> {
-  suggest(icefall, open_sites(icefall)).filter_map(hop => hop.gap)
+  suggest(icefall, open_sites(icefall)).hops().filter_map(hop => hop.gap)
 }
 
 fn next_order(icefall: Icefall) -> Order? {

@@ -16,7 +16,7 @@ import ./line { Hop }
 import ./order { Order }
 import ./players { play_erratically }
 import ./report { Report }
-import ./scout { open_sites, suggest }
+import ./scout { open_sites }
 import ./season { Season }
 
 type Crossing { link: Link, ladders: Int }
@@ -96,18 +96,39 @@ fn words_due(suggested: [Bridge], icefall: Icefall) -> Literal? {
 
   if suggested.is_empty() { return "Too few ladders" }
 
-  laid = suggested.filter_map(bridge => icefall.bridges.get(bridge.seat.gap)?.ladders())
-  if suggested.sum(bridge => bridge.ladders()) > laid.sum() + icefall.carried + icefall.stored {
-    return "Salvage"
-  }
-
-  if laid.size < suggested.size { "Bridge the glowing gaps" } else { "Reseat or lash" }
+  if needs_more_than_spare(suggested, icefall) { return "Salvage" }
+  is_laid = suggested.all(bridge => icefall.bridges.has(bridge.seat.gap))
+  if is_laid { "Reseat or lash" } else { "Bridge the glowing gaps" }
 }
 
-fn check(icefall: Icefall) {
-  suggested = bridges_on(suggest(icefall, open_sites(icefall)), icefall)
+fn needs_more_than_spare(suggested: [Bridge], icefall: Icefall) -> Bool {
+  suggested.sum(it => it.ladders() - (icefall.bridges.get(it.seat.gap)?.ladders() else 0))
+    > icefall.carried + icefall.stored
+}
+
+// The ladders off the line are to be salvaged just when they're needed, and a player who gives all
+// the orders in turn is never refused.
+fn check_orders(orders: [Order], suggested: [Bridge], take season: Season) {
+  for gap in season.icefall.bridges.keys() {
+    is_unused = suggested.all(bridge => bridge.seat.gap != gap)
+    expect orders.has(Order { gap, job: :salvage })
+      == (is_unused and needs_more_than_spare(suggested, season.icefall))
+  }
+
+  while season.keeper.orders.first() is some(order) { season.cancel(order.gap) }
+  for order in orders {
+    expect season.refusal(order) is none
+    season.give(order)
+  }
+}
+
+fn check(season: Season) {
+  icefall = season.icefall
+  report = Report(icefall, [])
+  suggested = bridges_on(report.suggestion.hops(), icefall)
   check_scout(suggested, icefall)
-  given = advise(Report(icefall, []), [], true)
+  check_orders(report.suggestion.orders(), suggested, season)
+  given = advise(report, [], true)
   match words_due(suggested, icefall) {
     some(due) => expect "{given.headline}. {given.detail}".contains(due)
     none => expect given.headline != "There's no way up"
@@ -120,7 +141,7 @@ test "the scout and the advice agree with the model, whatever the player has don
   seed = each(1..=8)
   var season = Season(flow.generate(seed)), rng = random.new(seed)
   while not season.is_over() {
-    if season.icefall.tick % (5 * ticks_per_hour) == 0 { check(season.icefall) }
+    if season.icefall.tick % (5 * ticks_per_hour) == 0 { check(season) }
     play_erratically(edit season, edit rng)
     season.advance()
   }

@@ -7,7 +7,7 @@ import ../porters/route { Link }
 import ../porters/trail
 import ./order { Order }
 import ./outlook { Outlook, hours_of_warning, hours_until_break }
-import ./scout
+import ./scout { Suggestion }
 
 // `is_used` says whether the bridge is on the way up from base camp, for any pack.
 pub type Standing = open(is_suggested: Bool) | bridged(outlook: Outlook, is_used: Bool)
@@ -24,6 +24,7 @@ pub data Report {
   open_to: List<Pack>,
   way: List<Point>,
   coming_break: Break?,
+  suggestion: Suggestion,
 }
 
 pub fn Report.new(icefall: Icefall, orders: [Order]) -> Report {
@@ -33,21 +34,24 @@ pub fn Report.new(icefall: Icefall, orders: [Order]) -> Report {
 
   ways = Pack.all.map(pack => trail.way_over_ice(icefall, pack, trail.trailhead))
   links = ways.flat_map(way => copy way else [])
+  sites = scout.open_sites(icefall)
+  suggestion = scout.suggest(icefall, sites)
   Report {
-    markers: markers_of(icefall, orders, links),
+    markers: markers_of(icefall, orders, links, site_markers(sites, suggestion.orders())),
     open_to: Pack.all.filter(pack => ways[Int(pack)] is not none),
     way: trail.trace_way(icefall, :light) else [],
     coming_break: links.filter_map(link => break_at(link, icefall)).min_by(it => it.hours),
+    suggestion,
   }
 }
 
 pub fn is_marked(gap: Gap, markers: [Marker]) -> Bool { markers.any(marker => marker.gap == gap) }
 
-fn markers_of(icefall: Icefall, orders: [Order], used: [Link]) -> List<Marker> {
+fn markers_of(icefall: Icefall, orders: [Order], used: [Link], dots: [Marker]) -> List<Marker> {
   claim every gap, _ in icefall.bridges { is_marked(gap, result) }
   claim every order in orders { is_marked(order.gap, result) }
 
-  var markers = bridge_markers(icefall, used) + site_markers(icefall)
+  var markers = bridge_markers(icefall, used) + dots
 
   // A gap may stop being worth offering while its order waits.
   for order in orders {
@@ -59,13 +63,11 @@ fn markers_of(icefall: Icefall, orders: [Order], used: [Link]) -> List<Marker> {
   markers.sorted_by(marker => (marker.gap.first, marker.gap.second))
 }
 
-fn site_markers(icefall: Icefall) -> List<Marker> {
-  sites = scout.open_sites(icefall)
-  line = scout.suggest(icefall, sites)
+fn site_markers(sites: [Site], suggested: [Order]) -> List<Marker> {
   sites.map(site => Marker {
     gap: site.gap,
     at: site.middle(),
-    standing: :open(line.any(hop => hop.gap == site.gap)),
+    standing: :open(suggested.any(order => order.gap == site.gap)),
   })
 }
 

@@ -1,4 +1,4 @@
-// Suggests where to lay ladders, and which to reseat or lash.
+// Suggests where to lay ladders, and which to reseat, lash or salvage.
 import ../ice/calendar { hours_per_day, ticks_per_hour }
 import ../ladders/bridge { Bridge }
 import ../ladders/icefall { Icefall, ladder_count }
@@ -6,9 +6,20 @@ import ../ladders/seat { Seat }
 import ../ladders/site { Gap, Site, survey }
 import ../porters/route { Link }
 import ../porters/trail
-import ./line { Hop, best_line }
-import ./order { Job, bridge_after }
+import ./line { Hop, best_line, has_line }
+import ./order { Job, Order, bridge_after }
 import ./outlook { hours_until_break }
+
+// A line comes with the orders that would make it.
+pub type Suggestion = line(hops: List<Hop>, orders: List<Order>) | too_few_ladders | no_line
+
+pub fn Suggestion.hops(self) -> List<Hop> {
+  if self is :line(hops, _) { hops } else { [] }
+}
+
+pub fn Suggestion.orders(self) -> List<Order> {
+  if self is :line(_, orders) { orders } else { [] }
+}
 
 // The gaps that have no bridge, and where one would bear at least a light porter.
 pub fn open_sites(icefall: Icefall) -> List<Site> {
@@ -20,11 +31,27 @@ pub fn open_sites(icefall: Icefall) -> List<Site> {
   })
 }
 
-// A line up that the ladders which are left can make, or nothing if there's none. It bears the
-// heaviest pack that any such line does. After that it prefers few new ladders and narrow gaps, but
-// looks only a day ahead, so a player can do better.
-pub fn suggest(icefall: Icefall, sites: [Site]) -> List<Hop> {
-  best_line(hops_of(icefall, sites), ladder_count - icefall.lost) else []
+// A line up that the ladders which are left can make. It bears the heaviest pack that any such line
+// does. After that it prefers few new ladders and narrow gaps, but looks only a day ahead, so a
+// player can do better.
+pub fn suggest(icefall: Icefall, sites: [Site]) -> Suggestion {
+  hops = hops_of(icefall, sites)
+  match best_line(hops, ladder_count - icefall.lost) {
+    some(line) => :line(line, orders_for(line, icefall))
+    none => if has_line(hops) { :too_few_ladders } else { :no_line }
+  }
+}
+
+// If the line needs more ladders than are spare, those that it doesn't use are salvaged first.
+fn orders_for(line: [Hop], icefall: Icefall) -> List<Order> {
+  jobs = line.filter_map(hop => some(Order { gap: try hop.gap, job: try hop.job }))
+  unused = icefall.bridges.keys().filter(gap => line.all(hop => hop.gap != gap))
+  left = ladder_count - icefall.lost
+  if line.sum(hop => hop.ladders) + unused.sum(gap => icefall.bridges[gap].ladders()) <= left {
+    return jobs
+  }
+
+  unused.map(gap => Order { gap, job: :salvage }) + jobs
 }
 
 fn hops_of(icefall: Icefall, sites: [Site]) -> List<Hop> {

@@ -48,7 +48,7 @@ test "the scout's line takes no more ladders than are left, and bears everyone" 
   icefall = lay_and_leave(13, [(7, 12), (12, 18), (18, 23), (23, 28)], 32).icefall
   expect (icefall.placed(), icefall.carried + icefall.stored) == (5, 2)
   expect Pack.all.filter(pack => trail.trace_way(icefall, pack) is not none) == [Pack.light]
-  line = suggest(icefall, open_sites(icefall))
+  line = suggest(icefall, open_sites(icefall)).hops()
   expect 0 < line.sum(hop => hop.ladders) <= 7 and line.all(hop => hop.heaviest == :heavy)
 }
 
