@@ -29,7 +29,7 @@ From the brief:
 From the owner, since:
 
 - A *line* joins base camp to the high camp by ramps, dots and laid ladders, and bears at least light packs. A laid ladder counts as it is, or as it would be if reseated or lashed now, even if it's loose. A line is *within reach* if its ladders, laid and new, number no more than those that aren't lost.
-- The scout suggests only a line within reach, and suggests one whenever there is one. It bears the heaviest pack that any of them bears. Among those, the scout prefers few new ladders, narrow gaps and a line that lasts.
+- The scout suggests only a line within reach, and suggests one whenever there is one. It bears the heaviest pack that any of them bears. Among those, the scout prefers few new ladders, narrow gaps and a line that lasts. So it asks for a ladder to be mended or replaced once its countdown starts, if that would help.
 - When the scout's line needs more ladders than are spare, every laid ladder that it doesn't use is flagged "salvage". With no way up, the advice says to salvage first.
 - When the line needs a ladder reseated or lashed, that ladder's flag says which, beside any countdown. If that's all that keeps the way shut, the advice says so.
 - With no way up and no line within reach, nothing glows, and the advice says whether too few ladders are left or the ice leaves no line. "A ladder is loose" comes before all other advice.

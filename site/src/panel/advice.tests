@@ -36,9 +36,9 @@ test "the player isn't told to bridge gaps that are ordered already" {
 test "the advice asks for a mend, if that's all that keeps the way shut" {
   // The ladder will slip within the hour, so nobody steps onto it.
   gap = Gap { first: 0, second: 1 }
-  var icefall = Icefall(one_crevasse(2.0, widening: 0.05))
+  var icefall = Icefall(one_crevasse(2.0, widening: 0.025))
   icefall.lay(gap, :single)
-  for _ in 0..20 * ticks_per_hour - 10 { icefall.creep() }
+  for _ in 0..40 * ticks_per_hour - 10 { icefall.creep() }
   report = Report(icefall, [])
   expect report.suggestion.orders() == [Order { gap, job: :reseat }]
   expect advise(report, [], true) == :mend

@@ -1,7 +1,7 @@
 // What the glowing gaps, the flags and the advice say together, once a route has been left to
 // decay.
 import test_tabs { BrowserTab, css, wait }
-import ../player { open_game }
+import ../player { lay_suggested, open_game, wait_for_keeper }
 
 with test_tabs
 
@@ -20,6 +20,10 @@ fn wait_until(hour: Int, tab: BrowserTab) {
 test "the advice says when too few ladders are left, and when to salvage first" {
   set_time_limit(5m)
   tab = lay_and_hurry(20, [(8, 13), (13, 18), (18, 24), (24, 29)])
+  wait_until(50, tab)
+  expect tab.texts(css("#gap-8-13 .flag")) == ["lost in 14 h · salvage"]
+  expect tab.is_visible("A ladder is loose")
+
   wait_until(80, tab)
   expect tab.texts(css(".tally .lost dd")) == ["3"] and tab.count(css(".suggested")) == 0
   expect tab.has_text(css(".advice"), "Too few ladders are left for any line just now.")
@@ -33,9 +37,27 @@ test "the advice says when too few ladders are left, and when to salvage first" 
 test "the advice says when the ice leaves no line, and the season goes on" {
   set_time_limit(5m)
   tab = lay_and_hurry(97, [(5, 6), (6, 12), (12, 18), (18, 24), (24, 29)])
+  wait_until(70, tab)
+  expect tab.texts(css("#gap-6-12 .flag")) == ["loose in 5 h · reseat"]
+
   wait_until(102, tab)
   expect tab.count(css(".suggested")) == 0
   expect tab.has_text(css(".advice"), "The ice leaves no line just now.")
   wait_until(103, tab)
   expect tab.count(css(".suggested")) > 0
+}
+
+test "a slack ladder is flagged to be reseated, and no gap glows" {
+  set_time_limit(2m)
+  tab = open_game(glacier: 88)
+  lay_suggested(tab)
+  wait_until(21, tab)
+  expect tab.texts(css(".passage"))[..2] == ["way open", "way open"]
+  expect tab.texts(css("#gap-12-17 .flag")) == ["sagging · reseat"] and tab.count(css(".flag")) == 1
+  expect tab.count(css(".suggested")) == 0
+
+  tab.click("Ladder 12–17")
+  tab.click(css(".job-reseat"))
+  wait_for_keeper(tab)
+  expect tab.count(css(".flag")) == 0
 }

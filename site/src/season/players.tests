@@ -24,6 +24,16 @@ pub fn play_steadily(edit season: Season) {
   if is_free and next_order(season.icefall) is some(order) { season.give(order) }
 }
 
+// Each hour that the keeper is free, this does all that the glowing gaps and the flags say.
+pub fn follow_scout(edit season: Season) {
+  is_free = season.icefall.tick % ticks_per_hour == 0 and season.keeper.orders.is_empty()
+  if not is_free { return }
+  for order in suggest(season.icefall, open_sites(season.icefall)).orders() {
+    expect season.refusal(order) is none
+    season.give(order)
+  }
+}
+
 // Keeps up a route as the steady player does, but neglects it for two days. Every few hours, it
 // cancels an order or gives one at random, which may be useless, harmful or impossible.
 pub fn play_erratically(edit season: Season, edit rng: Rng) {

@@ -8,7 +8,7 @@ import ../porters/route { Link }
 import ../porters/trail
 import ./line { Hop, best_line, has_line }
 import ./order { Job, Order, bridge_after }
-import ./outlook { hours_until_break }
+import ./outlook { hours_of_warning, hours_until_break }
 
 // A line comes with the orders that would make it.
 pub type Suggestion = line(hops: List<Hop>, orders: List<Order>) | too_few_ladders | no_line
@@ -89,15 +89,21 @@ fn hops_over(gap: Gap, job: Job?, icefall: Icefall) -> List<Hop> {
 
 // Mending a ladder costs less than any new one.
 fn cost_of(job: Job?, seat: Seat, icefall: Icefall) -> Size {
-  if job != :lay {
-    return if job is none { 1 } else if job == :reseat { 20 } else { 50 }
+  work = match job {
+    none => 1
+    some(:reseat) => 20
+    some(:lash) => 50
+    some(:lay) => {
+      width = Site(icefall.glacier, seat.gap, icefall.tick).width()
+      (100.0 + 8.0 * width * width).to_int_clamped(0, 1000)
+    }
+    some(:salvage) => panic("a salvage leaves nothing to cross")
   }
 
-  tomorrow = icefall.tick + hours_per_day * ticks_per_hour
-  is_fleeting = seat.span(icefall.glacier, tomorrow) is none
-  width = Site(icefall.glacier, seat.gap, icefall.tick).width()
-  cost = 100.0 + 8.0 * width * width + (if is_fleeting { 250.0 } else { 0.0 })
-  cost.to_int_clamped(0, 1000)
+  // A new ladder should last a day. One that's laid is good until its countdown starts.
+  hours = if job == :lay { hours_per_day } else { hours_of_warning }
+  is_fleeting = seat.span(icefall.glacier, icefall.tick + hours * ticks_per_hour) is none
+  if is_fleeting { work + 250 } else { work }
 }
 
 fn cost_of_break(link: Link, job: Job?, icefall: Icefall) -> Size {

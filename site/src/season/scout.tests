@@ -1,5 +1,5 @@
 import ../ice/calendar { season_hours }
-import ../ice/fixtures { slab }
+import ../ice/fixtures { one_crevasse, slab }
 import ../ice/flow
 import ../ice/glacier { Glacier }
 import ../ladders/sag { Pack }
@@ -7,7 +7,7 @@ import ../porters/trail
 import ./opening
 import ./order { Order }
 import ./outlook { Outlook }
-import ./players { lay_and_leave, play_steadily, suggested_gaps }
+import ./players { follow_scout, lay_and_leave, play_steadily, suggested_gaps }
 import ./referee { Referee }
 import ./season { Season }
 
@@ -63,6 +63,22 @@ test "the opening line bears everyone, if a line can" {
   expect gaps.sum(gap => Order { gap, job: :lay }.ladders_needed(icefall)) <= 7
 }
 
+fn jobs_after(hours: Int, width: F64, widening: F64) -> List<Job> {
+  var icefall = Icefall(one_crevasse(width, widening: widening))
+  icefall.lay(Gap { first: 0, second: 1 }, :single)
+  for _ in 0..hours * ticks_per_hour { icefall.creep() }
+  suggest(icefall, open_sites(icefall)).orders().map(order => order.job)
+}
+
+test "a ladder is to be mended once its countdown starts, in a way that will last" {
+  // It slips in the 34th hour, and the crevasse is then 3 meters wide.
+  expect jobs_after(21, 2.0, 0.03).is_empty()
+  expect jobs_after(each(22, 34), 2.0, 0.03) == [Job.reseat]
+
+  // By now it's loose, and would slip again in 4 hours if it were only reseated.
+  expect jobs_after(11, 2.0, 0.11) == [Job.lash]
+}
+
 // Plays a season under a referee. Returns the loads that were delivered.
 fn play(seed: Int, hours_at_work: Int) -> Int {
   var season = Season(flow.generate(seed))
@@ -79,4 +95,51 @@ test "a route that's kept up delivers far more than one that's laid and left" {
   set_time_limit(2m)
   seed = each(1..4)
   expect play(seed, season_hours) > max(2 * play(seed, 20), 100)
+}
+
+// The one ladder whose slack shuts heavy packs out of a line that's otherwise good for a day.
+fn only_slack_ladder(icefall: Icefall) -> Gap? {
+  way = try trail.way_over_ice(icefall, :light, trail.trailhead)
+  if trail.trace_way(icefall, :heavy) is not none { return none }
+  bridges = way.filter_map(link => link.ladder).map(gap => icefall.bridges[gap])
+  [slack] = bridges.filter(bridge => not icefall.would_hold(bridge, :heavy)) else return none
+  reseated = Outlook.after(Order { gap: slack.seat.gap, job: :reseat }, icefall)
+  if reseated is not some(:resting(_, some(:heavy), _)) { return none }
+
+  hours_left = bridges.filter_map(bridge => Outlook.of(bridge, icefall).hours_left())
+    + way.filter_map(link => hours_until_break(link, icefall))
+  if hours_left.all(hours => hours >= 24) { slack.seat.gap } else { none }
+}
+
+test "the scout asks for a reseat and nothing else, when that's all that heavy packs need" {
+  set_time_limit(2m)
+  var season = Season(opening.glacier(each(13, 17, 30, 88))), times = 0
+  for _ in 0..100 * ticks_per_hour {
+    icefall = season.icefall
+    if icefall.tick % ticks_per_hour == 0 and only_slack_ladder(icefall) is some(gap) {
+      expect suggest(icefall, open_sites(icefall)).orders() == [Order { gap, job: :reseat }]
+      times += 1
+    }
+
+    follow_scout(edit season)
+    season.advance()
+  }
+
+  expect times > 0
+}
+
+fn loads_by_following(seed: Int) -> Int {
+  var season = Season(opening.glacier(seed))
+  while not season.is_over() {
+    follow_scout(edit season)
+    season.advance()
+  }
+
+  season.caravan.loads
+}
+
+// 5816 is what the steady player delivered when the scout only knew of light packs and new ladders.
+test "a player who does what the glowing gaps and the flags say delivers more than 5816 loads" {
+  set_time_limit(10m)
+  expect List.filled_by(30, index => loads_by_following(index + 1)).sum() > 5816
 }
