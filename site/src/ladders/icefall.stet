@@ -181,10 +181,6 @@ pub fn Icefall.would_hold(self, bridge: Bridge, pack: Pack) -> Bool {
   true
 }
 
-pub fn Icefall.heaviest_on(self, bridge: Bridge) -> Pack? {
-  Pack.all.last_where(pack => @would_hold(bridge, pack))
-}
-
 // Puts a porter on the end of a bridge that's nearer to `from`. Returns false if they have to wait.
 pub fn Icefall.board(edit self, gap: Gap, porter: Porter, from: Point) -> Bool {
   claim @differs_only_at(gap, old self) and @carried == old @carried

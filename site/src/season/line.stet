@@ -12,37 +12,48 @@ pub data Hop {
   gap: Gap? = none,
   job: Job? = none,
   ladders: Size = 0,
-  heaviest: Pack = :heavy,
+  heaviest_now: Pack = :heavy,
   cost: Size,
 }
 
 // Some hops that lead on from the moraine, with where they end and their totals.
 type Trek { hops: List<Hop> = [], end: Ground = :moraine, ladders: Int = 0, cost: Int = 0 }
 
-fn Hop.bears(self, pack: Pack) -> Bool { pack.kilograms <= @heaviest.kilograms }
+fn Hop.bears_now(self, pack: Pack) -> Bool { pack.kilograms <= @heaviest_now.kilograms }
 
-// The cheapest of the lines that bear the heaviest pack that any does.
-pub fn best_line(hops: [Hop], ladders: Int) -> List<Hop>? {
-  line_for(:heavy, hops, ladders)
-    else line_for(:medium, hops, ladders)
-    else line_for(:light, hops, ladders)
+// The cheapest of the lines that bear the heaviest pack that any does. `keeps_bearing` says whether
+// a hop would for a whole crossing. That's slow to work out, so it's only asked of likely hops.
+pub fn best_line(hops: [Hop], ladders: Int, keeps_bearing: fn(Hop, Pack) -> Bool) -> List<Hop>? {
+  line_for(:heavy, hops, ladders, keeps_bearing)
+    else line_for(:medium, hops, ladders, keeps_bearing)
+    else line_for(:light, hops, ladders, keeps_bearing)
 }
 
-// Whether any number of ladders would do.
-pub fn has_line(hops: [Hop]) -> Bool { cheapest_line(hops, Int.max_value()) is not none }
+pub fn line_for(
+  pack: Pack,
+  hops: [Hop],
+  ladders: Int,
+  keeps_bearing: fn(Hop, Pack) -> Bool,
+) -> List<Hop>? {
+  way = try cheapest_way(hops.filter(hop => hop.bears_now(pack)), ladders)
+  if way.first_where(hop => not keeps_bearing(hop, pack)) is some(weak) {
+    return line_for(pack, without(weak, hops), ladders, keeps_bearing)
+  }
 
-fn line_for(pack: Pack, hops: [Hop], ladders: Int) -> List<Hop>? {
-  cheapest_line(hops.filter(hop => hop.bears(pack)), ladders)
-}
-
-fn cheapest_line(hops: [Hop], ladders: Int) -> List<Hop>? {
-  way = try cheapest_way(hops, ladders)
+  // If two hops clash, every line does without one of them.
   (one, other) = find_clash(way) else return way
+  cheaper(
+    line_for(pack, without(one, hops), ladders, keeps_bearing),
+    line_for(pack, without(other, hops), ladders, keeps_bearing),
+  )
+}
 
-  // Every line does without one of the two.
-  [one, other]
-    .filter_map(dropped => cheapest_line(hops.filter(hop => hop != dropped), ladders))
-    .min_by(line => line.sum(hop => hop.cost))
+fn without(dropped: Hop, hops: [Hop]) -> List<Hop> { hops.filter(hop => hop != dropped) }
+
+fn cheaper(take one: List<Hop>?, take other: List<Hop>?) -> List<Hop>? {
+  first = one else return other
+  second = other else return one
+  if first.sum(hop => hop.cost) <= second.sum(hop => hop.cost) { one } else { other }
 }
 
 // Reseating or lashing a ladder can move its end onto a bank, but it can't lie both ways at once.

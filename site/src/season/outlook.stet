@@ -25,7 +25,11 @@ pub fn Outlook.of(bridge: Bridge, icefall: Icefall) -> Outlook {
   if bridge.falls_at() is some(fall) { return :loose((fall - icefall.tick) / ticks_per_hour) }
   span = bridge.seat.span(icefall.glacier, icefall.tick)
     else panic("a bridge that isn't loose has a span")
-  :resting(span, icefall.heaviest_on(bridge), fate_of(bridge.seat, icefall))
+  :resting(
+    span,
+    Pack.all.last_where(pack => icefall.would_hold(bridge, pack)),
+    fate_of(bridge.seat, icefall),
+  )
 }
 
 // The outlook for the bridge that an order would leave, if it were carried out now.

@@ -2,11 +2,12 @@
 import ../ice/calendar { hours_per_day, ticks_per_hour }
 import ../ladders/bridge { Bridge }
 import ../ladders/icefall { Icefall, ladder_count }
+import ../ladders/sag { Pack }
 import ../ladders/seat { Seat }
 import ../ladders/site { Gap, Site, survey }
 import ../porters/route { Link }
 import ../porters/trail
-import ./line { Hop, best_line, has_line }
+import ./line { Hop, best_line, line_for }
 import ./order { Job, Order, bridge_after }
 import ./outlook { hours_of_warning, hours_until_break }
 
@@ -36,10 +37,18 @@ pub fn open_sites(icefall: Icefall) -> List<Site> {
 // player can do better.
 pub fn suggest(icefall: Icefall, sites: [Site]) -> Suggestion {
   hops = hops_of(icefall, sites)
-  match best_line(hops, ladder_count - icefall.lost) {
-    some(line) => :line(line, orders_for(line, icefall))
-    none => if has_line(hops) { :too_few_ladders } else { :no_line }
+  left = ladder_count - icefall.lost
+  if best_line(hops, left, (hop, pack) => would_bear(hop, pack, icefall)) is some(line) {
+    return :line(line, orders_for(line, icefall))
   }
+
+  unlimited = line_for(:light, hops, Int.max_value(), (hop, pack) => would_bear(hop, pack, icefall))
+  if unlimited is none { :no_line } else { :too_few_ladders }
+}
+
+fn would_bear(hop: Hop, pack: Pack, icefall: Icefall) -> Bool {
+  gap = hop.gap else return true
+  bridge_after(hop.job, gap, icefall) is some(bridge) and icefall.would_hold(bridge, pack)
 }
 
 // If the line needs more ladders than are spare, those that it doesn't use are salvaged first.
@@ -70,10 +79,11 @@ fn hops_of(icefall: Icefall, sites: [Site]) -> List<Hop> {
   hops
 }
 
-// Both ways over a gap once the job is done, or with no job as it is, if anyone could then cross.
+// Both ways over a gap once the job is done, or with no job as it is, if it would hold anyone now.
 fn hops_over(gap: Gap, job: Job?, icefall: Icefall) -> List<Hop> {
   bridge = bridge_after(job, gap, icefall) else return []
-  heaviest = icefall.heaviest_on(bridge) else return []
+  heaviest_now =
+    Pack.all.last_where(pack => bridge.holds(pack, icefall.glacier, icefall.tick)) else return []
   cost = cost_of(job, bridge.seat, icefall)
   forward = trail.ladder_link(gap, bridge.seat.ends(icefall.glacier, icefall.tick))
   [forward, forward.reversed()].map(link => Hop {
@@ -82,7 +92,7 @@ fn hops_over(gap: Gap, job: Job?, icefall: Icefall) -> List<Hop> {
     gap,
     job,
     ladders: bridge.ladders(),
-    heaviest,
+    heaviest_now,
     cost: cost + cost_of_break(link, job, icefall),
   })
 }
