@@ -12,6 +12,7 @@ It's written in Stet, whose pages are experimental, and it has only been tried i
 
 - **Click a dot in a crevasse,** and the keeper walks out to lay a ladder there. The glowing dots are a scout's suggestion, which you can often beat.
 - **Click a ladder** to reseat it, lash on a second or salvage it. The menu says how long each choice would last, and the clock stops while it's open.
+- **Watch the flags.** They count down to a slip, and say when the scout would have a ladder reseated, lashed or salvaged.
 - **Your route creeps downhill,** so salvage ladders at the bottom, and use them on the cracks that open at the top.
 - P pauses, F speeds the clock up, and Tab and Enter work on the gaps. On a touch screen, a tap opens a gap's menu.
 
@@ -79,6 +80,14 @@ The proofs cover calls that return, and don't show that the code never panics. T
 - Every porter who has arrived is in just one place, with the pack that they brought: on foot, on a ladder, at the high camp or gone home. The ones who are handed back from the ladders at a tick are just those whose crossings end then.
 - The score is the loads in the packs of the porters who have finished, and each of them stood at the high camp as they did. The counts of those who finished and who turned back are right too. That porters get anywhere at all, and who turns back, are only tested.
 
+**The scout** (`season/scout.stet` and `line.stet`)
+
+These take its list of hops as given: the ramps, the dots, and each laid ladder as it is, reseated or lashed, with how many ladders each takes and what it holds at that instant. That the list is right is only tested.
+
+- The scout's line joins the moraine to the shelf, and never takes more ladders than are left. Each of its ladders would bear a porter for a whole crossing, and none is counted as lying two ways.
+- There's a suggestion whenever a line is within reach. If any line within reach bears a pack, the suggested one bears that pack or a heavier one.
+- With no suggestion, it finds that too few ladders are left just when more would make a line.
+
 **Markers** (`season/report.stet`)
 
 - A report has a marker for every ladder, and for every order that it's given. That the page keeps a fresh report and draws it is only tested.
@@ -86,13 +95,15 @@ The proofs cover calls that return, and don't show that the code never panics. T
 ## What's only tested
 
 - The geometry, and that generated glaciers fill the valley and don't overlap.
-- How the parts work together. A referee (`season/referee.tests`) watches every tick of 16 seasons on generated glaciers. In half of them, the player also gives poor orders, cancels some and neglects the route. It checks that:
+- How the parts work together. A referee (`season/referee.tests`) watches every tick of 15 seasons on generated glaciers. In nine of them, the player also gives poor orders, cancels some and neglects the route. It checks that:
   - each porter's choice, or their waiting, agrees to within 10 cm with a model that works out the spans, the links and the shortest way for itself (`porters/chart.tests`);
   - porters walk where they chose unless they're held up at a ladder, never jump, and stay on their block (to within a centimeter), the moraine or the shelf;
   - the right ones turn back, and the score is that of the porters whom it followed to the camp (`season/roster.tests`);
   - a ladder is only moved by the keeper's first order.
 - The forecasts, which `season/hindsight.tests` holds to what the ice then does. The flags on the map may be half a game hour old.
-- The keeper's errands, the scout, the advice and the time-lapse.
+- The scout's list of hops, the orders that it asks for, and the advice when there's no way up. `season/reach.tests` holds them to a model that tries every line, at every fifth hour of eight badly played seasons.
+- Which of the lines the scout prefers, and that following it delivers more loads on glaciers 1 to 30 than a fixed mark.
+- The keeper's errands, including when an order is dropped, the other advice and the time-lapse.
 - All that the page shows. Its tests play whole seasons, read back the figures, and measure the drawn ladders, porters and trail against the drawn ice.
 
 One rule rests on a check at run time. Each glacier is checked for a suggested line that seven ladders can bridge at the start, and other ice stands in if it has none (`season/opening.stet`). That the scout's line does open a way is only tested.
@@ -106,7 +117,7 @@ It's all in site/src.
 | ice/ | Geometry, and the glacier, whose whole season is worked out from its seed |
 | ladders/ | Where a ladder fits, how it sags and slips, and the count of them all |
 | porters/ | Routes, and the porters who walk them |
-| season/ | The choice of ice, the keeper, the tick that drives everything, the forecasts and the film |
+| season/ | The choice of ice, the keeper, the tick that drives everything, the forecasts, the scout and the film |
 | game.stet, records.stet | The page's state |
 | map/, controls/, panel/, ending/ | The views |
 

@@ -1,8 +1,17 @@
+import ../ice/fixtures { one_crevasse }
+
+const gap = Gap { first: 0, second: 1 }
+
 fn hop(from: Ground, to: Ground, ladders: Size, cost: Size) -> Hop {
   Hop { from, to, ladders, cost }
 }
 
-fn best(hops: [Hop], ladders: Int) -> List<Hop>? { best_line(hops, ladders, (_, _) => true) }
+// A ladder lies over `gap`, and would bear anyone.
+fn best(hops: [Hop], ladders: Int) -> List<Hop>? {
+  var icefall = Icefall(one_crevasse(2.0))
+  icefall.lay(gap, :single)
+  best_line(hops, ladders, icefall)
+}
 
 test "a dearer start is taken if the cheap one would leave too few ladders for the rest" {
   (cheap, dear) = (hop(:moraine, :block(0), 2, 1), hop(:moraine, :block(0), 1, 9))
@@ -13,7 +22,6 @@ test "a dearer start is taken if the cheap one would leave too few ladders for t
 }
 
 test "a line doesn't use one ladder both as it lies and as it would if it were lashed" {
-  gap = Gap { first: 0, second: 1 }
   lashed = Hop { ..hop(:moraine, :block(1), 2, 1), gap, job: :lash }
   as_it_lies = Hop { ..hop(:block(1), :block(0), 1, 1), gap }
   (top, detour) = (hop(:block(0), :shelf, 0, 1), hop(:moraine, :block(1), 2, 9))
@@ -30,9 +38,10 @@ test "a line for heavier packs is taken whatever it costs, if there are ladders 
 }
 
 test "a hop that won't bear a pack for a whole crossing is only used for lighter ones" {
-  (fading, sound) = (hop(:moraine, :shelf, 1, 1), hop(:moraine, :shelf, 2, 9))
-  expect [1, 2].map(
-    ladders => best_line([fading, sound], ladders, (it, pack) => it == sound or pack == :light)
-      else []
-  ) == [[fading], [sound]]
+  // A heavy pack can cross 4.47 meters at most.
+  icefall = Icefall(one_crevasse(4.45, widening: 0.05))
+  (fading, sound) =
+    (Hop { ..hop(:moraine, :shelf, 2, 1), gap, job: :lay }, hop(:moraine, :shelf, 3, 9))
+  expect best_line([fading, sound], 2, icefall) == [fading]
+  expect best_line([fading, sound], 3, icefall) == [sound]
 }

@@ -7,7 +7,7 @@ import ../ladders/seat { Seat }
 import ../ladders/site { Gap, Site, survey }
 import ../porters/route { Link }
 import ../porters/trail
-import ./line { Hop, best_line, line_for }
+import ./line { Hop, bears, bears_at_least, best_line, is_line, line_for }
 import ./order { Job, Order, bridge_after }
 import ./outlook { hours_of_warning, hours_until_break }
 
@@ -36,19 +36,34 @@ pub fn open_sites(icefall: Icefall) -> List<Site> {
 // does. After that it prefers few new ladders and narrow gaps, but looks only a day ahead, so a
 // player can do better.
 pub fn suggest(icefall: Icefall, sites: [Site]) -> Suggestion {
+  spec choices = hops_of(icefall, sites)
+
+  // Its line never takes more ladders than are left, and bears at least light packs.
+  claim if result is :line(line, _) {
+    is_line(line, choices, ladder_count - icefall.lost) and bears_at_least(line, :light, icefall)
+  }
+
+  // If any line within reach bears a pack, there's a suggestion, and it bears that pack.
+  claim every other: List<Hop> {
+    every pack: Pack {
+      if is_line(other, choices, ladder_count - icefall.lost) and bears(other, pack, icefall) {
+        result is :line(line, _) and bears_at_least(line, pack, icefall)
+      }
+    }
+  }
+
+  // With no suggestion, it blames the ice just when no number of ladders would do.
+  claim result is :line(_, _)
+    or (result is :too_few_ladders) == any other: List<Hop> {
+      is_line(other, choices, Int.max_value()) and bears(other, :light, icefall)
+    }
+
   hops = hops_of(icefall, sites)
-  left = ladder_count - icefall.lost
-  if best_line(hops, left, (hop, pack) => would_bear(hop, pack, icefall)) is some(line) {
+  if best_line(hops, ladder_count - icefall.lost, icefall) is some(line) {
     return :line(line, orders_for(line, icefall))
   }
 
-  unlimited = line_for(:light, hops, Int.max_value(), (hop, pack) => would_bear(hop, pack, icefall))
-  if unlimited is none { :no_line } else { :too_few_ladders }
-}
-
-fn would_bear(hop: Hop, pack: Pack, icefall: Icefall) -> Bool {
-  gap = hop.gap else return true
-  bridge_after(hop.job, gap, icefall) is some(bridge) and icefall.would_hold(bridge, pack)
+  if line_for(:light, hops, Int.max_value(), icefall) is none { :no_line } else { :too_few_ladders }
 }
 
 // If the line needs more ladders than are spare, those that it doesn't use are salvaged first.

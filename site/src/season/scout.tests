@@ -49,7 +49,8 @@ test "the scout's line takes no more ladders than are left, and bears everyone" 
   expect (icefall.placed(), icefall.carried + icefall.stored) == (5, 2)
   expect Pack.all.filter(pack => trail.trace_way(icefall, pack) is not none) == [Pack.light]
   line = suggest(icefall, open_sites(icefall)).hops()
-  expect 0 < line.sum(hop => hop.ladders) <= 7 and line.all(hop => would_bear(hop, :heavy, icefall))
+  expect 0 < line.sum(hop => hop.ladders) <= 7
+    and line.all(hop => hop.keeps_bearing(:heavy, icefall))
 }
 
 test "the opening line bears everyone, if a line can" {
