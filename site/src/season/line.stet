@@ -134,7 +134,11 @@ fn cheapest_way(hops: [Hop], ladders: Int) -> List<Hop>? {
   var treks: List<Trek> = [Trek {}], done = 0
   while done < treks.size {
     invariant 0 <= done <= treks.size and has_match(:moraine, 0, 0, treks)
+
+    // Every trek is a real way, and those that are done have been taken as far as one more hop.
     invariant every trek in treks { trek.is_real(hops, ladders) }
+
+    // So once all are done, every way has its match, by induction.
     invariant every i in 0..done { treks[i].is_followed(hops, ladders, treks) }
 
     go_on(copy treks[done], hops, ladders, edit treks)
