@@ -21,19 +21,28 @@
 
 .marker:hover, .marker:focus-visible { outline: 2px solid var(--ladder); }
 
-.marker::before, .bridged::after { content: ""; position: absolute; border-radius: 50%; }
+.marker::before, .bridged::after, .suggested::after {
+  content: "";
+  position: absolute;
+  border-radius: 50%;
+}
+
 .marker::before { z-index: 2; width: 20%; height: 20%; }
 .bridged::after { inset: 0; z-index: 1; }
 
 .free::before { border: 1.5px solid #fff; background: #0c2f50; }
 
-.suggested::before {
+.suggested::before, .suggested::after {
   width: 36%;
   height: 36%;
-  border-width: 2px;
+  border: 2px solid #fff;
   background: var(--ladder);
-  animation: beckon 1.6s infinite;
 }
+
+.suggested::before { animation: beckon 1.6s infinite; }
+
+/* A glowing dot is drawn again above the flags, so that none can hide it. */
+.suggested::after { z-index: 4; pointer-events: none; }
 
 @keyframes beckon {
   from { box-shadow: 0 0 0 0 var(--ladder); }

@@ -78,7 +78,7 @@ view MarkerButton(marker: Marker) {
     class="plain marker"
     class.free={marker.standing is :open(_) and @turn is none}
     class.suggested={marker.standing == :open(true) and @turn is none}
-    class.far-right={marker.at.x > valley.width * 0.7}
+    class.far-right={marker.at.x > valley.width * 0.6}
     class.bridged={marker.standing is :bridged(_, _)}
     style.left="{percent(marker.at.x, valley.width)}%"
     style.top="{percent(marker.at.y, valley.height)}%"

@@ -9,8 +9,8 @@ pub table Advice | is_urgent: Bool | headline: Str                    | detail: 
   loose          | true            | "A ladder is loose"              | "Click it to reseat it, lash on a second or salvage it, before the glacier takes it."
   in_hand        | false           | "The keeper is on it"            | "The porters will set off as soon as there's a way to the top."
   closed         | true            | "There's no way up"              | "The porters are waiting. Bridge the glowing gaps, or find a line of your own."
-  salvage        | true            | "There's no way up"              | "Salvage the flagged ladders first, since the line needs more than are spare."
-  mend           | true            | "There's no way up"              | "The line only needs mending. Reseat or lash each flagged ladder, as its flag says."
+  salvage        | true            | "There's no way up"              | "Salvage first, since the line needs more ladders than are spare. The flags say which."
+  mend           | true            | "There's no way up"              | "The line only needs mending. Reseat or lash each ladder whose flag says to."
   too_few        | true            | "There's no way up"              | "Too few ladders are left for any line just now. The ice keeps moving, so that may change."
   no_line        | true            | "There's no way up"              | "The ice leaves no line just now. It keeps moving, so that may change."
   breaking       | true            | "The top block is breaking away" | "Bridge the crack that opens above it, or cross to a block that's still part of the shelf."

@@ -30,7 +30,7 @@ test "the advice says when too few ladders are left, and when to salvage first" 
 
   wait_until(90, tab)
   expect tab.texts(css(".tally dd")) == ["2", "0", "2", "3"] and tab.count(css(".suggested")) == 4
-  expect tab.has_text(css(".advice"), "Salvage the flagged ladders first")
+  expect tab.has_text(css(".advice"), "Salvage first")
   for ladder in ["Ladder 13–18", "Ladder 24–29"] { expect tab.has_text(ladder, "salvage") }
 }
 
