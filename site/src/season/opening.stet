@@ -19,7 +19,6 @@ pub fn glacier(seed: Int) -> Glacier {
 // At the start, the scout has a line to suggest, with gaps to bridge and enough ladders for them.
 pub fn can_be_opened(ice: Glacier) -> Bool {
   icefall = Icefall(ice)
-  0
-    < scout.suggest(icefall, scout.open_sites(icefall)).hops().sum(hop => hop.ladders)
-    <= ladder_count
+  line = scout.suggest(icefall, scout.open_sites(icefall)).hops()
+  0 < line.sum(hop => hop.ladders) <= ladder_count
 }

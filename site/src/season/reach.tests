@@ -14,7 +14,7 @@ import ../porters/ground { Ground }
 import ../porters/route { Link }
 import ./line { Hop }
 import ./order { Order }
-import ./players { play_erratically }
+import ./players { lay_and_leave, play_erratically }
 import ./report { Report }
 import ./scout { open_sites }
 import ./season { Season }
@@ -145,4 +145,10 @@ test "the scout and the advice agree with the model, whatever the player has don
     play_erratically(edit season, edit rng)
     season.advance()
   }
+}
+
+test "they agree too when too few ladders are left, and when the ice leaves no line" {
+  set_time_limit(2m)
+  check(lay_and_leave(20, [(8, 13), (13, 18), (18, 24), (24, 29)], 80))
+  check(lay_and_leave(97, [(5, 6), (6, 12), (12, 18), (18, 24), (24, 29)], 102))
 }
