@@ -29,10 +29,11 @@ From the brief:
 
 From the owner, since:
 
-- A *line* joins base camp to the high camp by ramps, dots and laid ladders, and bears at least light packs. A laid ladder counts as it is, or as it would be if reseated or lashed now, even if it's loose. A line is *within reach* if its ladders, laid and new, number no more than those that aren't lost.
+- A *line* joins base camp to the high camp by ramps, dots and laid ladders, and bears at least light packs. A laid ladder counts as it is, or as it would be if swept, reseated or lashed now, even if it's loose. A line is *within reach* if its ladders, laid and new, number no more than those that aren't lost.
 - The scout suggests only a line within reach, and suggests one whenever there is one. It bears the heaviest pack that any of them bears. Among those, the scout prefers few new ladders, narrow gaps and a line that lasts. So it asks for a ladder to be mended or replaced once its countdown starts, if that would help.
 - When the scout's line needs more ladders than are spare, every laid ladder that it doesn't use is flagged "salvage". With no way up, the advice says to salvage first.
-- When the line needs a ladder reseated or lashed, that ladder's flag says which, beside any countdown. If that's all that keeps the way shut, the advice says so.
+- When the line needs a ladder swept, reseated or lashed, that ladder's flag says which, beside any countdown. It says "sweep" when that's all that it needs. If such work is all that keeps the way shut, the advice says so.
+- A ladder that the scout's line uses is never called "off route".
 - With no way up and no line within reach, nothing glows, and the advice says whether too few ladders are left or the ice leaves no line. "A ladder is loose" comes before all other advice.
 - The keeper drops an order to lay a ladder that would bear nobody, keeps the ladders and says why. That's judged from the time that the order's turn comes, until it's laid. Reseating and lashing are still carried out, since they can save a ladder.
 - A slipped ladder stays loose even if its crevasse closes.
@@ -41,14 +42,36 @@ From the owner, since:
 - The moraine itself doesn't hold up a ladder's end. Only the block under it does.
 - Two ladders may lie across each other, and both hold.
 
+The owner's rules for the weather:
+
+- Before a season starts, you choose fair weather or wild, on the same ice. `?glacier=12&weather=wild` is wild, any other address that names a glacier is fair, and one that names none starts wild. "Try it again" and "New glacier" keep the choice. Best scores are kept separately, and those from before there was weather count as fair.
+- A fair season has no storms, and given the same orders, plays out exactly as it did before there was weather.
+- A wild season has three snowfalls and three gales. Each starts on the hour and lasts 12 hours, between hours 30 and 240, with at least six clear hours before the next. Their order and times come from the glacier's number alone. The forecast shows each from 24 hours ahead.
+- As each hour of snowfall ends, 15 kg settles on every placed ladder, a lashed pair counting as one. It adds to the porter's weight in working out sag, but not slack. It stays until the ladder is swept, reseated, lashed or salvaged.
+- A ladder with snow on it can be swept. That takes half as long as a reseat, leaves the ladder and its slack as they are, and needn't wait for a porter to step off.
+- In a gale, a single ladder's sag limit is 15 cm, and a lashed pair keeps 30 cm.
+- No ladder is laid or lifted in a gale. Orders to lay, reseat, lash or salvage are still taken, but wait for it to end, even one that's half done. Sweeps go ahead of them. Loose ladders are still lost after 16 hours.
+- A porter steps onto a ladder only if it would bear them all the way over, in the weather to come. So whatever the weather does, nobody is ever on a ladder that sags past its limit.
+- The scout counts snow, and ignores gales. When only a gale shuts the way to some pack, the advice says so, unless a ladder is loose.
+- Once a gale is forecast, cards and menu choices say which packs a ladder would bear in one, at its present span, slack and snow.
+
+Where those were silent, these were decided:
+
+- An order that's waiting out a gale gets no walking or fetching either. One that was half done keeps the work that was done on it, even if the keeper goes off to sweep.
+- Sweeps only go ahead in a gale, and one that has gone ahead stays there when the gale ends. A gap still has one order at most, so a sweep replaces any other order for its ladder.
+- In a gale, as at any time, the order whose turn it is gets dropped as soon as it can't be done.
+- Snow settles on a loose ladder too. It can be swept, and stays loose.
+- What a card says that a ladder bears is still for a whole crossing. So it counts the snow or the gale that's due before a porter would be over, while its gauges show the present.
+- The forecast counts whole hours that are still to pass, as the flags do.
+
 Where the brief was silent, these were decided:
 
 - Each pair of neighboring blocks has one place to cross, even if one of them is under the shelf or the moraine, so long as the middle of the crevasse shows. A ladder is 4 m long, and a lashed pair 7 m. Either takes one porter at a time.
-- Sag grows with the porter's weight and the square of the span, and a ladder bears a porter if it would sag 30 cm at most. Each crossing leaves a fortieth of its sag behind, until the ladder is reseated. That's rounded down to a millimeter, so spans up to about 1.6 m never slacken.
+- Sag grows with the porter's weight and the square of the span, and outside a gale, a ladder bears a porter if it would sag 30 cm at most. Each crossing leaves a fortieth of its sag behind, until the ladder is reseated. That's rounded down to a millimeter, so spans up to about 1.6 m never slacken.
 - A ladder only counts as holding a porter if it would hold for the whole crossing, so nobody ever falls.
 - A ladder that slips off the ice, or lies wholly in the moraine's rubble, is loose, and is lost 16 hours later. It holds nobody until the keeper has reseated or lashed it.
 - A block that meets the moraine or the snow shelf along a meter or more is walked onto without a ladder, by a ramp at the middle of where they meet. A porter whose block carries them half a meter into the moraine steps off there.
-- "Shortest" is by distance, with each leg rounded to a centimeter, and ignores queues. Porters choose again as they reach new ground, whenever a ladder is moved or stretched, and every quarter of a game hour as the ice creeps.
+- "Shortest" is by distance, with each leg rounded to a centimeter, and ignores queues. Porters choose again as they reach new ground, whenever a ladder is moved, stretched or swept, and every quarter of a game hour as the ice creeps.
 - A porter turns back if eight with the same pack are already waiting or on their way.
 - The keeper carries three ladders, needs none to get about, and waits for a porter to step off before lifting one.
 
