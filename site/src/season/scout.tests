@@ -139,8 +139,16 @@ fn loads_by_following(seed: Int) -> Int {
   season.caravan.loads
 }
 
-// 5816 is what the steady player delivered when the scout only knew of light packs and new ladders.
-test "a player who does what the glowing gaps and the flags say delivers more than 5816 loads" {
+// These are from before the game had any weather. They add up to 7327, where the steady player
+// delivered 5816 when the scout only knew of light packs and new ladders.
+const fair_loads: List<Int> = [
+  223, 236, 245, 268, 218, 253, 250, 253, 258, 274, 174, 231, 238, 171, 219, 262, 241, 271, 241,
+  244, 199, 259, 272, 259, 280, 262, 272, 276, 242, 236,
+]
+
+expect fair_loads.sum() == 7327
+
+test "a player who does what the glowing gaps and the flags say delivers the same loads as ever" {
   set_time_limit(10m)
-  expect List.filled_by(30, index => loads_by_following(index + 1)).sum() > 5816
+  expect List.filled_by(30, index => loads_by_following(index + 1)) == fair_loads
 }

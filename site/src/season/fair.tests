@@ -1,0 +1,29 @@
+// Holds fair seasons to figures that were taken from the game before it had any weather.
+import random
+import ../ice/flow
+import ./players { play_erratically }
+import ./season { Season }
+
+// The loads, the porters who turned back and the ladders that were lost. Last comes the sum of the
+// ticks at which the keeper was at work, which shifts if any errand does.
+fn outcome_of(seed: Int) -> (Int, Int, Int, Int) {
+  var season = Season(flow.generate(seed)), rng = random.new(seed), work = 0
+  while not season.is_over() {
+    play_erratically(edit season, edit rng)
+    season.advance()
+    if season.keeper.activity is :working(_) { work += season.icefall.tick }
+  }
+
+  (season.caravan.loads, season.caravan.turned_back, season.icefall.lost, work)
+}
+
+test "given the same orders, a fair season plays out as it always has" {
+  set_time_limit(5m)
+  (seed, outcome) = each(
+    (1, (138, 62, 0, 5024975)),
+    (2, (117, 68, 0, 6956397)),
+    (3, (117, 67, 2, 6625097)),
+    (42, (55, 94, 1, 6344570)),
+  )
+  expect outcome_of(seed) == outcome
+}
