@@ -1,0 +1,67 @@
+// A season's storms. Like the ice, they're settled from the start, whatever the player does.
+import random
+import ./calendar { hours_per_day, season_hours, ticks_per_hour }
+
+pub const hours_per_storm = 12
+pub const hours_of_forecast = 24
+
+// The kilograms that settle on a ladder as each hour of snowfall ends.
+pub const snow_per_hour = 15
+
+const storms_of_each_kind = 3
+const earliest_hour = 30
+const hours_between_storms = 6
+
+// What the player chooses before a season.
+pub type Climate = fair | wild
+
+pub type Kind = snowfall | gale
+
+// It lasts from the start of `hour`.
+pub data Storm { kind: Kind, key hour: Int }
+
+pub fn Storm.starts(self) -> Int { @hour * ticks_per_hour }
+pub fn Storm.ends(self) -> Int { (@hour + hours_per_storm) * ticks_per_hour }
+
+pub data Weather { storms: List<Storm> = [] }
+
+pub fn Weather.of(climate: Climate, seed: Int) -> Weather {
+  if climate == :fair { return Weather {} }
+
+  // The ice is drawn from the same seed, so the storms have a stream of their own.
+  var rng = random.stream(seed, 1)
+  var kinds = Kind.all.flat_map(kind => List.filled(storms_of_each_kind, kind))
+  rng.shuffle(edit kinds)
+
+  // The storms are packed as tightly as they may be, and then put off by more and more.
+  period = hours_per_storm + hours_between_storms
+  leeway = season_hours - earliest_hour - (kinds.size * period - hours_between_storms)
+  delays = kinds.map(_ => rng.below(leeway + 1)).sorted()
+  Weather {
+    storms: List.filled_by(kinds.size, i => Storm {
+      kind: kinds[i],
+      hour: earliest_hour + i * period + delays[i],
+    }),
+  }
+}
+
+pub fn Weather.has(self, kind: Kind, tick: Int) -> Bool {
+  @storms.any(storm => storm.kind == kind and storm.starts() <= tick < storm.ends())
+}
+
+// The storms that are under way, or that start within a day.
+pub fn Weather.forecast(self, tick: Int) -> List<Storm> {
+  @storms.filter(
+    storm => storm.starts() - hours_of_forecast * ticks_per_hour <= tick < storm.ends()
+  )
+}
+
+// The kilograms that settle on a ladder after the tick `now`, up to and including `tick`.
+pub fn Weather.snow_between(self, now: Int, tick: Int) -> Int {
+  var kilograms = 0
+  for hour in now / ticks_per_hour..tick / ticks_per_hour {
+    if @has(:snowfall, hour * ticks_per_hour) { kilograms += snow_per_hour }
+  }
+
+  kilograms
+}
