@@ -2,6 +2,7 @@
 import widgets/floating
 import widgets/menus
 import ../game
+import ../ladders/bridge { Bridge }
 import ../ladders/sag { Pack }
 import ../ladders/seat { Span }
 import ../ladders/site { Gap }
@@ -27,7 +28,7 @@ pub view GapFacts(gap: Gap, is_brief: Bool = false) {
           "{words.rig(bridge.seat.rig)} {if is_laid { "over" } else { "would span" }} {words.meters(span)}"
         </strong>
         <p>"{words.fate(fate)} · {words.bearing(heaviest)}"</p>
-        if not is_brief { <Sags span={span} slack={bridge.slack}/> }
+        if not is_brief { <Sags span={span} bridge={bridge}/> }
       }
     }
     if bridge.is_occupied() and not is_brief {
@@ -36,21 +37,23 @@ pub view GapFacts(gap: Gap, is_brief: Bool = false) {
   </div>
 }
 
-view Sags(span: Span, slack: Int) {
+view Sags(span: Span, bridge: Bridge) {
+  limit = sag.limit(bridge.seat.rig, game.season.icefall.is_in_gale())
+
   <div class="sags">
     for pack in Pack.all {
-      millimeters = slack + sag.sag(span, pack)
+      millimeters = bridge.slack + sag.sag(span, pack, snow: bridge.snow)
       <span>{pack.name}</span>
       <span class="gauge">
         <span
-          class.over={millimeters > sag.limit}
-          style.width="{min(100 * millimeters / sag.limit, 100)}%"
+          class.over={millimeters > limit}
+          style.width="{min(100 * millimeters / limit, 100)}%"
         ></span>
       </span>
       <span class="sag">"{millimeters.ceil_div(10)} cm"</span>
     }
   </div>
-  <small>"Sag under each pack. The limit is {sag.limit / 10} cm."</small>
+  <small>"Sag under each pack. The limit is {limit / 10} cm."</small>
 }
 
 fn jobs_at(gap: Gap) -> List<Job> {

@@ -3,6 +3,7 @@ import ./calendar { season_hours }
 import ./glacier { Block, Glacier }
 import ./outline { Outline }
 import ./point { Point, Pose }
+import ./weather { Kind, Storm, Weather }
 
 // A slab that's 10 meters wide, and slides `speed` meters downhill each hour.
 pub fn slab(top: F64, bottom: F64, x: F64 = 30.0, speed: F64 = 0.0) -> Block {
@@ -20,3 +21,5 @@ pub fn slab(top: F64, bottom: F64, x: F64 = 30.0, speed: F64 = 0.0) -> Block {
 pub fn one_crevasse(width: F64, widening: F64 = 0.0) -> Glacier {
   Glacier([slab(28.0 + width, 51.0 + width, speed: widening), slab(5.0, 28.0)])
 }
+
+pub fn one_storm(kind: Kind, hour: Int) -> Weather { Weather { storms: [Storm { kind, hour }] } }

@@ -1,6 +1,8 @@
-// The ice and every ladder, at one tick. Only this file can move a ladder or put a porter on one.
+// The ice, the weather and every ladder, at one tick. Only this file can move a ladder or put a
+// porter on one.
 import ../ice/calendar { ticks_per_hour }
 import ../ice/glacier { Glacier }
+import ../ice/weather { Weather }
 import ./bridge { Bridge, Crossing, Porter, times_on }
 import ./sag { Pack }
 import ./seat { Ends, Seat }
@@ -21,6 +23,7 @@ pub type Refusal =
 
 pub type Icefall {
   pub readonly glacier: Glacier,
+  pub readonly weather: Weather,
   pub readonly tick: Int = 0,
   pub readonly bridges: Map<Gap, Bridge> = Map(),
   pub readonly carried: Int = most_carried,
@@ -30,11 +33,11 @@ pub type Icefall {
   // Every ladder is placed, carried, stored or lost, and the total never changes.
   claim ladders_in(@bridges.values()) + @carried + @stored + @lost == ladder_count
   claim 0 <= @carried <= most_carried and @stored >= 0 and @lost >= 0 and @tick >= 0
-  // Nobody is ever on a ladder that has slipped, or that can't bear them.
-  claim every _, bridge in @bridges { bridge.is_safe_from(@glacier, @tick) }
+  // Nobody is ever on a ladder that has slipped, or that can't bear them in the weather.
+  claim every _, bridge in @bridges { bridge.is_safe_from(@glacier, @weather, @tick) }
   claim every gap, bridge in @bridges { bridge.seat.gap == gap }
   // Otherwise a ladder could be counted as bearing a porter who would bend it past the limit.
-  claim every _, bridge in @bridges { bridge.slack >= 0 }
+  claim every _, bridge in @bridges { bridge.slack >= 0 and bridge.snow >= 0 }
   // No ladder hangs loose for as long as 16 hours.
   claim every _, bridge in @bridges {
     if bridge.loose_since is some(since) { since <= @tick < since + 16 * ticks_per_hour }
@@ -45,13 +48,19 @@ pub type Icefall {
   }
   // Moving ladders puts no porter on one, and takes none off.
   claim every method except [creep, board] { @has_porters_of(old self) }
-  claim every method { identical(@glacier, old @glacier) }
+  claim every method {
+    identical(@glacier, old @glacier) and identical(@weather, old @weather)
+  }
   // A newly laid ladder bears at least a light porter.
   claim every method {
     every gap, bridge in @bridges { (old @bridges).has(gap) or @would_hold(bridge, :light) }
   }
 
-pub fn Icefall.new(glacier: Glacier) -> Icefall { Icefall { glacier } }
+pub fn Icefall.new(glacier: Glacier, weather: Weather = Weather {}) -> Icefall {
+  Icefall { glacier, weather }
+}
+
+pub fn Icefall.is_in_gale(self) -> Bool { @weather.has(:gale, @tick) }
 
 pub fn Icefall.placed(self) -> Int {
   claim result + @carried + @stored + @lost == ladder_count
@@ -94,7 +103,7 @@ pub spec fn Icefall.differs_only_at(self, gap: Gap, before: Icefall) -> Bool {
   }
 }
 
-// The gap has a bridge that's centered on it, taut and free.
+// The gap has a bridge that's centered on it, taut, free and clear of snow.
 pub spec fn Icefall.is_newly_laid(self, gap: Gap, rig: Rig) -> Bool {
   Seat.fit(@glacier, gap, rig, @tick) is some(seat)
     and seat.rig == rig
@@ -168,14 +177,19 @@ fn Icefall.ladders_to_lift(self, gap: Gap) -> Int {
   bridge.ladders()
 }
 
-// Whether a bridge would hold a porter who stepped on now, all the way across.
+pub fn Icefall.holds_now(self, bridge: Bridge, pack: Pack) -> Bool {
+  bridge.holds(pack, @glacier, @weather, @tick, @tick)
+}
+
+// Whether a bridge would hold a porter who stepped on now, all the way across, in the
+// weather to come.
 pub fn Icefall.would_hold(self, bridge: Bridge, pack: Pack) -> Bool {
   claim result == every tick in @tick..@tick + bridge.seat.rig.ticks_to_cross {
-    bridge.holds(pack, @glacier, tick)
+    bridge.holds(pack, @glacier, @weather, @tick, tick)
   }
 
   for tick in @tick..@tick + bridge.seat.rig.ticks_to_cross {
-    if not bridge.holds(pack, @glacier, tick) { return false }
+    if not bridge.holds(pack, @glacier, @weather, @tick, tick) { return false }
   }
 
   true
@@ -218,8 +232,8 @@ pub fn Icefall.board(edit self, gap: Gap, porter: Porter, from: Point) -> Bool {
   true
 }
 
-// Moves the ice on by a tick, in which ladders may come loose, and loose ones fall. Returns the
-// bridges whose crossings have now ended, as they were with their porters on them.
+// Moves the ice on by a tick, in which snow may settle, ladders come loose and loose ones fall.
+// Returns the bridges whose crossings have now ended, as they were with their porters on them.
 pub fn Icefall.creep(edit self) -> ignorable List<Bridge> {
   claim @tick == old @tick + 1 and @carried == old @carried and @stored == old @stored
 
@@ -229,7 +243,8 @@ pub fn Icefall.creep(edit self) -> ignorable List<Bridge> {
   }
 
   claim every gap, bridge in @bridges {
-    (old @bridges).get(gap) is some(before) and identical(bridge, before.aged(@glacier, @tick))
+    (old @bridges).get(gap) is some(before)
+      and identical(bridge, before.aged(@glacier, @weather, @tick))
   }
 
   // A ladder is never lost without first hanging loose, so it never falls from under anyone.
@@ -248,7 +263,7 @@ pub fn Icefall.creep(edit self) -> ignorable List<Bridge> {
   (tick, placed) = (@tick + 1, @placed())
   crossed = ending_at(@bridges.values(), tick)
   @tick = tick
-  age(edit @bridges, @glacier, tick)
+  age(edit @bridges, @glacier, @weather, tick)
   drop_fallen(edit @bridges, tick)
   @lost += placed - ladders_in(@bridges.values())
   crossed
@@ -270,14 +285,14 @@ spec fn times_still_on(bridges: [Bridge], porter: Porter, tick: Int) -> Int {
   bridges.count(bridge => bridge.crossing_at(tick)?.porter == porter)
 }
 
-fn age(edit bridges: Map<Gap, Bridge>, glacier: Glacier, tick: Int) {
+fn age(edit bridges: Map<Gap, Bridge>, glacier: Glacier, weather: Weather, tick: Int) {
   proved require tick > 0
-  proved require every _, bridge in bridges { bridge.is_safe_from(glacier, tick - 1) }
-  claim every _, bridge in bridges { bridge.is_safe_from(glacier, tick) }
+  proved require every _, bridge in bridges { bridge.is_safe_from(glacier, weather, tick - 1) }
+  claim every _, bridge in bridges { bridge.is_safe_from(glacier, weather, tick) }
   claim every gap, _ in old bridges { bridges.has(gap) }
   claim every gap, bridge in bridges {
     (old bridges).get(gap) is some(before)
-      and identical(bridge, before.aged(glacier, tick))
+      and identical(bridge, before.aged(glacier, weather, tick))
       and identical(bridge.seat, before.seat)
       and bridge.crossing == before.crossing_at(tick)
       and (bridge.loose_since == before.loose_since
@@ -289,7 +304,7 @@ fn age(edit bridges: Map<Gap, Bridge>, glacier: Glacier, tick: Int) {
     times_on(bridges.values(), porter) == times_still_on((old bridges).values(), porter, tick)
   }
 
-  for _, edit bridge in bridges { bridge = bridge.aged(glacier, tick) }
+  for _, edit bridge in bridges { bridge = bridge.aged(glacier, weather, tick) }
 }
 
 fn drop_fallen(edit bridges: Map<Gap, Bridge>, tick: Int) {

@@ -62,7 +62,7 @@ test "each load leaves a long span lower, until it has to be reseated" {
 test "nobody steps onto a ladder that will slip before they're across" {
   var icefall = bridged(2.0, :single, widening: 0.1)
   pass(edit icefall, 10 * ticks_per_hour - 5)
-  expect icefall.bridges[gap].holds(:light, icefall.glacier, icefall.tick)
+  expect icefall.holds_now(icefall.bridges[gap], :light)
   expect not icefall.board(gap, light, below)
 }
 

@@ -1,8 +1,12 @@
 // How far a ladder bends under a porter, in millimeters.
 import ./seat { Span }
+import ./site { Rig }
 
 // A ladder can't bear a porter who would bend it further than this.
-pub const limit = 300
+pub table limit(rig: Rig, is_gale: Bool) -> Int {
+  :single | true => 150
+  _       | _    => 300
+}
 
 // `kilograms` includes the porter.
 pub table Pack | loads: Int | kilograms: u8 {
@@ -11,9 +15,12 @@ pub table Pack | loads: Int | kilograms: u8 {
   heavy        | 3          | 120
 }
 
-pub fn sag(span: Span, pack: Pack) -> Int { Int(pack.kilograms) * span * span / 80_000 }
+// `snow` is the kilograms that lie on the ladder.
+pub fn sag(span: Span, pack: Pack, snow: Int = 0) -> Int {
+  (Int(pack.kilograms) + snow) * span * span / 80_000
+}
 
-// Each crossing stretches the ropes, and leaves this much of its sag behind.
+// Each crossing stretches the ropes, and leaves this much of its sag behind. Snow leaves none.
 pub fn stretch(span: Span, pack: Pack) -> Int { sag(span, pack) / 40 }
 
 pub proof fn longer_spans_sag_more(short: Span, long: Span, pack: Pack) {
@@ -31,4 +38,5 @@ pub proof fn heavier_packs_sag_more(span: Span) {
 expect sag(200, :heavy) == 60
 expect sag(400, :heavy) == 240
 expect sag(400, :light) == 140
+expect sag(300, :heavy, snow: 135) == 286
 expect stretch(400, :heavy) == 6

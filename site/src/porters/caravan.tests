@@ -1,6 +1,8 @@
 import ../ice/fixtures { one_crevasse, slab }
 import ../ice/glacier { Glacier }
 import ../ladders/site { Gap }
+import ../ladders/storms { before_storm, creep_to, slacken_by_20 }
+import ./ground { Ground }
 
 const gap = Gap { first: 0, second: 1 }
 
@@ -61,4 +63,25 @@ test "a crowd at a busy ladder stands in a line" {
     caravan.walkers.filter(it => it.ground == :block(0)).map(it => it.position(icefall).y).sorted()
   expect line.size >= 6
   for place in 0..6 { expect line[place].is_near(32.5 + F64(place) * 1.3, 0.12) }
+}
+
+// The tick at which a porter steps onto a slack ladder, having come to its foot half an hour before
+// a gale that lasts from tick 1200 to 1680.
+fn boarding_tick(pack: Pack) -> Int {
+  var icefall = before_storm(:gale), caravan = Caravan()
+  slacken_by_20(edit icefall)
+  creep_to(edit icefall, 29, ticks: 20)
+  foot = Spot { ground: Ground.block(0), point: Point(30.0, 31.5) }
+  caravan.arrivals = 3
+  caravan.walkers = [Walker(Porter { id: Int(pack), pack }, foot, icefall)]
+  loop {
+    caravan.advance(edit icefall)
+    if icefall.bridges[gap].crossing?.porter.id == Int(pack) { return icefall.tick }
+    for bridge in icefall.creep() { caravan.step_off(bridge, icefall) }
+  }
+}
+
+test "half an hour before a gale, a medium porter steps on, and a heavy one waits for its end" {
+  expect boarding_tick(:medium) == 1180
+  expect 1680 <= boarding_tick(:heavy) < 1680 + 4 * ticks_per_hour
 }

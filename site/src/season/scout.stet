@@ -24,11 +24,10 @@ pub fn Suggestion.orders(self) -> List<Order> {
 
 // The gaps that have no bridge, and where one would bear at least a light porter.
 pub fn open_sites(icefall: Icefall) -> List<Site> {
-  (glacier, tick) = (icefall.glacier, icefall.tick)
-  survey(glacier, tick).filter(site => {
+  survey(icefall.glacier, icefall.tick).filter(site => {
     not icefall.bridges.has(site.gap)
       and seat_at(site, icefall) is some(seat)
-      and Bridge { seat }.holds(:light, glacier, tick)
+      and icefall.holds_now(Bridge { seat }, :light)
   })
 }
 
@@ -97,8 +96,7 @@ fn hops_of(icefall: Icefall, sites: [Site]) -> List<Hop> {
 // Both ways over a gap once the job is done, or with no job as it is, if it would hold anyone now.
 fn hops_over(gap: Gap, job: Job?, icefall: Icefall) -> List<Hop> {
   bridge = bridge_after(job, gap, icefall) else return []
-  heaviest_now =
-    Pack.all.last_where(pack => bridge.holds(pack, icefall.glacier, icefall.tick)) else return []
+  heaviest_now = Pack.all.last_where(pack => icefall.holds_now(bridge, pack)) else return []
   cost = cost_of(job, bridge.seat, icefall)
   forward = trail.ladder_link(gap, bridge.seat.ends(icefall.glacier, icefall.tick))
   [forward, forward.reversed()].map(link => Hop {

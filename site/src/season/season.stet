@@ -1,6 +1,7 @@
 // One whole game: the ice and its ladders, the porters and the keeper.
 import ../ice/calendar { last_tick, ticks_per_hour }
 import ../ice/glacier { Glacier }
+import ../ice/weather { Weather }
 import ../ladders/bridge { Porter, times_on }
 import ../ladders/icefall { Icefall, Refusal }
 import ../ladders/site { Gap }
@@ -25,8 +26,8 @@ pub type Season {
   // Whatever the player orders, no ladder is moved or lost while a porter is on it.
   claim every method { @icefall.keeps_crossings_of(old @icefall) }
 
-pub fn Season.new(glacier: Glacier) -> Season {
-  icefall = Icefall(glacier)
+pub fn Season.new(glacier: Glacier, weather: Weather = Weather {}) -> Season {
+  icefall = Icefall(glacier, weather: weather)
   Season { icefall, film: [Frame(icefall, Caravan())] }
 }
 
