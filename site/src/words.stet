@@ -27,6 +27,7 @@ pub table job(kind: Job) -> Str {
   :reseat  => "Reseat"
   :lash    => "Lash on a second"
   :salvage => "Salvage"
+  :sweep => "Sweep"
 }
 
 pub table activity(doing: Activity) -> Str {
@@ -61,6 +62,7 @@ pub table refusal(reason: Refusal) -> Str {
   :bears_nobody    => "Nobody could cross a ladder there."
   :none_in_hand    => "Too few spare ladders. Salvage some first."
   :hands_full      => "The keeper can't carry any more."
+  :no_snow => "There's no snow on that ladder."
 }
 
 pub fn mishap(what: Mishap) -> Text {

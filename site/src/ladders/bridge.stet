@@ -25,6 +25,7 @@ pub data Crossing { porter: Porter, is_from_foot: Bool, starts: Int, ends: Int }
 
 pub fn Bridge.ladders(self) -> Int { @seat.rig.ladders }
 pub fn Bridge.is_occupied(self) -> Bool { @crossing is not none }
+pub fn Bridge.swept(self) -> Bridge { Bridge { ..self, snow: 0 } }
 pub fn Bridge.falls_at(self) -> Int? { (try @loose_since) + hours_to_fall * ticks_per_hour }
 pub fn Bridge.has_fallen_by(self, tick: Int) -> Bool { @falls_at() is some(fall) and fall <= tick }
 

@@ -20,6 +20,7 @@ pub type Refusal =
   | bears_nobody
   | none_in_hand
   | hands_full
+  | no_snow
 
 pub type Icefall {
   pub readonly glacier: Glacier,
@@ -46,6 +47,12 @@ pub type Icefall {
   claim every method except [creep] {
     @spares_porters_of(old self) and @lost == old @lost and @tick == old @tick
   }
+  // Only snowfall and sweeping change the snow on a ladder that has a porter on it.
+  claim every method except [creep, sweep] {
+    every gap, bridge in old @bridges {
+      if bridge.is_occupied() { @bridges.get(gap)?.snow == bridge.snow }
+    }
+  }
   // Moving ladders puts no porter on one, and takes none off.
   claim every method except [creep, board] { @has_porters_of(old self) }
   claim every method {
@@ -70,10 +77,13 @@ pub fn Icefall.placed(self) -> Int {
 
 fn ladders_in(bridges: [Bridge]) -> Int { bridges.sum(bridge => bridge.ladders()) }
 
-// Every bridge that had someone on it is exactly as it was.
+// Every bridge that had someone on it is exactly as it was, unless it has been swept.
 pub spec fn Icefall.spares_porters_of(self, before: Icefall) -> Bool {
   every gap, bridge in before.bridges {
-    if bridge.is_occupied() { @bridges.get(gap) is some(now) and identical(now, bridge) }
+    if bridge.is_occupied() {
+      @bridges.get(gap) is some(now)
+        and (identical(now, bridge) or identical(now, Bridge { ..bridge, snow: 0 }))
+    }
   }
 }
 
@@ -169,6 +179,22 @@ pub fn Icefall.salvage(edit self, gap: Gap) {
   if carried > most_carried { fail Refusal.hands_full }
   @bridges.swap_remove(gap)
   @carried = carried
+}
+
+// Clears a bridge of snow, even if there's a porter on it.
+pub fn Icefall.sweep(edit self, gap: Gap) {
+  claim @differs_only_at(gap, old self) and @carried == old @carried
+  claim succeeds == ((old @bridges).get(gap) is some(bridge) and bridge.snow > 0)
+  claim if fails {
+    identical(self, old self)
+  } else {
+    @bridges.get(gap) is some(bridge)
+      and identical(bridge, Bridge { ..(old @bridges)[gap], snow: 0 })
+  }
+
+  bridge = @bridges.get(gap) else fail Refusal.no_ladder_there
+  if bridge.snow == 0 { fail Refusal.no_snow }
+  @bridges[gap] = bridge.swept()
 }
 
 fn Icefall.ladders_to_lift(self, gap: Gap) -> Int {

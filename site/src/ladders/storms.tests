@@ -4,7 +4,7 @@ import ../ice/fixtures { one_crevasse, one_storm }
 import ../ice/point { Point }
 import ../ice/weather { Kind }
 import ./bridge { Porter }
-import ./icefall { Icefall }
+import ./icefall { Icefall, Refusal }
 import ./sag { Pack }
 import ./site { Gap, Rig }
 
@@ -43,7 +43,7 @@ fn sags(icefall: Icefall) -> List<Int> {
   Pack.all.map(pack => bridge.slack + sag.sag(300, pack, snow: bridge.snow))
 }
 
-test "snow bars heavy packs after 10 hours and medium ones after 12, and then stays" {
+test "snow bars heavy packs after 10 hours and medium ones after 12, and stays until it's swept" {
   var icefall = before_storm(:snowfall)
   creep_to(edit icefall, 39)
   expect icefall.bridges[gap].snow == 135 and sags(icefall)[2] == 286
@@ -52,6 +52,9 @@ test "snow bars heavy packs after 10 hours and medium ones after 12, and then st
   expect sags(icefall)[2] == 303 and heaviest(icefall) == :medium
   creep_to(edit icefall, each(42, 100))
   expect sags(icefall)[..2] == [281, 309] and heaviest(icefall) == :light
+  icefall.sweep(gap)
+  expect sags(icefall)[2] == 135 and heaviest(icefall) == :heavy
+  expect icefall.sweep(gap) fails Refusal.no_snow
 }
 
 test "a lashed pair gathers snow as one ladder, and reseating or lashing sheds it" {

@@ -4,7 +4,7 @@ import ../ice/point { Point }
 import ../ladders/bridge { Bridge, Porter }
 import ../ladders/sag { Pack }
 import ../porters/walker { Walker }
-import ../season/keeper { Keeper, ticks_per_job }
+import ../season/keeper { Keeper }
 import ./deck { Deck, share_crossed }
 import ./ladders { SpareLadder }
 import ./svg
@@ -98,8 +98,8 @@ pub view TheKeeper(keeper: Keeper, ladders: Int) {
         class="effort"
         cy="-1.2"
         r="2.1"
-        pathLength={ticks_per_job}
-        stroke-dasharray="{keeper.ticks_worked()} {ticks_per_job}"
+        pathLength={keeper.ticks_needed()}
+        stroke-dasharray="{keeper.ticks_worked()} {keeper.ticks_needed()}"
       />
     }
   </g>

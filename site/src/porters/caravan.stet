@@ -17,7 +17,7 @@ const ticks_between_porters = 18
 // A porter turns back if this many with the same pack are already waiting or on their way.
 const most_per_pack = 8
 
-// Porters choose their way afresh whenever a ladder is moved or stretched, and this often besides,
+// Porters choose their way afresh whenever a ladder is moved, stretched or swept, and this often besides,
 // since the ice creeps. An open ladder will hold for a whole crossing, so it outlasts the look.
 const ticks_between_looks = ticks_per_hour / 4
 
@@ -30,8 +30,8 @@ pub type Caravan {
   pub readonly turned_back: Int = 0,
   pub readonly finished: Int = 0,
   pub readonly loads: Int = 0,
-  // At the last look, these were the bridges' seats and slack, and the links open to each pack.
-  seen: List<(Seat, Int)> = [],
+  // At the last look, these were the bridges' seats, slack and snow, and the links open to each pack.
+  seen: List<(Seat, Int, Int)> = [],
   open_links: List<List<Link>> = [[], [], []],
   // Only proofs remember who turned back, and who finished and where they stood as they did.
   gone_home: ProofOnly<List<Porter>> = proof_only([]),
@@ -105,8 +105,8 @@ pub fn Caravan.advance(edit self, edit icefall: Icefall) {
   @walkers = on_foot
 }
 
-fn sight_of(icefall: Icefall) -> List<(Seat, Int)> {
-  icefall.bridges.map((_, bridge) => (bridge.seat, bridge.slack))
+fn sight_of(icefall: Icefall) -> List<(Seat, Int, Int)> {
+  icefall.bridges.map((_, bridge) => (bridge.seat, bridge.slack, bridge.snow))
 }
 
 fn Caravan.look(edit self, icefall: Icefall) {

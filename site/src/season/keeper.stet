@@ -11,8 +11,6 @@ import ./order { Order }
 const stride = 0.42
 const stride_in_crevasse = 0.22
 
-pub const ticks_per_job = 24
-
 pub type Activity =
   | resting
   | fetching
@@ -83,9 +81,9 @@ fn Keeper.work_on(edit self, order: Order, edit icefall: Icefall) {
     if @walk_to(valley.ladder_store) { icefall.visit_store(most_carried + needed) }
   } else if not @walk_to(workplace(order.gap, icefall)) {
     @activity = :walking
-  } else if @ticks_worked() < ticks_per_job {
+  } else if @ticks_worked() < order.job.ticks {
     @activity = :working(@ticks_worked() + 1)
-  } else if icefall.bridges.get(order.gap)?.is_occupied() == true {
+  } else if order.job != :sweep and icefall.bridges.get(order.gap)?.is_occupied() == true {
     @activity = :waiting_for_porter
   } else {
     order.carry_out(edit icefall)
@@ -93,11 +91,13 @@ fn Keeper.work_on(edit self, order: Order, edit icefall: Icefall) {
   }
 }
 
+pub fn Keeper.ticks_needed(self) -> Int { @orders.first()?.job.ticks else 0 }
+
 pub fn Keeper.ticks_worked(self) -> Int {
   match @activity {
     :resting | :fetching | :stowing | :walking => 0
     :working(ticks) => ticks
-    :waiting_for_porter => ticks_per_job
+    :waiting_for_porter => @ticks_needed()
   }
 }
 

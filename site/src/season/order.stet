@@ -4,7 +4,14 @@ import ../ladders/icefall { Icefall, Refusal }
 import ../ladders/seat { Seat }
 import ../ladders/site { Gap, Rig, Site }
 
-pub type Job = lay | reseat | lash | salvage
+// `ticks` is how long the keeper works at it, once there.
+pub table Job | ticks: Int {
+  lay | 24
+  reseat | 24
+  lash | 24
+  salvage | 24
+  sweep | 12
+}
 
 pub data Order { key gap: Gap, job: Job }
 
@@ -19,6 +26,10 @@ pub fn Order.outcome(self, icefall: Icefall) -> Rig? {
     (:reseat, some(present)) => present
     (:lash, some(_)) => Rig.lashed
     (:salvage, some(_)) => return none
+    (:sweep, some(present)) => {
+      if icefall.bridges[@gap].snow == 0 { fail Refusal.no_snow }
+      return present
+    }
   }
 
   if not site.fits(rig, icefall.glacier, icefall.tick) { fail Refusal.no_foothold }
@@ -28,6 +39,7 @@ pub fn Order.outcome(self, icefall: Icefall) -> Rig? {
 // The bridge that the order would leave, if it can be carried out now and leaves one.
 pub fn Order.preview(self, icefall: Icefall) -> Bridge? {
   rig = try (@outcome(icefall) catch _ { none })
+  if @job == :sweep { return icefall.bridges[@gap].swept() }
   Bridge { seat: try Seat.fit(icefall.glacier, @gap, rig, icefall.tick) }
 }
 
@@ -54,6 +66,7 @@ pub fn Order.carry_out(self, edit icefall: Icefall) {
   match @outcome(icefall) {
     none => icefall.salvage(@gap)
     some(rig) if @job == :lay => icefall.lay(@gap, rig)
+    some(_) if @job == :sweep => icefall.sweep(@gap)
     some(rig) => icefall.reseat(@gap, rig)
   }
 }

@@ -59,7 +59,7 @@ fn cancel(edit season: Season, order: Order) {
   expect season.keeper.orders == others
 }
 
-fn any_job(edit rng: Rng) -> Job { Job.all[rng.below(Job.all.size)] }
+fn any_job(edit rng: Rng) -> Job { [Job.lay, :reseat, :lash, :salvage][rng.below(4)] }
 
 pub fn suggested_gaps(icefall: Icefall) -> List<Gap> {
   suggest(icefall, open_sites(icefall)).hops().filter_map(hop => hop.gap)

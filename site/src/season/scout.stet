@@ -114,6 +114,7 @@ fn hops_over(gap: Gap, job: Job?, icefall: Icefall) -> List<Hop> {
 fn cost_of(job: Job?, seat: Seat, icefall: Icefall) -> Size {
   work = match job {
     none => 1
+    some(:sweep) => 10
     some(:reseat) => 20
     some(:lash) => 50
     some(:lay) => {

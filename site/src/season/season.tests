@@ -1,4 +1,4 @@
-import ../ice/fixtures { one_crevasse, slab }
+import ../ice/fixtures { one_crevasse, one_storm, slab }
 import ../words
 import ./keeper { Activity }
 import ./opening
@@ -209,4 +209,38 @@ test "a ladder is still lashed or reseated if nobody could then cross it" {
     expect pass(edit season, 20).is_empty() and tally(season) == (2, 1, 4)
     expect not season.icefall.would_hold(season.icefall.bridges[gap(0)], :light)
   }
+}
+
+// The ticks that the keeper spends at work, until there are no orders left.
+fn ticks_at_work(edit season: Season) -> Int {
+  var ticks = 0
+  while not season.keeper.orders.is_empty() {
+    expect season.advance().is_empty()
+    if season.keeper.activity is :working(_) { ticks += 1 }
+  }
+
+  ticks
+}
+
+test "a sweep takes half as long as a reseat, and is only for a ladder with snow on it" {
+  var season = Season(one_crevasse(3.0), weather: one_storm(:snowfall, 30))
+  expect season.refusal(order(:sweep, 0)) == Refusal.no_ladder_there
+  season.give(order(:lay, 0))
+  pass(edit season, 30)
+  expect season.refusal(order(:sweep, 0)) == Refusal.no_snow
+  pass(edit season, 12)
+  (job, ticks) = each((Job.sweep, 12), (Job.reseat, 24))
+  expect season.refusal(order(job, 0)) is none
+  season.give(order(job, 0))
+  expect ticks_at_work(edit season) == ticks and season.icefall.bridges[gap(0)].snow == 0
+}
+
+test "a ladder that's loose, and too short to reseat, gathers snow and can be swept" {
+  var season = Season(one_crevasse(3.0, widening: 0.05), weather: one_storm(:snowfall, 2))
+  season.give(order(:lay, 0))
+  expect pass(edit season, 14) == [Mishap.came_loose]
+  before = copy season.icefall.bridges[gap(0)]
+  expect before.snow == 180 and season.refusal(order(:reseat, 0)) == Refusal.no_foothold
+  season.give(order(:sweep, 0))
+  expect pass(edit season, 2).is_empty() and season.icefall.bridges[gap(0)] == before.swept()
 }
