@@ -37,6 +37,7 @@ pub table activity(doing: Activity) -> Str {
   :walking            => "The keeper is on the way"
   :working(_)         => "The keeper is at work"
   :waiting_for_porter => "The keeper waits for a porter"
+  :waiting_out_gale => "The keeper waits out the gale"
 }
 
 pub table bearing(heaviest: Pack?) -> Str {
@@ -63,6 +64,7 @@ pub table refusal(reason: Refusal) -> Str {
   :none_in_hand    => "Too few spare ladders. Salvage some first."
   :hands_full      => "The keeper can't carry any more."
   :no_snow => "There's no snow on that ladder."
+  :gale => "No ladder can be laid or lifted in a gale."
 }
 
 pub fn mishap(what: Mishap) -> Text {

@@ -21,6 +21,7 @@ pub type Refusal =
   | none_in_hand
   | hands_full
   | no_snow
+  | gale
 
 pub type Icefall {
   pub readonly glacier: Glacier,
@@ -57,6 +58,10 @@ pub type Icefall {
   claim every method except [creep, board] { @has_porters_of(old self) }
   claim every method {
     identical(@glacier, old @glacier) and identical(@weather, old @weather)
+  }
+  // No ladder is laid or lifted in a gale.
+  claim every method except [creep] {
+    if @is_in_gale() { @has_ladders_of(old self) }
   }
   // A newly laid ladder bears at least a light porter.
   claim every method {
@@ -98,6 +103,14 @@ pub spec fn Icefall.keeps_crossings_of(self, before: Icefall) -> Bool {
   }
 }
 
+// The same gaps have ladders, and none has been moved, tightened or saved from falling.
+pub spec fn Icefall.has_ladders_of(self, before: Icefall) -> Bool {
+  every gap: Gap {
+    (now, then) = (@bridges.get(gap), before.bridges.get(gap))
+    identical(now?.seat, then?.seat) and now?.slack == then?.slack and now?.loose_since == then?.loose_since
+  }
+}
+
 pub spec fn Icefall.has_porters_of(self, before: Icefall) -> Bool {
   every porter: Porter { @times_aboard(porter) == before.times_aboard(porter) }
 }
@@ -136,11 +149,13 @@ pub fn Icefall.lay(edit self, gap: Gap, rig: Rig) {
   claim @differs_only_at(gap, old self)
   claim if fails { identical(self, old self) } else { @is_newly_laid(gap, rig) }
   claim succeeds
-    == (not (old @bridges).has(gap)
+    == (not @is_in_gale()
+      and not (old @bridges).has(gap)
       and old @carried >= rig.ladders
       and Seat.fit(@glacier, gap, rig, @tick) is some(seat)
       and (old self).would_hold(Bridge { seat }, :light))
 
+  if @is_in_gale() { fail Refusal.gale }
   if @bridges.has(gap) { fail Refusal.already_bridged }
   if @carried < rig.ladders { fail Refusal.none_in_hand }
   seat = Seat.fit(@glacier, gap, rig, @tick) else fail Refusal.no_foothold
@@ -154,7 +169,8 @@ pub fn Icefall.reseat(edit self, gap: Gap, rig: Rig) {
   claim @differs_only_at(gap, old self)
   claim if fails { identical(self, old self) } else { @is_newly_laid(gap, rig) }
   claim succeeds
-    == ((old @bridges).get(gap) is some(bridge)
+    == (not @is_in_gale()
+      and (old @bridges).get(gap) is some(bridge)
       and not bridge.is_occupied()
       and 0 <= old @carried + bridge.ladders() - rig.ladders <= most_carried
       and Seat.fit(@glacier, gap, rig, @tick) is not none)
@@ -171,7 +187,8 @@ pub fn Icefall.salvage(edit self, gap: Gap) {
   claim @differs_only_at(gap, old self)
   claim if fails { identical(self, old self) } else { not @bridges.has(gap) }
   claim succeeds
-    == ((old @bridges).get(gap) is some(bridge)
+    == (not @is_in_gale()
+      and (old @bridges).get(gap) is some(bridge)
       and not bridge.is_occupied()
       and old @carried + bridge.ladders() <= most_carried)
 
@@ -198,6 +215,7 @@ pub fn Icefall.sweep(edit self, gap: Gap) {
 }
 
 fn Icefall.ladders_to_lift(self, gap: Gap) -> Int {
+  if @is_in_gale() { fail Refusal.gale }
   bridge = @bridges.get(gap) else fail Refusal.no_ladder_there
   if bridge.is_occupied() { fail Refusal.occupied }
   bridge.ladders()

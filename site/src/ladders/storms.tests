@@ -106,3 +106,15 @@ test "a ladder that's reseated just before a gale bears everyone" {
   creep_to(edit icefall, 30)
   expect sags(icefall)[2] == 135 and heaviest(icefall) == :heavy
 }
+
+test "no ladder is laid or lifted from the first tick of a gale to its last" {
+  var icefall = before_storm(:gale), bare = Icefall(icefall.glacier, weather: icefall.weather)
+  ticks = each(0, 12 * ticks_per_hour - 1)
+  creep_to(edit icefall, 30, ticks: ticks)
+  creep_to(edit bare, 30, ticks: ticks)
+  expect bare.lay(gap, :single) fails Refusal.gale
+  expect icefall.reseat(gap, each(Rig.single, Rig.lashed)) fails Refusal.gale
+  expect icefall.salvage(gap) fails Refusal.gale
+  creep_to(edit icefall, 42)
+  icefall.salvage(gap)
+}

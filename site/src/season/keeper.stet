@@ -18,12 +18,17 @@ pub type Activity =
   | walking
   | working(ticks: Int)
   | waiting_for_porter
+  | waiting_out_gale
+
+// The ticks of work that had been done at a gap when a gale stopped it.
+type HalfDone { gap: Gap, ticks: Int }
 
 pub type Keeper {
   pub readonly position: Point = valley.ladder_store,
   pub readonly activity: Activity = :resting,
   pub readonly orders: List<Order> = [],
   pub readonly is_in_crevasse: Bool = false,
+  half_done: HalfDone? = none,
 }
 
 pub fn Keeper.new() -> Keeper { Keeper {} }
@@ -38,6 +43,7 @@ pub fn Keeper.give(edit self, order: Order) {
 
 pub fn Keeper.cancel(edit self, gap: Gap) {
   if @orders.first()?.gap == gap { @activity = :resting }
+  if @half_done?.gap == gap { @half_done = none }
   @orders.retain(order => order.gap != gap)
 }
 
@@ -46,6 +52,7 @@ pub fn Keeper.advance(edit self, edit icefall: Icefall) -> Refusal? {
   claim icefall.has_porters_of(old icefall) and icefall.spares_porters_of(old icefall)
 
   @ride_ice(icefall)
+  if icefall.is_in_gale() { @put_off_all_but_sweeps() }
   order = copy @orders.first() else {
     @stand_aside(icefall)
     return none
@@ -57,6 +64,18 @@ pub fn Keeper.advance(edit self, edit icefall: Icefall) -> Refusal? {
   }
 
   none
+}
+
+fn Keeper.put_off_all_but_sweeps(edit self) {
+  if @orders.first() is some(order) and order.job != :sweep {
+    if @ticks_worked() > 0 {
+      @half_done = HalfDone { gap: order.gap, ticks: @ticks_worked() }
+    }
+
+    @activity = :waiting_out_gale
+  }
+
+  @orders.sort_by(order => order.job != :sweep)
 }
 
 // With nothing to do, the keeper climbs out of any crevasse, and stands well back from the ladders.
@@ -73,7 +92,9 @@ fn Keeper.work_on(edit self, order: Order, edit icefall: Icefall) {
   needed = order.ladders_needed(icefall)
   if needed > icefall.carried + icefall.stored { fail Refusal.none_in_hand }
 
-  if needed > icefall.carried {
+  if icefall.is_in_gale() and order.job != :sweep {
+    if @is_in_crevasse { @stand_aside(icefall) }
+  } else if needed > icefall.carried {
     @activity = :fetching
     if @walk_to(valley.ladder_store) { icefall.visit_store(most_carried) }
   } else if icefall.carried - needed > most_carried {
@@ -81,7 +102,18 @@ fn Keeper.work_on(edit self, order: Order, edit icefall: Icefall) {
     if @walk_to(valley.ladder_store) { icefall.visit_store(most_carried + needed) }
   } else if not @walk_to(workplace(order.gap, icefall)) {
     @activity = :walking
-  } else if @ticks_worked() < order.job.ticks {
+  } else {
+    @work_at_gap(order, edit icefall)
+  }
+}
+
+fn Keeper.work_at_gap(edit self, order: Order, edit icefall: Icefall) {
+  if @half_done is some(earlier) and earlier.gap == order.gap {
+    @activity = :working(earlier.ticks)
+    @half_done = none
+  }
+
+  if @ticks_worked() < order.job.ticks {
     @activity = :working(@ticks_worked() + 1)
   } else if order.job != :sweep and icefall.bridges.get(order.gap)?.is_occupied() == true {
     @activity = :waiting_for_porter
@@ -95,7 +127,7 @@ pub fn Keeper.ticks_needed(self) -> Int { @orders.first()?.job.ticks else 0 }
 
 pub fn Keeper.ticks_worked(self) -> Int {
   match @activity {
-    :resting | :fetching | :stowing | :walking => 0
+    :resting | :fetching | :stowing | :walking | :waiting_out_gale => 0
     :working(ticks) => ticks
     :waiting_for_porter => @ticks_needed()
   }
