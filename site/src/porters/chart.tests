@@ -1,7 +1,8 @@
 // A slow, plain model of the ways up, written from the rules in README.md. It reads the blocks'
-// outlines and the ladders' stakes, and shares none of the game's code for spans, sag, links or
-// routes. Lengths are in meters, and aren't rounded.
+// outlines, the ladders' stakes and the storms' hours, and shares none of the game's code for
+// spans, sag, weather, links or routes. Lengths are in meters, and aren't rounded.
 import ../ice/point { Point }
+import ../ice/weather { Kind }
 import ../ladders/bridge { Bridge }
 import ../ladders/icefall { Icefall }
 import ../ladders/sag { Pack }
@@ -97,16 +98,32 @@ fn spot_on(block: Int, point: Point) -> Spot {
   Spot { ground: if point.y <= shelf_edge { :shelf } else { :block(block) }, point }
 }
 
-pub fn bears_all_the_way(bridge: Bridge, pack: Pack, icefall: Icefall) -> Bool {
+pub fn is_stormy(kind: Kind, icefall: Icefall, tick: Int) -> Bool {
+  icefall.weather.storms.any(storm => storm.kind == kind and 0 <= tick / 40 - storm.hour < 12)
+}
+
+// The kilograms that settle on each ladder at this very tick.
+pub fn snow_at(tick: Int, icefall: Icefall) -> Int {
+  if tick % 40 == 0 and is_stormy(:snowfall, icefall, tick - 1) { 15 } else { 0 }
+}
+
+pub fn bears_all_the_way(bridge: Bridge, pack: Pack, icefall: Icefall, heeds_gales: Bool = true) -> Bool {
+  bears_for(if bridge.seat.rig == :single { 40 } else { 64 }, bridge, pack, icefall, heeds_gales)
+}
+
+pub fn bears_for(ticks: Int, bridge: Bridge, pack: Pack, icefall: Icefall, heeds_gales: Bool) -> Bool {
   if bridge.loose_since is not none { return false }
-  kilograms = [70.0, 95.0, 120.0][Int(pack)]
-  for ahead in 0..(if bridge.seat.rig == :single { 40 } else { 64 }) {
+  var kilograms = [70.0, 95.0, 120.0][Int(pack)] + F64(bridge.snow)
+  for ahead in 0..ticks {
+    if ahead > 0 { kilograms += F64(snow_at(icefall.tick + ahead, icefall)) }
+    is_gale = heeds_gales and is_stormy(:gale, icefall, icefall.tick + ahead)
+    limit = if is_gale and bridge.seat.rig == :single { 150.0 } else { 300.0 }
     span = span_of(bridge, icefall, icefall.tick + ahead) else return false
 
     // A span is measured in whole centimeters, and sag in whole millimeters.
     centimeters = (span * 100.0).round()
     sag = (kilograms * centimeters * centimeters / 80_000.0).floor()
-    if F64(bridge.slack) + sag > 300.0 { return false }
+    if F64(bridge.slack) + sag > limit { return false }
   }
 
   true

@@ -35,20 +35,24 @@ pub fn follow_scout(edit season: Season) {
 }
 
 // Keeps up a route as the steady player does, but neglects it for two days. Every few hours, it
-// cancels an order or gives one at random, which may be useless, harmful or impossible.
+// cancels an order or gives one at random, which may be useless, harmful or impossible. Now
+// and then it sweeps a ladder.
 pub fn play_erratically(edit season: Season, edit rng: Rng) {
   if day_of(season.icefall.tick) is not 7..=8 { play_steadily(edit season) }
   match rng.below(16 * ticks_per_hour) {
     0 => if rng.choice(survey(season.icefall.glacier, season.icefall.tick)) is some(site) {
       season.give(Order {
         gap: site.gap,
-        job: if rng.chance(0.7) { :lay } else { any_job(edit rng) },
+        job: if rng.chance(0.7) { :lay } else { any_job(edit rng, season.icefall) },
       })
     }
     1 | 2 => if rng.choice(season.icefall.bridges.keys()) is some(gap) {
-      season.give(Order { gap, job: any_job(edit rng) })
+      season.give(Order { gap, job: any_job(edit rng, season.icefall) })
     }
     3 | 4 => if rng.choice(season.keeper.orders) is some(order) { cancel(edit season, order) }
+    5..=12 => if season.icefall.bridges.keys().first_where(gap => season.icefall.bridges[gap].snow > 0) is some(gap) {
+      season.give(Order { gap, job: :sweep })
+    }
     else => return
   }
 }
@@ -59,7 +63,11 @@ fn cancel(edit season: Season, order: Order) {
   expect season.keeper.orders == others
 }
 
-fn any_job(edit rng: Rng) -> Job { [Job.lay, :reseat, :lash, :salvage][rng.below(4)] }
+// It doesn't think of sweeping in fair weather, so that it gives the orders that it always has.
+fn any_job(edit rng: Rng, icefall: Icefall) -> Job {
+  jobs = Job.all.filter(job => job != :sweep or not icefall.weather.storms.is_empty())
+  jobs[rng.below(jobs.size)]
+}
 
 pub fn suggested_gaps(icefall: Icefall) -> List<Gap> {
   suggest(icefall, open_sites(icefall)).hops().filter_map(hop => hop.gap)

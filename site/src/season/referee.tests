@@ -2,9 +2,11 @@
 import random
 import ../ice/calendar { ticks_per_hour }
 import ../ice/flow
+import ../ice/weather { Climate, Weather }
+import ../ladders/bridge { Bridge }
 import ../ladders/icefall { Icefall }
 import ../ladders/sag { Pack }
-import ../porters/chart { Chart }
+import ../porters/chart { Chart, bears_for, is_stormy, snow_at }
 import ../porters/route { Spot }
 import ../porters/walker { Walker }
 import ./order { Order }
@@ -16,7 +18,8 @@ import ./season { Mishap, Season }
 // that are within this many meters.
 const rounding = 0.1
 
-// What has to come up for the checks to have been put to use.
+// What has to come up for the checks to have been put to use. Those from `waited_out_gale` on
+// need wild weather.
 type Incident =
   | order_dropped
   | ladder_lost
@@ -25,6 +28,10 @@ type Incident =
   | stranded
   | too_heavy
   | crossed_from_head
+  | waited_out_gale
+  | crossed_in_gale
+  | swept_in_gale
+  | swept_under_porter
 
 // `charts` has one for each pack, from the last time that the porters had to choose.
 pub type Referee {
@@ -41,16 +48,20 @@ fn charts_of(icefall: Icefall) -> List<Chart> { Pack.all.map(pack => Chart(icefa
 pub fn Referee.advance(edit self, edit season: Season) {
   before = copy season.icefall
   walkers_before = copy season.caravan.walkers
-  first_order = copy season.keeper.orders.first()
+  is_gale = is_stormy(:gale, before, before.tick + 1)
+  first_order = copy season.keeper.orders.first_where(order => order.job == :sweep or not is_gale)
   mishaps = season.advance()
   check_ladders(before, season.icefall, first_order)
+  check_weather(before, season.icefall, first_order)
   @roster.check(season)
   for walker in season.caravan.walkers { check_footing(walker, season.icefall) }
   @check_choices(before, walkers_before, season)
-  @note_incidents(season, mishaps)
+  @note_incidents(before, season, mishaps)
 }
 
-fn Referee.note_incidents(edit self, season: Season, mishaps: [Mishap]) {
+fn Referee.note_incidents(edit self, before: Icefall, season: Season, mishaps: [Mishap]) {
+  (bridges, is_gale) = (season.icefall.bridges.values(), season.icefall.is_in_gale())
+  swept = bridges.filter(it => it.snow < (before.bridges.get(it.seat.gap)?.snow else 0))
   walkers = season.caravan.walkers
   for incident in Incident.all {
     has_happened = match incident {
@@ -65,6 +76,11 @@ fn Referee.note_incidents(edit self, season: Season, mishaps: [Mishap]) {
       )
       :crossed_from_head =>
         season.icefall.bridges.any((_, it) => it.crossing?.is_from_foot == false)
+      :waited_out_gale => season.keeper.activity == :waiting_out_gale
+      :crossed_in_gale => is_gale and bridges.any(it => it.is_occupied())
+      :swept_in_gale => is_gale and not swept.is_empty()
+      :swept_under_porter =>
+        swept.any(it => it.crossing?.starts is some(start) and start < season.icefall.tick)
     }
 
     if has_happened { @incidents.add(incident) }
@@ -72,13 +88,13 @@ fn Referee.note_incidents(edit self, season: Season, mishaps: [Mishap]) {
 }
 
 // A ladder is only moved as the keeper's first order says, and never from under a porter. Otherwise
-// it lies there until it has been loose for 16 hours.
+// it lies there until it has been loose for 16 hours. In a gale, only a sweep counts as an order.
 fn check_ladders(before: Icefall, after: Icefall, order: Order?) {
   var fallen = 0
   for gap, bridge in before.bridges {
     now = after.bridges.get(gap)
     if bridge.crossing is some(crossing) and after.tick < crossing.ends {
-      expect now == bridge
+      expect now is some(it) and it == Bridge { ..bridge, snow: it.snow }
     } else if bridge.loose_since == after.tick - 16 * ticks_per_hour {
       fallen += bridge.ladders()
       expect now is none
@@ -97,8 +113,27 @@ fn check_ladders(before: Icefall, after: Icefall, order: Order?) {
   }
 }
 
-// Porters choose whenever a ladder is moved or stretched, every quarter of an hour, and as they
-// reach new ground. In between, they keep to their choice.
+// Nobody is on a ladder that sags past its limit. Snow settles on the hour, and only goes by an
+// order for that ladder.
+fn check_weather(before: Icefall, after: Icefall, order: Order?) {
+  for gap, bridge in after.bridges {
+    if bridge.crossing is some(crossing) {
+      expect bears_for(1, bridge, crossing.porter.pack, after, true)
+    }
+
+    earlier = before.bridges.get(gap)
+    if earlier is some(was) and was.seat == bridge.seat {
+      expect bridge.slack >= was.slack
+      expect bridge.snow == was.snow + snow_at(after.tick, after)
+        or (bridge.snow == 0 and order == Order { gap, job: :sweep })
+    } else {
+      expect bridge.snow == 0
+    }
+  }
+}
+
+// Porters choose whenever a ladder is moved, stretched or swept, every quarter of an hour, and as
+// they reach new ground. In between, they keep to their choice.
 fn Referee.check_choices(edit self, before: Icefall, walkers_before: [Walker], season: Season) {
   icefall = season.icefall
   must_choose = icefall.tick % (ticks_per_hour / 4) == 0 or have_ladders_changed(before, icefall)
@@ -121,6 +156,7 @@ fn have_ladders_changed(before: Icefall, after: Icefall) -> Bool {
     or before.bridges.any(
       (gap, bridge) => after.bridges.get(gap)?.seat != bridge.seat
         or after.bridges.get(gap)?.slack != bridge.slack
+        or after.bridges.get(gap)?.snow != bridge.snow
     )
 }
 
@@ -146,8 +182,9 @@ fn check_footing(walker: Walker, icefall: Icefall) {
   }
 }
 
-fn erratic_season(seed: Int) -> ignorable Set<Incident> {
-  var season = Season(flow.generate(seed)), rng = random.new(seed)
+fn erratic_season(seed: Int, climate: Climate) -> ignorable Set<Incident> {
+  var season = Season(flow.generate(seed), weather: Weather.of(climate, seed))
+  var rng = random.new(seed)
   var referee = Referee(season)
   while not season.is_over() {
     play_erratically(edit season, edit rng)
@@ -160,10 +197,16 @@ fn erratic_season(seed: Int) -> ignorable Set<Incident> {
 // A season takes some seconds, so the seeds are listed and not generated.
 test "the rules hold all season, whatever the player orders or cancels" {
   set_time_limit(5m)
-  erratic_season(each(1..=8))
+  erratic_season(each(1..=8), :fair)
 }
 
-test "the rules hold in a season that has every kind of incident" {
+test "the rules hold in a season that has every kind of fair-weather incident" {
   set_time_limit(5m)
-  expect erratic_season(9) == Set.of(Incident.all)
+  expect erratic_season(9, :fair) == Set.of(Incident.all[..Int(Incident.waited_out_gale)])
+}
+
+test "the rules hold through storms, and each of the weather's incidents comes up" {
+  set_time_limit(5m)
+  incidents = [1, 2, 3, 4, 5, 6].map(seed => erratic_season(seed, :wild))
+  for incident in Incident.all { expect incidents.any(seen => seen.has(incident)) }
 }
