@@ -49,6 +49,10 @@ pub fn Weather.has(self, kind: Kind, tick: Int) -> Bool {
   @storms.any(storm => storm.kind == kind and storm.starts() <= tick < storm.ends())
 }
 
+pub fn Weather.without_gales(self) -> Weather {
+  Weather { storms: @storms.filter(storm => storm.kind != :gale) }
+}
+
 // The storms that are under way, or that start within a day.
 pub fn Weather.forecast(self, tick: Int) -> List<Storm> {
   @storms.filter(

@@ -74,6 +74,15 @@ pub fn Icefall.new(glacier: Glacier, weather: Weather = Weather {}) -> Icefall {
 
 pub fn Icefall.is_in_gale(self) -> Bool { @weather.has(:gale, @tick) }
 
+pub fn Icefall.is_gale_forecast(self) -> Bool {
+  @weather.forecast(@tick).any(storm => storm.kind == :gale)
+}
+
+// How things would stand if no gale ever blew.
+pub fn Icefall.without_gales(self) -> Icefall {
+  Icefall { ..self, weather: @weather.without_gales() }
+}
+
 pub fn Icefall.placed(self) -> Int {
   claim result + @carried + @stored + @lost == ladder_count
 

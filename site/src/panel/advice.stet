@@ -7,15 +7,18 @@ import ../season/scout { Suggestion }
 pub table Advice | is_urgent: Bool | headline: Str                    | detail: Str {
   begin          | false           | "Lay a line of ladders"          | "Click the glowing gaps, or any others, to join base camp to the high camp. Your first order starts the season."
   loose          | true            | "A ladder is loose"              | "Click it to reseat it, lash on a second or salvage it, before the glacier takes it."
+  gale           | true            | "The gale shuts the way"         | "A single ladder may only sag 15 cm in a gale, so some porters have to wait for it to end. Sweeping off any snow may help."
   in_hand        | false           | "The keeper is on it"            | "The porters will set off as soon as there's a way to the top."
   closed         | true            | "There's no way up"              | "The porters are waiting. Bridge the glowing gaps, or find a line of your own."
   salvage        | true            | "There's no way up"              | "Salvage first, since the line needs more ladders than are spare. The flags say which."
   mend           | true            | "There's no way up"              | "The line only needs mending. Reseat or lash each ladder whose flag says to."
+  snowed_in      | true            | "There's no way up"              | "The line is under snow. Sweep, reseat or lash each ladder whose flag says to."
   too_few        | true            | "There's no way up"              | "Too few ladders are left for any line just now. The ice keeps moving, so that may change."
   no_line        | true            | "There's no way up"              | "The ice leaves no line just now. It keeps moving, so that may change."
   breaking       | true            | "The top block is breaking away" | "Bridge the crack that opens above it, or cross to a block that's still part of the shelf."
   slipping       | true            | "A ladder will soon come loose"  | "Click it to see what would save it. One that's nearing the rubble is best salvaged."
   sagging        | true            | "A span sags too far"            | "Heavier porters have to wait. Reseat or lash it if its flag says to, or find a narrower gap."
+  snow_laden     | true            | "Snow weighs a ladder down"      | "Heavier porters have to wait. Sweep, reseat or lash each ladder whose flag says to."
   spare          | false           | "The way is open"                | "A ladder lies off the route. Salvage it if it won't be needed there."
   open           | false           | "The way is open"                | "Point at a ladder to see how long it will last. A gap that glows is worth bridging ahead of time."
 }
@@ -24,13 +27,17 @@ pub fn advise(report: Report, orders: [Order], has_begun: Bool) -> Advice {
   standings = report.markers.map(marker => marker.standing)
   if not has_begun { return :begin }
   if standings.any(it => it is :bridged(:loose(_), _)) { return :loose }
+  if report.is_shut_by_gale { return :gale }
   if report.open_to.is_empty() { return how_to_open(report.suggestion, orders) }
   if report.coming_break is not none { return :breaking }
   if standings.any(it => it is :bridged(outlook, _) and outlook.countdown() is not none) {
     return :slipping
   }
 
-  if report.open_to.size < Pack.all.size { return :sagging }
+  if report.open_to.size < Pack.all.size {
+    return if has_sweep(report.suggestion.orders()) { :snow_laden } else { :sagging }
+  }
+
   if standings.any(it => it is :bridged(_, false)) { :spare } else { :open }
 }
 
@@ -42,7 +49,10 @@ fn how_to_open(suggestion: Suggestion, orders: [Order]) -> Advice {
       to_give = wanted.filter(order => not orders.has(order))
       if to_give.is_empty() { return :in_hand }
       if wanted.any(order => order.job == :salvage) { return :salvage }
-      if to_give.any(order => order.job == :lay) { :closed } else { :mend }
+      if to_give.any(order => order.job == :lay) { return :closed }
+      if has_sweep(to_give) { :snowed_in } else { :mend }
     }
   }
 }
+
+fn has_sweep(orders: [Order]) -> Bool { orders.any(order => order.job == :sweep) }

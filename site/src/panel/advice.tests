@@ -1,8 +1,9 @@
 import ../ice/calendar { ticks_per_hour }
-import ../ice/fixtures { one_crevasse, slab }
+import ../ice/fixtures { one_crevasse, one_storm, slab }
 import ../ice/glacier { Glacier }
 import ../ladders/icefall { Icefall }
 import ../ladders/site { Gap }
+import ../ladders/storms { before_storm, creep_to, slacken_by_20 }
 import ../season/order { Job }
 import ../season/players { lay_and_leave }
 
@@ -57,4 +58,44 @@ test "the advice is to salvage first, until every order for the line has been gi
 test "a ladder that lands on the shelf isn't taken for a block that's breaking away" {
   // The ladder's head is at y = 7.2, on the shelf.
   expect hours_after_laying(Glacier([slab(10.0, 53.0), slab(0.0, 8.4)]), 1) == :open
+}
+
+fn advice_at(hour: Int, take icefall: Icefall, ticks: Int = 0) -> Advice {
+  creep_to(edit icefall, hour, ticks: ticks)
+  advise(Report(icefall, []), [], true)
+}
+
+test "the advice blames a gale from when it holds a porter back until it ends" {
+  var icefall = before_storm(:gale)
+  expect advice_at(35, icefall) == :open
+  slacken_by_20(edit icefall)
+  expect advice_at(29, icefall, ticks: 20) == :gale
+  expect [29, 30, 41, 42].map(hour => advice_at(hour, icefall))
+    == [Advice.open, :gale, :gale, :open]
+}
+
+test "the advice doesn't blame a gale for what's shut anyway, or put it before a loose ladder" {
+  var wide = Icefall(one_crevasse(5.0), weather: one_storm(:gale, 30))
+  wide.lay(Gap { first: 0, second: 1 }, :lashed)
+  expect advice_at(35, wide) == :sagging
+
+  // A heavy pack bends the first ladder 173 millimeters. The second slips in the 34th hour.
+  var icefall = Icefall(
+    Glacier([
+      slab(31.4, 53.0),
+      slab(5.0, 28.0),
+      slab(30.0, 40.0, x: 50.0, speed: 0.03),
+      slab(20.0, 28.0, x: 50.0),
+    ]),
+    weather: one_storm(:gale, 30),
+  )
+  for first in [0, 2] { icefall.lay(Gap { first, second: first + 1 }, :single) }
+  expect [33, 34].map(hour => advice_at(hour, icefall)) == [Advice.gale, :loose]
+}
+
+test "the advice asks for a sweep when snow bars some packs, or all of them" {
+  (width, advice) = each((3.0, Advice.snow_laden), (3.4, Advice.snowed_in))
+  var icefall = Icefall(one_crevasse(width), weather: one_storm(:snowfall, 30))
+  icefall.lay(Gap { first: 0, second: 1 }, :single)
+  expect advice_at(42, icefall) == advice
 }

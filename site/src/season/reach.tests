@@ -5,6 +5,7 @@ import graph
 import random
 import ../ice/calendar { ticks_per_hour }
 import ../ice/flow
+import ../ice/weather { Climate, Weather }
 import ../ladders/bridge { Bridge }
 import ../ladders/icefall { Icefall }
 import ../ladders/sag { Pack }
@@ -21,18 +22,25 @@ import ./season { Season }
 
 type Crossing { link: Link, ladders: Int }
 
-// A ladder at each dot, and each laid one as it is, reseated and lashed.
+// A ladder at each dot, and each laid one as it is, swept, reseated and lashed.
 fn possible_bridges(icefall: Icefall) -> List<Bridge> {
   orders = open_sites(icefall).map(site => Order { gap: site.gap, job: :lay })
     + icefall.bridges.keys()
       .flat_map(gap => [Order { gap, job: :reseat }, Order { gap, job: :lash }])
-  icefall.bridges.values() + orders.filter_map(order => order.preview(icefall))
+  swept = icefall.bridges.map((_, bridge) => Bridge { ..bridge, snow: 0 })
+  icefall.bridges.values() + swept + orders.filter_map(order => order.preview(icefall))
 }
 
-fn crossings(bridges: [Bridge], pack: Pack, icefall: Icefall) -> List<Crossing> {
+// The scout takes no notice of gales.
+fn crossings(
+  bridges: [Bridge],
+  pack: Pack,
+  icefall: Icefall,
+  heeds_gales: Bool = false,
+) -> List<Crossing> {
   var found = chart.ramps(icefall).map(link => Crossing { link, ladders: 0 })
   for bridge in bridges {
-    if not bears_all_the_way(bridge, pack, icefall) { continue }
+    if not bears_all_the_way(bridge, pack, icefall, heeds_gales: heeds_gales) { continue }
     for link in both_ways(foot_to_head(bridge, icefall, icefall.tick)) {
       found.push(Crossing { link, ladders: if bridge.seat.rig == :single { 1 } else { 2 } })
     }
@@ -86,9 +94,16 @@ fn check_scout(suggested: [Bridge], icefall: Icefall) {
   expect suggested.is_empty() or can_join(suggested, :light, icefall)
 }
 
-// What the advice has to say, if there's no way up or a ladder is loose.
+fn is_shut_only_by_gale(pack: Pack, icefall: Icefall) -> Bool {
+  laid = icefall.bridges.values()
+  can_join(laid, pack, icefall)
+    and not goes_on([], 7, crossings(laid, pack, icefall, heeds_gales: true))
+}
+
+// What the advice has to say, if there's no way up, a gale shuts one or a ladder is loose.
 fn words_due(suggested: [Bridge], icefall: Icefall) -> Literal? {
   if icefall.bridges.any((_, bridge) => bridge.loose_since is not none) { return "is loose" }
+  if Pack.all.any(pack => is_shut_only_by_gale(pack, icefall)) { return "gale" }
   if can_join(icefall.bridges.values(), :light, icefall) { return none }
   if not can_join_with_any_number(possible_bridges(icefall), icefall) {
     return "ice leaves no line"
@@ -98,7 +113,13 @@ fn words_due(suggested: [Bridge], icefall: Icefall) -> Literal? {
 
   if needs_more_than_spare(suggested, icefall) { return "Salvage" }
   is_laid = suggested.all(bridge => icefall.bridges.has(bridge.seat.gap))
-  if is_laid { "Reseat or lash" } else { "Bridge the glowing gaps" }
+  if not is_laid { return "Bridge the glowing gaps" }
+  is_swept = suggested.any(bridge => {
+    laid = icefall.bridges[bridge.seat.gap]
+    laid.snow > 0 and bridge == Bridge { ..laid, snow: 0 }
+  })
+
+  if is_swept { "Sweep" } else { "Reseat or lash" }
 }
 
 fn needs_more_than_spare(suggested: [Bridge], icefall: Icefall) -> Bool {
@@ -131,20 +152,29 @@ fn check(season: Season) {
   given = advise(report, [], true)
   match words_due(suggested, icefall) {
     some(due) => expect "{given.headline}. {given.detail}".contains(due)
-    none => expect given.headline != "There's no way up"
+    none => expect given.headline != "There's no way up" and given != :gale
+  }
+}
+
+fn check_season(seed: Int, climate: Climate) {
+  var season = Season(flow.generate(seed), weather: Weather.of(climate, seed))
+  var rng = random.new(seed)
+  while not season.is_over() {
+    if season.icefall.tick % (5 * ticks_per_hour) == 0 { check(season) }
+    play_erratically(edit season, edit rng)
+    season.advance()
   }
 }
 
 // A season takes some seconds, so the seeds are listed and not generated.
 test "the scout and the advice agree with the model, whatever the player has done" {
   set_time_limit(5m)
-  seed = each(1..=8)
-  var season = Season(flow.generate(seed)), rng = random.new(seed)
-  while not season.is_over() {
-    if season.icefall.tick % (5 * ticks_per_hour) == 0 { check(season) }
-    play_erratically(edit season, edit rng)
-    season.advance()
-  }
+  check_season(each(1..=8), :fair)
+}
+
+test "they agree in wild weather" {
+  set_time_limit(5m)
+  check_season(each(1..=8), :wild)
 }
 
 test "they agree too when too few ladders are left, and when the ice leaves no line" {

@@ -9,7 +9,8 @@ import ./order { Order }
 import ./outlook { Outlook, hours_of_warning, hours_until_break }
 import ./scout { Suggestion }
 
-// `is_used` says whether the bridge is on the way up from base camp, for any pack.
+// `is_used` says whether the bridge is on the way up from base camp, for any pack, or would be but
+// for a gale.
 pub type Standing = open(is_suggested: Bool) | bridged(outlook: Outlook, is_used: Bool)
 
 pub data Marker { key gap: Gap, at: Point, standing: Standing }
@@ -18,10 +19,12 @@ pub data Marker { key gap: Gap, at: Point, standing: Standing }
 pub data Break { at: Point, hours: Int }
 
 // The markers keep one order, roughly from the bottom up. `way` is the line that light porters
-// take, and is empty if there's none.
+// take, and is empty if there's none. `is_shut_by_gale` says whether some pack has no way up, and
+// would have one but for a gale.
 pub data Report {
   markers: List<Marker>,
   open_to: List<Pack>,
+  is_shut_by_gale: Bool,
   way: List<Point>,
   coming_break: Break?,
   suggestion: Suggestion,
@@ -32,17 +35,23 @@ pub fn Report.new(icefall: Icefall, orders: [Order]) -> Report {
   claim every gap, _ in icefall.bridges { is_marked(gap, result.markers) }
   claim every order in orders { is_marked(order.gap, result.markers) }
 
-  ways = Pack.all.map(pack => trail.way_over_ice(icefall, pack, trail.trailhead))
-  links = ways.flat_map(way => copy way else [])
+  ways = ways_up(icefall)
+  calm_ways = if icefall.is_gale_forecast() { ways_up(icefall.without_gales()) } else { [] }
+  links = (ways + calm_ways).flat_map(way => copy way else [])
   sites = scout.open_sites(icefall)
   suggestion = scout.suggest(icefall, sites)
   Report {
     markers: markers_of(icefall, orders, links, site_markers(sites, suggestion.orders())),
     open_to: Pack.all.filter(pack => ways[Int(pack)] is not none),
+    is_shut_by_gale: calm_ways.count(way => way is not none) > ways.count(way => way is not none),
     way: trail.trace_way(icefall, :light) else [],
     coming_break: links.filter_map(link => break_at(link, icefall)).min_by(it => it.hours),
     suggestion,
   }
+}
+
+fn ways_up(icefall: Icefall) -> List<List<Link>?> {
+  Pack.all.map(pack => trail.way_over_ice(icefall, pack, trail.trailhead))
 }
 
 pub fn is_marked(gap: Gap, markers: [Marker]) -> Bool { markers.any(marker => marker.gap == gap) }

@@ -1,4 +1,5 @@
-// Suggests where to lay ladders, and which to reseat, lash or salvage.
+// Suggests where to lay ladders, and which to sweep, reseat, lash or salvage. It counts snow, and
+// leaves gales to the player.
 import ../ice/calendar { hours_per_day, ticks_per_hour }
 import ../ladders/bridge { Bridge }
 import ../ladders/icefall { Icefall, ladder_count }
@@ -24,10 +25,11 @@ pub fn Suggestion.orders(self) -> List<Order> {
 
 // The gaps that have no bridge, and where one would bear at least a light porter.
 pub fn open_sites(icefall: Icefall) -> List<Site> {
+  calm = icefall.without_gales()
   survey(icefall.glacier, icefall.tick).filter(site => {
     not icefall.bridges.has(site.gap)
       and seat_at(site, icefall) is some(seat)
-      and icefall.holds_now(Bridge { seat }, :light)
+      and calm.holds_now(Bridge { seat }, :light)
   })
 }
 
@@ -35,18 +37,19 @@ pub fn open_sites(icefall: Icefall) -> List<Site> {
 // does. After that it prefers few new ladders and narrow gaps, but looks only a day ahead, so a
 // player can do better.
 pub fn suggest(icefall: Icefall, sites: [Site]) -> Suggestion {
-  spec choices = hops_of(icefall, sites)
+  spec windless = icefall.without_gales()
+  spec choices = hops_of(windless, sites)
 
   // Its line never takes more ladders than are left, and bears at least light packs.
   claim if result is :line(line, _) {
-    is_line(line, choices, ladder_count - icefall.lost) and bears_at_least(line, :light, icefall)
+    is_line(line, choices, ladder_count - icefall.lost) and bears_at_least(line, :light, windless)
   }
 
   // If any line within reach bears a pack, there's a suggestion, and it bears that pack.
   claim every other: List<Hop> {
     every pack: Pack {
-      if is_line(other, choices, ladder_count - icefall.lost) and bears(other, pack, icefall) {
-        result is :line(line, _) and bears_at_least(line, pack, icefall)
+      if is_line(other, choices, ladder_count - icefall.lost) and bears(other, pack, windless) {
+        result is :line(line, _) and bears_at_least(line, pack, windless)
       }
     }
   }
@@ -54,15 +57,16 @@ pub fn suggest(icefall: Icefall, sites: [Site]) -> Suggestion {
   // With no suggestion, it blames the ice just when no number of ladders would do.
   claim result is :line(_, _)
     or (result is :too_few_ladders) == any other: List<Hop> {
-      is_line(other, choices, Int.max_value()) and bears(other, :light, icefall)
+      is_line(other, choices, Int.max_value()) and bears(other, :light, windless)
     }
 
-  hops = hops_of(icefall, sites)
-  if best_line(hops, ladder_count - icefall.lost, icefall) is some(line) {
-    return :line(line, orders_for(line, icefall))
+  calm = icefall.without_gales()
+  hops = hops_of(calm, sites)
+  if best_line(hops, ladder_count - icefall.lost, calm) is some(line) {
+    return :line(line, orders_for(line, calm))
   }
 
-  if line_for(:light, hops, Int.max_value(), icefall) is none { :no_line } else { :too_few_ladders }
+  if line_for(:light, hops, Int.max_value(), calm) is none { :no_line } else { :too_few_ladders }
 }
 
 // If the line needs more ladders than are spare, those that it doesn't use are salvaged first.
@@ -87,6 +91,7 @@ fn hops_of(icefall: Icefall, sites: [Site]) -> List<Hop> {
   for site in sites { hops += hops_over(site.gap, :lay, icefall) }
   for gap, bridge in icefall.bridges {
     hops += hops_over(gap, none, icefall) + hops_over(gap, :reseat, icefall)
+    if bridge.snow > 0 { hops += hops_over(gap, :sweep, icefall) }
     if bridge.seat.rig == :single { hops += hops_over(gap, :lash, icefall) }
   }
 
@@ -110,7 +115,7 @@ fn hops_over(gap: Gap, job: Job?, icefall: Icefall) -> List<Hop> {
   })
 }
 
-// Mending a ladder costs less than any new one.
+// Mending a ladder costs less than any new one, and sweeping it less than lifting it.
 fn cost_of(job: Job?, seat: Seat, icefall: Icefall) -> Size {
   work = match job {
     none => 1

@@ -1,8 +1,9 @@
 import ../ice/calendar { season_hours }
-import ../ice/fixtures { one_crevasse, slab }
+import ../ice/fixtures { one_crevasse, one_storm, slab }
 import ../ice/flow
 import ../ice/glacier { Glacier }
 import ../ladders/sag { Pack }
+import ../ladders/storms { before_storm, creep_to, slacken_by_20 }
 import ../porters/trail
 import ./opening
 import ./order { Order }
@@ -78,6 +79,27 @@ test "a ladder is to be mended once its countdown starts, in a way that will las
 
   // By now it's loose, and would slip again in 4 hours if it were only reseated.
   expect jobs_after(11, 2.0, 0.11) == [Job.lash]
+}
+
+fn jobs_at(hour: Int, take icefall: Icefall) -> List<Job> {
+  creep_to(edit icefall, hour)
+  suggest(icefall, open_sites(icefall)).orders().map(order => order.job)
+}
+
+test "the scout asks for a sweep once snow bars a pack, if that's all that the ladder needs" {
+  expect jobs_at(39, before_storm(:snowfall)).is_empty()
+  expect jobs_at(each(40, 60), before_storm(:snowfall)) == [Job.sweep]
+
+  // This one would still slip in the 34th hour.
+  var slipping = Icefall(one_crevasse(2.0, widening: 0.03), weather: one_storm(:snowfall, 12))
+  slipping.lay(Gap { first: 0, second: 1 }, :single)
+  expect jobs_at(30, slipping) == [Job.reseat]
+}
+
+test "the scout asks for nothing before or during a gale that bars heavy packs" {
+  var icefall = before_storm(:gale)
+  slacken_by_20(edit icefall)
+  expect jobs_at(each(29, 30, 41), icefall).is_empty()
 }
 
 // Plays a season under a referee. Returns the loads that were delivered.
