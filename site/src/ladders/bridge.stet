@@ -39,6 +39,11 @@ pub fn Bridge.bears(self, pack: Pack, span: Span, is_gale: Bool, new_snow: Int =
   @slack <= sag.limit(@seat.rig, is_gale) - sag.sag(span, pack, snow: @snow + new_snow)
 }
 
+// The heaviest pack that it would bear in a gale, with the slack and the snow that it has.
+pub fn Bridge.heaviest_in_gale(self, span: Span) -> Pack? {
+  Pack.all.last_where(pack => @bears(pack, span, true))
+}
+
 // Whether at `tick` it rests on ice at both ends and can bear a porter with this pack, if it's left
 // as it is `now`. One that has come loose has tipped into the crevasse, so it doesn't hold even if
 // that closes again.

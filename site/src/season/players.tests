@@ -1,6 +1,7 @@
 // Scripted players, for the tests that run whole seasons.
 import random { Rng }
 import ../ice/calendar { day_of, ticks_per_hour }
+import ../ladders/bridge { Bridge }
 import ../ladders/icefall { Icefall }
 import ../ladders/site { Gap, survey }
 import ./opening
@@ -32,6 +33,27 @@ pub fn follow_scout(edit season: Season) {
     expect season.refusal(order) is none
     season.give(order)
   }
+}
+
+// In each of the five hours before a gale, this reseats every ladder that would then bear more in
+// it, and has no order yet.
+pub fn brace_for_gales(edit season: Season) {
+  icefall = copy season.icefall
+  is_near = icefall.weather.storms.any(
+    storm => storm.kind == :gale and 0 < storm.starts() - icefall.tick <= 5 * ticks_per_hour
+  )
+  if not is_near or icefall.tick % ticks_per_hour != 0 { return }
+  for gap, bridge in icefall.bridges {
+    order = Order { gap, job: :reseat }
+    reseated = order.preview(icefall) else continue
+    is_better = loads_in_gale(reseated, icefall) > loads_in_gale(bridge, icefall)
+    if is_better and season.keeper.order_at(gap) is none { season.give(order) }
+  }
+}
+
+fn loads_in_gale(bridge: Bridge, icefall: Icefall) -> Int {
+  :resting(span, _, _) = Outlook.of(bridge, icefall) else return 0
+  bridge.heaviest_in_gale(span)?.loads else 0
 }
 
 // Keeps up a route as the steady player does, but neglects it for two days. Every few hours, it

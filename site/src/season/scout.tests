@@ -2,13 +2,14 @@ import ../ice/calendar { season_hours }
 import ../ice/fixtures { one_crevasse, one_storm, slab }
 import ../ice/flow
 import ../ice/glacier { Glacier }
+import ../ice/weather { Climate, Weather }
 import ../ladders/sag { Pack }
 import ../ladders/storms { before_storm, creep_to, slacken_by_20 }
 import ../porters/trail
 import ./opening
 import ./order { Order }
 import ./outlook { Outlook }
-import ./players { follow_scout, lay_and_leave, play_steadily, suggested_gaps }
+import ./players { brace_for_gales, follow_scout, lay_and_leave, play_steadily, suggested_gaps }
 import ./referee { Referee }
 import ./season { Season }
 
@@ -120,18 +121,19 @@ test "a route that's kept up delivers far more than one that's laid and left" {
   expect play(seed, season_hours) > max(2 * play(seed, 20), 100)
 }
 
-// The one ladder whose slack shuts heavy packs out of a line that's otherwise good for a day.
-fn only_slack_ladder(icefall: Icefall) -> Gap? {
+// The one ladder that shuts heavy packs out of a line that's otherwise good for a day, if this job
+// would cure it.
+fn only_weak_ladder(icefall: Icefall, job: Job) -> Gap? {
   way = try trail.way_over_ice(icefall, :light, trail.trailhead)
   if trail.trace_way(icefall, :heavy) is not none { return none }
   bridges = way.filter_map(link => link.ladder).map(gap => icefall.bridges[gap])
-  [slack] = bridges.filter(bridge => not icefall.would_hold(bridge, :heavy)) else return none
-  reseated = Outlook.after(Order { gap: slack.seat.gap, job: :reseat }, icefall)
-  if reseated is not some(:resting(_, some(:heavy), _)) { return none }
+  [weak] = bridges.filter(bridge => not icefall.would_hold(bridge, :heavy)) else return none
+  cured = Outlook.after(Order { gap: weak.seat.gap, job }, icefall)
+  if cured is not some(:resting(_, some(:heavy), _)) { return none }
 
   hours_left = bridges.filter_map(bridge => Outlook.of(bridge, icefall).hours_left())
     + way.filter_map(link => hours_until_break(link, icefall))
-  if hours_left.all(hours => hours >= 24) { slack.seat.gap } else { none }
+  if hours_left.all(hours => hours >= 24) { weak.seat.gap } else { none }
 }
 
 test "the scout asks for a reseat and nothing else, when that's all that heavy packs need" {
@@ -139,7 +141,7 @@ test "the scout asks for a reseat and nothing else, when that's all that heavy p
   var season = Season(opening.glacier(each(13, 17, 30, 88))), times = 0
   for _ in 0..100 * ticks_per_hour {
     icefall = season.icefall
-    if icefall.tick % ticks_per_hour == 0 and only_slack_ladder(icefall) is some(gap) {
+    if icefall.tick % ticks_per_hour == 0 and only_weak_ladder(icefall, :reseat) is some(gap) {
       expect suggest(icefall, open_sites(icefall)).orders() == [Order { gap, job: :reseat }]
       times += 1
     }
@@ -151,10 +153,32 @@ test "the scout asks for a reseat and nothing else, when that's all that heavy p
   expect times > 0
 }
 
-fn loads_by_following(seed: Int) -> Int {
-  var season = Season(opening.glacier(seed))
+test "the scout asks for a sweep and nothing else, when that's all that heavy packs need" {
+  set_time_limit(5m)
+  var times = 0
+  for seed in 1..=6 {
+    var season = Season(opening.glacier(seed), weather: Weather.of(:wild, seed))
+    while not season.is_over() {
+      icefall = season.icefall
+      is_due = icefall.tick % ticks_per_hour == 0 and not icefall.is_in_gale()
+      if is_due and only_weak_ladder(icefall, :sweep) is some(gap) {
+        expect suggest(icefall, open_sites(icefall)).orders() == [Order { gap, job: :sweep }]
+        times += 1
+      }
+
+      follow_scout(edit season)
+      season.advance()
+    }
+  }
+
+  expect times > 0
+}
+
+fn loads_by_following(seed: Int, climate: Climate, braces: Bool = false) -> Int {
+  var season = Season(opening.glacier(seed), weather: Weather.of(climate, seed))
   while not season.is_over() {
     follow_scout(edit season)
+    if braces { brace_for_gales(edit season) }
     season.advance()
   }
 
@@ -172,5 +196,12 @@ expect fair_loads.sum() == 7327
 
 test "a player who does what the glowing gaps and the flags say delivers the same loads as ever" {
   set_time_limit(10m)
-  expect List.filled_by(30, index => loads_by_following(index + 1)) == fair_loads
+  expect List.filled_by(30, index => loads_by_following(index + 1, :fair)) == fair_loads
+}
+
+test "that player delivers fewer in wild weather, and wins some back by bracing for gales" {
+  set_time_limit(20m)
+  unready = List.filled_by(30, index => loads_by_following(index + 1, :wild)).sum()
+  braced = List.filled_by(30, index => loads_by_following(index + 1, :wild, braces: true)).sum()
+  expect unready < fair_loads.sum() and unready < braced
 }
