@@ -2,6 +2,7 @@
 import router
 import widgets/toasts
 import ./ice/calendar { ticks_per_hour }
+import ./ice/weather { Climate, Weather }
 import ./ladders/site { Gap }
 import ./records
 import ./season/opening
@@ -13,10 +14,12 @@ import ./words
 // The clock stands still while the player reads one of these.
 pub type Overlay = menu(Gap) | help | question
 
-// A link such as "?glacier=12" always gives the same ice.
-pub var seed = router.query("glacier")?.to_int() else random_seed()
+// A link such as "?glacier=12" always gives the same ice, and with "&weather=wild", the same storms.
+pub var seed = seed_in_address() else random_seed()
+pub var climate = climate_in_address()
 pub live glacier = opening.glacier(@seed)
-pub var season = Season(@glacier)
+pub live weather = Weather.of(@climate, @seed)
+pub var season = Season(@glacier, weather: @weather)
 pub var report = report_on(@season)
 pub var is_running = false
 pub var is_fast = false
@@ -30,10 +33,19 @@ live ticks_per_second = if @is_fast { 120.0 } else { 30.0 }
 fn random_seed() -> Int { 1 + Random.below(9999) }
 fn report_on(now: Season) -> Report { Report(now.icefall, now.keeper.orders) }
 
-task show_seed_in_address {
-  restart on @seed
+fn seed_in_address() -> Int? { router.query("glacier")?.to_int() }
 
-  router.replace("?glacier={@seed}")
+fn climate_in_address() -> Climate {
+  if seed_in_address() is none or router.query("weather") == "wild" { :wild } else { :fair }
+}
+
+task show_choice_in_address {
+  restart on @seed, @climate
+
+  match @climate {
+    :fair => router.replace("?glacier={@seed}")
+    :wild => router.replace("?glacier={@seed}&weather=wild")
+  }
 }
 
 task ask_before_leaving {
@@ -47,8 +59,15 @@ pub fn change_glacier() {
   start_over()
 }
 
+// It's only offered before the season starts.
+pub fn choose(wanted: Climate) {
+  if wanted == @climate { return }
+  @climate = wanted
+  start_over()
+}
+
 pub fn start_over() {
-  @season = Season(@glacier)
+  @season = Season(@glacier, weather: @weather)
   @report = report_on(@season)
   @is_running = false
   @is_fast = false
@@ -77,7 +96,7 @@ fn advance() {
   for mishap in mishaps { toasts.show(words.mishap(mishap), kind: :warning) }
   is_eventful = @season.keeper.orders.size != orders_before or not mishaps.is_empty()
   if is_eventful or @tick % (ticks_per_hour / 2) == 0 { @report = report_on(@season) }
-  if @is_over { records.add(@seed, @season.caravan.loads) }
+  if @is_over { records.add(@seed, @climate, @season.caravan.loads) }
 }
 
 task run_clock {

@@ -1,8 +1,8 @@
 // Steps that the page tests share.
 import test_tabs { BrowserTab, css, open_tab, wait }
 
-pub fn open_game(glacier: Int = 1) -> BrowserTab {
-  tab = open_tab("/?glacier={glacier}")
+pub fn open_game(glacier: Int = 1, is_wild: Bool = false) -> BrowserTab {
+  tab = open_tab("/?glacier={glacier}{if is_wild { "&weather=wild" } else { "" }}")
   tab.set_frame_rate(5)
   tab
 }
@@ -20,6 +20,10 @@ pub fn lay_suggested(tab: BrowserTab) {
 
 pub fn wait_for_keeper(tab: BrowserTab) {
   while tab.count(css(".turn")) > 0 { wait(200ms) }
+}
+
+pub fn wait_until(hour: Int, tab: BrowserTab) {
+  while tab.attribute(css("progress"), "value") != "{hour}" { wait(200ms) }
 }
 
 // Lets a season that's under way run to its end.

@@ -26,7 +26,8 @@ pub view Footer() {
   <footer>
     <small class="glacier">
       "Glacier no. {game.seed}"
-      if records.best_on(game.seed) is some(best) { " · your best here is {best}" }
+      if game.climate == :wild { " in wild weather" }
+      if records.best_on(game.seed, game.climate) is some(best) { " · your best here is {best}" }
     </small>
     if game.is_over {
       <button on.click={game.start_over()}><Icon name={icons.rotate_ccw}/>"Try it again"</button>

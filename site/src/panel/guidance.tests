@@ -1,7 +1,7 @@
 // What the glowing gaps, the flags and the advice say together, once a route has been left to
 // decay.
-import test_tabs { BrowserTab, css, wait }
-import ../player { lay_suggested, open_game, wait_for_keeper }
+import test_tabs { BrowserTab, css }
+import ../player { lay_suggested, open_game, wait_for_keeper, wait_until }
 
 with test_tabs
 
@@ -11,10 +11,6 @@ fn lay_and_hurry(glacier: Int, gaps: [(Int, Int)]) -> BrowserTab {
   tab.hover(css("h1"))
   tab.click("Fast")
   tab
-}
-
-fn wait_until(hour: Int, tab: BrowserTab) {
-  while tab.attribute(css("progress"), "value") != "{hour}" { wait(200ms) }
 }
 
 test "the advice says when too few ladders are left, and when to salvage first" {

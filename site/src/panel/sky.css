@@ -1,0 +1,1 @@
+.choice { display: grid; grid-template-columns: 1fr 1fr; width: 100%; }

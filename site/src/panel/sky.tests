@@ -1,0 +1,60 @@
+import test_tabs { BrowserTab, css, open_tab, wait }
+import ../player { finish_season, open_game }
+
+with test_tabs
+
+fn chosen(tab: BrowserTab) -> List<Text> { tab.texts(css(".choice [aria-pressed=true]")) }
+
+test "an address that names a glacier is fair unless it says wild, and any other is wild" {
+  (address, weather) = each(
+    ("/?glacier=12", "Fair weather"),
+    ("/?glacier=12&weather=nonsense", "Fair weather"),
+    ("/?glacier=12&weather=wild", "Wild weather"),
+    ("/", "Wild weather"),
+    ("/?glacier=khumbu", "Wild weather"),
+    ("/?weather=fair", "Wild weather"),
+  )
+  tab = open_tab(address)
+  expect chosen(tab) == [weather]
+  expect tab.address().ends_with("&weather=wild") == (weather == "Wild weather")
+  tab.reload()
+  expect chosen(tab) == [weather]
+}
+
+test "the weather is chosen on the same ice, kept for a new glacier, and fixed once play starts" {
+  tab = open_game(glacier: 12)
+  ice = tab.attribute(css(".walls + .block"), "transform")
+  tab.click("Wild weather")
+  expect tab.address() == "/?glacier=12&weather=wild"
+  expect tab.attribute(css(".walls + .block"), "transform") == ice
+  tab.click("New glacier")
+  expect chosen(tab) == ["Wild weather"] and tab.address() != "/?glacier=12&weather=wild"
+
+  tab.click("Fair weather")
+  tab.click("New glacier")
+  expect chosen(tab) == ["Fair weather"] and not tab.address().contains("weather")
+  tab.click("Play")
+  wait(1s)
+  expect chosen(tab).is_empty()
+}
+
+test "a best from before there was weather is fair, and a wild season keeps its own" {
+  set_time_limit(5m)
+  tab = open_game(glacier: 12)
+  tab.store(:local, "records", `{"best_by_seed":[[12,200]]}`)
+  for address in ["/?glacier=12", "/?glacier=12&weather=nonsense"] {
+    tab.visit(address)
+    expect tab.texts(css(".glacier")) == ["Glacier no. 12 · your best here is 200"]
+  }
+
+  tab.visit("/?glacier=12&weather=wild")
+  expect tab.texts(css(".glacier")) == ["Glacier no. 12 in wild weather"]
+  tab.click("Play")
+  finish_season(tab)
+  tab.click("Try it again")
+  expect chosen(tab) == ["Wild weather"]
+  expect tab.texts(css(".glacier")) == ["Glacier no. 12 in wild weather · your best here is 0"]
+  tab.click("Fair weather")
+  expect tab.texts(css(".glacier")) == ["Glacier no. 12 · your best here is 200"]
+  expect tab.stored(:local, "records") == `{"best_by_seed":[[12,200]]}`
+}
