@@ -1,4 +1,5 @@
 // How the page puts the game's facts into words.
+import ./ice/weather { Kind }
 import ./ladders/icefall { Refusal }
 import ./ladders/sag { Pack }
 import ./ladders/site { Rig }
@@ -20,6 +21,11 @@ pub fn meters(centimeters: Int) -> Text { "{(F64(centimeters) / 100.0).to_fixed(
 pub table rig(kind: Rig) -> Str {
   :single => "One ladder"
   :lashed => "Two lashed ladders"
+}
+
+pub table storm(kind: Kind) -> Str {
+  :snowfall => "Snowfall"
+  :gale => "Gale"
 }
 
 pub table job(kind: Job) -> Str {

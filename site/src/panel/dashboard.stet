@@ -7,7 +7,7 @@ import ../map/ladders { SpareLadder }
 import ../map/people { PorterIcon }
 import ../words
 import ./advice { advise }
-import ./sky { WeatherChoice }
+import ./sky { Forecast, WeatherChoice }
 
 pub view Dashboard() {
   live advice = advise(game.report, game.season.keeper.orders, game.tick > 0)
@@ -17,7 +17,7 @@ pub view Dashboard() {
       <b>"{game.season.caravan.loads}"</b>" {words.loads(game.season.caravan.loads)} delivered"
     </p>
     <ClockControls/>
-    if game.tick == 0 { <WeatherChoice/> }
+    if game.tick == 0 { <WeatherChoice/> } else if game.climate == :wild { <Forecast/> }
   </section>
   <div class="advice" class.urgent={@advice.is_urgent} role="status">
     <strong>{@advice.headline}</strong>

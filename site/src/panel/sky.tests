@@ -1,5 +1,5 @@
 import test_tabs { BrowserTab, css, open_tab, wait }
-import ../player { finish_season, open_game }
+import ../player { finish_season, lay_suggested, open_game, wait_until }
 
 with test_tabs
 
@@ -57,4 +57,31 @@ test "a best from before there was weather is fair, and a wild season keeps its 
   tab.click("Fair weather")
   expect tab.texts(css(".glacier")) == ["Glacier no. 12 · your best here is 200"]
   expect tab.stored(:local, "records") == `{"best_by_seed":[[12,200]]}`
+}
+
+// What the forecast says a little after the hour.
+fn forecast_in(hour: Int, tab: BrowserTab) -> List<Text> {
+  wait_until(hour, tab)
+  wait(200ms)
+  tab.texts(css(".forecast li"))
+}
+
+test "the forecast counts down to each storm from a day ahead, and then to its end" {
+  set_time_limit(5m)
+
+  // Here snow falls from hour 40, and a gale blows from hour 59, whatever is ordered.
+  tab = open_game(is_wild: true)
+  if each(false, true) { lay_suggested(tab) } else { tab.click("Play") }
+  expect forecast_in(15, tab) == ["No storm in the next day"]
+  expect forecast_in(16, tab) == ["Snowfall starts in 23 h"]
+  expect forecast_in(39, tab) == ["Snowfall starts in <1 h", "Gale starts in 19 h"]
+  expect forecast_in(40, tab) == ["Snowfall ends in 11 h", "Gale starts in 18 h"]
+  expect forecast_in(52, tab) == ["Gale starts in 6 h"]
+}
+
+test "a fair season has no forecast" {
+  tab = open_game()
+  tab.click("Play")
+  wait(1s)
+  expect tab.count(css(".forecast")) == 0
 }
