@@ -14,7 +14,8 @@ import ./words
 // The clock stands still while the player reads one of these.
 pub type Overlay = menu(Gap) | help | question
 
-// A link such as "?glacier=12" always gives the same ice, and with "&weather=wild", the same storms.
+// A link such as "?glacier=12" always gives the same ice, and with "&weather=wild", the same
+// storms.
 pub var seed = seed_in_address() else random_seed()
 pub var climate = climate_in_address()
 pub live glacier = opening.glacier(@seed)

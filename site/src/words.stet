@@ -18,6 +18,10 @@ pub fn hours(count: Int) -> Text {
 
 pub fn meters(centimeters: Int) -> Text { "{(F64(centimeters) / 100.0).to_fixed(1)} m" }
 
+pub fn snow(kilograms: Int) -> Text {
+  if kilograms == 0 { "No snow" } else { "{kilograms} kg of snow" }
+}
+
 pub table rig(kind: Rig) -> Str {
   :single => "One ladder"
   :lashed => "Two lashed ladders"
@@ -25,7 +29,7 @@ pub table rig(kind: Rig) -> Str {
 
 pub table storm(kind: Kind) -> Str {
   :snowfall => "Snowfall"
-  :gale => "Gale"
+  :gale     => "Gale"
 }
 
 pub table job(kind: Job) -> Str {
@@ -33,7 +37,7 @@ pub table job(kind: Job) -> Str {
   :reseat  => "Reseat"
   :lash    => "Lash on a second"
   :salvage => "Salvage"
-  :sweep => "Sweep"
+  :sweep   => "Sweep"
 }
 
 pub table activity(doing: Activity) -> Str {
@@ -43,7 +47,7 @@ pub table activity(doing: Activity) -> Str {
   :walking            => "The keeper is on the way"
   :working(_)         => "The keeper is at work"
   :waiting_for_porter => "The keeper waits for a porter"
-  :waiting_out_gale => "The keeper waits out the gale"
+  :waiting_out_gale   => "The keeper waits out the gale"
 }
 
 pub table bearing(heaviest: Pack?) -> Str {
@@ -69,8 +73,8 @@ pub table refusal(reason: Refusal) -> Str {
   :bears_nobody    => "Nobody could cross a ladder there."
   :none_in_hand    => "Too few spare ladders. Salvage some first."
   :hands_full      => "The keeper can't carry any more."
-  :no_snow => "There's no snow on that ladder."
-  :gale => "No ladder can be laid or lifted in a gale."
+  :no_snow         => "There's no snow on that ladder."
+  :gale            => "No ladder can be laid or lifted in a gale."
 }
 
 pub fn mishap(what: Mishap) -> Text {

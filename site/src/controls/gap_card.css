@@ -17,3 +17,4 @@ small { color: var(--muted-foreground); font-size: 0.75rem; }
 .gauge .over { background: #ff4d5e; }
 
 .job { display: grid; padding-block: 0.15rem; text-align: start; }
+.in-gale { color: #9edcee; }

@@ -22,27 +22,58 @@ pub view GapFacts(gap: Gap, is_brief: Bool = false) {
       :loose(hours) => {
         <strong>"{words.rig(bridge.seat.rig)}, loose"</strong>
         <p>"Lost in {words.hours(hours)}"</p>
+        if game.climate == :wild { <p class="snow">{words.snow(bridge.snow)}</p> }
       }
       :resting(span, heaviest, fate) => {
         <strong>
           "{words.rig(bridge.seat.rig)} {if is_laid { "over" } else { "would span" }} {words.meters(span)}"
         </strong>
         <p>"{words.fate(fate)} · {words.bearing(heaviest)}"</p>
+        if game.climate == :wild and is_laid {
+          <p class="snow">
+            {words.snow(bridge.snow)}
+            if is_brief {
+              " · sags up to {centimeters(sag_of(bridge, span, :heavy))} of {limit_of(bridge) / 10} cm"
+            }
+          </p>
+        }
+        if in_gale(bridge) is some(bearing) { <p class="in-gale">{bearing}</p> }
         if not is_brief { <Sags span={span} bridge={bridge}/> }
       }
     }
     if bridge.is_occupied() and not is_brief {
-      <p>"A porter is on it. The keeper will wait until it's clear."</p>
+      <p>
+        "A porter is on it. The keeper will wait until it's clear{if bridge.snow > 0 { ", except to sweep" } else { "" }}."
+      </p>
+    }
+    if game.season.icefall.is_in_gale() and not is_brief {
+      <p>"Any order but a sweep will wait for the gale to end."</p>
     }
   </div>
 }
 
+// What a bridge would bear in a gale, once one is forecast.
+fn in_gale(bridge: Bridge) -> Text? {
+  if not game.season.icefall.is_gale_forecast() or bridge.loose_since is not none { return none }
+  span = try bridge.seat.span(game.glacier, game.tick)
+  "In a gale: {words.bearing(bridge.heaviest_in_gale(span))}"
+}
+
+fn sag_of(bridge: Bridge, span: Span, pack: Pack) -> Int {
+  bridge.slack + sag.sag(span, pack, snow: bridge.snow)
+}
+
+fn limit_of(bridge: Bridge) -> Int { sag.limit(bridge.seat.rig, game.season.icefall.is_in_gale()) }
+
+// Rounding up keeps a sag that's past the limit from seeming to be within it.
+fn centimeters(millimeters: Int) -> Int { millimeters.ceil_div(10) }
+
 view Sags(span: Span, bridge: Bridge) {
-  limit = sag.limit(bridge.seat.rig, game.season.icefall.is_in_gale())
+  limit = limit_of(bridge)
 
   <div class="sags">
     for pack in Pack.all {
-      millimeters = bridge.slack + sag.sag(span, pack, snow: bridge.snow)
+      millimeters = sag_of(bridge, span, pack)
       <span>{pack.name}</span>
       <span class="gauge">
         <span
@@ -50,18 +81,20 @@ view Sags(span: Span, bridge: Bridge) {
           style.width="{min(100 * millimeters / limit, 100)}%"
         ></span>
       </span>
-      <span class="sag">"{millimeters.ceil_div(10)} cm"</span>
+      <span class="sag">"{centimeters(millimeters)} cm"</span>
     }
   </div>
   <small>"Sag under each pack. The limit is {limit / 10} cm."</small>
 }
 
 fn jobs_at(gap: Gap) -> List<Job> {
-  match game.season.icefall.bridges.get(gap)?.seat.rig {
-    none => [:lay]
-    some(:single) => [:reseat, :lash, :salvage]
-    some(:lashed) => [:reseat, :salvage]
+  bridge = game.season.icefall.bridges.get(gap) else return [:lay]
+  lifts: List<Job> = match bridge.seat.rig {
+    :single => [:reseat, :lash, :salvage]
+    :lashed => [:reseat, :salvage]
   }
+
+  if bridge.snow > 0 { [Job.sweep] + lifts } else { lifts }
 }
 
 pub view GapMenu(gap: Gap, anchor: floating.Anchor) {
@@ -99,10 +132,15 @@ view JobItem(order: Order) {
           {words.refusal(reason)}
         } else if Outlook.after(order, game.season.icefall) is some(:resting(_, heaviest, fate)) {
           "{words.fate(fate)} · {words.bearing(heaviest)}"
+        } else if order.job == :sweep {
+          "It would still be loose"
         } else {
           "Take it up, to use somewhere else"
         }
       </small>
+      if @refusal is none and order.preview(game.season.icefall) is some(bridge) {
+        if in_gale(bridge) is some(bearing) { <small class="in-gale">{bearing}</small> }
+      }
     </span>
   </menus.MenuItem>
 }

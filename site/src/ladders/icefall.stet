@@ -116,7 +116,9 @@ pub spec fn Icefall.keeps_crossings_of(self, before: Icefall) -> Bool {
 pub spec fn Icefall.has_ladders_of(self, before: Icefall) -> Bool {
   every gap: Gap {
     (now, then) = (@bridges.get(gap), before.bridges.get(gap))
-    identical(now?.seat, then?.seat) and now?.slack == then?.slack and now?.loose_since == then?.loose_since
+    identical(now?.seat, then?.seat)
+      and now?.slack == then?.slack
+      and now?.loose_since == then?.loose_since
   }
 }
 

@@ -17,8 +17,9 @@ const ticks_between_porters = 18
 // A porter turns back if this many with the same pack are already waiting or on their way.
 const most_per_pack = 8
 
-// Porters choose their way afresh whenever a ladder is moved, stretched or swept, and this often besides,
-// since the ice creeps. An open ladder will hold for a whole crossing, so it outlasts the look.
+// Porters choose their way afresh whenever a ladder is moved, stretched or swept, and this often
+// besides, since the ice creeps. An open ladder will hold for a whole crossing, so it outlasts the
+// look.
 const ticks_between_looks = ticks_per_hour / 4
 
 // Meters between the porters in a line.
@@ -30,7 +31,8 @@ pub type Caravan {
   pub readonly turned_back: Int = 0,
   pub readonly finished: Int = 0,
   pub readonly loads: Int = 0,
-  // At the last look, these were the bridges' seats, slack and snow, and the links open to each pack.
+  // At the last look, these were the bridges' seats, slack and snow, and the links open to each
+  // pack.
   seen: List<(Seat, Int, Int)> = [],
   open_links: List<List<Link>> = [[], [], []],
   // Only proofs remember who turned back, and who finished and where they stood as they did.

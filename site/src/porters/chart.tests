@@ -107,11 +107,22 @@ pub fn snow_at(tick: Int, icefall: Icefall) -> Int {
   if tick % 40 == 0 and is_stormy(:snowfall, icefall, tick - 1) { 15 } else { 0 }
 }
 
-pub fn bears_all_the_way(bridge: Bridge, pack: Pack, icefall: Icefall, heeds_gales: Bool = true) -> Bool {
+pub fn bears_all_the_way(
+  bridge: Bridge,
+  pack: Pack,
+  icefall: Icefall,
+  heeds_gales: Bool = true,
+) -> Bool {
   bears_for(if bridge.seat.rig == :single { 40 } else { 64 }, bridge, pack, icefall, heeds_gales)
 }
 
-pub fn bears_for(ticks: Int, bridge: Bridge, pack: Pack, icefall: Icefall, heeds_gales: Bool) -> Bool {
+pub fn bears_for(
+  ticks: Int,
+  bridge: Bridge,
+  pack: Pack,
+  icefall: Icefall,
+  heeds_gales: Bool,
+) -> Bool {
   if bridge.loose_since is not none { return false }
   var kilograms = [70.0, 95.0, 120.0][Int(pack)] + F64(bridge.snow)
   for ahead in 0..ticks {

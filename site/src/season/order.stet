@@ -6,11 +6,11 @@ import ../ladders/site { Gap, Rig, Site }
 
 // `ticks` is how long the keeper works at it, once there.
 pub table Job | ticks: Int {
-  lay | 24
-  reseat | 24
-  lash | 24
-  salvage | 24
-  sweep | 12
+  lay         | 24
+  reseat      | 24
+  lash        | 24
+  salvage     | 24
+  sweep       | 12
 }
 
 pub data Order { key gap: Gap, job: Job }

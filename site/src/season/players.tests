@@ -72,7 +72,9 @@ pub fn play_erratically(edit season: Season, edit rng: Rng) {
       season.give(Order { gap, job: any_job(edit rng, season.icefall) })
     }
     3 | 4 => if rng.choice(season.keeper.orders) is some(order) { cancel(edit season, order) }
-    5..=12 => if season.icefall.bridges.keys().first_where(gap => season.icefall.bridges[gap].snow > 0) is some(gap) {
+    5..=12 => if season.icefall.bridges.keys()
+          .first_where(gap => season.icefall.bridges[gap].snow > 0)
+        is some(gap) {
       season.give(Order { gap, job: :sweep })
     }
     else => return

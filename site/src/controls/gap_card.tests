@@ -1,0 +1,63 @@
+// What the cards and the menus say in wild weather.
+import test_tabs { BrowserTab, css }
+import ../player { lay_suggested, open_game, wait_for_keeper, wait_until }
+
+with test_tabs
+
+fn open_menu_at(hour: Int, ladder: Str, tab: BrowserTab) {
+  wait_until(hour, tab)
+  tab.click(ladder)
+}
+
+test "a card says what a ladder would bear in a gale, from a day ahead until it's over" {
+  set_time_limit(5m)
+
+  // A gale blows from hour 32 to hour 44.
+  tab = open_game(glacier: 173, is_wild: true)
+  tab.hover("Suggested gap 18–24")
+  expect tab.has_text(css(".facts"), "would span") and tab.count(css(".in-gale")) == 0
+  lay_suggested(tab)
+  open_menu_at(28, "Ladder 18–24", tab)
+  expect tab.has_text(css(".facts"), "· bears everyone") and tab.has_text(css(".facts"), "is 30 cm")
+  expect tab.texts(css(".facts .in-gale")) == ["In a gale: no heavy packs"]
+  expect tab.texts(css(".job-reseat .in-gale")) == ["In a gale: bears everyone"]
+  expect tab.texts(css(".job b")) == ["Reseat", "Lash on a second", "Salvage"]
+  tab.press("escape")
+
+  // It spans 3.17 meters, with 35 millimeters of slack.
+  open_menu_at(32, "Ladder 18–24", tab)
+  expect tab.texts(css(".sag")) == ["13 cm", "16 cm", "19 cm"] and tab.count(css(".over")) == 2
+  expect tab.has_text(css(".facts"), "The limit is 15 cm")
+  expect tab.is_visible("The gale shuts the way")
+  tab.click(css(".job-reseat"))
+  wait_until(43, tab)
+  expect tab.texts(css(".turn")) == ["1"] and tab.is_visible("The keeper waits out the gale")
+
+  wait_for_keeper(tab)
+  tab.click("Ladder 18–24")
+  expect tab.has_text(css(".facts"), "The limit is 30 cm")
+}
+
+test "a card gives a ladder's snow, and a sweep that its flag asks for clears it" {
+  set_time_limit(5m)
+
+  // Snow falls from hour 31 to hour 43. This ladder then spans 2.85 meters, with 34 millimeters of
+  // slack.
+  tab = open_game(glacier: 5, is_wild: true)
+  lay_suggested(tab)
+  wait_until(43, tab)
+  expect tab.texts(css("#gap-17-22 .flag")) == ["sagging · sweep"]
+  expect tab.is_visible("Snow weighs a ladder down")
+  tab.hover("Ladder 17–22")
+  expect tab.texts(css(".facts .snow")) == ["180 kg of snow · sags up to 34 of 30 cm"]
+  tab.click("Ladder 17–22")
+  expect tab.texts(css(".facts .snow")) == ["180 kg of snow"] and tab.count(css(".in-gale")) == 0
+  expect tab.texts(css(".sag")) == ["29 cm", "32 cm", "34 cm"]
+  expect tab.has_text(css(".job-sweep"), "bears everyone")
+
+  tab.click(css(".job-sweep"))
+  wait_for_keeper(tab)
+  expect tab.count(css("#gap-17-22 .flag")) == 0
+  tab.click("Ladder 17–22")
+  expect tab.texts(css(".facts .snow")) == ["No snow"] and tab.count(css(".job-sweep")) == 0
+}
