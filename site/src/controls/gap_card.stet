@@ -41,13 +41,12 @@ pub view GapFacts(gap: Gap, is_brief: Bool = false) {
         if not is_brief { <Sags span={span} bridge={bridge}/> }
       }
     }
-    if bridge.is_occupied() and not is_brief {
+    if game.season.icefall.is_in_gale() and not is_brief {
+      <p>"Only a sweep is done before the gale ends."</p>
+    } else if bridge.is_occupied() and not is_brief {
       <p>
         "A porter is on it. The keeper will wait until it's clear{if bridge.snow > 0 { ", except to sweep" } else { "" }}."
       </p>
-    }
-    if game.season.icefall.is_in_gale() and not is_brief {
-      <p>"Any order but a sweep will wait for the gale to end."</p>
     }
   </div>
 }

@@ -47,7 +47,7 @@ test "a card gives a ladder's snow, and a sweep that its flag asks for clears it
   lay_suggested(tab)
   wait_until(43, tab)
   expect tab.texts(css("#gap-17-22 .flag")) == ["sagging · sweep"]
-  expect tab.is_visible("Snow weighs a ladder down")
+  expect tab.is_visible("Snow weighs a ladder down") and tab.count(css(".lying-snow")) == 4
   tab.hover("Ladder 17–22")
   expect tab.texts(css(".facts .snow")) == ["180 kg of snow · sags up to 34 of 30 cm"]
   tab.click("Ladder 17–22")
@@ -57,7 +57,7 @@ test "a card gives a ladder's snow, and a sweep that its flag asks for clears it
 
   tab.click(css(".job-sweep"))
   wait_for_keeper(tab)
-  expect tab.count(css("#gap-17-22 .flag")) == 0
+  expect tab.count(css("#gap-17-22 .flag")) == 0 and tab.count(css(".lying-snow")) == 3
   tab.click("Ladder 17–22")
   expect tab.texts(css(".facts .snow")) == ["No snow"] and tab.count(css(".job-sweep")) == 0
 }

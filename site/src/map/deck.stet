@@ -22,7 +22,8 @@ pub fn Deck.new(bridge: Bridge, glacier: Glacier, tick: Int) -> Deck {
 
   var millimeters = F64(bridge.slack)
   if bridge.crossing is some(crossing) {
-    millimeters += F64(sag.sag(span, crossing.porter.pack)) * arch(share_crossed(crossing, tick))
+    millimeters += F64(sag.sag(span, crossing.porter.pack, snow: bridge.snow))
+      * arch(share_crossed(crossing, tick))
   }
 
   Deck { ends, lip, span: F64(max(span, 1)) / 100.0 / seat.rig.length, dip: millimeters / 1000.0 }

@@ -21,7 +21,17 @@ pub view Ladder(bridge: Bridge, glacier: Glacier, tick: Int, is_planned: Bool = 
     if bridge.seat.rig == :lashed {
       <path class="lashing" d={rails(@deck, [0.42, 0.5, 0.58])}/>
     }
+    if bridge.snow > 0 { <Snow deck={@deck} kilograms={bridge.snow}/> }
   </g>
+}
+
+// Snow lies between the rails, and fills the space in the course of one snowfall.
+view Snow(deck: Deck, kilograms: Int) {
+  line = svg.points([0.1, 0.3, 0.5, 0.7, 0.9].map(share => deck.point_at(share)))
+  width = 0.2 + 0.55 * min(F64(kilograms) / 180.0, 1.0)
+
+  <polyline class="snow-edge" points={line} stroke-width={width + 0.14}/>
+  <polyline class="lying-snow" points={line} stroke-width={width}/>
 }
 
 fn rails(deck: Deck, shares: [F64]) -> Text {

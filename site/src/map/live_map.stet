@@ -4,6 +4,7 @@ import ../game
 import ./ladders { Ladder, Store, Way }
 import ./night { Night, darkness }
 import ./people { Porters, TheKeeper }
+import ./storm { Storms }
 import ./valley_map { ValleyMap }
 
 pub view LiveMap() {
@@ -27,5 +28,6 @@ pub view LiveMap() {
       tick={game.tick}
     />
     <TheKeeper keeper={game.season.keeper} ladders={game.season.icefall.carried}/>
+    <Storms weather={game.weather} tick={game.tick}/>
   </ValleyMap>
 }
