@@ -20,6 +20,11 @@ p, dl, dt, dd, ol, li { margin: 0; padding: 0; }
 .days span { display: block; min-height: 2px; border-radius: 3px 3px 0 0; }
 .ahead { opacity: 0.45; }
 
+.stormy-days { display: flex; gap: 3px; color: #9edcee; font-size: 0.8rem; }
+.stormy-days > span { display: flex; flex: 1; min-width: 0; justify-content: center; }
+.legend { display: flex; gap: 1rem; justify-content: center; color: var(--muted-foreground); }
+.legend span { display: flex; align-items: center; gap: 0.3rem; }
+
 input { width: 100%; margin: 0; }
 .reel { display: flex; align-items: center; justify-content: space-between; }
 .moment { font-variant-numeric: tabular-nums; }

@@ -1,8 +1,10 @@
 // The season's results, and the controls of its time-lapse.
 import icons { Icon }
 import ../game
-import ../ice/calendar { day_of, season_hours }
+import ../ice/calendar { day_of, season_days, season_hours }
+import ../ice/weather { Kind }
 import ../ladders/icefall { ladder_count }
+import ../panel/sky { StormIcon }
 import ../season/film { hours_open, loads_by_day }
 import ../words
 import ./projector
@@ -36,6 +38,7 @@ pub view Summary() {
   <section>
     <h2>"Loads each day"</h2>
     <Days/>
+    if game.climate == :wild { <StormyDays/> }
     <Projector/>
   </section>
 }
@@ -55,6 +58,24 @@ view Days() {
       </li>
     }
   </ol>
+}
+
+// A mark under each day's bar for each storm that it had.
+view StormyDays() {
+  <div class="stormy-days">
+    for day in 1..=season_days {
+      <span>
+        for storm in game.weather.on_day(day) {
+          <span role="img" aria-label="{words.storm(storm.kind)} on day {day}">
+            <StormIcon kind={storm.kind}/>
+          </span>
+        }
+      </span>
+    }
+  </div>
+  <small class="legend">
+    for kind in Kind.all { <span><StormIcon kind={kind}/>{words.storm(kind)}</span> }
+  </small>
 }
 
 view Projector() {

@@ -1,4 +1,4 @@
-import test_tabs { css, wait }
+import test_tabs { css, role, wait }
 import ../player { finish_season, lay_suggested, open_game }
 
 with test_tabs
@@ -16,6 +16,8 @@ test "a season ends with its loads, and a time-lapse of its trail" {
   expect tab.texts(css(".score")) == ["22 loads delivered"]
   expect tab.texts(css(".results dd")) == ["12 of 150", "24 of 240", "4 of 7"]
   expect tab.texts(css(".days li")).join(" ") == "1 21 0 0 0 0 0 0 0 0"
+
+  expect tab.count(css(".stormy-days")) == 0
 
   wait(15s)
   expect tab.texts(css(".moment")) == ["Day 10 · 22 loads"]
@@ -37,4 +39,26 @@ test "a season ends with its loads, and a time-lapse of its trail" {
   expect tab.texts(css(".tally dd")) == ["0", "3", "4", "0"] and tab.count(css(".porter")) == 0
   tab.reload()
   expect tab.texts(css(".glacier")) == ["Glacier no. 1 · your best here is 22"]
+}
+
+test "a wild season's storms are in its time-lapse, and mark their days" {
+  set_time_limit(5m)
+
+  // Snow falls from hours 40, 83 and 225, and gales blow from hours 59, 172 and 192.
+  tab = open_game(is_wild: true)
+  lay_suggested(tab)
+  finish_season(tab)
+  expect List.filled_by(10, i => tab.count(css(".stormy-days > :nth-child({i + 1}) > *")))
+    == [0, 1, 2, 1, 0, 0, 0, 1, 1, 1]
+  for day in [2, 3, 4, 10] { expect tab.is_visible(role(:img, "Snowfall on day {day}")) }
+  for day in [3, 8, 9] { expect tab.is_visible(role(:img, "Gale on day {day}")) }
+
+  for (hour, snowfalls, gales) in [(39, 0, 0), (41, 1, 0), (52, 0, 0), (59, 0, 1), (71, 0, 0)] {
+    tab.type("Hour of the season", "{hour}")
+    expect (tab.count(css(".snowfall")), tab.count(css(".gale"))) == (snowfalls, gales)
+    expect tab.count(css(".lying-snow")) == if hour > 40 { tab.count(css(".ladder")) } else { 0 }
+  }
+
+  tab.resize(360, 740)
+  expect not tab.overflows_horizontally(css("html"))
 }

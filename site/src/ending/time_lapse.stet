@@ -4,6 +4,7 @@ import ../game
 import ../ice/calendar { day_of, season_days }
 import ../map/ladders { Ladder, Store }
 import ../map/people { Porters }
+import ../map/storm { Storms }
 import ../map/svg
 import ../map/valley_map { ValleyMap }
 import ./projector
@@ -17,6 +18,7 @@ pub view TimeLapse() {
   live frame = projector.frame
 
   <ValleyMap label="A time-lapse of the season" glacier={game.glacier} tick={@frame.tick}>
+    <Storms weather={game.weather} tick={@frame.tick}/>
     for hour in 0..=projector.hour by hours_between_traces { <Trace hour={hour}/> }
     <g class="latest"><Trace hour={projector.hour}/></g>
     for bridge in @frame.bridges key bridge.seat.gap {

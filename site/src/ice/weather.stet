@@ -60,6 +60,14 @@ pub fn Weather.forecast(self, tick: Int) -> List<Storm> {
   )
 }
 
+// The storms that take up any part of a day, which is counted from 1.
+pub fn Weather.on_day(self, day: Int) -> List<Storm> {
+  @storms.filter(
+    storm => storm.hour < day * hours_per_day
+      and (day - 1) * hours_per_day < storm.hour + hours_per_storm
+  )
+}
+
 // The kilograms that settle on a ladder after the tick `now`, up to and including `tick`.
 pub fn Weather.snow_between(self, now: Int, tick: Int) -> Int {
   var kilograms = 0

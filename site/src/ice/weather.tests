@@ -1,3 +1,5 @@
+import ./fixtures { one_storm }
+
 // The snowfall lasts from tick 1200 to 1680, and the gale from 1920 to 2400.
 const stormy = Weather {
   storms: [Storm { kind: :snowfall, hour: 30 }, Storm { kind: :gale, hour: 48 }],
@@ -28,3 +30,8 @@ expect [1200, 1239, 1240, 1679, 1680, 9600].map(tick => stormy.snow_between(0, t
   == [0, 0, 15, 165, 180, 180]
 
 expect stormy.snow_between(1239, 1240) == 15 and stormy.snow_between(1240, 1279) == 0
+
+// A storm that starts or ends just as a day does isn't in the day beside it.
+expect [1, 2, 3, 4].map(day => stormy.on_day(day).size) == [0, 1, 1, 0]
+expect [1, 2].map(day => one_storm(:gale, 12).on_day(day).size) == [1, 0]
+expect [1, 2].map(day => one_storm(:gale, 13).on_day(day).size) == [1, 1]
