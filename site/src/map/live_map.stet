@@ -12,6 +12,7 @@ pub view LiveMap() {
 
   <ValleyMap label="The icefall" glacier={game.glacier} tick={game.tick}>
     <Night tick={game.tick}/>
+    <Storms weather={game.weather} tick={game.tick}/>
     <Way points={game.report.way}/>
     for bridge in @bridges key bridge.seat.gap {
       <Ladder bridge={bridge} glacier={game.glacier} tick={game.tick}/>
@@ -28,6 +29,5 @@ pub view LiveMap() {
       tick={game.tick}
     />
     <TheKeeper keeper={game.season.keeper} ladders={game.season.icefall.carried}/>
-    <Storms weather={game.weather} tick={game.tick}/>
   </ValleyMap>
 }

@@ -1,4 +1,5 @@
 .choice { display: grid; grid-template-columns: 1fr 1fr; width: 100%; }
+.choice [aria-pressed="true"] { background: #9edcee; color: #081d36; }
 
 /* No more than two storms are ever forecast, and the panel doesn't shift as they come and go. */
 .forecast {
