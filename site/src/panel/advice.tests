@@ -99,3 +99,19 @@ test "the advice asks for a sweep when snow bars some packs, or all of them" {
   icefall.lay(Gap { first: 0, second: 1 }, :single)
   expect advice_at(42, icefall) == advice
 }
+
+test "a ladder that's laid ahead of time on the scout's line isn't called off the route" {
+  // The porters walk up the middle block, which breaks away from the shelf in 15 hours.
+  gap = Gap { first: 0, second: 1 }
+  var icefall = Icefall(Glacier([
+    slab(30.0, 53.0, x: 50.0),
+    slab(5.0, 28.0, x: 50.0),
+    slab(5.0, 53.0, speed: 0.2),
+  ]))
+  icefall.lay(gap, :single)
+  report = Report(icefall, [])
+  expect report.way.all(point => point.x == 30.0)
+  expect report.suggestion.hops().any(hop => hop.gap == gap)
+  expect report.markers.map(marker => marker.standing is :bridged(_, true)) == [true]
+  expect advise(report, [], true) == :open
+}

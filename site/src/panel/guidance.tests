@@ -1,6 +1,6 @@
 // What the glowing gaps, the flags and the advice say together, once a route has been left to
 // decay.
-import test_tabs { BrowserTab, css }
+import test_tabs { BrowserTab, css, wait }
 import ../player { lay_suggested, open_game, wait_for_keeper, wait_until }
 
 with test_tabs
@@ -56,4 +56,15 @@ test "a slack ladder is flagged to be reseated, and no gap glows" {
   tab.click(css(".job-reseat"))
   wait_for_keeper(tab)
   expect tab.count(css(".flag")) == 0
+}
+
+test "ladders that are laid on glowing gaps ahead of time aren't flagged as off route" {
+  set_time_limit(2m)
+  tab = open_game(glacier: 12)
+  lay_suggested(tab)
+  while tab.count(css(".suggested")) == 0 { wait(200ms) }
+  lay_suggested(tab)
+  expect tab.count(css(".ladder")) > 4 and tab.count(css(".way")) == 1
+  expect not tab.has_text(css(".markers"), "off route")
+    and not tab.has_text(css(".advice"), "off the route")
 }

@@ -10,7 +10,7 @@ import ./outlook { Outlook, hours_of_warning, hours_until_break }
 import ./scout { Suggestion }
 
 // `is_used` says whether the bridge is on the way up from base camp, for any pack, or would be but
-// for a gale.
+// for a gale, or is on the scout's line.
 pub type Standing = open(is_suggested: Bool) | bridged(outlook: Outlook, is_used: Bool)
 
 pub data Marker { key gap: Gap, at: Point, standing: Standing }
@@ -40,8 +40,9 @@ pub fn Report.new(icefall: Icefall, orders: [Order]) -> Report {
   links = (ways + calm_ways).flat_map(way => copy way else [])
   sites = scout.open_sites(icefall)
   suggestion = scout.suggest(icefall, sites)
+  used = links.filter_map(link => link.ladder) + suggestion.hops().filter_map(hop => hop.gap)
   Report {
-    markers: markers_of(icefall, orders, links, site_markers(sites, suggestion.orders())),
+    markers: markers_of(icefall, orders, used, site_markers(sites, suggestion.orders())),
     open_to: Pack.all.filter(pack => ways[Int(pack)] is not none),
     is_shut_by_gale: calm_ways.count(way => way is not none) > ways.count(way => way is not none),
     way: trail.trace_way(icefall, :light) else [],
@@ -56,7 +57,7 @@ fn ways_up(icefall: Icefall) -> List<List<Link>?> {
 
 pub fn is_marked(gap: Gap, markers: [Marker]) -> Bool { markers.any(marker => marker.gap == gap) }
 
-fn markers_of(icefall: Icefall, orders: [Order], used: [Link], dots: [Marker]) -> List<Marker> {
+fn markers_of(icefall: Icefall, orders: [Order], used: [Gap], dots: [Marker]) -> List<Marker> {
   claim every gap, _ in icefall.bridges { is_marked(gap, result) }
   claim every order in orders { is_marked(order.gap, result) }
 
@@ -80,11 +81,11 @@ fn site_markers(sites: [Site], suggested: [Order]) -> List<Marker> {
   })
 }
 
-fn bridge_markers(icefall: Icefall, used: [Link]) -> List<Marker> {
+fn bridge_markers(icefall: Icefall, used: [Gap]) -> List<Marker> {
   icefall.bridges.map((gap, bridge) => Marker {
     gap,
     at: bridge.seat.ends(icefall.glacier, icefall.tick).middle(),
-    standing: :bridged(Outlook.of(bridge, icefall), used.any(link => link.ladder == gap)),
+    standing: :bridged(Outlook.of(bridge, icefall), used.has(gap)),
   })
 }
 
