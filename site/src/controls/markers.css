@@ -77,4 +77,18 @@
 .far-right .flag { right: 85%; left: auto; }
 .soon { background: #ffd23f; color: #2b2100; }
 .dire { background: #c81e2c; color: #fff; }
-.break { translate: -50% -90%; }
+
+/* The further right it is, the more of it hangs to the left, so it never leaves the map. */
+.break { left: var(--across); translate: calc(-1 * var(--across)) -100%; }
+
+.break::after {
+  content: "";
+  position: absolute;
+  top: 90%;
+  left: var(--across);
+  width: 0.7em;
+  height: 0.9em;
+  background: inherit;
+  clip-path: polygon(0 0, 100% 0, 50% 100%);
+  translate: -50%;
+}

@@ -103,11 +103,12 @@ view MarkerButton(marker: Marker) {
   </button>
 }
 
+// It stands back on the shelf, where there are no dots, and has a stem that points at the place.
 view BreakWarning(coming: Break) {
   <span
     class="flag soon break"
-    style.left="{percent(coming.at.x, valley.width)}%"
-    style.top="{percent(coming.at.y, valley.height)}%"
+    style.--across="{percent(coming.at.x, valley.width)}%"
+    style.top="{percent(valley.shelf_edge - 2.0, valley.height)}%"
   >
     "breaks away in {words.hours(coming.hours)}"
   </span>

@@ -176,3 +176,23 @@ test "the pointer finds each dot and ladder, whatever is on the gap beside it" {
 
   for marker in crowded { check_dot_is_reached(tab, marker) }
 }
+
+test "no dot comes near the words that say when the top block breaks away" {
+  set_time_limit(5m)
+  tab = open_game(glacier: 42)
+  lay_suggested(tab)
+  while not tab.is_visible("breaks away in 1 h") { wait(200ms) }
+  tab.click("Pause")
+  expect tab.count(css(".suggested")) > 0
+  for (width, height) in [(1280, 800), (360, 740)] {
+    tab.resize(width, height)
+    words = tab.bounding_box(css(".break"))
+    expect 0.0 <= words.x and words.x + words.width <= F64(width)
+
+    // No dot is more than 7 pixels or a meter from its marker's middle.
+    for marker in tab.bounding_boxes(css(".marker")) {
+      expect marker.y + marker.height / 2.0 - max(7.0, marker.height / 3.84)
+        > words.y + words.height
+    }
+  }
+}
