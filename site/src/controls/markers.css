@@ -30,7 +30,8 @@
 .marker::before { z-index: 2; width: 20%; height: 20%; }
 .bridged::after { inset: 0; z-index: 1; }
 
-.free::before { border: 1.5px solid #fff; background: #0c2f50; }
+/* Shadows take no clicks, so they make a dot larger without its reaching over its neighbor. */
+.free::before { background: #ffe9b8; box-shadow: 0 0 0 1.5px #ffe9b8, 0 0 0 3px #081d36; }
 
 .suggested::before, .suggested::after {
   width: 36%;
@@ -42,7 +43,7 @@
 .suggested::before { animation: beckon 1.6s infinite; }
 
 /* A glowing dot is drawn again above the flags, so that none can hide it. */
-.suggested::after { z-index: 4; pointer-events: none; }
+.suggested::after { z-index: 4; min-width: 14px; min-height: 14px; pointer-events: none; }
 
 @keyframes beckon {
   from { box-shadow: 0 0 0 0 var(--ladder); }
@@ -50,7 +51,7 @@
 }
 
 @media (prefers-reduced-motion) {
-  .suggested::before { animation: none; }
+  .suggested::before { box-shadow: none; animation: none; }
 }
 
 .turn, .flag {
