@@ -1,6 +1,7 @@
 // The map of the season that's being played.
 import ../controls/pointing
 import ../game
+import ./elbow_room { step_aside }
 import ./ladders { Ladder, Store, Way }
 import ./night { Night, darkness }
 import ./people { Porters, TheKeeper }
@@ -21,6 +22,11 @@ pub view LiveMap() {
       <Ladder bridge={bridge} glacier={game.glacier} tick={game.tick} is_planned={true}/>
     }
     <Store ladders={game.season.icefall.stored}/>
+    <TheKeeper
+      keeper={game.season.keeper}
+      ladders={game.season.icefall.carried}
+      aside={step_aside(game.season.keeper, game.season.caravan.walkers, game.season.icefall)}
+    />
     <Porters
       walkers={game.season.caravan.walkers}
       bridges={@bridges}
@@ -28,6 +34,5 @@ pub view LiveMap() {
       glacier={game.glacier}
       tick={game.tick}
     />
-    <TheKeeper keeper={game.season.keeper} ladders={game.season.icefall.carried}/>
   </ValleyMap>
 }

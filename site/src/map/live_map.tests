@@ -2,7 +2,7 @@
 import test_tabs { BrowserTab, css, wait }
 import ../ice/outline { Outline }
 import ../ice/point { Point, Pose }
-import ../player { first_marker, lay_suggested, open_game, wait_for_keeper }
+import ../player { first_marker, lay_suggested, open_game, wait_for_keeper, wait_until }
 
 with test_tabs
 
@@ -87,4 +87,19 @@ test "the porters and their trail are drawn on ice or on ladders, and never over
   for point in (porters + trail).filter(point => 8.0 < point.y < 50.0) {
     expect is_on(blocks, point) or rungs.any(rung => rung.distance_to(point) < 0.5)
   }
+}
+
+test "the idle keeper stands beside the porters who are stranded on the same block" {
+  set_time_limit(5m)
+  tab = open_game()
+  lay_suggested(tab)
+  tab.click("Fast")
+  wait_until(50, tab)
+  tab.click("Pause")
+  wait(1s)
+  resting_place = pose_of(tab, ".keeper").center
+  porters = each_of(tab, "porter").map(porter => pose_of(tab, porter).center)
+  expect porters.any(porter => porter.distance_to(resting_place) < 1.4)
+  keeper = tab.bounding_box(css(".keeper .parka"))
+  expect not tab.bounding_boxes(css(".porter.waiting")).any(porter => porter.overlaps(keeper))
 }

@@ -8,6 +8,7 @@
 .pack-heavy { fill: #b78bff; }
 .portrait { height: 2.4em; padding: 0.15em 0.3em; border-radius: 0.4em; background: #dcebf5; }
 
+.keeper { transition: translate 0.25s; }
 .body { scale: 1.3; transition: scale 0.12s, opacity 0.12s; }
 .climbing .body { scale: 0.95; opacity: 0.7; }
 .parka, .helmet { stroke: #3a1014; stroke-width: 0.07; }

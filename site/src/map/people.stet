@@ -82,8 +82,13 @@ pub view PorterIcon(pack: Pack) {
   </svg>
 }
 
-pub view TheKeeper(keeper: Keeper, ladders: Int) {
-  <g class="keeper" class.climbing={keeper.is_in_crevasse} transform={svg.moved(keeper.position)}>
+pub view TheKeeper(keeper: Keeper, ladders: Int, aside: Point) {
+  <g
+    class="keeper"
+    class.climbing={keeper.is_in_crevasse}
+    transform={svg.moved(keeper.position)}
+    style.translate="{aside.x.round_to(2)}px {aside.y.round_to(2)}px"
+  >
     <g class="body">
       for place in 0..ladders {
         <g transform="translate(-1.35 {-0.7 - 0.32 * F64(place)}) rotate(74)"><SpareLadder/></g>
