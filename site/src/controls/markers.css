@@ -30,8 +30,12 @@
 .marker::before { z-index: 2; width: 20%; height: 20%; }
 .bridged::after { inset: 0; z-index: 1; }
 
-/* Shadows take no clicks, so they make a dot larger without its reaching over its neighbor. */
-.free::before { background: #ffe9b8; box-shadow: 0 0 0 1.5px #ffe9b8, 0 0 0 3px #081d36; }
+/* On a small map, a shadow pads a dot out. It takes no clicks, so none is taken from a neighbor. */
+.free::before {
+  --padding: max(0px, 3.8px - 0.64cqmin);
+  background: #ffe9b8;
+  box-shadow: 0 0 0 var(--padding) #ffe9b8, 0 0 0 calc(var(--padding) + 1.5px) #081d36;
+}
 
 .suggested::before, .suggested::after {
   width: 36%;
