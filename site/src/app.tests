@@ -32,7 +32,7 @@ test "a player who is told to click the glowing gaps has some to click" {
 }
 
 test "the page fits a phone, either way up" {
-  tab = open_tab("/?glacier=1")
+  tab = open_tab(each("/?glacier=1", "/?glacier=1&weather=wild"))
   (width, height) = each((360, 740), (740, 360))
   tab.resize(width, height)
   expect not tab.overflows_horizontally(css("html"))

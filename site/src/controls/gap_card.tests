@@ -61,3 +61,28 @@ test "a card gives a ladder's snow, and a sweep that its flag asks for clears it
   tab.click("Ladder 17–22")
   expect tab.texts(css(".facts .snow")) == ["No snow"] and tab.count(css(".job-sweep")) == 0
 }
+
+test "the fullest menu, and a forecast of two storms, fit a phone either way up" {
+  set_time_limit(5m)
+
+  // Snow falls from hour 40 to 52, and a gale blows from 59 to 71.
+  tab = open_game(is_wild: true)
+  lay_suggested(tab)
+  tab.click("Fast")
+  wait_until(45, tab)
+  tab.click("Pause")
+  expect tab.count(css(".forecast li")) == 2
+  for (width, height) in [(360, 740), (740, 360)] {
+    tab.resize(width, height)
+    expect not tab.overflows_horizontally(css("html"))
+    expect not tab.overflows_horizontally(css(".forecast"))
+    tab.click("Ladder 24–30")
+    expect tab.count(css(".job")) == 4 and tab.count(css(".in-gale")) == 4
+    menu = tab.bounding_box(css("[role=menu]"))
+    expect menu.x >= 0.0 and menu.x + menu.width <= F64(width)
+    expect menu.y >= 0.0 and menu.y + menu.height <= F64(height)
+    tab.click(css(".job-salvage"))
+    tab.click("Ladder 24–30")
+    tab.click("Cancel the order")
+  }
+}
