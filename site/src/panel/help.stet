@@ -2,8 +2,10 @@
 import widgets/dialog
 import widgets/shortcuts
 import ../ice/calendar { season_days }
+import ../ice/weather { hours_of_forecast, hours_per_storm, snow_per_hour }
 import ../ladders/bridge { hours_to_fall }
 import ../ladders/icefall { ladder_count, most_carried }
+import ../ladders/sag
 
 pub type Shortcut = pause | hurry | help
 
@@ -15,7 +17,8 @@ pub const commands = [
 
 pub view Help(on.close) {
   <dialog.Dialog aria-label="Instructions" on.close={on.close()}>
-    <h2>"How to play"</h2>
+    // Otherwise the focus would go to the button, and a phone would start at the bottom.
+    <h2 tabindex="-1" autofocus>"How to play"</h2>
     <p>
       "You have {ladder_count} ladders and {season_days} days to get as many loads as you can to the high camp. Porters take the shortest way that will hold them, or else they wait. When too many are held up, newcomers turn back."
     </p>
@@ -35,6 +38,24 @@ pub view Help(on.close) {
       </li>
     </ul>
     <p>"The clock stops while a menu is open, and you can give orders while it's paused."</p>
+    <h3>"Wild weather"</h3>
+    <p>
+      "Choose fair weather or wild before the season starts. Each has its own best scores. A wild season has three snowfalls and three gales, of {hours_per_storm} hours each, and the forecast shows them {hours_of_forecast} hours ahead."
+    </p>
+    <ul>
+      <li>
+        <b>"Snow. "</b>
+        "Each hour of it leaves {snow_per_hour} kg on every ladder, which then sags further. It stays until you sweep or lift the ladder. A sweep is quick, and needn't wait for a porter."
+      </li>
+      <li>
+        <b>"Gales. "</b>
+        "A single ladder may only sag {sag.limit(:single, true) / 10} cm, where a lashed pair keeps {sag.limit(:lashed, true) / 10} cm. The keeper can only sweep, and other orders wait, even for a ladder that's about to be lost."
+      </li>
+      <li>
+        <b>"Prepare. "</b>
+        "The glowing gaps and the flags ask for nothing because of a gale. Once one is forecast, click a ladder to see what it would bear, and reseat or lash it in time."
+      </li>
+    </ul>
     <shortcuts.Sheet commands={commands} class="wide-only"/>
     <footer><button class="primary" on.click={on.close()}>"Back to the ice"</button></footer>
   </dialog.Dialog>

@@ -85,3 +85,13 @@ test "a fair season has no forecast" {
   wait(1s)
   expect tab.count(css(".forecast")) == 0
 }
+
+test "the help explains the weather, and opens at its top on a phone" {
+  tab = open_game()
+  tab.resize(360, 740)
+  tab.click("How to play")
+  expect tab.bounding_box(css("dialog h2")).y > 0.0
+  for fact in ["12 hours each", "24 hours ahead", "15 kg", "only sag 15 cm", "keeps 30 cm"] {
+    expect tab.has_text(css("dialog"), fact)
+  }
+}
