@@ -17,8 +17,10 @@ pub type Climate = fair | wild
 
 pub type Kind = snowfall | gale
 
+pub type Hour = Int where 0 <= it < season_hours
+
 // It lasts from the start of `hour`.
-pub data Storm { kind: Kind, key hour: Int }
+pub data Storm { kind: Kind, key hour: Hour }
 
 pub fn Storm.starts(self) -> Int { @hour * ticks_per_hour }
 pub fn Storm.ends(self) -> Int { (@hour + hours_per_storm) * ticks_per_hour }
@@ -26,6 +28,17 @@ pub fn Storm.ends(self) -> Int { (@hour + hours_per_storm) * ticks_per_hour }
 pub data Weather { storms: List<Storm> = [] }
 
 pub fn Weather.of(climate: Climate, seed: Int) -> Weather {
+  spec is_wild = climate == :wild
+  claim every kind: Kind {
+    result.storms.count(storm => storm.kind == kind) == if is_wild { 3 } else { 0 }
+  }
+
+  // Each lies between hours 30 and 240, and leaves six clear hours before the next.
+  claim every storm in result.storms { 30 <= storm.hour and storm.hour + 12 <= 240 }
+  claim every i in 1..result.storms.size {
+    result.storms[i - 1].hour + 12 + 6 <= result.storms[i].hour
+  }
+
   if climate == :fair { return Weather {} }
 
   // The ice is drawn from the same seed, so the storms have a stream of their own.
@@ -46,11 +59,28 @@ pub fn Weather.of(climate: Climate, seed: Int) -> Weather {
 }
 
 pub fn Weather.has(self, kind: Kind, tick: Int) -> Bool {
+  claim result == any storm in @storms {
+    storm.kind == kind and storm.hour * ticks_per_hour <= tick < (storm.hour + 12) * ticks_per_hour
+  }
+
   @storms.any(storm => storm.kind == kind and storm.starts() <= tick < storm.ends())
 }
 
 pub fn Weather.without_gales(self) -> Weather {
-  Weather { storms: @storms.filter(storm => storm.kind != :gale) }
+  claim every storm in result.storms { storm.kind != :gale }
+  claim every tick: Int { result.snow_by(tick) == @snow_by(tick) }
+
+  calm = Weather { storms: @storms.filter(storm => storm.kind != :gale) }
+  prove every hour: Int { calm.is_snowy(hour) == @is_snowy(hour) }
+  prove every tick: Int { calm.snow_by(tick) == @snow_by(tick) } by {
+    count_same(
+      range_list(0, tick / ticks_per_hour),
+      hour => calm.is_snowy(hour),
+      hour => @is_snowy(hour),
+    )
+  }
+
+  calm
 }
 
 // The storms that are under way, or that start within a day.
@@ -68,10 +98,32 @@ pub fn Weather.on_day(self, day: Int) -> List<Storm> {
   )
 }
 
+// The kilograms that a ladder would have by `tick`, had it lain unswept all season.
+pub spec fn Weather.snow_by(self, tick: Int) -> Int {
+  opaque
+
+  15 * range_list(0, tick / ticks_per_hour).count(hour => @is_snowy(hour))
+}
+
+spec fn Weather.is_snowy(self, hour: Int) -> Bool {
+  any storm in @storms {
+    storm.kind == :snowfall and storm.hour <= hour < storm.hour + 12
+  }
+}
+
 // The kilograms that settle on a ladder after the tick `now`, up to and including `tick`.
 pub fn Weather.snow_between(self, now: Int, tick: Int) -> Int {
+  claim result >= 0
+  claim if 0 <= now <= tick { result == @snow_by(tick) - @snow_by(now) }
+  claim if 0 <= now and tick == now + 1 {
+    result == if tick % ticks_per_hour == 0 and @has(:snowfall, now) { 15 } else { 0 }
+  }
+
   var kilograms = 0
   for hour in now / ticks_per_hour..tick / ticks_per_hour {
+    invariant kilograms >= 0
+    invariant if 0 <= now <= tick { kilograms == @snow_by(hour * ticks_per_hour) - @snow_by(now) }
+
     if @has(:snowfall, hour * ticks_per_hour) { kilograms += snow_per_hour }
   }
 

@@ -55,7 +55,8 @@ pub fn Bridge.holds(
   now: Int,
   tick: Int,
 ) -> Bool {
-  spec kilograms = pack.kilograms + @snow + weather.snow_between(now, tick)
+  proved require 0 <= now <= tick
+  spec kilograms = pack.kilograms + @snow + weather.snow_by(tick) - weather.snow_by(now)
   spec limit = if @seat.rig == :single and weather.has(:gale, tick) { 150 } else { 300 }
   claim result
     == (@loose_since is none

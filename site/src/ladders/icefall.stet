@@ -80,6 +80,12 @@ pub fn Icefall.is_gale_forecast(self) -> Bool {
 
 // How things would stand if no gale ever blew.
 pub fn Icefall.without_gales(self) -> Icefall {
+  claim identical(result.bridges, @bridges) and identical(result.glacier, @glacier)
+  claim result.tick == @tick and result.lost == @lost
+  claim every tick: Int {
+    not result.weather.has(:gale, tick) and result.weather.snow_by(tick) == @weather.snow_by(tick)
+  }
+
   Icefall { ..self, weather: @weather.without_gales() }
 }
 
@@ -119,6 +125,15 @@ pub spec fn Icefall.has_ladders_of(self, before: Icefall) -> Bool {
     identical(now?.seat, then?.seat)
       and now?.slack == then?.slack
       and now?.loose_since == then?.loose_since
+  }
+}
+
+// Every ladder lies just where it did, apart from any that hung loose and have been lost.
+pub spec fn Icefall.has_only_lost_from(self, before: Icefall) -> Bool {
+  every gap: Gap {
+    (now, then) = (@bridges.get(gap), before.bridges.get(gap))
+    identical(now?.seat, then?.seat)
+      or (now is none and then is some(bridge) and bridge.has_fallen_by(@tick))
   }
 }
 
@@ -343,6 +358,7 @@ spec fn times_still_on(bridges: [Bridge], porter: Porter, tick: Int) -> Int {
 fn age(edit bridges: Map<Gap, Bridge>, glacier: Glacier, weather: Weather, tick: Int) {
   proved require tick > 0
   proved require every _, bridge in bridges { bridge.is_safe_from(glacier, weather, tick - 1) }
+  proved require every _, bridge in bridges { bridge.slack >= 0 and bridge.snow >= 0 }
   claim every _, bridge in bridges { bridge.is_safe_from(glacier, weather, tick) }
   claim every gap, _ in old bridges { bridges.has(gap) }
   claim every gap, bridge in bridges {
@@ -354,12 +370,17 @@ fn age(edit bridges: Map<Gap, Bridge>, glacier: Glacier, weather: Weather, tick:
         or (before.loose_since is none and bridge.loose_since == tick))
   }
 
+  claim every _, bridge in bridges { bridge.slack >= 0 and bridge.snow >= 0 }
   claim ladders_in(bridges.values()) == ladders_in((old bridges).values())
   claim every porter: Porter {
     times_on(bridges.values(), porter) == times_still_on((old bridges).values(), porter, tick)
   }
 
-  for _, edit bridge in bridges { bridge = bridge.aged(glacier, weather, tick) }
+  for _, edit bridge in bridges {
+    bridge = bridge.aged(glacier, weather, tick)
+    prove bridge.is_safe_from(glacier, weather, tick)
+    prove bridge.slack >= 0 and bridge.snow >= 0
+  }
 }
 
 fn drop_fallen(edit bridges: Map<Gap, Bridge>, tick: Int) {

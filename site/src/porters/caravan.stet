@@ -80,7 +80,7 @@ pub fn Caravan.step_off(edit self, bridge: Bridge, icefall: Icefall) {
 }
 
 pub fn Caravan.advance(edit self, edit icefall: Icefall) {
-  claim icefall.spares_porters_of(old icefall)
+  claim icefall.spares_porters_of(old icefall) and icefall.has_ladders_of(old icefall)
   claim every porter: Porter {
     @times_missing(porter) - icefall.times_aboard(porter)
       == (old self).times_missing(porter) - (old icefall).times_aboard(porter)
@@ -151,6 +151,7 @@ fn Caravan.set_out(self, porter: Porter, spot: Spot, icefall: Icefall) -> Walker
 fn Caravan.move(edit self, take walker: Walker, edit icefall: Icefall) -> Walker? {
   proved require if walker.plan is :deliver { walker.ground == :shelf }
   claim identical(@walkers, old @walkers) and icefall.spares_porters_of(old icefall)
+  claim icefall.has_ladders_of(old icefall)
   claim if result is some(moved) {
     moved.porter == old walker.porter and (moved.plan is not :deliver or moved.ground == :shelf)
   }

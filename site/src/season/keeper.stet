@@ -50,6 +50,7 @@ pub fn Keeper.cancel(edit self, gap: Gap) {
 // Returns the reason, if the keeper has had to give up on an order.
 pub fn Keeper.advance(edit self, edit icefall: Icefall) -> Refusal? {
   claim icefall.has_porters_of(old icefall) and icefall.spares_porters_of(old icefall)
+  claim if icefall.is_in_gale() { icefall.has_ladders_of(old icefall) }
 
   @ride_ice(icefall)
   if icefall.is_in_gale() { @put_off_all_but_sweeps() }

@@ -25,6 +25,10 @@ pub type Season {
   }
   // Whatever the player orders, no ladder is moved or lost while a porter is on it.
   claim every method { @icefall.keeps_crossings_of(old @icefall) }
+  // Whatever the player orders, no ladder is laid or lifted in a gale.
+  claim every method {
+    if @icefall.is_in_gale() { @icefall.has_only_lost_from(old @icefall) }
+  }
 
 pub fn Season.new(glacier: Glacier, weather: Weather = Weather {}) -> Season {
   icefall = Icefall(glacier, weather: weather)
@@ -50,6 +54,7 @@ pub fn Season.advance(edit self) -> ignorable List<Mishap> {
   if @is_over() { return [] }
   lost_before = @icefall.lost
   crossed = @icefall.creep()
+  prove @icefall.has_only_lost_from(old @icefall)
   for at, bridge in crossed {
     invariant every porter: Porter {
       @caravan.times_missing(porter)
