@@ -70,17 +70,7 @@ pub fn Weather.without_gales(self) -> Weather {
   claim every storm in result.storms { storm.kind != :gale }
   claim every tick: Int { result.snow_by(tick) == @snow_by(tick) }
 
-  calm = Weather { storms: @storms.filter(storm => storm.kind != :gale) }
-  prove every hour: Int { calm.is_snowy(hour) == @is_snowy(hour) }
-  prove every tick: Int { calm.snow_by(tick) == @snow_by(tick) } by {
-    count_same(
-      range_list(0, tick / ticks_per_hour),
-      hour => calm.is_snowy(hour),
-      hour => @is_snowy(hour),
-    )
-  }
-
-  calm
+  Weather { storms: @storms.filter(storm => storm.kind != :gale) }
 }
 
 // The storms that are under way, or that start within a day.
@@ -121,7 +111,7 @@ pub fn Weather.snow_between(self, now: Int, tick: Int) -> Int {
 
   var kilograms = 0
   for hour in now / ticks_per_hour..tick / ticks_per_hour {
-    invariant kilograms >= 0
+    // Counting from the season's start is what lets one stretch of time be added to the next.
     invariant if 0 <= now <= tick { kilograms == @snow_by(hour * ticks_per_hour) - @snow_by(now) }
 
     if @has(:snowfall, hour * ticks_per_hour) { kilograms += snow_per_hour }
