@@ -41,7 +41,7 @@ test "the page fits a phone, either way up" {
 
 test "random clicks and keys break nothing, and lose count of no ladder" {
   set_time_limit(5m)
-  tab = open_tab("/?glacier=1")
+  tab = open_tab(each("/?glacier=1", "/?glacier=1&weather=wild"))
   tab.set_frame_rate(5)
   tab.run_random_steps(60)
   expect tab.texts(css(".tally dd")).sum(count => count.to_int() else panic("it's a number")) == 7
