@@ -1,6 +1,6 @@
 # Keeper of the Icefall
 
-A game in a web page, drawn in HTML and SVG. You have seven ladders and ten days (about five minutes) to keep porters crossing a glacier whose blocks never stop sliding and turning. The season ends with the loads that they delivered, and a time-lapse of your shifting trail.
+A game in a web page, drawn in HTML and SVG. You have seven ladders and ten days (about five minutes) to keep porters crossing a glacier whose blocks never stop sliding and turning. In wild weather, you have snowfalls and gales to prepare for too. The season ends with the loads that they delivered, and a time-lapse of your shifting trail.
 
 It's written in Stet, whose pages are experimental, and it has only been tried in Chromium.
 
@@ -10,13 +10,15 @@ It's written in Stet, whose pages are experimental, and it has only been tried i
 
 ## How to play
 
+- **Choose fair weather or wild** before the season starts.
 - **Click a dot in a crevasse,** and the keeper walks out to lay a ladder there. The glowing dots are a scout's suggestion, which you can often beat.
-- **Click a ladder** to reseat it, lash on a second or salvage it. The menu says how long each choice would last, and the clock stops while it's open.
-- **Watch the flags.** They count down to a slip, and say when the scout would have a ladder reseated, lashed or salvaged.
+- **Click a ladder** to reseat it, lash on a second, salvage it or sweep off its snow. The menu says how long each choice would last, and the clock stops while it's open.
+- **Watch the flags.** They count down to a slip, and say when the scout would have a ladder swept, reseated, lashed or salvaged.
+- **Watch the forecast,** in wild weather. Snow weighs ladders down until they're swept. A gale halves what a single ladder may sag, and none can be moved until it's over, so reseat or lash them first. The scout won't tell you to.
 - **Your route creeps downhill,** so salvage ladders at the bottom, and use them on the cracks that open at the top.
 - P pauses, F speeds the clock up, and Tab and Enter work on the gaps. On a touch screen, a tap opens a gap's menu.
 
-The address names the glacier, so a friend can play the same one. The browser keeps your best score on each. It doesn't keep a season that's under way, so it asks before you reload or leave.
+The address names the glacier and the weather, so a friend can play the same season. The browser keeps your best score on each glacier, in each weather. It doesn't keep a season that's under way, so it asks before you reload or leave.
 
 ## The rules
 
@@ -62,6 +64,7 @@ Where those were silent, these were decided:
 - In a gale, as at any time, the order whose turn it is gets dropped as soon as it can't be done.
 - Snow settles on a loose ladder too. It can be swept, and stays loose.
 - What a card says that a ladder bears is still for a whole crossing. So it counts the snow or the gale that's due before a porter would be over, while its gauges show the present.
+- A ladder isn't called "off route" if porters would use it but for a gale.
 - The forecast counts whole hours that are still to pass, as the flags do.
 
 Where the brief was silent, these were decided:
@@ -73,24 +76,30 @@ Where the brief was silent, these were decided:
 - A block that meets the moraine or the snow shelf along a meter or more is walked onto without a ladder, by a ramp at the middle of where they meet. A porter whose block carries them half a meter into the moraine steps off there.
 - "Shortest" is by distance, with each leg rounded to a centimeter, and ignores queues. Porters choose again as they reach new ground, whenever a ladder is moved, stretched or swept, and every quarter of a game hour as the ice creeps.
 - A porter turns back if eight with the same pack are already waiting or on their way.
-- The keeper carries three ladders, needs none to get about, and waits for a porter to step off before lifting one.
+- The keeper carries three ladders, needs none to get about, and waits for a porter to step off before lifting one. An idle keeper is drawn aside from waiting porters, which changes nothing in the game.
 
 ## What's proved
 
 The proofs cover calls that return, and don't show that the code never panics. They take the geometry as given: where the blocks, the ramps and a ladder's ends are, and how long a span or a walk is.
 
+**Weather** (`ice/weather.stet`)
+
+- A wild season has three snowfalls and three gales of 12 hours each, between hours 30 and 240, with at least six clear hours before the next. A fair season has none.
+
 **Ladders** (`ladders/icefall.stet`, `bridge.stet` and `sag.stet`)
 
 - The placed, carried, stored and lost ladders always add up to seven.
 - Whatever the player orders, no ladder is moved or lost while a porter is on it (`season/season.stet`).
+- Whatever the player orders, no ladder is laid or lifted in a gale (`season/season.stet`). That orders wait for its end, and are then done, is only tested.
 - A newly laid ladder bears at least a light porter, for a whole crossing.
-- Laying succeeds just when the gap has no ladder, the keeper carries enough, and they fit and would bear a light porter. Reseating, lashing and salvaging succeed just when there's a ladder with nobody on it, the keeper would be left carrying from none to three, and any that are put back fit.
+- Outside a gale, laying succeeds just when the gap has no ladder, the keeper carries enough, and they fit and would bear a light porter. Reseating, lashing and salvaging succeed just when there's a ladder with nobody on it, the keeper would be left carrying from none to three, and any that are put back fit.
+- Sweeping succeeds just when there's a ladder with snow on it, and takes off the snow and nothing else. A ladder that's laid, reseated or lashed has none.
 - Those moves, and a porter's stepping on, change nothing if they're refused. They never change the store or another gap's ladder.
-- A ladder holds a porter just when it isn't loose, each end is on its block, it isn't wholly in the rubble, and it would sag 30 cm at most.
-- A porter who tries to step onto a ladder does so just when it's free and would hold them all the way over. It then holds at every tick until they step off.
+- A ladder holds a porter just when it isn't loose, each end is on its block, it isn't wholly in the rubble, and it would sag 30 cm at most under the porter and its snow, or 15 cm if it's a single ladder in a gale.
+- A porter who tries to step onto a ladder does so just when it's free and would hold them all the way over. It then holds at every tick until they step off, whatever the weather does.
 - As the ice creeps, a ladder comes loose just when an end leaves its block or both reach the rubble. It's lost just when it has been loose for 16 hours, and in no other way.
-- As time passes, a ladder's slack only grows, and only by that fortieth as a crossing ends. It's never negative.
-- A longer span or a heavier pack never sags less. From a meter up, a span that's 10 cm longer always sags more.
+- As time passes, a ladder's slack only grows, and only by that fortieth as a crossing ends, with no part for snow. Its snow grows by 15 kg just as each hour of snowfall ends. Neither is ever negative.
+- On a bare ladder, a longer span or a heavier pack never sags less. From a meter up, a span that's 10 cm longer always sags more.
 
 **Routes** (`porters/trail.stet`, `route.stet` and `walker.stet`)
 
@@ -105,7 +114,7 @@ The proofs cover calls that return, and don't show that the code never panics. T
 
 **The scout** (`season/scout.stet` and `line.stet`)
 
-These take its list of hops as given: the ramps, the dots, and each laid ladder as it is, reseated or lashed, with how many ladders each takes and what it holds at that instant. That the list is right is only tested.
+These take its list of hops as given: the ramps, the dots, and each laid ladder as it is, swept, reseated or lashed, with how many ladders each takes and what it holds at that instant. That the list is right is only tested. What a ladder bears is judged with the snow that's to come, and with no gales.
 
 - The scout's line joins the moraine to the shelf, and never takes more ladders than are left. Each of its ladders would bear a porter for a whole crossing, and none is counted as lying two ways.
 - There's a suggestion whenever a line is within reach. If any line within reach bears a pack, the suggested one bears that pack or a heavier one.
@@ -118,16 +127,17 @@ These take its list of hops as given: the ramps, the dots, and each laid ladder 
 ## What's only tested
 
 - The geometry, and that generated glaciers fill the valley and don't overlap.
-- How the parts work together. A referee (`season/referee.tests`) watches every tick of 15 seasons on generated glaciers. In nine of them, the player also gives poor orders, cancels some and neglects the route. It checks that:
+- How the parts work together. A referee (`season/referee.tests`) watches every tick of 21 seasons on generated glaciers, six of them wild. In 15 of them, the player also gives poor orders, cancels some and neglects the route. It checks that:
   - each porter's choice, or their waiting, agrees to within 10 cm with a model that works out the spans, the links and the shortest way for itself (`porters/chart.tests`);
   - porters walk where they chose unless they're held up at a ladder, never jump, and stay on their block (to within a centimeter), the moraine or the shelf;
   - the right ones turn back, and the score is that of the porters whom it followed to the camp (`season/roster.tests`);
-  - a ladder is only moved by the keeper's first order.
-- The forecasts, which `season/hindsight.tests` holds to what the ice then does. The flags on the map may be half a game hour old.
-- The scout's list of hops, the orders that it asks for, and the advice when there's no way up. `season/reach.tests` holds them to a model that tries every line, at every fifth hour of eight badly played seasons.
-- Which of the lines the scout prefers, and that following it delivers more loads on glaciers 1 to 30 than a fixed mark.
-- The keeper's errands, including when an order is dropped, the other advice and the time-lapse.
-- All that the page shows. Its tests play whole seasons, read back the figures, and measure the drawn ladders, porters and trail against the drawn ice.
+  - a ladder is only moved or swept by the order whose turn it is, and nobody is on one that sags past its limit.
+- That fair seasons play out as they did. The tests hold 34 of them to figures from before there was weather (`season/fair.tests` and `scout.tests`).
+- The forecasts of slips and breaks, which `season/hindsight.tests` holds to what the ice then does. The flags on the map may be half a game hour old.
+- The scout's list of hops, the orders that it asks for, and the advice when there's no way up or a gale shuts one. `season/reach.tests` holds them to a model that tries every line, at every fifth hour of 16 badly played seasons, half of them wild.
+- Which of the lines the scout prefers, and that on glaciers 1 to 30, following it delivers fewer loads in wild weather than in fair, and wins some back by reseating before gales.
+- The keeper's errands, including when an order is dropped, the other advice, the weather forecast, what a card says of a gale, and the time-lapse.
+- All that the page shows. Its tests play whole seasons, read back the figures, and measure the drawn ladders, porters and trail against the drawn ice. Colors, such as the dots', were only checked by eye.
 
 One rule rests on a check at run time. Each glacier is checked for a suggested line that seven ladders can bridge at the start, and other ice stands in if it has none (`season/opening.stet`). That the scout's line does open a way is only tested.
 
@@ -137,7 +147,7 @@ It's all in site/src.
 
 | Where | What |
 |-|-|
-| ice/ | Geometry, and the glacier, whose whole season is worked out from its seed |
+| ice/ | Geometry, the glacier and its weather, whose whole season is worked out from the seed |
 | ladders/ | Where a ladder fits, how it sags and slips, and the count of them all |
 | porters/ | Routes, and the porters who walk them |
 | season/ | The choice of ice, the keeper, the tick that drives everything, the forecasts, the scout and the film |
