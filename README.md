@@ -67,6 +67,24 @@ Where those were silent, these were decided:
 - A ladder isn't called "off route" if porters would use it but for a gale.
 - The forecast counts whole hours that are still to pass, as the flags do.
 
+The owner's rules for collecting:
+
+- A ladder with at least one end on the moraine can be collected by base camp, in either weather. It may be single or lashed, and loose or not. That's judged when you ask.
+- Base camp takes two hours to get to it, and then puts it straight in the store, a lashed pair as two. It isn't spare until then.
+- Base camp takes only a ladder that you asked for, and never sooner than two hours after you asked. The scout never asks, and a season in which you don't plays out exactly as it did before.
+- The keeper has no part in it, and it takes no turn among the keeper's orders. Several ladders may be waiting, each with its own two hours.
+- Meanwhile the ladder's flag says "being collected", beside any countdown and in place of the scout's word. The advice counts it as a salvage that's already ordered.
+- A gap still has one order at most. So a collection replaces the keeper's order for that ladder, a new order there replaces the collection, and "Cancel the order" cancels it. Asking again starts a fresh two hours.
+- If the glacier takes the ladder first, the collection is dropped with a message.
+
+Where those were silent, or met an older rule, these were decided:
+
+- An occupied ladder can't be lifted, so base camp waits for a porter to step off, and takes the ladder before the next steps on. Porters may use it until then.
+- No ladder is lifted in a gale, so base camp waits for one to end, even if the ladder is lost meanwhile. The two hours still pass in a gale, since it's only the keeper whose walking stops.
+- If a ladder's 16 hours and base camp's two end at the same moment, the glacier takes it.
+- The menu still offers a collection while one is waiting, and says that it would start afresh.
+- "Sagging" and "off route" aren't the scout's words, so they stay on the flag beside "being collected".
+
 Where the brief was silent, these were decided:
 
 - Each pair of neighboring blocks has one place to cross, even if one of them is under the shelf or the moraine, so long as the middle of the crevasse shows. A ladder is 4 m long, and a lashed pair 7 m. Either takes one porter at a time.
