@@ -224,6 +224,13 @@ pub fn Icefall.salvage(edit self, gap: Gap) {
   @carried = carried
 }
 
+// Takes a bridge straight to the store, without the keeper.
+pub fn Icefall.collect(edit self, gap: Gap) {
+  ladders = @ladders_to_lift(gap)
+  @bridges.swap_remove(gap)
+  @stored += ladders
+}
+
 // Clears a bridge of snow, even if there's a porter on it.
 pub fn Icefall.sweep(edit self, gap: Gap) {
   claim @differs_only_at(gap, old self) and @carried == old @carried

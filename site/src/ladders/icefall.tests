@@ -39,9 +39,18 @@ test "an occupied ladder can't be lifted, and takes nobody else" {
   pass(edit icefall, Rig.single.ticks_to_cross - 1)
   expect not icefall.board(gap, light, below)
   expect icefall.salvage(gap) fails Refusal.occupied
+  expect icefall.collect(gap) fails Refusal.occupied
   expect icefall.reseat(gap, each(Rig.single, Rig.lashed)) fails Refusal.occupied
   pass(edit icefall, 1)
   icefall.salvage(gap)
+}
+
+test "a collected ladder goes straight to the store, and a lashed pair goes in as two" {
+  (rig, after) = each((Rig.single, (0, 2, 5, 0)), (Rig.lashed, (0, 1, 6, 0)))
+  var icefall = bridged(2.0, rig)
+  icefall.collect(gap)
+  expect tally(icefall) == after
+  expect icefall.collect(gap) fails Refusal.no_ladder_there
 }
 
 test "each load leaves a long span lower, until it has to be reseated" {

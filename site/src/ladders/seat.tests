@@ -24,6 +24,13 @@ test "a ladder no longer rests on ice once both ends reach the rubble" {
   expect seat.span(glacier, 12 * ticks_per_hour) is none
 }
 
+test "a ladder reaches the moraine as soon as either end is on its edge" {
+  low = Point(30.0, each(49.99, 50.0, 53.0, 57.0))
+  high = low - Point(0.0, 4.0)
+  ends = each(Ends { foot: low, head: high }, Ends { foot: high, head: low })
+  expect ends.reaches_moraine() == (low.y != 49.99)
+}
+
 test "a ladder that's laid at any surveyed site rests there, and spans its width" {
   glacier = flow.generate(each(1..6))
   tick = each(0, 5000)

@@ -115,6 +115,7 @@ test "no ladder is laid or lifted from the first tick of a gale to its last" {
   expect bare.lay(gap, :single) fails Refusal.gale
   expect icefall.reseat(gap, each(Rig.single, Rig.lashed)) fails Refusal.gale
   expect icefall.salvage(gap) fails Refusal.gale
+  expect icefall.collect(gap) fails Refusal.gale
   creep_to(edit icefall, 42)
   icefall.salvage(gap)
 }
