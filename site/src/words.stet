@@ -75,6 +75,7 @@ pub table refusal(reason: Refusal) -> Str {
   :hands_full      => "The keeper can't carry any more."
   :no_snow         => "There's no snow on that ladder."
   :gale            => "No ladder can be laid or lifted in a gale."
+  :off_moraine     => "Base camp only collects a ladder with an end on the moraine."
 }
 
 pub fn mishap(what: Mishap) -> Text {
@@ -82,5 +83,6 @@ pub fn mishap(what: Mishap) -> Text {
     :came_loose => "A ladder has come loose!"
     :lost(ladders) => "The glacier has taken {ladders.with_noun("ladder", "ladders")}."
     :gave_up(reason) => "The keeper dropped an order. {refusal(reason)}"
+    :collection_dropped => "The collection was dropped. That ladder has gone."
   }
 }

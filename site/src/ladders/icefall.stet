@@ -22,6 +22,7 @@ pub type Refusal =
   | hands_full
   | no_snow
   | gale
+  | off_moraine
 
 pub type Icefall {
   pub readonly glacier: Glacier,

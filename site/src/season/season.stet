@@ -1,4 +1,4 @@
-// One whole game: the ice and its ladders, the porters and the keeper.
+// One whole game: the ice and its ladders, the porters, the keeper and base camp.
 import ../ice/calendar { last_tick, ticks_per_hour }
 import ../ice/glacier { Glacier }
 import ../ice/weather { Weather }
@@ -6,16 +6,18 @@ import ../ladders/bridge { Porter, times_on }
 import ../ladders/icefall { Icefall, Refusal }
 import ../ladders/site { Gap }
 import ../porters/caravan { Caravan }
+import ./base_camp { BaseCamp, can_collect }
 import ./film { Frame }
 import ./keeper { Keeper }
 import ./order { Order }
 
-pub type Mishap = came_loose | lost(ladders: Int) | gave_up(Refusal)
+pub type Mishap = came_loose | lost(ladders: Int) | gave_up(Refusal) | collection_dropped
 
 pub type Season {
   pub readonly icefall: Icefall,
   pub readonly caravan: Caravan = Caravan(),
   pub readonly keeper: Keeper = Keeper(),
+  pub readonly base_camp: BaseCamp = BaseCamp(),
   pub readonly film: List<Frame>,
 }
   // Every porter who has arrived is in just one place, with the pack that they brought: on foot, on
@@ -36,8 +38,23 @@ pub fn Season.new(glacier: Glacier, weather: Weather = Weather {}) -> Season {
 }
 
 pub fn Season.is_over(self) -> Bool { @icefall.tick >= last_tick }
-pub fn Season.give(edit self, order: Order) { @keeper.give(order) }
-pub fn Season.cancel(edit self, gap: Gap) { @keeper.cancel(gap) }
+
+// A gap has one order at most, whether it's for the keeper or for base camp.
+pub fn Season.give(edit self, order: Order) {
+  @base_camp.cancel(order.gap)
+  @keeper.give(order)
+}
+
+pub fn Season.have_collected(edit self, gap: Gap) {
+  if not can_collect(gap, @icefall) { fail Refusal.off_moraine }
+  @keeper.cancel(gap)
+  @base_camp.ask(gap, @icefall.tick)
+}
+
+pub fn Season.cancel(edit self, gap: Gap) {
+  @keeper.cancel(gap)
+  @base_camp.cancel(gap)
+}
 
 // Why an order isn't worth giving, as the ice is now and counting the orders that are ahead of it.
 pub fn Season.refusal(self, order: Order) -> Refusal? {
@@ -64,8 +81,9 @@ pub fn Season.advance(edit self) -> ignorable List<Mishap> {
     @caravan.step_off(bridge, @icefall)
   }
 
-  // The keeper acts between one porter's stepping off and the next one's stepping on. Otherwise a
-  // busy ladder could never be mended.
+  // Base camp and the keeper act between one porter's stepping off and the next one's stepping on.
+  // Otherwise a busy ladder could never be collected or mended.
+  dropped = @base_camp.advance(edit @icefall)
   refusal = @keeper.advance(edit @icefall)
   @caravan.advance(edit @icefall)
   if @icefall.tick % ticks_per_hour == 0 { @film.push(Frame(@icefall, @caravan)) }
@@ -76,6 +94,7 @@ pub fn Season.advance(edit self) -> ignorable List<Mishap> {
   }
 
   if @icefall.lost > lost_before { mishaps.push(:lost(@icefall.lost - lost_before)) }
+  for _ in 0..dropped { mishaps.push(:collection_dropped) }
   if refusal is some(reason) { mishaps.push(:gave_up(reason)) }
   mishaps
 }
