@@ -91,11 +91,15 @@ pub fn give(order: Order) {
   if @tick == 0 { @is_running = true }
 }
 
+pub fn have_collected(gap: Gap) {
+  @season.have_collected(gap) catch reason { toasts.show(words.refusal(reason), kind: :warning) }
+}
+
 fn advance() {
-  orders_before = @season.keeper.orders.size
+  orders_before = @season.order_count()
   mishaps = @season.advance()
   for mishap in mishaps { toasts.show(words.mishap(mishap), kind: :warning) }
-  is_eventful = @season.keeper.orders.size != orders_before or not mishaps.is_empty()
+  is_eventful = @season.order_count() != orders_before or not mishaps.is_empty()
   if is_eventful or @tick % (ticks_per_hour / 2) == 0 { @report = report_on(@season) }
   if @is_over { records.add(@seed, @climate, @season.caravan.loads) }
 }

@@ -26,6 +26,14 @@ pub fn wait_until(hour: Int, tab: BrowserTab) {
   while tab.attribute(css("progress"), "value") != "{hour}" { wait(200ms) }
 }
 
+// Gets to the same place as wait_until, in a quarter of the frames.
+pub fn hurry_until(hour: Int, tab: BrowserTab) {
+  tab.click("Fast")
+  wait_until(hour - 1, tab)
+  tab.click("Fast")
+  wait_until(hour, tab)
+}
+
 // Lets a season that's under way run to its end.
 pub fn finish_season(tab: BrowserTab) {
   tab.click("Fast")

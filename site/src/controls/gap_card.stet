@@ -6,6 +6,7 @@ import ../ladders/bridge { Bridge }
 import ../ladders/sag { Pack }
 import ../ladders/seat { Span }
 import ../ladders/site { Gap }
+import ../season/base_camp { can_collect, hours_to_collect }
 import ../season/order { Job, Order }
 import ../season/outlook { Outlook }
 import ../words
@@ -98,6 +99,7 @@ fn jobs_at(gap: Gap) -> List<Job> {
 
 pub view GapMenu(gap: Gap, anchor: floating.Anchor) {
   live ordered = game.season.keeper.order_at(gap)?.job
+  live is_collecting = game.season.base_camp.is_collecting(gap)
 
   <menus.ContextMenu
     anchor={anchor}
@@ -110,7 +112,8 @@ pub view GapMenu(gap: Gap, anchor: floating.Anchor) {
     for job in jobs_at(gap) {
       if job != @ordered { <JobItem order={Order { gap, job }}/> }
     }
-    if @ordered is not none {
+    if can_collect(gap, game.season.icefall) { <CollectItem gap={gap} is_again={@is_collecting}/> }
+    if @ordered is not none or @is_collecting {
       <menus.MenuItem on.click={game.cancel(gap)}>"Cancel the order"</menus.MenuItem>
     }
   </menus.ContextMenu>
@@ -140,6 +143,21 @@ view JobItem(order: Order) {
       if @refusal is none and order.preview(game.season.icefall) is some(bridge) {
         if in_gale(bridge) is some(bearing) { <small class="in-gale">{bearing}</small> }
       }
+    </span>
+  </menus.MenuItem>
+}
+
+view CollectItem(gap: Gap, is_again: Bool) {
+  <menus.MenuItem class="job-collect" on.click={game.have_collected(gap)}>
+    <span class="job">
+      <b>"Have it collected"</b>
+      <small>
+        if is_again {
+          "Asking again starts a fresh {words.hours(hours_to_collect)}"
+        } else {
+          "Base camp takes {words.hours(hours_to_collect)} to come for it"
+        }
+      </small>
     </span>
   </menus.MenuItem>
 }

@@ -3,7 +3,7 @@ import widgets/floating
 import ../game
 import ../ice/valley
 import ../ladders/site { Gap }
-import ../season/order { Job, Order }
+import ../season/order { Order }
 import ../season/report { Break, Marker }
 import ../words
 import ./gap_card { GapFacts, GapMenu }
@@ -40,12 +40,13 @@ fn name_of(marker: Marker) -> Text {
 // The few words that hang beside a ladder when it needs attention.
 fn flag_of(marker: Marker) -> Text? {
   warning = warning_of(marker)
-  job = job_for(marker) else return warning
-  if warning is some(text) { "{text} · {job.name}" } else { job.name }
+  work = work_for(marker) else return warning
+  if warning is some(text) { "{text} · {work}" } else { work }
 }
 
-fn job_for(marker: Marker) -> Job? {
-  game.report.suggestion.orders().first_where(order => order.gap == marker.gap)?.job
+fn work_for(marker: Marker) -> Text? {
+  if game.season.base_camp.is_collecting(marker.gap) { return "being collected" }
+  game.report.suggestion.orders().first_where(order => order.gap == marker.gap)?.job.name
 }
 
 fn warning_of(marker: Marker) -> Text? {

@@ -68,3 +68,15 @@ test "ladders that are laid on glowing gaps ahead of time aren't flagged as off 
   expect not tab.has_text(css(".markers"), "off route")
     and not tab.has_text(css(".advice"), "off the route")
 }
+
+test "a flag says that its ladder is being collected, in place of the scout's word" {
+  set_time_limit(5m)
+  tab = lay_and_hurry(20, [(8, 13), (13, 18), (18, 24), (24, 29)])
+  wait_until(50, tab)
+  tab.click("Ladder 8–13")
+  tab.click(css(".job-collect"))
+  expect tab.texts(css("#gap-8-13 .flag")) == ["lost in 14 h · being collected"]
+  tab.click("Ladder 8–13")
+  tab.click("Cancel the order")
+  expect tab.texts(css("#gap-8-13 .flag")) == ["lost in 14 h · salvage"]
+}

@@ -38,6 +38,7 @@ pub fn Season.new(glacier: Glacier, weather: Weather = Weather {}) -> Season {
 }
 
 pub fn Season.is_over(self) -> Bool { @icefall.tick >= last_tick }
+pub fn Season.order_count(self) -> Int { @keeper.orders.size + @base_camp.asked_at.size }
 
 // A gap has one order at most, whether it's for the keeper or for base camp.
 pub fn Season.give(edit self, order: Order) {

@@ -1,0 +1,90 @@
+// Having a ladder collected, from its menu.
+import test_tabs { BrowserTab, css, wait }
+import ../player { hurry_until, lay_suggested, open_game, wait_for_keeper, wait_until }
+
+with test_tabs
+
+// The ladders whose menus offer a collection.
+fn offering(tab: BrowserTab) -> List<Text> {
+  markers = List.filled_by(tab.count(css(".marker")), i => css(".marker:nth-child({i + 1})"))
+  ladders = markers.map(marker => tab.name_of(marker)).filter(name => name.starts_with("Ladder"))
+  expect ladders.size == 5
+  ladders.filter(ladder => {
+    tab.click(ladder)
+    is_offered = tab.texts(css(".job b")).has("Have it collected")
+    tab.press("escape")
+    is_offered
+  })
+}
+
+fn choose(item: Str, ladder: Str, tab: BrowserTab) {
+  tab.click(ladder)
+  tab.click(item)
+}
+
+// The line has five ladders. The bottom one comes loose in the 55th hour, and would be lost in the
+// 71st.
+fn glacier_42_at(hour: Int) -> BrowserTab {
+  tab = open_game(glacier: 42)
+  lay_suggested(tab)
+  hurry_until(hour, tab)
+  tab
+}
+
+test "only a ladder with an end on the moraine offers it, and is stored two hours later" {
+  set_time_limit(5m)
+  tab = glacier_42_at(20)
+  expect offering(tab).is_empty()
+  hurry_until(40, tab)
+  expect offering(tab) == ["Ladder 7–13"]
+
+  hurry_until(60, tab)
+  expect tab.texts(css(".tally dd")) == ["5", "1", "1", "0"]
+  choose(css(".job-collect"), "Ladder 7–13", tab)
+  expect tab.texts(css("#gap-7-13 .flag")) == ["lost in 10 h · being collected"]
+  wait_until(61, tab)
+  expect tab.count(css(".ladder")) == 5 and tab.count(css(".turn")) == 0
+  expect tab.texts(css(".tally dd")) == ["5", "1", "1", "0"]
+  expect tab.is_visible("The keeper awaits orders")
+
+  // The marker goes with the ladder, and doesn't wait for the next half hour.
+  while tab.count(css(".ladder")) == 5 { wait(200ms) }
+  expect tab.attribute(css("progress"), "value") == "62" and tab.count(css(".bridged")) == 4
+  expect tab.texts(css(".tally dd")) == ["4", "1", "2", "0"]
+    and tab.count(css(".store .spare")) == 2
+}
+
+test "a collection can be canceled or asked for again, and swaps places with the keeper's order" {
+  set_time_limit(5m)
+  tab = glacier_42_at(56)
+  flag = css("#gap-7-13 .flag")
+  choose(css(".job-collect"), "Ladder 7–13", tab)
+  tab.click("Ladder 7–13")
+  expect tab.texts(css(".job-collect small")) == ["Asking again starts a fresh 2 h"]
+  tab.click("Cancel the order")
+  expect tab.texts(flag) == ["lost in 14 h"]
+  wait_until(59, tab)
+
+  choose(css(".job-salvage"), "Ladder 7–13", tab)
+  tab.click("Suggested gap 28–33")
+  expect tab.texts(css("#gap-28-33 .turn")) == ["2"]
+  choose(css(".job-collect"), "Ladder 7–13", tab)
+  expect tab.texts(css(".turn")) == ["1"] and tab.texts(css("#gap-28-33 .turn")) == ["1"]
+  expect tab.texts(flag) == ["lost in 11 h · being collected"]
+
+  choose(css(".job-salvage"), "Ladder 7–13", tab)
+  expect tab.texts(flag) == ["lost in 11 h"] and tab.texts(css("#gap-7-13 .turn")) == ["2"]
+  wait_until(62, tab)
+  expect tab.count(css("#gap-7-13.bridged")) == 1
+  wait_for_keeper(tab)
+  expect tab.count(css("#gap-7-13.bridged")) == 0 and tab.texts(css(".tally .lost dd")) == ["0"]
+}
+
+test "a message says that a collection was dropped, if the glacier takes the ladder first" {
+  set_time_limit(5m)
+  tab = glacier_42_at(69)
+  choose(css(".job-collect"), "Ladder 7–13", tab)
+  wait_until(72, tab)
+  expect tab.is_visible("The collection was dropped. That ladder has gone.")
+  expect tab.texts(css(".tally dd")) == ["4", "1", "1", "1"]
+}
