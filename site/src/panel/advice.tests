@@ -55,6 +55,17 @@ test "the advice is to salvage first, until every order for the line has been gi
   expect advise(report, orders, true) == :in_hand
 }
 
+test "the advice counts a collection as a salvage that has been ordered" {
+  var season = lay_and_leave(20, [(8, 13), (13, 18), (18, 24), (24, 29)], 90)
+  report = Report(season.icefall, [])
+  orders = report.suggestion.orders()
+  expect orders[0] == Order { gap: Gap { first: 13, second: 18 }, job: :salvage }
+  for order in orders[1..] { season.give(order) }
+  expect advise(report, season.pending_orders(), true) == :salvage
+  season.have_collected(orders[0].gap)
+  expect advise(report, season.pending_orders(), true) == :in_hand
+}
+
 test "a ladder that lands on the shelf isn't taken for a block that's breaking away" {
   // The ladder's head is at y = 7.2, on the shelf.
   expect hours_after_laying(Glacier([slab(10.0, 53.0), slab(0.0, 8.4)]), 1) == :open

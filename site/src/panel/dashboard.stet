@@ -10,7 +10,7 @@ import ./advice { advise }
 import ./sky { Forecast, WeatherChoice }
 
 pub view Dashboard() {
-  live advice = advise(game.report, game.season.keeper.orders, game.tick > 0)
+  live advice = advise(game.report, game.season.pending_orders(), game.tick > 0)
 
   <section aria-label="The season">
     <p class="score">

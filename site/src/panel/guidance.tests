@@ -1,7 +1,7 @@
 // What the glowing gaps, the flags and the advice say together, once a route has been left to
 // decay.
 import test_tabs { BrowserTab, css, wait }
-import ../player { lay_suggested, open_game, wait_for_keeper, wait_until }
+import ../player { first_marker, lay_suggested, open_game, wait_for_keeper, wait_until }
 
 with test_tabs
 
@@ -69,7 +69,7 @@ test "ladders that are laid on glowing gaps ahead of time aren't flagged as off 
     and not tab.has_text(css(".advice"), "off the route")
 }
 
-test "a flag says that its ladder is being collected, in place of the scout's word" {
+test "a collection stands in for the scout's salvage, on the flag and in the advice" {
   set_time_limit(5m)
   tab = lay_and_hurry(20, [(8, 13), (13, 18), (18, 24), (24, 29)])
   wait_until(50, tab)
@@ -79,4 +79,19 @@ test "a flag says that its ladder is being collected, in place of the scout's wo
   tab.click("Ladder 8–13")
   tab.click("Cancel the order")
   expect tab.texts(css("#gap-8-13 .flag")) == ["lost in 14 h · salvage"]
+
+  wait_until(90, tab)
+  tab.click("Pause")
+  for ladder in ["Ladder 13–18", "Ladder 24–29"] {
+    tab.click(ladder)
+    tab.click(css(".job-salvage"))
+  }
+
+  while tab.count(css(".suggested")) > 0 { tab.click(first_marker(tab, "suggested")) }
+  tab.click("Ladder 13–18")
+  tab.click(css(".job-collect"))
+  expect tab.count(css(".turn")) == 5 and tab.is_visible("The keeper is on it")
+  tab.click("Ladder 13–18")
+  tab.click("Cancel the order")
+  expect tab.has_text(css(".advice"), "Salvage first")
 }
