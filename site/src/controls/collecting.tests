@@ -88,3 +88,48 @@ test "a message says that a collection was dropped, if the glacier takes the lad
   expect tab.is_visible("The collection was dropped. That ladder has gone.")
   expect tab.texts(css(".tally dd")) == ["4", "1", "1", "1"]
 }
+
+fn is_on_screen(target: Str, width: Int, height: Int, tab: BrowserTab) -> Bool {
+  box = tab.bounding_box(target)
+  box.x >= 0.0
+    and box.x + box.width <= F64(width)
+    and box.y >= 0.0
+    and box.y + box.height <= F64(height)
+}
+
+test "the fullest menu fits a phone either way up, and needs no scrolling on an upright one" {
+  set_time_limit(5m)
+
+  // Snow has fallen, and a gale blows from hour 59 to 71.
+  tab = open_game(is_wild: true)
+  lay_suggested(tab)
+  hurry_until(60, tab)
+  tab.click("Pause")
+  for (width, height) in [(360, 740), (740, 360)] {
+    tab.resize(width, height)
+    choose(css(".job-collect"), "Ladder 7–12", tab)
+    tab.click("Ladder 7–12")
+    expect tab.count(css("[role=menuitem]")) == 6 and not tab.overflows_horizontally(css("html"))
+    expect is_on_screen(css("[role=menu]"), width, height, tab)
+    if width < height {
+      expect [css(".facts"), "Cancel the order"].all(it => is_on_screen(it, width, height, tab))
+    }
+
+    tab.click("Cancel the order")
+    expect not tab.has_text(css(".markers"), "being collected")
+  }
+}
+
+test "the longest flag stays on a phone's map" {
+  set_time_limit(5m)
+
+  // This ladder is a little to the right of the middle.
+  tab = open_game(glacier: 20)
+  lay_suggested(tab)
+  hurry_until(37, tab)
+  tab.click("Pause")
+  choose(css(".job-collect"), "Ladder 8–13", tab)
+  tab.resize(360, 740)
+  expect tab.texts(css("#gap-8-13 .flag")) == ["loose in 11 h · being collected"]
+  expect is_on_screen(css("#gap-8-13 .flag"), 360, 740, tab)
+}

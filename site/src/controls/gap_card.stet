@@ -1,4 +1,5 @@
 // What's known about one gap, and the orders that can be given there.
+import viewport
 import widgets/floating
 import widgets/menus
 import ../game
@@ -13,6 +14,9 @@ import ../words
 import ./pointing
 
 const beside = floating.Placement { side: :right, align: :center, gap: 10 }
+
+// The pixels that a window needs, to have room for a menu on one side of any ladder.
+const narrowest_beside = 660
 
 pub view GapFacts(gap: Gap, is_brief: Bool = false) {
   is_laid = game.season.icefall.bridges.has(gap)
@@ -100,9 +104,14 @@ fn jobs_at(gap: Gap) -> List<Job> {
 pub view GapMenu(gap: Gap, anchor: floating.Anchor) {
   live ordered = game.season.keeper.order_at(gap)?.job
   live is_collecting = game.season.base_camp.is_collecting(gap)
+  live is_on_moraine = can_collect(gap, game.season.icefall)
+
+  // On an upright phone, a menu goes above or below its ladder. The moraine is halfway down the
+  // screen, which would cut off the last choices. So that menu rises from the bottom corner.
+  live is_cramped = @is_on_moraine and viewport.width < narrowest_beside
 
   <menus.ContextMenu
-    anchor={anchor}
+    anchor={if @is_cramped { :point(0.0, F64(viewport.height)) } else { anchor }}
     placement={beside}
     popup_label="Orders"
     on.close={game.close_overlay()}
@@ -112,7 +121,7 @@ pub view GapMenu(gap: Gap, anchor: floating.Anchor) {
     for job in jobs_at(gap) {
       if job != @ordered { <JobItem order={Order { gap, job }}/> }
     }
-    if can_collect(gap, game.season.icefall) { <CollectItem gap={gap} is_again={@is_collecting}/> }
+    if @is_on_moraine { <CollectItem gap={gap} is_again={@is_collecting}/> }
     if @ordered is not none or @is_collecting {
       <menus.MenuItem on.click={game.cancel(gap)}>"Cancel the order"</menus.MenuItem>
     }

@@ -62,7 +62,7 @@ test "a card gives a ladder's snow, and a sweep that its flag asks for clears it
   expect tab.texts(css(".facts .snow")) == ["No snow"] and tab.count(css(".job-sweep")) == 0
 }
 
-test "the fullest menu, and a forecast of two storms, fit a phone either way up" {
+test "a menu of all four jobs, and a forecast of two storms, fit a phone either way up" {
   set_time_limit(5m)
 
   // Snow falls from hour 40 to 52, and a gale blows from 59 to 71.

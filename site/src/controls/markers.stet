@@ -74,12 +74,15 @@ fn press(marker: Marker, is_touch: Bool) {
 view MarkerButton(marker: Marker) {
   live turn = game.season.keeper.orders.find_where(order => order.gap == marker.gap)
 
+  // A flag that says "being collected" is longer, and needs half the map.
+  live room_for_flag = if game.season.base_camp.is_collecting(marker.gap) { 0.5 } else { 0.4 }
+
   <button
     id="gap-{marker.gap.first}-{marker.gap.second}"
     class="plain marker"
     class.free={marker.standing is :open(_) and @turn is none}
     class.suggested={marker.standing == :open(true) and @turn is none}
-    class.far-right={marker.at.x > valley.width * 0.6}
+    class.far-right={marker.at.x > valley.width * (1.0 - @room_for_flag)}
     class.bridged={marker.standing is :bridged(_, _)}
     style.left="{percent(marker.at.x, valley.width)}%"
     style.top="{percent(marker.at.y, valley.height)}%"
