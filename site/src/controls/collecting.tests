@@ -89,6 +89,14 @@ test "a message says that a collection was dropped, if the glacier takes the lad
   expect tab.texts(css(".tally dd")) == ["4", "1", "1", "1"]
 }
 
+test "the help explains collecting" {
+  tab = open_game()
+  tab.click("How to play")
+  for fact in ["Have it collected", "an end on the moraine", "2 hours", "a gale to end"] {
+    expect tab.has_text(css("dialog"), fact)
+  }
+}
+
 fn is_on_screen(target: Str, width: Int, height: Int, tab: BrowserTab) -> Bool {
   box = tab.bounding_box(target)
   box.x >= 0.0

@@ -6,6 +6,7 @@ import ../ice/weather { hours_of_forecast, hours_per_storm, snow_per_hour }
 import ../ladders/bridge { hours_to_fall }
 import ../ladders/icefall { ladder_count, most_carried }
 import ../ladders/sag
+import ../season/base_camp { hours_to_collect }
 
 pub type Shortcut = pause | hurry | help
 
@@ -35,6 +36,10 @@ pub view Help(on.close) {
       <li>
         <b>"Salvage. "</b>
         "Your whole route creeps downhill, so take ladders from the bottom and use them at the top. One that slips or sinks into the rubble is lost {hours_to_fall} hours later."
+      </li>
+      <li>
+        <b>"Have it collected. "</b>
+        "Base camp will fetch a ladder that has an end on the moraine, the rubble at the bottom, while the keeper works elsewhere. It takes them {hours_to_collect} hours, and the ladder isn't spare until it's in the store. They wait for a porter to step off, or a gale to end."
       </li>
     </ul>
     <p>"The clock stops while a menu is open, and you can give orders while it's paused."</p>
