@@ -6,11 +6,14 @@ import ../ice/weather { Climate, Weather }
 import ../ladders/bridge { Bridge }
 import ../ladders/icefall { Icefall }
 import ../ladders/sag { Pack }
+import ../ladders/site { Gap }
 import ../porters/chart { Chart, bears_for, is_stormy, snow_at }
 import ../porters/route { Spot }
 import ../porters/walker { Walker }
+import ./opening
 import ./order { Order }
-import ./players { play_erratically }
+import ./players { follow_scout, play_erratically }
+import ./requests { Outcome, Requests }
 import ./roster { Roster, check_stride }
 import ./season { Mishap, Season }
 
@@ -37,6 +40,7 @@ type Incident =
 pub type Referee {
   charts: List<Chart>,
   roster: Roster = Roster(),
+  requests: Requests = Requests(),
   incidents: Set<Incident> = Set(),
 }
 
@@ -50,8 +54,10 @@ pub fn Referee.advance(edit self, edit season: Season) {
   walkers_before = copy season.caravan.walkers
   is_gale = is_stormy(:gale, before, before.tick + 1)
   first_order = copy season.keeper.orders.first_where(order => order.job == :sweep or not is_gale)
+  collected = @requests.due_next(season)
   mishaps = season.advance()
-  check_ladders(before, season.icefall, first_order)
+  check_ladders(before, season.icefall, first_order, collected)
+  @requests.check(before, collected, season, mishaps)
   check_weather(before, season.icefall, first_order)
   @roster.check(season)
   for walker in season.caravan.walkers { check_footing(walker, season.icefall) }
@@ -87,9 +93,10 @@ fn Referee.note_incidents(edit self, before: Icefall, season: Season, mishaps: [
   }
 }
 
-// A ladder is only moved as the keeper's first order says, and never from under a porter. Otherwise
-// it lies there until it has been loose for 16 hours. In a gale, only a sweep counts as an order.
-fn check_ladders(before: Icefall, after: Icefall, order: Order?) {
+// A ladder is only moved as the keeper's first order says, or by a collection that's due, and never
+// from under a porter. Otherwise it lies there until it has been loose for 16 hours. In a gale,
+// only a sweep counts as an order.
+fn check_ladders(before: Icefall, after: Icefall, order: Order?, collected: [Gap]) {
   var fallen = 0
   for gap, bridge in before.bridges {
     now = after.bridges.get(gap)
@@ -97,6 +104,8 @@ fn check_ladders(before: Icefall, after: Icefall, order: Order?) {
       expect now is some(it) and it == Bridge { ..bridge, snow: it.snow }
     } else if bridge.loose_since == after.tick - 16 * ticks_per_hour {
       fallen += bridge.ladders()
+      expect now is none
+    } else if collected.has(gap) {
       expect now is none
     } else if now is none {
       expect order == Order { gap, job: :salvage }
@@ -209,4 +218,31 @@ test "the rules hold through storms, and each of the weather's incidents comes u
   set_time_limit(5m)
   incidents = [1, 2, 3, 4, 5, 6].map(seed => erratic_season(seed, :wild))
   for incident in Incident.all { expect incidents.any(seen => seen.has(incident)) }
+}
+
+// The player follows the scout, and meanwhile asks for collections and cancels them at random.
+fn collecting_season(seed: Int, climate: Climate) -> Set<Outcome> {
+  var season = Season(opening.glacier(seed), weather: Weather.of(climate, seed))
+  var rng = random.new(seed)
+  var referee = Referee(season)
+  while not season.is_over() {
+    follow_scout(edit season)
+    if rng.chance(0.01) and rng.choice(season.icefall.bridges.keys()) is some(gap) {
+      referee.requests.ask(gap, edit season)
+    } else if rng.chance(0.002) and rng.choice(season.pending_orders()) is some(order) {
+      referee.requests.cancel(order.gap, edit season)
+    }
+
+    referee.advance(edit season)
+  }
+
+  referee.requests.outcomes
+}
+
+test "the rules hold while base camp collects, and a request ends in each way that it can" {
+  set_time_limit(5m)
+  seen = [(1, Climate.fair), (2, :fair), (3, :wild), (4, :wild), (5, :wild), (6, :wild)].map(
+    ((seed, climate)) => collecting_season(seed, climate)
+  )
+  expect Outcome.all.filter(outcome => not seen.any(it => it.has(outcome))) == []
 }
