@@ -203,5 +203,6 @@ test "that player delivers fewer in wild weather, and wins some back by bracing 
   set_time_limit(20m)
   unready = List.filled_by(30, index => loads_by_following(index + 1, :wild)).sum()
   braced = List.filled_by(30, index => loads_by_following(index + 1, :wild, braces: true)).sum()
+  expect unready == 6148
   expect unready < fair_loads.sum() and unready < braced
 }
