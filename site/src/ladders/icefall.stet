@@ -227,6 +227,19 @@ pub fn Icefall.salvage(edit self, gap: Gap) {
 
 // Takes a bridge straight to the store, without the keeper.
 pub fn Icefall.collect(edit self, gap: Gap) {
+  claim @carried == old @carried and every other: Gap {
+    other == gap or identical(@bridges.get(other), (old @bridges).get(other))
+  }
+
+  claim if fails {
+    identical(self, old self)
+  } else {
+    not @bridges.has(gap) and @stored == old @stored + (old @bridges)[gap].ladders()
+  }
+
+  claim succeeds
+    == (not @is_in_gale() and (old @bridges).get(gap) is some(bridge) and not bridge.is_occupied())
+
   ladders = @ladders_to_lift(gap)
   @bridges.swap_remove(gap)
   @stored += ladders

@@ -29,7 +29,9 @@ pub data Ends { foot: Point, head: Point }
 
 pub fn Ends.middle(self) -> Point { @foot.mix(@head, 0.5) }
 
-pub fn Ends.reaches_moraine(self) -> Bool { max(@foot.y, @head.y) >= valley.moraine_edge }
+pub fn Ends.reaches_moraine(self) -> Bool {
+  @foot.y >= valley.moraine_edge or @head.y >= valley.moraine_edge
+}
 
 // There's ice under the edge of the moraine, so one end may lie there. With both, it's being
 // buried.

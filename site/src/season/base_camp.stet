@@ -19,8 +19,39 @@ pub fn BaseCamp.is_collecting(self, gap: Gap) -> Bool { @asked_at.has(gap) }
 pub fn BaseCamp.ask(edit self, gap: Gap, tick: Int) { @asked_at[gap] = tick }
 pub fn BaseCamp.cancel(edit self, gap: Gap) { @asked_at.swap_remove(gap) }
 
+// The ladder at this gap was asked for, at least two hours before `tick`.
+pub spec fn BaseCamp.is_due(self, gap: Gap, tick: Int) -> Bool {
+  @asked_at.get(gap) is some(asked) and asked + 2 * ticks_per_hour <= tick
+}
+
 // Returns how many collections were dropped, because the glacier took the ladder first.
 pub fn BaseCamp.advance(edit self, edit icefall: Icefall) -> Size {
+  claim icefall.has_porters_of(old icefall) and icefall.spares_porters_of(old icefall)
+  claim if icefall.is_in_gale() { icefall.has_ladders_of(old icefall) }
+
+  // A ladder is taken just when it's due and can be lifted, and it goes to the store.
+  claim every gap: Gap {
+    before = (old icefall).bridges.get(gap)
+    is_taken = (old self).is_due(gap, icefall.tick)
+      and not icefall.is_in_gale()
+      and before?.is_occupied() == false
+    if is_taken {
+      not icefall.bridges.has(gap)
+    } else {
+      identical(icefall.bridges.get(gap), before)
+    }
+  }
+
+  claim icefall.carried == (old icefall).carried and icefall.lost == (old icefall).lost
+
+  // A request stands, with its time, for just as long as its ladder does.
+  claim every gap: Gap {
+    @asked_at.get(gap) == if icefall.bridges.has(gap) { (old @asked_at).get(gap) } else { none }
+  }
+
+  // With no requests, base camp does nothing at all.
+  claim if (old @asked_at).is_empty() { identical(icefall, old icefall) and result == 0 }
+
   waiting = @asked_at.size
   @asked_at.retain((gap, _) => icefall.bridges.has(gap))
   dropped = waiting - @asked_at.size

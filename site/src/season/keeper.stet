@@ -34,6 +34,7 @@ pub type Keeper {
 pub fn Keeper.new() -> Keeper { Keeper {} }
 
 pub fn Keeper.order_at(self, gap: Gap) -> Order? { @orders.first_where(order => order.gap == gap) }
+pub spec fn Keeper.has_order_at(self, gap: Gap) -> Bool { @orders.any(order => order.gap == gap) }
 
 // A gap has one order at most, so a new one replaces the old.
 pub fn Keeper.give(edit self, order: Order) {
@@ -51,6 +52,13 @@ pub fn Keeper.cancel(edit self, gap: Gap) {
 pub fn Keeper.advance(edit self, edit icefall: Icefall) -> Refusal? {
   claim icefall.has_porters_of(old icefall) and icefall.spares_porters_of(old icefall)
   claim if icefall.is_in_gale() { icefall.has_ladders_of(old icefall) }
+
+  // The keeper leaves alone any gap that has no order, and makes up no orders.
+  claim every gap: Gap {
+    (old self).has_order_at(gap)
+      or (not @has_order_at(gap)
+        and identical(icefall.bridges.get(gap), (old icefall).bridges.get(gap)))
+  }
 
   @ride_ice(icefall)
   if icefall.is_in_gale() { @put_off_all_but_sweeps() }

@@ -1,9 +1,11 @@
 // One whole game: the ice and its ladders, the porters, the keeper and base camp.
 import ../ice/calendar { last_tick, ticks_per_hour }
 import ../ice/glacier { Glacier }
+import ../ice/valley
 import ../ice/weather { Weather }
 import ../ladders/bridge { Porter, times_on }
 import ../ladders/icefall { Icefall, Refusal }
+import ../ladders/seat { Ends }
 import ../ladders/site { Gap }
 import ../porters/caravan { Caravan }
 import ./base_camp { BaseCamp, can_collect }
@@ -31,6 +33,24 @@ pub type Season {
   claim every method {
     if @icefall.is_in_gale() { @icefall.has_only_lost_from(old @icefall) }
   }
+  // A ladder that's waiting to be collected is still there, and the keeper has no order for it.
+  claim every gap, _ in @base_camp.asked_at {
+    @icefall.bridges.has(gap) and not @keeper.has_order_at(gap)
+  }
+  // Only the player asks for a collection, and nothing brings one forward.
+  claim every method except [have_collected] {
+    every gap, asked in @base_camp.asked_at { (old @base_camp).asked_at.get(gap) == asked }
+  }
+  // No ladder leaves the map unless the glacier takes it, the keeper had an order for it, or the
+  // player asked to have it collected at least two hours ago.
+  claim every method {
+    every gap, bridge in (old @icefall).bridges {
+      @icefall.bridges.has(gap)
+        or bridge.has_fallen_by(@icefall.tick)
+        or (old @keeper).has_order_at(gap)
+        or (old @base_camp).is_due(gap, @icefall.tick)
+    }
+  }
 
 pub fn Season.new(glacier: Glacier, weather: Weather = Weather {}) -> Season {
   icefall = Icefall(glacier, weather: weather)
@@ -46,17 +66,35 @@ pub fn Season.pending_orders(self) -> List<Order> {
 
 // A gap has one order at most, whether it's for the keeper or for base camp.
 pub fn Season.give(edit self, order: Order) {
+  claim not @base_camp.is_collecting(order.gap)
+
   @base_camp.cancel(order.gap)
   @keeper.give(order)
 }
 
 pub fn Season.have_collected(edit self, gap: Gap) {
+  claim succeeds
+    == (@icefall.bridges.get(gap) is some(bridge)
+      and bridge.seat.ends(@icefall.glacier, @icefall.tick) is Ends { foot, head }
+      and (foot.y >= valley.moraine_edge or head.y >= valley.moraine_edge))
+  claim if fails {
+    identical(self, old self)
+  } else {
+    @base_camp.asked_at.get(gap) == @icefall.tick
+  }
+
+  claim every other: Gap {
+    other == gap or @base_camp.asked_at.get(other) == (old @base_camp).asked_at.get(other)
+  }
+
   if not can_collect(gap, @icefall) { fail Refusal.off_moraine }
   @keeper.cancel(gap)
   @base_camp.ask(gap, @icefall.tick)
 }
 
 pub fn Season.cancel(edit self, gap: Gap) {
+  claim not @base_camp.is_collecting(gap)
+
   @keeper.cancel(gap)
   @base_camp.cancel(gap)
 }
