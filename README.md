@@ -16,6 +16,7 @@ It's written in Stet, whose pages are experimental, and it has only been tried i
 - **Watch the flags.** They count down to a slip, and say when the scout would have a ladder swept, reseated, lashed or salvaged.
 - **Watch the forecast,** in wild weather. Snow weighs ladders down until they're swept. A gale halves what a single ladder may sag, and none can be moved until it's over, so reseat or lash them first. The scout won't tell you to.
 - **Your route creeps downhill,** so salvage ladders at the bottom, and use them on the cracks that open at the top.
+- **Have it collected,** from the menu of a ladder with an end on the moraine. Base camp takes it to the store in two hours, while the keeper works elsewhere.
 - P pauses, F speeds the clock up, and Tab and Enter work on the gaps. On a touch screen, a tap opens a gap's menu.
 
 The address names the glacier and the weather, so a friend can play the same season. The browser keeps your best score on each glacier, in each weather. It doesn't keep a season that's under way, so it asks before you reload or leave.
@@ -84,6 +85,7 @@ Where those were silent, or met an older rule, these were decided:
 - If a ladder's 16 hours and base camp's two end at the same moment, the glacier takes it.
 - The menu still offers a collection while one is waiting, and says that it would start afresh.
 - "Sagging" and "off route" aren't the scout's words, so they stay on the flag beside "being collected".
+- In a narrow window, the menu of a ladder on the moraine rises from the bottom corner, so that all its choices show. On a phone that's on its side, a full menu still scrolls.
 
 Where the brief was silent, these were decided:
 
@@ -119,6 +121,16 @@ The proofs cover calls that return, and don't show that the code never panics. T
 - As time passes, a ladder's slack only grows, and only by that fortieth as a crossing ends, with no part for snow. Its snow grows by 15 kg just as each hour of snowfall ends. Neither is ever negative.
 - On a bare ladder, a longer span or a heavier pack never sags less. From a meter up, a span that's 10 cm longer always sags more.
 
+**Collecting** (`season/season.stet`, `base_camp.stet` and `ladders/icefall.stet`)
+
+The rules above about the total, occupied ladders and gales cover base camp too.
+
+- No ladder leaves the map unless the glacier takes it, the keeper had an order for it, or you asked to have it collected at least two hours before.
+- Asking succeeds just when the ladder has an end on the moraine, and starts its two hours afresh. Nothing else makes a request or changes its time, and canceling or a new order at that gap ends it.
+- A ladder that's waiting to be collected is still on the map, and the keeper has no order for it.
+- On its turn, base camp takes a ladder just when its two hours are up, nobody is on it and there's no gale. The ladder goes to the store, and no other is touched. That base camp gets a turn at every tick, ahead of the next porter, is only tested.
+- With no requests, base camp's turn leaves every ladder as it was. That whole seasons then play out as before is only tested.
+
 **Routes** (`porters/trail.stet`, `route.stet` and `walker.stet`)
 
 - The links that are listed as open to a porter are just the ramps and the ladders that would hold them. Each runs both ways, and a ladder's joins its two ends and the ground under them.
@@ -145,16 +157,17 @@ These take its list of hops as given: the ramps, the dots, and each laid ladder 
 ## What's only tested
 
 - The geometry, and that generated glaciers fill the valley and don't overlap.
-- How the parts work together. A referee (`season/referee.tests`) watches every tick of 21 seasons on generated glaciers, six of them wild. In 15 of them, the player also gives poor orders, cancels some and neglects the route. It checks that:
+- How the parts work together. A referee (`season/referee.tests`) watches every tick of 27 seasons on generated glaciers, ten of them wild. In 15 of them, the player also gives poor orders, cancels some and neglects the route. In six others, the player asks for collections at random. It checks that:
   - each porter's choice, or their waiting, agrees to within 10 cm with a model that works out the spans, the links and the shortest way for itself (`porters/chart.tests`);
   - porters walk where they chose unless they're held up at a ladder, never jump, and stay on their block (to within a centimeter), the moraine or the shelf;
   - the right ones turn back, and the score is that of the porters whom it followed to the camp (`season/roster.tests`);
-  - a ladder is only moved or swept by the order whose turn it is, and nobody is on one that sags past its limit.
-- That fair seasons play out as they did. The tests hold 34 of them to figures from before there was weather (`season/fair.tests` and `scout.tests`).
+  - a ladder is only moved or swept by the order whose turn it is, or by a collection, and nobody is on one that sags past its limit;
+  - each collection is made at just the tick that it should be, or is dropped with a message (`season/requests.tests`).
+- That fair seasons play out as they did. The tests hold 34 of them to figures from before there was weather (`season/fair.tests` and `scout.tests`), and 30 wild ones to their total from before there was collecting.
 - The forecasts of slips and breaks, which `season/hindsight.tests` holds to what the ice then does. The flags on the map may be half a game hour old.
 - The scout's list of hops, the orders that it asks for, and the advice when there's no way up or a gale shuts one. `season/reach.tests` holds them to a model that tries every line, at every fifth hour of 16 badly played seasons, half of them wild.
 - Which of the lines the scout prefers, and that on glaciers 1 to 30, following it delivers fewer loads in wild weather than in fair, and wins some back by reseating before gales.
-- The keeper's errands, including when an order is dropped, the other advice, the weather forecast, what a card says of a gale, and the time-lapse.
+- The keeper's errands, including when an order is dropped, that a ladder being collected isn't spare, the other advice, the weather forecast, what a card says of a gale, and the time-lapse.
 - All that the page shows. Its tests play whole seasons, read back the figures, and measure the drawn ladders, porters and trail against the drawn ice. Colors, such as the dots', were only checked by eye.
 
 One rule rests on a check at run time. Each glacier is checked for a suggested line that seven ladders can bridge at the start, and other ice stands in if it has none (`season/opening.stet`). That the scout's line does open a way is only tested.
@@ -168,7 +181,7 @@ It's all in site/src.
 | ice/ | Geometry, the glacier and its weather, whose whole season is worked out from the seed |
 | ladders/ | Where a ladder fits, how it sags and slips, and the count of them all |
 | porters/ | Routes, and the porters who walk them |
-| season/ | The choice of ice, the keeper, the tick that drives everything, the forecasts, the scout and the film |
+| season/ | The choice of ice, the keeper, base camp, the tick that drives everything, the forecasts, the scout and the film |
 | game.stet, records.stet | The page's state |
 | map/, controls/, panel/, ending/ | The views |
 
