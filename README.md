@@ -100,7 +100,9 @@ Where the brief was silent, these were decided:
 
 ## What's proved
 
-The proofs cover calls that return, and don't show that the code never panics. They take the geometry as given: where the blocks, the ramps and a ladder's ends are, and how long a span or a walk is.
+The proofs cover calls that return, and don't show that the code never panics. They take the geometry as given: where the blocks, the ramps and a ladder's ends are, and how long a span or a walk is. They're about the game's rules, so all that the page shows is only tested.
+
+A *tick* is one step of the clock, a fortieth of a game hour. A ladder's *slack* is the sag that past crossings have left in it.
 
 **Weather** (`ice/weather.stet`)
 
@@ -108,51 +110,54 @@ The proofs cover calls that return, and don't show that the code never panics. T
 
 **Ladders** (`ladders/icefall.stet`, `bridge.stet` and `sag.stet`)
 
+These say what each move does. That the keeper makes the move that you ordered, in its turn or once a gale is over, is only tested.
+
 - The placed, carried, stored and lost ladders always add up to seven.
 - Whatever the player orders, no ladder is moved or lost while a porter is on it (`season/season.stet`).
-- Whatever the player orders, no ladder is laid or lifted in a gale (`season/season.stet`). That orders wait for its end, and are then done, is only tested.
+- Whatever the player orders, no ladder is laid or lifted in a gale (`season/season.stet`).
 - A newly laid ladder bears at least a light porter, for a whole crossing.
-- Outside a gale, laying succeeds just when the gap has no ladder, the keeper carries enough, and they fit and would bear a light porter. Reseating, lashing and salvaging succeed just when there's a ladder with nobody on it, the keeper would be left carrying from none to three, and any that are put back fit.
+- Outside a gale, laying succeeds just when the gap has no ladder, the keeper carries enough, and they fit and would bear a light porter.
+- Outside a gale, reseating, lashing and salvaging succeed just when there's a ladder with nobody on it, the keeper has enough ladders and room for any that are taken up, and what's put back fits.
 - Sweeping succeeds just when there's a ladder with snow on it, and takes off the snow and nothing else. A ladder that's laid, reseated or lashed has none.
 - Those moves, and a porter's stepping on, change nothing if they're refused. They never change the store or another gap's ladder.
-- A ladder holds a porter just when it isn't loose, each end is on its block, it isn't wholly in the rubble, and it would sag 30 cm at most under the porter and its snow, or 15 cm if it's a single ladder in a gale.
+- A ladder holds a porter just when it isn't loose, each end is on its block, it isn't wholly in the rubble, and its sag would be within the limit. That counts the porter, the snow and the slack. The limit is 30 cm, or 15 cm for a single ladder in a gale.
 - A porter who tries to step onto a ladder does so just when it's free and would hold them all the way over. It then holds at every tick until they step off, whatever the weather does.
 - As the ice creeps, a ladder comes loose just when an end leaves its block or both reach the rubble. It's lost just when it has been loose for 16 hours, and in no other way.
-- As time passes, a ladder's slack only grows, and only by that fortieth as a crossing ends, with no part for snow. Its snow grows by 15 kg just as each hour of snowfall ends. Neither is ever negative.
-- On a bare ladder, a longer span or a heavier pack never sags less. From a meter up, a span that's 10 cm longer always sags more.
+- As time passes, a ladder's slack changes only as a crossing ends, when it grows by a fortieth of the sag from the porter alone. Its snow grows by 15 kg just as each hour of snowfall ends. Neither is ever negative.
+- On a ladder with no snow or slack, a longer span or a heavier pack never sags less. From a meter up, a span that's 10 cm longer always sags more.
 
 **Collecting** (`season/season.stet`, `base_camp.stet` and `ladders/icefall.stet`)
 
 The rules above about the total, occupied ladders and gales cover base camp too.
 
-- No ladder leaves the map unless the glacier takes it, the keeper had an order for it, or you asked to have it collected at least two hours before.
-- Asking succeeds just when the ladder has an end on the moraine, and starts its two hours afresh. Nothing else makes a request or changes its time, and canceling or a new order at that gap ends it.
+- No ladder leaves the map unless the glacier takes it, the keeper had an order of some kind for it, or you asked to have it collected at least two hours before.
+- Asking succeeds just when the ladder has an end on the moraine, and starts its two hours afresh. Nothing else makes a request or changes its time, and canceling or a new order at that gap ends it. That a request outlasts what you order or cancel at other gaps is only tested.
 - A ladder that's waiting to be collected is still on the map, and the keeper has no order for it.
 - On its turn, base camp takes a ladder just when its two hours are up, nobody is on it and there's no gale. The ladder goes to the store, and no other is touched. That base camp gets a turn at every tick, ahead of the next porter, is only tested.
 - With no requests, base camp's turn leaves every ladder as it was. That whole seasons then play out as before is only tested.
 
 **Routes** (`porters/trail.stet`, `route.stet` and `walker.stet`)
 
-- The links that are listed as open to a porter are just the ramps and the ladders that would hold them. Each runs both ways, and a ladder's joins its two ends and the ground under them.
-- The way that's found is open all along, and leads to the high camp. No open way is shorter, and none is found only if there's none. The search always ends.
-- Given a list of links, a porter who chooses heads for the first on the shortest way, or waits if there's no way. That they choose in time, and from a fresh list for their own pack, is only tested.
+- What's open to a porter is just the ramps and the ladders that would hold them, in either direction. A ladder joins the ground under its two ends.
+- If there's an open way to the high camp, the search finds the shortest. Otherwise it finds none. It always ends.
+- Told what's open, a porter heads for the first ramp or ladder on the shortest way, or waits if there's no way. That they're told in time, for their own pack, and then walk where they chose, is only tested.
 
 **Porters and the score** (`season/season.stet` and `porters/caravan.stet`)
 
-- Every porter who has arrived is in just one place, with the pack that they brought: on foot, on a ladder, at the high camp or gone home. The ones who are handed back from the ladders at a tick are just those whose crossings end then.
-- The score is the loads in the packs of the porters who have finished, and each of them stood at the high camp as they did. The counts of those who finished and who turned back are right too. That porters get anywhere at all, and who turns back, are only tested.
+- Every porter who has arrived is in just one place, with the pack that they brought: on foot, on a ladder, at the high camp or gone home. A porter steps off a ladder just when their crossing ends.
+- The score is the loads in the packs of the porters who have finished, and each of them stood at the high camp as they did. The counts of those who finished and who turned back are right too. That porters get there at all, that they never jump a crevasse on the way, and who turns back, are only tested.
 
 **The scout** (`season/scout.stet` and `line.stet`)
 
-These take its list of hops as given: the ramps, the dots, and each laid ladder as it is, swept, reseated or lashed, with how many ladders each takes and what it holds at that instant. That the list is right is only tested. What a ladder bears is judged with the snow that's to come, and with no gales.
+The scout builds its line from a list of *hops*: the ramps, the dots, and each laid ladder as it is, or as it would be if swept, reseated or lashed. The proofs cover its choice from that list. That the list is right and complete, and that the glowing gaps and the flags ask for the line that it chose, are only tested. What a ladder bears is judged with the snow that's to come, and with no gales.
 
-- The scout's line joins the moraine to the shelf, and never takes more ladders than are left. Each of its ladders would bear a porter for a whole crossing, and none is counted as lying two ways.
+- The scout's line joins the moraine to the shelf, and never takes more ladders than are left. Each of its ladders would bear a porter for a whole crossing, and none is counted both as it lies and as it would lie once mended.
 - There's a suggestion whenever a line is within reach. If any line within reach bears a pack, the suggested one bears that pack or a heavier one.
 - With no suggestion, it finds that too few ladders are left just when more would make a line.
 
 **Markers** (`season/report.stet`)
 
-- A report has a marker for every ladder, and for every order that it's given. That the page keeps a fresh report and draws it is only tested.
+- Whenever the map's markers are worked out, every ladder and every order gets one. That they're kept up to date is only tested.
 
 ## What's only tested
 
