@@ -39,3 +39,29 @@ pub fn finish_season(tab: BrowserTab) {
   tab.click("Fast")
   while not tab.is_visible("The season is over") { wait(1s) }
 }
+
+// Each hour that the keeper is free, this orders all that the flags and the glowing gaps say. It
+// starts the season, and stops as `hour` begins.
+pub fn follow_scout_until(hour: Int, tab: BrowserTab) {
+  tab.click("Fast")
+  for next in 1..=hour {
+    if tab.count(css(".turn")) == 0 { order_as_scout_says(tab) }
+    wait_until(next, tab)
+  }
+
+  tab.click("Fast")
+}
+
+fn order_as_scout_says(tab: BrowserTab) {
+  for job in ["salvage", "sweep", "reseat", "lash"] {
+    if tab.count(css(".flag"), showing: job) == 0 { continue }
+    for i in 0..tab.count(css(".marker")) {
+      marker = css(".marker:nth-child({i + 1})")
+      if not tab.has_text(marker, job) { continue }
+      tab.click(marker)
+      tab.click(css(".job-{job}"))
+    }
+  }
+
+  while tab.count(css(".suggested")) > 0 { tab.click(first_marker(tab, "suggested")) }
+}

@@ -1,7 +1,9 @@
 // What the glowing gaps, the flags and the advice say together, once a route has been left to
 // decay.
 import test_tabs { BrowserTab, css, wait }
-import ../player { first_marker, lay_suggested, open_game, wait_for_keeper, wait_until }
+import ../player {
+  first_marker, follow_scout_until, lay_suggested, open_game, wait_for_keeper, wait_until,
+}
 
 with test_tabs
 
@@ -94,4 +96,19 @@ test "a collection stands in for the scout's salvage, on the flag and in the adv
   tab.click("Ladder 13–18")
   tab.click("Cancel the order")
   expect tab.has_text(css(".advice"), "Salvage first")
+}
+
+test "a porter who is cut off is flagged and named in the advice, until a ladder frees them" {
+  set_time_limit(5m)
+  tab = open_game(glacier: 39)
+  follow_scout_until(100, tab)
+  expect tab.texts(css(".passage")) == ["1 waiting", "way open", "way open"]
+  expect tab.texts(css(".advice strong")) == ["Porters are cut off"]
+  expect tab.has_text(css(".advice"), "Bridge their block to the route")
+  expect tab.texts(css(".flag")) == ["1 cut off"] and tab.count(css(".suggested")) == 0
+
+  tab.click("Gap 28–29")
+  wait_until(103, tab)
+  expect tab.texts(css(".passage")) == ["way open", "way open", "way open"]
+  expect not tab.has_text(css(".markers"), "cut off") and not tab.is_visible("Porters are cut off")
 }
