@@ -21,7 +21,7 @@ pub var climate = climate_in_address()
 pub live glacier = opening.glacier(@seed)
 pub live weather = Weather.of(@climate, @seed)
 pub var season = Season(@glacier, weather: @weather)
-pub var report = report_on(@season)
+pub var report = Report.of(@season)
 pub var is_running = false
 pub var is_fast = false
 pub var overlay: Overlay? = none
@@ -32,7 +32,6 @@ pub live is_under_way = @tick > 0 and not @is_over
 live ticks_per_second = if @is_fast { 120.0 } else { 30.0 }
 
 fn random_seed() -> Int { 1 + Random.below(9999) }
-fn report_on(now: Season) -> Report { Report(now.icefall, now.keeper.orders) }
 
 fn seed_in_address() -> Int? { router.query("glacier")?.to_int() }
 
@@ -69,7 +68,7 @@ pub fn choose(wanted: Climate) {
 
 pub fn start_over() {
   @season = Season(@glacier, weather: @weather)
-  @report = report_on(@season)
+  @report = Report.of(@season)
   @is_running = false
   @is_fast = false
 }
@@ -100,7 +99,7 @@ fn advance() {
   mishaps = @season.advance()
   for mishap in mishaps { toasts.show(words.mishap(mishap), kind: :warning) }
   is_eventful = @season.pending_orders().size != orders_before or not mishaps.is_empty()
-  if is_eventful or @tick % (ticks_per_hour / 2) == 0 { @report = report_on(@season) }
+  if is_eventful or @tick % (ticks_per_hour / 2) == 0 { @report = Report.of(@season) }
   if @is_over { records.add(@seed, @climate, @season.caravan.loads) }
 }
 

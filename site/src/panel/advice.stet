@@ -3,6 +3,7 @@ import ../ladders/sag { Pack }
 import ../season/order { Order }
 import ../season/report { Report }
 import ../season/scout { Suggestion }
+import ../season/season { Season }
 
 pub table Advice | is_urgent: Bool | headline: Str                    | detail: Str {
   begin          | false           | "Lay a line of ladders"          | "Click the glowing gaps, or any others, to join base camp to the high camp. Your first order starts the season."
@@ -21,6 +22,11 @@ pub table Advice | is_urgent: Bool | headline: Str                    | detail: 
   snow_laden     | true            | "Snow weighs a ladder down"      | "Heavier porters have to wait. Sweep, reseat or lash each ladder whose flag says to."
   spare          | false           | "The way is open"                | "A ladder lies off the route. Salvage it if it won't be needed there."
   open           | false           | "The way is open"                | "Point at a ladder to see how long it will last. A gap that glows is worth bridging ahead of time."
+}
+
+// The report may be older than the season, whose orders count at once.
+pub fn Advice.of(season: Season, report: Report) -> Advice {
+  advise(report, season.pending_orders(), season.icefall.tick > 0)
 }
 
 pub fn advise(report: Report, orders: [Order], has_begun: Bool) -> Advice {

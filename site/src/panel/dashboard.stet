@@ -6,11 +6,11 @@ import ../ladders/sag { Pack }
 import ../map/ladders { SpareLadder }
 import ../map/people { PorterIcon }
 import ../words
-import ./advice { advise }
+import ./advice { Advice }
 import ./sky { Forecast, WeatherChoice }
 
 pub view Dashboard() {
-  live advice = advise(game.report, game.season.pending_orders(), game.tick > 0)
+  live advice = Advice.of(game.season, game.report)
 
   <section aria-label="The season">
     <p class="score">

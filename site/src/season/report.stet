@@ -8,6 +8,7 @@ import ../porters/trail
 import ./order { Order }
 import ./outlook { Outlook, hours_of_warning, hours_until_break }
 import ./scout { Suggestion }
+import ./season { Season }
 
 // `is_used` says whether the bridge is on the way up from base camp, for any pack, or would be but
 // for a gale, or is on the scout's line.
@@ -29,6 +30,8 @@ pub data Report {
   coming_break: Break?,
   suggestion: Suggestion,
 }
+
+pub fn Report.of(season: Season) -> Report { Report(season.icefall, season.keeper.orders) }
 
 pub fn Report.new(icefall: Icefall, orders: [Order]) -> Report {
   // A player can only act through a marker, so every ladder and every order has one.
