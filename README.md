@@ -14,6 +14,7 @@ It's written in Stet, whose pages are experimental, and it has only been tried i
 - **Click a dot in a crevasse,** and the keeper walks out to lay a ladder there. The glowing dots are a scout's suggestion, which you can often beat.
 - **Click a ladder** to reseat it, lash on a second, salvage it or sweep off its snow. The menu says how long each choice would last, and the clock stops while it's open.
 - **Watch the flags.** They count down to a slip, and say when the scout would have a ladder swept, reseated, lashed or salvaged.
+- **Look out for porters who are cut off.** Their block is flagged, as in "2 cut off". No gap glows for them, so it's up to you whether to spend a ladder.
 - **Watch the forecast,** in wild weather. Snow weighs ladders down until they're swept. A gale halves what a single ladder may sag, and none can be moved until it's over, so reseat or lash them first. The scout won't tell you to.
 - **Your route creeps downhill,** so salvage ladders at the bottom, and use them on the cracks that open at the top.
 - **Have it collected,** from the menu of a ladder with an end on the moraine. Base camp takes it to the store in two hours, while the keeper works elsewhere.
@@ -36,6 +37,8 @@ From the owner, since:
 - The scout suggests only a line within reach, and suggests one whenever there is one. It bears the heaviest pack that any of them bears. Among those, the scout prefers few new ladders, narrow gaps and a line that lasts. So it asks for a ladder to be mended or replaced once its countdown starts, if that would help.
 - When the scout's line needs more ladders than are spare, every laid ladder that it doesn't use is flagged "salvage". With no way up, the advice says to salvage first.
 - When the line needs a ladder swept, reseated or lashed, that ladder's flag says which, beside any countdown. It says "sweep" when that's all that it needs. If such work is all that keeps the way shut, the advice says so.
+- A porter is *cut off* when waiting on a block with no way up, though their pack has one from base camp. Each such block is flagged with its count. In place of "The way is open", the advice says "Porters are cut off", and all other advice comes first. The scout takes no notice of them, and they still count toward the eight that turn newcomers back.
+- The advice never says "The way is open" while a porter is cut off. Like the flags, it may be half a game hour old.
 - A ladder that the scout's line uses is never called "off route".
 - With no way up and no line within reach, nothing glows, and the advice says whether too few ladders are left or the ice leaves no line. "A ladder is loose" comes before all other advice.
 - The keeper drops an order to lay a ladder that would bear nobody, keeps the ladders and says why. That's judged from the time that the order's turn comes, until it's laid. Reseating and lashing are still carried out, since they can save a ladder.

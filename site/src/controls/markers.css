@@ -97,3 +97,6 @@
   clip-path: polygon(0 0, 100% 0, 50% 100%);
   translate: -50%;
 }
+
+/* It stays on the map, and under the dots, since one of those would free the porters. */
+.cut-off { left: clamp(3.2em, var(--across), 100% - 3.2em); z-index: 1; translate: -50% -50%; }

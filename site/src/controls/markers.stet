@@ -3,6 +3,7 @@ import widgets/floating
 import ../game
 import ../ice/valley
 import ../ladders/site { Gap }
+import ../season/cut_off { CutOff }
 import ../season/order { Order }
 import ../season/report { Break, Marker }
 import ../words
@@ -15,6 +16,7 @@ pub view Markers() {
   <div class="markers" role="group" aria-label="Crevasses" tabindex="-1">
     for marker in game.report.markers { <MarkerButton marker={marker}/> }
     if game.report.coming_break is some(coming) { <BreakWarning coming={coming}/> }
+    for place in game.report.cut_off { <CutOffFlag place={place}/> }
   </div>
   if game.overlay is some(:menu(gap)) {
     <GapMenu gap={gap} anchor={anchor_of(gap)}/>
@@ -115,5 +117,16 @@ view BreakWarning(coming: Break) {
     style.top="{percent(valley.shelf_edge - 2.0, valley.height)}%"
   >
     "breaks away in {words.hours(coming.hours)}"
+  </span>
+}
+
+// It hangs at the porters' feet.
+view CutOffFlag(place: CutOff) {
+  <span
+    class="flag soon cut-off"
+    style.--across="{percent(place.at.x, valley.width)}%"
+    style.top="{percent(place.at.y + 1.8, valley.height)}%"
+  >
+    "{place.porters} cut off"
   </span>
 }

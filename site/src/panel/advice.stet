@@ -20,6 +20,7 @@ pub table Advice | is_urgent: Bool | headline: Str                    | detail: 
   slipping       | true            | "A ladder will soon come loose"  | "Click it to see what would save it. One that's nearing the rubble is best salvaged."
   sagging        | true            | "A span sags too far"            | "Heavier porters have to wait. Reseat or lash it if its flag says to, or find a narrower gap."
   snow_laden     | true            | "Snow weighs a ladder down"      | "Heavier porters have to wait. Sweep, reseat or lash each ladder whose flag says to."
+  cut_off        | true            | "Porters are cut off"            | "The route has left them behind, with no way up. Bridge their block to the route to free them."
   spare          | false           | "The way is open"                | "A ladder lies off the route. Salvage it if it won't be needed there."
   open           | false           | "The way is open"                | "Point at a ladder to see how long it will last. A gap that glows is worth bridging ahead of time."
 }
@@ -30,6 +31,9 @@ pub fn Advice.of(season: Season, report: Report) -> Advice {
 }
 
 pub fn advise(report: Report, orders: [Order], has_begun: Bool) -> Advice {
+  claim if result.headline == "The way is open" { report.cut_off.is_empty() }
+  claim if result == :cut_off { not report.cut_off.is_empty() }
+
   standings = report.markers.map(marker => marker.standing)
   if not has_begun { return :begin }
   if standings.any(it => it is :bridged(:loose(_), _)) { return :loose }
@@ -44,6 +48,7 @@ pub fn advise(report: Report, orders: [Order], has_begun: Bool) -> Advice {
     return if has_sweep(report.suggestion.orders()) { :snow_laden } else { :sagging }
   }
 
+  if not report.cut_off.is_empty() { return :cut_off }
   if standings.any(it => it is :bridged(_, false)) { :spare } else { :open }
 }
 

@@ -2,13 +2,12 @@
 // whole seasons.
 import random
 import ../ice/calendar { ticks_per_hour }
-import ../ice/point { Point }
 import ../ice/weather { Climate, Weather }
-import ../ladders/sag { Pack }
+import ../ladders/site { Gap }
 import ../panel/advice { Advice }
 import ../porters/chart { Chart }
-import ../porters/route { Spot }
 import ./opening
+import ./order { Order }
 import ./players { follow_scout, play_erratically }
 import ./report { Report }
 import ./season { Season }
@@ -30,6 +29,9 @@ fn blocks_cut_off(season: Season) -> List<Int> {
 fn check(season: Season) -> Bool {
   blocks = blocks_cut_off(season)
   report = Report.of(season)
+  flagged = report.cut_off.flat_map(it => List.filled(it.porters, it.block))
+  expect flagged.sorted() == blocks.sorted()
+  expect report.cut_off.size == Set.of(blocks).size
   headline = Advice.of(season, report).headline
   expect headline != if blocks.is_empty() { "Porters are cut off" } else { "The way is open" }
   headline == "Porters are cut off"
@@ -52,4 +54,36 @@ test "the player is told that the way is open only if nobody is cut off, however
   }
 
   expect hours_told > 0
+}
+
+fn following_scout(glacier: Int, hours: Int) -> Season {
+  var season = Season(opening.glacier(glacier))
+  for _ in 0..hours * ticks_per_hour {
+    follow_scout(edit season)
+    season.advance()
+  }
+
+  season
+}
+
+fn flags(season: Season) -> List<(Int, Int)> {
+  Report.of(season).cut_off.map(it => (it.block, it.porters))
+}
+
+test "a block has one flag, whatever packs its porters carry" {
+  set_time_limit(2m)
+  (glacier, hours, block, packs) = each((39, 100, 28, "light"), (17, 210, 35, "light medium"))
+  season = following_scout(glacier, hours)
+  waiting = season.caravan.walkers.filter(walker => walker.plan == :wait)
+  expect waiting.map(walker => walker.porter.pack.name).sorted().join(" ") == packs
+  expect flags(season) == [(block, waiting.size)]
+}
+
+test "no block is flagged when no pack has a way up from base camp" {
+  set_time_limit(2m)
+  var season = following_scout(39, 100)
+  season.give(Order { gap: Gap { first: 29, second: 34 }, job: :salvage })
+  while not season.keeper.orders.is_empty() { season.advance() }
+  expect season.caravan.walkers.any(it => it.ground == :block(28) and it.plan == :wait)
+  expect Report.of(season).open_to.is_empty() and flags(season).is_empty()
 }

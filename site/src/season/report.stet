@@ -5,6 +5,8 @@ import ../ladders/sag { Pack }
 import ../ladders/site { Gap, Site }
 import ../porters/route { Link }
 import ../porters/trail
+import ../porters/walker { Walker }
+import ./cut_off { CutOff }
 import ./order { Order }
 import ./outlook { Outlook, hours_of_warning, hours_until_break }
 import ./scout { Suggestion }
@@ -28,12 +30,17 @@ pub data Report {
   is_shut_by_gale: Bool,
   way: List<Point>,
   coming_break: Break?,
+  cut_off: List<CutOff>,
   suggestion: Suggestion,
 }
 
-pub fn Report.of(season: Season) -> Report { Report(season.icefall, season.keeper.orders) }
+pub fn Report.of(season: Season) -> Report {
+  claim cut_off.lists_all(result.cut_off, season.caravan.walkers, season.icefall)
 
-pub fn Report.new(icefall: Icefall, orders: [Order]) -> Report {
+  Report(season.icefall, season.keeper.orders, walkers: season.caravan.walkers)
+}
+
+pub fn Report.new(icefall: Icefall, orders: [Order], walkers: [Walker] = []) -> Report {
   // A player can only act through a marker, so every ladder and every order has one.
   claim every gap, _ in icefall.bridges { is_marked(gap, result.markers) }
   claim every order in orders { is_marked(order.gap, result.markers) }
@@ -50,6 +57,7 @@ pub fn Report.new(icefall: Icefall, orders: [Order]) -> Report {
     is_shut_by_gale: calm_ways.count(way => way is not none) > ways.count(way => way is not none),
     way: trail.trace_way(icefall, :light) else [],
     coming_break: links.filter_map(link => break_at(link, icefall)).min_by(it => it.hours),
+    cut_off: cut_off.find(walkers, icefall),
     suggestion,
   }
 }
