@@ -83,7 +83,7 @@ test "a collection can be canceled or asked for again, and swaps places with the
 test "a message says that a collection was dropped, if the glacier takes the ladder first" {
   set_time_limit(5m)
   tab = glacier_42_at(69)
-  choose(css(".job-collect"), "Ladder 7–13", tab)
+  expect ask_for("Ladder 7–13", tab) == "It would be lost before base camp could take it"
   wait_until(72, tab)
   expect tab.is_visible("The collection was dropped. That ladder has gone.")
   expect tab.texts(css(".tally dd")) == ["4", "1", "1", "1"]
@@ -140,4 +140,58 @@ test "the longest flag stays on a phone's map" {
   tab.resize(360, 740)
   expect tab.texts(css("#gap-8-13 .flag")) == ["loose in 11 h · being collected"]
   expect is_on_screen(css("#gap-8-13 .flag"), 360, 740, tab)
+}
+
+// The glowing gaps are ordered at the start, and nothing else until half an hour after `hour`.
+fn wild_at_half_past(hour: Int, glacier: Int) -> BrowserTab {
+  tab = open_game(glacier: glacier, is_wild: true)
+  lay_suggested(tab)
+  hurry_until(hour, tab)
+  wait(600ms)
+  tab
+}
+
+// Returns what the choice said.
+fn ask_for(ladder: Str, tab: BrowserTab) -> Text {
+  tab.click(ladder)
+  promise = tab.texts(css(".job-collect small")).join(" ")
+  tab.click(css(".job-collect"))
+  promise
+}
+
+test "the menu promises two hours if base camp would come before the gale" {
+  set_time_limit(5m)
+
+  // A gale blows from hour 57 to 69, and the ladder would be lost at about hour 62.
+  tab = open_game(glacier: 23, is_wild: true)
+  lay_suggested(tab)
+  hurry_until(53, tab)
+  expect ask_for("Ladder 7–13", tab) == "Base camp takes 2 h to come for it"
+  wait_until(56, tab)
+  expect tab.count(css("#gap-7-13.bridged")) == 0 and tab.texts(css(".tally .lost dd")) == ["0"]
+}
+
+test "the menu says when a ladder would be lost while base camp waits out a gale" {
+  set_time_limit(5m)
+  tab = wild_at_half_past(55, 23)
+  expect ask_for("Ladder 7–13", tab) == "It would be lost before base camp could take it"
+  expect ask_for("Ladder 7–13", tab)
+    == "If you ask again, it would be lost before base camp could take it"
+  wait_until(63, tab)
+  expect tab.is_visible("The collection was dropped. That ladder has gone.")
+  expect tab.texts(css(".tally .lost dd")) == ["1"]
+}
+
+test "the menu gives the real wait when a gale would delay base camp" {
+  set_time_limit(5m)
+
+  // A gale blows from hour 59 to 71.
+  tab = wild_at_half_past(60, 1)
+  expect ask_for("Ladder 7–12", tab) == "Base camp would wait for the gale, and take it in 10 h"
+  expect ask_for("Ladder 7–12", tab)
+    == "If you ask again, base camp would wait for the gale, and take it in 10 h"
+  wait_until(70, tab)
+  expect tab.count(css("#gap-7-12.bridged")) == 1
+  wait_until(72, tab)
+  expect tab.count(css("#gap-7-12.bridged")) == 0 and tab.texts(css(".tally .lost dd")) == ["0"]
 }
