@@ -3,6 +3,7 @@ import ./ice/weather { Kind }
 import ./ladders/icefall { Refusal }
 import ./ladders/sag { Pack }
 import ./ladders/site { Rig }
+import ./season/base_camp { hours_to_collect }
 import ./season/keeper { Activity }
 import ./season/order { Job }
 import ./season/outlook { Fate }
@@ -62,6 +63,15 @@ pub fn fate(foreseen: Fate) -> Text {
     :lasts => "No slip in sight"
     :slips(count) => "Slips in {hours(count)}"
     :meets_rubble(count) => "Sinks into the rubble in {hours(count)}"
+  }
+}
+
+pub fn collection(is_again: Bool) -> Text {
+  wait = hours(hours_to_collect)
+  if is_again {
+    "Asking again starts a fresh {wait}"
+  } else {
+    "Base camp takes {wait} to come for it"
   }
 }
 

@@ -7,7 +7,7 @@ import ../ladders/bridge { Bridge }
 import ../ladders/sag { Pack }
 import ../ladders/seat { Span }
 import ../ladders/site { Gap }
-import ../season/base_camp { can_collect, hours_to_collect }
+import ../season/base_camp { can_collect }
 import ../season/order { Job, Order }
 import ../season/outlook { Outlook }
 import ../words
@@ -160,13 +160,7 @@ view CollectItem(gap: Gap, is_again: Bool) {
   <menus.MenuItem class="job-collect" on.click={game.have_collected(gap)}>
     <span class="job">
       <b>"Have it collected"</b>
-      <small>
-        if is_again {
-          "Asking again starts a fresh {words.hours(hours_to_collect)}"
-        } else {
-          "Base camp takes {words.hours(hours_to_collect)} to come for it"
-        }
-      </small>
+      <small>{words.collection(is_again)}</small>
     </span>
   </menus.MenuItem>
 }
