@@ -80,6 +80,7 @@ The owner's rules for collecting:
 - Meanwhile the ladder's flag says "being collected", beside any countdown and in place of the scout's word. The advice counts it as a salvage that's already ordered.
 - A gap still has one order at most. So a collection replaces the keeper's order for that ladder, a new order there replaces the collection, and "Cancel the order" cancels it. Asking again starts a fresh two hours.
 - If the glacier takes the ladder first, the collection is dropped with a message.
+- When a gale would delay base camp, the menu's choice says so, and gives the real wait in whole hours. When the glacier would take the ladder first, it says that. This goes for asking again too, and the choice is still offered.
 
 Where those were silent, or met an older rule, these were decided:
 
@@ -87,6 +88,7 @@ Where those were silent, or met an older rule, these were decided:
 - No ladder is lifted in a gale, so base camp waits for one to end, even if the ladder is lost meanwhile. The two hours still pass in a gale, since it's only the keeper whose walking stops.
 - If a ladder's 16 hours and base camp's two end at the same moment, the glacier takes it.
 - The menu still offers a collection while one is waiting, and says that it would start afresh.
+- What the menu says of a collection is what would happen if you gave no more orders. So it knows when a porter would hold base camp up until a gale starts, and it says so if the season would end first. With no gale in the way, it says "2 h" even if a porter would have to step off.
 - "Sagging" and "off route" aren't the scout's words, so they stay on the flag beside "being collected".
 - In a narrow window, the menu of a ladder on the moraine rises from the bottom corner, so that all its choices show. On a phone that's on its side, a full menu still scrolls.
 

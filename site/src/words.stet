@@ -7,6 +7,7 @@ import ./season/base_camp { hours_to_collect }
 import ./season/keeper { Activity }
 import ./season/order { Job }
 import ./season/outlook { Fate }
+import ./season/prospect { Prospect }
 import ./season/season { Mishap }
 
 pub fn loads(count: Int) -> Str {
@@ -66,13 +67,17 @@ pub fn fate(foreseen: Fate) -> Text {
   }
 }
 
-pub fn collection(is_again: Bool) -> Text {
-  wait = hours(hours_to_collect)
-  if is_again {
-    "Asking again starts a fresh {wait}"
-  } else {
-    "Base camp takes {wait} to come for it"
+pub fn collection(prospect: Prospect, is_again: Bool) -> Text {
+  usual = hours(hours_to_collect)
+  outcome = match prospect {
+    :on_time if is_again => return "Asking again starts a fresh {usual}"
+    :on_time => "Base camp takes {usual} to come for it"
+    :after_gale(count) => "Base camp would wait for the gale, and take it in {hours(count)}"
+    :lost_first => "It would be lost before base camp could take it"
+    :season_ends_first => "The season would end before base camp could take it"
   }
+
+  if is_again { "If you ask again, {outcome.lower_ascii()}" } else { outcome }
 }
 
 pub table refusal(reason: Refusal) -> Str {

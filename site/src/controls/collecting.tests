@@ -113,7 +113,7 @@ test "the fullest menu fits a phone either way up, and needs no scrolling on an 
   lay_suggested(tab)
   hurry_until(60, tab)
   tab.click("Pause")
-  for (width, height) in [(360, 740), (740, 360)] {
+  for (width, height) in [(360, 740), (740, 360), (320, 568)] {
     tab.resize(width, height)
     choose(css(".job-collect"), "Ladder 7–12", tab)
     tab.click("Ladder 7–12")

@@ -17,4 +17,7 @@ small { color: var(--muted-foreground); font-size: 0.75rem; }
 .gauge .over { background: #ff4d5e; }
 
 .job { display: grid; padding-block: 0.15rem; text-align: start; }
+
+/* A choice's words wrap, rather than make the menu wider than its facts. */
+.job { max-width: 16.5rem; white-space: normal; }
 .in-gale { color: #9edcee; }

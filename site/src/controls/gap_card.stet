@@ -7,9 +7,9 @@ import ../ladders/bridge { Bridge }
 import ../ladders/sag { Pack }
 import ../ladders/seat { Span }
 import ../ladders/site { Gap }
-import ../season/base_camp { can_collect }
 import ../season/order { Job, Order }
 import ../season/outlook { Outlook }
+import ../season/prospect { Prospect }
 import ../words
 import ./pointing
 
@@ -104,11 +104,11 @@ fn jobs_at(gap: Gap) -> List<Job> {
 pub view GapMenu(gap: Gap, anchor: floating.Anchor) {
   live ordered = game.season.keeper.order_at(gap)?.job
   live is_collecting = game.season.base_camp.is_collecting(gap)
-  live is_on_moraine = can_collect(gap, game.season.icefall)
+  live prospect = Prospect.of_asking(gap, game.season)
 
   // On an upright phone, a menu goes above or below its ladder. The moraine is halfway down the
   // screen, which would cut off the last choices. So that menu rises from the bottom corner.
-  live is_cramped = @is_on_moraine and viewport.width < narrowest_beside
+  live is_cramped = @prospect is not none and viewport.width < narrowest_beside
 
   <menus.ContextMenu
     anchor={if @is_cramped { :point(0.0, F64(viewport.height)) } else { anchor }}
@@ -121,7 +121,9 @@ pub view GapMenu(gap: Gap, anchor: floating.Anchor) {
     for job in jobs_at(gap) {
       if job != @ordered { <JobItem order={Order { gap, job }}/> }
     }
-    if @is_on_moraine { <CollectItem gap={gap} is_again={@is_collecting}/> }
+    if @prospect is some(prospect) {
+      <CollectItem gap={gap} prospect={prospect} is_again={@is_collecting}/>
+    }
     if @ordered is not none or @is_collecting {
       <menus.MenuItem on.click={game.cancel(gap)}>"Cancel the order"</menus.MenuItem>
     }
@@ -156,11 +158,11 @@ view JobItem(order: Order) {
   </menus.MenuItem>
 }
 
-view CollectItem(gap: Gap, is_again: Bool) {
+view CollectItem(gap: Gap, prospect: Prospect, is_again: Bool) {
   <menus.MenuItem class="job-collect" on.click={game.have_collected(gap)}>
     <span class="job">
       <b>"Have it collected"</b>
-      <small>{words.collection(is_again)}</small>
+      <small>{words.collection(prospect, is_again)}</small>
     </span>
   </menus.MenuItem>
 }

@@ -4,6 +4,7 @@ import ../ice/weather { Weather }
 import ../ladders/icefall { Refusal }
 import ../words
 import ./order { Order }
+import ./prospect { Prospect }
 import ./season { Mishap, Season }
 
 const pair = Gap { first: 0, second: 1 }
@@ -151,8 +152,9 @@ test "a ladder can be lost while base camp waits out a gale" {
 }
 
 // The only way up is by a ladder whose foot is on the moraine, at y = 51. Its blocks may slide.
-fn on_the_route(speed: F64 = 0.0) -> Season {
-  var season = Season(Glacier([slab(50.0, 56.0, speed: speed), slab(5.0, 48.0, speed: speed)]))
+fn on_the_route(speed: F64 = 0.0, weather: Weather = Weather {}) -> Season {
+  glacier = Glacier([slab(50.0, 56.0, speed: speed), slab(5.0, 48.0, speed: speed)])
+  var season = Season(glacier, weather: weather)
   season.give(Order { gap: pair, job: :lay })
   while season.icefall.bridges.is_empty() { season.advance() }
   season
@@ -187,4 +189,33 @@ test "a request that's refused leaves the keeper's order as it was" {
   season.give(Order { gap: upper, job: :lay })
   expect season.have_collected(upper) fails Refusal.off_moraine
   expect season.keeper.orders.size == 1 and season.base_camp.asked_at.is_empty()
+}
+
+test "asking again is foreseen afresh, and can lose a ladder that would have been saved" {
+  var season = in_rubble(43)
+  run_to(edit season, 44, ticks: -1)
+  expect Prospect.of_asking(single, season) == Prospect.on_time
+  season.have_collected(single)
+  season.advance()
+  expect Prospect.of(single, season) == :on_time
+  expect Prospect.of_asking(single, season) == Prospect.lost_first
+  expect Prospect.of_asking(upper, season) is none
+}
+
+test "a gale is only blamed if it's still blowing when the two hours are up" {
+  // The gale lasts from hour 31 to hour 43.
+  (ticks, prospect) = each((-1, Prospect.after_gale(2)), (0, Prospect.on_time))
+  var season = in_rubble(40, weather: one_storm(:gale, 31))
+  run_to(edit season, 41, ticks: ticks)
+  expect Prospect.of_asking(single, season) == prospect
+}
+
+test "it's foreseen that a porter would hold base camp up until a gale starts" {
+  var season = on_the_route(weather: one_storm(:gale, 5))
+  run_to(edit season, 3, ticks: -1)
+  expect Prospect.of_asking(pair, season) == Prospect.after_gale(14)
+
+  season.have_collected(pair)
+  expect run_to(edit season, 17, ticks: -1).is_empty() and tally(season) == (1, 2, 4, 0)
+  expect season.advance().is_empty() and tally(season) == (0, 2, 5, 0)
 }

@@ -1,13 +1,10 @@
 // Holds what the menu says of a collection to what then happens, by the referee's list of requests.
-import ../ice/calendar { ticks_per_hour }
 import ../ice/weather { Climate, Weather }
-import ../ladders/site { Gap }
 import ../words
 import ./base_camp { can_collect }
 import ./opening
 import ./players { follow_scout }
 import ./requests { Requests }
-import ./season { Season }
 
 // Asks for the ladder and watches. Returns what the menu should have said.
 fn in_hindsight(gap: Gap, take season: Season) -> Text {
@@ -29,7 +26,8 @@ fn in_hindsight(gap: Gap, take season: Season) -> Text {
 
 // Returns what the menu said.
 fn check(gap: Gap, season: Season) -> Text {
-  said = words.collection(season.base_camp.is_collecting(gap))
+  prospect = Prospect.of_asking(gap, season) else panic("the ladder is on the moraine")
+  said = words.collection(prospect, false)
   due = in_hindsight(gap, season)
   expect said.contains(due) and said.contains("gale") == due.contains("gale")
   said
