@@ -1,4 +1,5 @@
 import test_tabs { BrowserTab, css, open_tab, wait }
+import ./player { open_game, wait_for_keeper }
 
 with test_tabs
 
@@ -45,4 +46,18 @@ test "random clicks and keys break nothing, and lose count of no ladder" {
   tab.set_frame_rate(5)
   tab.run_random_steps(60)
   expect tab.texts(css(".tally dd")).sum(count => count.to_int() else panic("it's a number")) == 7
+}
+
+test "the glowing gaps can be ordered as Tab visits them, and then open a way" {
+  set_time_limit(2m)
+  tab = open_game(glacier: 4706)
+  glowing = tab.count(css(".suggested"))
+  for _ in 0..tab.count(css(".marker")) {
+    tab.press("tab")
+    if tab.count(css(".suggested:focus")) == 1 { tab.press("enter") }
+  }
+
+  expect tab.count(css(".turn")) == glowing
+  wait_for_keeper(tab)
+  expect tab.count(css(".ladder")) == glowing and tab.count(css(".way")) == 1
 }
