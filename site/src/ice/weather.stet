@@ -8,8 +8,10 @@ pub const hours_of_forecast = 24
 // The kilograms that settle on a ladder as each hour of snowfall ends.
 pub const snow_per_hour = 15
 
+// No storm starts before this.
+pub const earliest_hour = 30
+
 const storms_of_each_kind = 3
-const earliest_hour = 30
 const hours_between_storms = 6
 
 // What the player chooses before a season.

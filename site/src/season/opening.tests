@@ -1,14 +1,11 @@
 import ../ice/weather { Climate, Weather }
 import ../ladders/sag { Pack }
 import ../porters/chart { Chart }
-import ../porters/trail
-import ./order { Order }
 import ./players { suggested_gaps }
-import ./season { Season }
 
 // Orders the glowing gaps as Tab visits them, before the clock moves. Each has to be laid, and the
 // porters' model then has to find a way up.
-fn check_opening(seed: Int, climate: Climate) {
+pub fn check_opening(seed: Int, climate: Climate) {
   var season = Season(glacier(seed), weather: Weather.of(climate, seed))
   gaps = suggested_gaps(season.icefall).sorted_by(gap => (gap.first, gap.second))
   for gap in gaps {
@@ -25,7 +22,7 @@ fn check_opening(seed: Int, climate: Climate) {
 }
 
 // On the ice that these numbers first give, an order is dropped or no way opens.
-const troubled: List<Int> = [
+pub const troubled: List<Int> = [
   285, 631, 827, 1598, 2894, 3769, 4402, 4460, 4706, 5169, 6326, 6662, 6742, 6797, 8090, 8557, 8723,
   9084, 9457, 9517, 9755,
 ]
@@ -33,4 +30,9 @@ const troubled: List<Int> = [
 test "the opening line is laid and opens a way, even where the first ice wouldn't allow it" {
   set_time_limit(5m)
   check_opening(each(troubled), each(Climate.fair, Climate.wild))
+}
+
+test "the opening line is laid and opens a way on any glacier" (seed: Int, climate: Climate) {
+  set_time_limit(5m)
+  check_opening(seed, climate)
 }
