@@ -44,6 +44,7 @@ From the owner, since:
 - The keeper drops an order to lay a ladder that would bear nobody, keeps the ladders and says why. That's judged from the time that the order's turn comes, until it's laid. Reseating and lashing are still carried out, since they can save a ladder.
 - A slipped ladder stays loose even if its crevasse closes.
 - A season isn't saved.
+- On every glacier, ordering the glowing gaps before the clock moves, in the order that Tab visits them, leaves a way open once the last is laid, with no order dropped. Where a number's own ice wouldn't allow that, other ice stands in, the same in both weathers.
 - A way is promised only at the start. Later the ice may leave none for hours, and the season goes on.
 - The moraine itself doesn't hold up a ladder's end. Only the block under it does.
 - Two ladders may lie across each other, and both hold.

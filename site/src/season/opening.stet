@@ -3,33 +3,24 @@ import ../ice/calendar { ticks_per_hour }
 import ../ice/flow
 import ../ice/glacier { Glacier }
 import ../ice/weather { earliest_hour }
-import ../ladders/icefall { Icefall, ladder_count }
 import ../porters/trail
 import ./order { Order }
 import ./report { Report }
-import ./scout
 import ./season { Season }
 
 // A crossing takes under two hours, so until this tick a season is the same in either weather.
 const last_calm_tick = (earliest_hour - 2) * ticks_per_hour
 
-// About one seed in 13,000 gives ice on which no line can be laid, and another stands in for it.
+// About one seed in 450 gives ice whose opening line can't be laid, and another stands in for it.
 pub fn glacier(seed: Int) -> Glacier {
   claim opens_when_played(result)
 
   for attempt in 0..10 {
     ice = flow.generate(seed +% attempt * 1_000_000)
-    if can_be_opened(ice) { return ice }
+    if opens_when_played(ice) { return ice }
   }
 
   panic("one of ten glaciers can be opened")
-}
-
-// At the start, the scout has a line to suggest, with gaps to bridge and enough ladders for them.
-pub fn can_be_opened(ice: Glacier) -> Bool {
-  icefall = Icefall(ice)
-  line = scout.suggest(icefall, scout.open_sites(icefall)).hops()
-  0 < line.sum(hop => hop.ladders) <= ladder_count
 }
 
 // Orders the glowing gaps before the clock moves, as Tab visits them. None may be refused or
