@@ -2,7 +2,8 @@
 // decay.
 import test_tabs { BrowserTab, css, wait }
 import ../player {
-  first_marker, follow_scout_until, lay_suggested, open_game, wait_for_keeper, wait_until,
+  first_marker, follow_scout_until, hurry_until, lay_suggested, open_game, wait_for_keeper,
+  wait_until,
 }
 
 with test_tabs
@@ -111,4 +112,34 @@ test "a porter who is cut off is flagged and named in the advice, until a ladder
   wait_until(103, tab)
   expect tab.texts(css(".passage")) == ["way open", "way open", "way open"]
   expect not tab.has_text(css(".markers"), "cut off") and not tab.is_visible("Porters are cut off")
+}
+
+// The way is shut, and the line needs one ladder more than the three that are spare.
+fn glacier_31_at_48() -> BrowserTab {
+  tab = open_game(glacier: 31)
+  lay_suggested(tab)
+  hurry_until(48, tab)
+  expect tab.has_text(css(".advice"), "Salvage first") and tab.has_text("Ladder 8–14", "salvage")
+  tab.click("Ladder 8–14")
+  tab
+}
+
+test "while the line waits for a collection, the advice and a refusal say so" {
+  set_time_limit(5m)
+  tab = glacier_31_at_48()
+  tab.click(css(".job-collect"))
+  expect tab.has_text(css(".advice"), "Base camp is bringing ladders")
+  for gap in ["9–14", "14–19", "30–36"] { tab.click("Suggested gap {gap}") }
+  expect tab.texts(css(".turn")) == ["1", "2"] and tab.count(css("#gap-30-36 .turn")) == 0
+  expect tab.is_visible("Base camp is bringing the ladders for that. Wait for them.")
+  expect tab.has_text(css(".advice"), "Base camp is bringing ladders")
+  wait_until(51, tab)
+  expect tab.has_text(css(".advice"), "Bridge the glowing gaps")
+}
+
+test "once the salvage is ordered, the advice goes on to the glowing gaps" {
+  set_time_limit(5m)
+  tab = glacier_31_at_48()
+  tab.click(css(".job-salvage"))
+  expect tab.has_text(css(".advice"), "Bridge the glowing gaps")
 }
