@@ -48,7 +48,7 @@ fn flag_of(marker: Marker) -> Text? {
 
 fn work_for(marker: Marker) -> Text? {
   if game.season.base_camp.is_collecting(marker.gap) { return "being collected" }
-  game.report.suggestion.orders().first_where(order => order.gap == marker.gap)?.job.name
+  game.report.flagged(game.season.base_camp).first_where(order => order.gap == marker.gap)?.job.name
 }
 
 fn warning_of(marker: Marker) -> Text? {

@@ -27,6 +27,15 @@ pub table Advice | is_urgent: Bool | headline: Str                    | detail: 
 
 // The report may be older than the season, whose orders count at once.
 pub fn Advice.of(season: Season, report: Report) -> Advice {
+  // It never sends the player to a flag that isn't there.
+  spec flagged = report.flagged(season.base_camp)
+  claim if result == :salvage {
+    flagged.any(order => order.job == :salvage and not season.keeper.orders.has(order))
+  }
+
+  claim if result is :snowed_in | :snow_laden { flagged.any(order => order.job == :sweep) }
+  claim if result == :mend { flagged.any(order => order.job is :reseat | :lash) }
+
   advise(report, season.pending_orders(), season.icefall.tick > 0)
 }
 

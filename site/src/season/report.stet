@@ -6,6 +6,7 @@ import ../ladders/site { Gap, Site }
 import ../porters/route { Link }
 import ../porters/trail
 import ../porters/walker { Walker }
+import ./base_camp { BaseCamp }
 import ./cut_off { CutOff }
 import ./order { Order }
 import ./outlook { Outlook, hours_of_warning, hours_until_break }
@@ -60,6 +61,18 @@ pub fn Report.new(icefall: Icefall, orders: [Order], walkers: [Walker] = []) -> 
     cut_off: cut_off.find(walkers, icefall),
     suggestion,
   }
+}
+
+// What the ladders' flags ask for. "Being collected" takes the place of the scout's word.
+pub fn Report.flagged(self, base_camp: BaseCamp) -> List<Order> {
+  claim every order in result {
+    @suggestion.orders().has(order) and not base_camp.is_collecting(order.gap)
+  }
+
+  @markers.filter_map(marker => {
+    if marker.standing is :open(_) or base_camp.is_collecting(marker.gap) { return none }
+    @suggestion.orders().first_where(order => order.gap == marker.gap)
+  })
 }
 
 fn ways_up(icefall: Icefall) -> List<List<Link>?> {
