@@ -35,10 +35,10 @@ From the owner, since:
 
 - A *line* joins base camp to the high camp by ramps, dots and laid ladders, and bears at least light packs. A laid ladder counts as it is, or as it would be if swept, reseated or lashed now, even if it's loose. A line is *within reach* if its ladders, laid and new, number no more than those that aren't lost.
 - The scout suggests only a line within reach, and suggests one whenever there is one. It bears the heaviest pack that any of them bears. Among those, the scout prefers few new ladders, narrow gaps and a line that lasts. So it asks for a ladder to be mended or replaced once its countdown starts, if that would help.
-- When the scout's line needs more ladders than are spare, every laid ladder that it doesn't use is flagged "salvage". With no way up, the advice says to salvage first.
+- When the scout's line needs more ladders than are spare, every laid ladder that it doesn't use is flagged "salvage". With no way up, the advice says to salvage first, for as long as one of those has no such order.
 - When the line needs a ladder swept, reseated or lashed, that ladder's flag says which, beside any countdown. It says "sweep" when that's all that it needs. If such work is all that keeps the way shut, the advice says so.
 - A porter is *cut off* when waiting on a block with no way up, though their pack has one from base camp. Each such block is flagged with its count. In place of "The way is open", the advice says "Porters are cut off", and all other advice comes first. The scout takes no notice of them, and they still count toward the eight that turn newcomers back.
-- The advice never says "The way is open" while a porter is cut off. Like the flags, it may be half a game hour old.
+- The advice never says "The way is open" while a porter is cut off, and never sends you to a flag that isn't there. Like the flags, it may be half a game hour old.
 - A ladder that the scout's line uses is never called "off route".
 - With no way up and no line within reach, nothing glows, and the advice says whether too few ladders are left or the ice leaves no line. "A ladder is loose" comes before all other advice.
 - The keeper drops an order to lay a ladder that would bear nobody, keeps the ladders and says why. That's judged from the time that the order's turn comes, until it's laid. Reseating and lashing are still carried out, since they can save a ladder.
@@ -78,7 +78,9 @@ The owner's rules for collecting:
 - Base camp takes two hours to get to it, and then puts it straight in the store, a lashed pair as two. It isn't spare until then.
 - Base camp takes only a ladder that you asked for, and never sooner than two hours after you asked. The scout never asks, and a season in which you don't plays out exactly as it did before.
 - The keeper has no part in it, and it takes no turn among the keeper's orders. Several ladders may be waiting, each with its own two hours.
-- Meanwhile the ladder's flag says "being collected", beside any countdown and in place of the scout's word. The advice counts it as a salvage that's already ordered.
+- Meanwhile the ladder's flag says "being collected", beside any countdown and in place of the scout's word. The advice counts it as a salvage that's already ordered, and doesn't ask for a sweep or a mend that it has replaced.
+- With no way up and no salvage left to order, the advice says that base camp is bringing ladders, while the line is short of them. So does the refusal of an order that they would make possible.
+- A queued lay may be dropped, with its message, if a collection replaces the salvage that it counted on.
 - A gap still has one order at most. So a collection replaces the keeper's order for that ladder, a new order there replaces the collection, and "Cancel the order" cancels it. Asking again starts a fresh two hours.
 - If the glacier takes the ladder first, the collection is dropped with a message.
 - When a gale would delay base camp, the menu's choice says so, and gives the real wait in whole hours. When the glacier would take the ladder first, it says that. This goes for asking again too, and the choice is still offered.
@@ -90,6 +92,9 @@ Where those were silent, or met an older rule, these were decided:
 - If a ladder's 16 hours and base camp's two end at the same moment, the glacier takes it.
 - The menu still offers a collection while one is waiting, and says that it would start afresh.
 - What the menu says of a collection is what would happen if you gave no more orders. So it knows when a porter would hold base camp up until a gale starts, and it says so if the season would end first. With no gale in the way, it says "2 h" even if a porter would have to step off.
+- A refusal doesn't count on a ladder that would be lost before base camp could take it.
+- If the line is short but all its orders have been given, the advice is still headed "The keeper is on it". If all that's left to mend is being collected, it says to cancel that or find another way.
+- The advice about a ladder that's loose, slipping or off the route still offers a salvage as a choice, and that about sag still says to mend a ladder "if its flag says to". None of those promises a flag.
 - "Sagging" and "off route" aren't the scout's words, so they stay on the flag beside "being collected".
 - In a narrow window, the menu of a ladder on the moraine rises from the bottom corner, so that all its choices show. On a phone that's on its side, a full menu still scrolls.
 

@@ -1,6 +1,7 @@
 import ../ice/calendar { ticks_per_hour }
 import ../ice/fixtures { one_crevasse, one_storm, slab }
 import ../ice/glacier { Glacier }
+import ../ice/weather { Weather }
 import ../ladders/icefall { Icefall }
 import ../ladders/site { Gap }
 import ../ladders/storms { before_storm, creep_to, slacken_by_20 }
@@ -46,12 +47,14 @@ test "the advice asks for a mend, if that's all that keeps the way shut" {
   expect advise(report, [Order { gap, job: :reseat }], true) == :in_hand
 }
 
-test "the advice is to salvage first, until every order for the line has been given" {
+test "the advice is to salvage first, until each flagged salvage has been ordered" {
   season = lay_and_leave(20, [(8, 13), (13, 18), (18, 24), (24, 29)], 90)
   report = Report(season.icefall, [])
   orders = report.suggestion.orders()
   expect orders.map(order => order.job) == [Job.salvage, :salvage, :lay, :lay, :lay, :lay]
   expect advise(report, orders[2..], true) == :salvage
+  expect advise(report, orders[1..], true) == :salvage
+  expect advise(report, orders[..2], true) == :closed
   expect advise(report, orders, true) == :in_hand
 }
 
@@ -61,9 +64,32 @@ test "the advice counts a collection as a salvage that has been ordered" {
   orders = report.suggestion.orders()
   expect orders[0] == Order { gap: Gap { first: 13, second: 18 }, job: :salvage }
   for order in orders[1..] { season.give(order) }
-  expect advise(report, season.pending_orders(), true) == :salvage
+  expect Advice.of(season, report) == :salvage
   season.have_collected(orders[0].gap)
-  expect advise(report, season.pending_orders(), true) == :in_hand
+  expect Advice.of(season, report) == :nearly_in_hand
+  season.cancel(orders[5].gap)
+  expect Advice.of(season, report) == :short
+}
+
+test "the advice asks for no sweep or mend that a collection has replaced" {
+  // The ladder is under snow in the first two, and has gone slack in the others.
+  snowfall = one_storm(:snowfall, 2)
+  (width, weather, hour, before, after) = each(
+    (2.8, snowfall, 14, Advice.snow_laden, Advice.weak_recalled),
+    (3.4, snowfall, 14, Advice.snowed_in, Advice.recalled),
+    (3.4, Weather {}, 90, Advice.sagging, Advice.weak_recalled),
+    (3.4, Weather {}, 200, Advice.mend, Advice.recalled),
+  )
+
+  // The only way up is by a ladder whose foot is on the moraine.
+  gap = Gap { first: 0, second: 1 }
+  var season = Season(Glacier([slab(50.0, 56.0), slab(5.0, 50.0 - width)]), weather: weather)
+  season.give(Order { gap, job: :lay })
+  while season.icefall.tick < hour * ticks_per_hour { season.advance() }
+  report = Report.of(season)
+  expect Advice.of(season, report) == before
+  season.have_collected(gap)
+  expect Advice.of(season, report) == after
 }
 
 test "a ladder that lands on the shelf isn't taken for a block that's breaking away" {

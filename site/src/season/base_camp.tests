@@ -128,7 +128,7 @@ test "a ladder isn't spare until it's in the store" {
   run_to(edit season, 23)
   season.have_collected(pair)
   while season.icefall.bridges.has(pair) {
-    expect season.refusal(lays[3]) == Refusal.none_in_hand
+    expect season.refusal(lays[3]) == Refusal.not_yet_collected
     season.advance()
   }
 
