@@ -1,5 +1,5 @@
-import test_tabs { BrowserTab, css, open_tab, wait }
-import ./player { open_game, wait_for_keeper }
+import test_tabs { BoundingBox, BrowserTab, css, open_tab, wait }
+import ./player { first_marker, open_game, wait_for_keeper }
 
 with test_tabs
 
@@ -60,4 +60,37 @@ test "the glowing gaps can be ordered as Tab visits them, and then open a way" {
   expect tab.count(css(".turn")) == glowing
   wait_for_keeper(tab)
   expect tab.count(css(".ladder")) == glowing and tab.count(css(".way")) == 1
+}
+
+test "the map can be played on in a small, wide window" {
+  set_time_limit(5m)
+  (width, height) = each((412, 380), (360, 330), (427, 267), (568, 320), (320, 568))
+  tab = open_game(glacier: 42)
+  tab.resize(width, height)
+  expect tab.bounding_box(css(".board")).width >= 300.0
+
+  // A click fails if its target is covered, or can't be scrolled to.
+  for control in ["Wild weather", "Fair weather", "How to play", "Back to the ice"] {
+    tab.click(control)
+    expect not tab.overflows_horizontally(css("html"))
+  }
+
+  while tab.count(css(".suggested")) > 0 { tab.click(first_marker(tab, "suggested")) }
+  expect tab.count(css(".turn")) == 5
+  for control in ["Pause", "Fast", "New glacier"] {
+    tab.click(control)
+    expect not tab.overflows_horizontally(css("html"))
+  }
+}
+
+test "a desktop's window and an upright phone keep their layouts" {
+  tab = open_game(glacier: 42)
+  tab.resize(1280, 800)
+  expect tab.bounding_box(css(".board"))
+    == BoundingBox { x: 64.0, y: 0.0, width: 800.0, height: 800.0 }
+  expect tab.bounding_box(css("aside")).x == 928.0
+  tab.resize(390, 800)
+  board = tab.bounding_box(css(".board"))
+  expect (board.x, board.width, board.height) == (0.0, 390.0, 390.0)
+  expect tab.bounding_box(css("aside")).y == board.y + 390.0
 }
