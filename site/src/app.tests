@@ -94,3 +94,23 @@ test "a desktop's window and an upright phone keep their layouts" {
   expect (board.x, board.width, board.height) == (0.0, 390.0, 390.0)
   expect tab.bounding_box(css("aside")).y == board.y + 390.0
 }
+
+fn check_layout(width: Int, height: Int, tab: BrowserTab) {
+  tab.resize(width, height)
+  (board, stage) = (tab.bounding_box(css(".board")), tab.bounding_box(css(".stage")))
+  expect board.width >= 300.0 and board.x >= 0.0 and board.x + board.width <= F64(width)
+
+  // None of the map is cut off or covered, and nothing scrolls sideways.
+  expect board.y >= stage.y and board.y + board.height <= stage.y + stage.height
+  expect not board.overlaps(tab.bounding_box(css("aside")))
+  expect not tab.overflows_horizontally(css("html"))
+    and not tab.overflows_horizontally(css("aside"))
+}
+
+test "in any window from 320 pixels wide, the map is at least 300, and nothing scrolls sideways" {
+  set_time_limit(10m)
+  tab = open_game(glacier: 42, is_wild: true)
+  for width in List.filled_by(20, step => 320 + 20 * step) + [619, 1280, 2560] {
+    for height in [100, 267, 320, 380, 568, 800] { check_layout(width, height, tab) }
+  }
+}
