@@ -20,6 +20,8 @@ It's written in Stet, whose pages are experimental, and it has only been tried i
 - **Have it collected,** from the menu of a ladder with an end on the moraine. Base camp takes it to the store in two hours, while the keeper works elsewhere.
 - P pauses, F speeds the clock up, and Tab and Enter work on the gaps. On a touch screen, a tap opens a gap's menu.
 
+In any window that's at least 320 pixels wide, the map is at least 300. The page may scroll down, but never sideways.
+
 The address names the glacier and the weather, so a friend can play the same season. The browser keeps your best score on each glacier, in each weather. It doesn't keep a season that's under way, so it asks before you reload or leave.
 
 ## The rules

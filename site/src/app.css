@@ -1,7 +1,11 @@
 main {
+  /* On a smaller map than this, the dots can't be told apart. */
+  --least-map: 300px;
   display: grid;
-  grid-template: "stage title" auto "stage panel" minmax(0, 1fr) / 1fr 22rem;
+  grid-template:
+    "stage title" auto "stage panel" minmax(0, 1fr) / minmax(var(--least-map), 1fr) minmax(0, 22rem);
   height: 100dvh;
+  min-height: var(--least-map);
 }
 
 header { grid-area: title; padding: 1rem 1.25rem 0; }
@@ -39,8 +43,13 @@ aside {
   overflow-y: auto;
 }
 
-@media (max-aspect-ratio: 1) {
-  main { grid-template: "title" auto "stage" 100vw "panel" 1fr / 100%; height: auto; }
+/* The panel goes under the map in an upright window, or if it would have under 20rem beside it. */
+@media (max-aspect-ratio: 1), (width < calc(300px + 20rem)) {
+  main {
+    grid-template: "title" auto "stage" max(var(--least-map), 100vmin) "panel" 1fr / 100%;
+    height: auto;
+  }
+
   header { padding-block: 0.6rem; }
   h1 { font-size: 1.35rem; }
 }

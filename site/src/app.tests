@@ -95,6 +95,25 @@ test "a desktop's window and an upright phone keep their layouts" {
   expect tab.bounding_box(css("aside")).y == board.y + 390.0
 }
 
+test "in a small window, a finger can order each glowing gap from its menu" {
+  set_time_limit(5m)
+  (width, height) = each((360, 330), (427, 267), (568, 320))
+  tab = open_game(glacier: 42)
+  tab.resize(width, height)
+  while tab.count(css(".suggested")) > 0 {
+    tab.tap(first_marker(tab, "suggested"))
+    menu = tab.bounding_box(css("[role=menu]"))
+    expect menu.x >= 0.0 and menu.x + menu.width <= F64(width)
+    expect not tab.overflows_horizontally(css("[role=menu]"))
+    tab.tap(css(".job-lay"))
+
+    // The next gap may be just where the choice was, and an instant tap would count as a double.
+    wait(600ms)
+  }
+
+  expect tab.count(css(".turn")) + tab.count(css(".ladder")) == 5
+}
+
 fn check_layout(width: Int, height: Int, tab: BrowserTab) {
   tab.resize(width, height)
   (board, stage) = (tab.bounding_box(css(".board")), tab.bounding_box(css(".stage")))
