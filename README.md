@@ -7,6 +7,7 @@ It's written in Stet, whose pages are experimental, and it has only been tried i
     stet run --watch    # serves the page, and needs Node 22.15 or later
     stet test           # some of the page tests need Chromium
     stet prove
+    slow/openings.sh    # plays the opening of 9,999 glaciers, in about five minutes
 
 ## How to play
 
@@ -172,6 +173,14 @@ The scout builds its line from a list of *hops*: the ramps, the dots, and each l
 
 - Whenever the map's markers are worked out, every ladder and every order gets one. That they're kept up to date is only tested.
 
+**Porters who are cut off, and the advice** (`season/cut_off.stet`, `report.stet` and `panel/advice.stet`)
+
+These are about the lists that the flags are drawn from. That they're drawn, and are at most half an hour old, is only tested.
+
+- Whenever the list is worked out, it has just the blocks on which porters are cut off, each with its count. That a block is listed only once is only tested.
+- The advice never says "The way is open" while that list has a block, and never says "Porters are cut off" while it has none.
+- The advice says to salvage first only while a flag says "salvage" and the keeper has no such order. It blames snow only while a flag says "sweep", and says that the line only needs mending only while one says "reseat" or "lash". A ladder that's being collected has none of those flags. That the advice does speak up when it should is only tested.
+
 ## What's only tested
 
 - The geometry, and that generated glaciers fill the valley and don't overlap.
@@ -184,11 +193,14 @@ The scout builds its line from a list of *hops*: the ramps, the dots, and each l
 - That fair seasons play out as they did. The tests hold 34 of them to figures from before there was weather (`season/fair.tests` and `scout.tests`), and 30 wild ones to their total from before there was collecting.
 - The forecasts of slips and breaks, which `season/hindsight.tests` holds to what the ice then does. The flags on the map may be half a game hour old.
 - The scout's list of hops, the orders that it asks for, and the advice when there's no way up or a gale shuts one. `season/reach.tests` holds them to a model that tries every line, at every fifth hour of 16 badly played seasons, half of them wild.
+- What the advice says of porters who are cut off, and their flags, against the porters' model at every hour of 16 seasons (`season/cut_off.tests`).
+- When the advice or a refusal says that base camp is bringing ladders, and that the advice about sag names no flag that a collection has replaced. `season/signposts.tests` tries random orders and collections at every hour of 12 seasons.
+- What the menu says of a collection, which `season/prospect.tests` holds to what then happens.
 - Which of the lines the scout prefers, and that on glaciers 1 to 30, following it delivers fewer loads in wild weather than in fair, and wins some back by reseating before gales.
 - The keeper's errands, including when an order is dropped, that a ladder being collected isn't spare, the other advice, the weather forecast, what a card says of a gale, and the time-lapse.
-- All that the page shows. Its tests play whole seasons, read back the figures, and measure the drawn ladders, porters and trail against the drawn ice. Colors, such as the dots', were only checked by eye.
+- All that the page shows. Its tests play whole seasons, read back the figures, and measure the drawn ladders, porters and trail against the drawn ice. They measure the map in 138 sizes of window. Colors, such as the dots', were only checked by eye.
 
-One rule rests on a check at run time. Each glacier is checked for a suggested line that seven ladders can bridge at the start, and other ice stands in if it has none (`season/opening.stet`). That the scout's line does open a way is only tested.
+One rule rests on a check at run time. Every time a glacier is chosen, its opening is played through out of sight, and other ice stands in if an order is dropped or no way opens (`season/opening.stet`). That's done in fair weather, and has to end before any storm could matter. That it goes the same way in wild weather, and that some ice always passes, are only tested. `slow/openings.sh` tries glaciers 1 to 9999, of which 22 have other ice.
 
 ## The code
 
