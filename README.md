@@ -47,7 +47,7 @@ From the owner, since:
 - The keeper drops an order to lay a ladder that would bear nobody, keeps the ladders and says why. That's judged from the time that the order's turn comes, until it's laid. Reseating and lashing are still carried out, since they can save a ladder.
 - A slipped ladder stays loose even if its crevasse closes.
 - A season isn't saved.
-- On every glacier, ordering the glowing gaps before the clock moves, in the order that Tab visits them, leaves a way open once the last is laid, with no order dropped. Where a number's own ice wouldn't allow that, other ice stands in, the same in both weathers.
+- On every glacier, ordering the glowing gaps before the clock moves, in the order that Tab visits them, leaves a way open once the last is laid, with no order dropped. Where a number's own ice wouldn't allow that, other ice stands in, the same in both weathers. A best score goes with the number, whichever ice it was made on.
 - A way is promised only at the start. Later the ice may leave none for hours, and the season goes on.
 - The moraine itself doesn't hold up a ladder's end. Only the block under it does.
 - Two ladders may lie across each other, and both hold.
@@ -175,7 +175,7 @@ The scout builds its line from a list of *hops*: the ramps, the dots, and each l
 
 **Porters who are cut off, and the advice** (`season/cut_off.stet`, `report.stet` and `panel/advice.stet`)
 
-These are about the lists that the flags are drawn from. That they're drawn, and are at most half an hour old, is only tested.
+These are about the lists that the flags are drawn from. That they're drawn and kept up to date is only tested.
 
 - Whenever the list is worked out, it has just the blocks on which porters are cut off, each with its count. That a block is listed only once is only tested.
 - The advice never says "The way is open" while that list has a block, and never says "Porters are cut off" while it has none.
