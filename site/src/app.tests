@@ -1,5 +1,5 @@
 import test_tabs { BoundingBox, BrowserTab, css, open_tab, wait }
-import ./player { first_marker, open_game, wait_for_keeper }
+import ./page_steps { first_marker, open_game, wait_for_keeper }
 
 with test_tabs
 

@@ -1,6 +1,9 @@
-// Having a ladder collected, from its menu.
+// Having a ladder collected, from its menu. On glacier 42, the line has five ladders. The bottom
+// one comes loose in the 55th hour, and would be lost in the 71st.
 import test_tabs { BrowserTab, css, wait }
-import ../player { hurry_until, lay_suggested, open_game, wait_for_keeper, wait_until }
+import ../page_steps {
+  hurry_until, lay_and_leave, open_game, wait_for_keeper, wait_half_an_hour, wait_until,
+}
 
 with test_tabs
 
@@ -22,18 +25,9 @@ fn choose(item: Str, ladder: Str, tab: BrowserTab) {
   tab.click(item)
 }
 
-// The line has five ladders. The bottom one comes loose in the 55th hour, and would be lost in the
-// 71st.
-fn glacier_42_at(hour: Int) -> BrowserTab {
-  tab = open_game(glacier: 42)
-  lay_suggested(tab)
-  hurry_until(hour, tab)
-  tab
-}
-
 test "only a ladder with an end on the moraine offers it, and is stored two hours later" {
   set_time_limit(5m)
-  tab = glacier_42_at(20)
+  tab = lay_and_leave(42, 20)
   expect offering(tab).is_empty()
   hurry_until(40, tab)
   expect offering(tab) == ["Ladder 7–13"]
@@ -56,7 +50,7 @@ test "only a ladder with an end on the moraine offers it, and is stored two hour
 
 test "a collection can be canceled or asked for again, and swaps places with the keeper's order" {
   set_time_limit(5m)
-  tab = glacier_42_at(56)
+  tab = lay_and_leave(42, 56)
   flag = css("#gap-7-13 .flag")
   choose(css(".job-collect"), "Ladder 7–13", tab)
   tab.click("Ladder 7–13")
@@ -82,7 +76,7 @@ test "a collection can be canceled or asked for again, and swaps places with the
 
 test "a message says that a collection was dropped, if the glacier takes the ladder first" {
   set_time_limit(5m)
-  tab = glacier_42_at(69)
+  tab = lay_and_leave(42, 69)
   expect ask_for("Ladder 7–13", tab) == "It would be lost before base camp could take it"
   wait_until(72, tab)
   expect tab.is_visible("The collection was dropped. That ladder has gone.")
@@ -109,9 +103,7 @@ test "the fullest menu fits a phone either way up, and needs no scrolling on an 
   set_time_limit(5m)
 
   // Snow has fallen, and a gale blows from hour 59 to 71.
-  tab = open_game(is_wild: true)
-  lay_suggested(tab)
-  hurry_until(60, tab)
+  tab = lay_and_leave(1, 60, is_wild: true)
   tab.click("Pause")
   for (width, height) in [(360, 740), (740, 360), (320, 568)] {
     tab.resize(width, height)
@@ -132,23 +124,12 @@ test "the longest flag stays on a phone's map" {
   set_time_limit(5m)
 
   // This ladder is a little to the right of the middle.
-  tab = open_game(glacier: 20)
-  lay_suggested(tab)
-  hurry_until(37, tab)
+  tab = lay_and_leave(20, 37)
   tab.click("Pause")
   choose(css(".job-collect"), "Ladder 8–13", tab)
   tab.resize(360, 740)
   expect tab.texts(css("#gap-8-13 .flag")) == ["loose in 11 h · being collected"]
   expect is_on_screen(css("#gap-8-13 .flag"), 360, 740, tab)
-}
-
-// The glowing gaps are ordered at the start, and nothing else until half an hour after `hour`.
-fn wild_at_half_past(hour: Int, glacier: Int) -> BrowserTab {
-  tab = open_game(glacier: glacier, is_wild: true)
-  lay_suggested(tab)
-  hurry_until(hour, tab)
-  wait(600ms)
-  tab
 }
 
 // Returns what the choice said.
@@ -163,9 +144,7 @@ test "the menu promises two hours if base camp would come before the gale" {
   set_time_limit(5m)
 
   // A gale blows from hour 57 to 69, and the ladder would be lost at about hour 62.
-  tab = open_game(glacier: 23, is_wild: true)
-  lay_suggested(tab)
-  hurry_until(53, tab)
+  tab = lay_and_leave(23, 53, is_wild: true)
   expect ask_for("Ladder 7–13", tab) == "Base camp takes 2 h to come for it"
   wait_until(56, tab)
   expect tab.count(css("#gap-7-13.bridged")) == 0 and tab.texts(css(".tally .lost dd")) == ["0"]
@@ -173,7 +152,8 @@ test "the menu promises two hours if base camp would come before the gale" {
 
 test "the menu says when a ladder would be lost while base camp waits out a gale" {
   set_time_limit(5m)
-  tab = wild_at_half_past(55, 23)
+  tab = lay_and_leave(23, 55, is_wild: true)
+  wait_half_an_hour()
   expect ask_for("Ladder 7–13", tab) == "It would be lost before base camp could take it"
   expect ask_for("Ladder 7–13", tab)
     == "If you ask again, it would be lost before base camp could take it"
@@ -186,7 +166,8 @@ test "the menu gives the real wait when a gale would delay base camp" {
   set_time_limit(5m)
 
   // A gale blows from hour 59 to 71.
-  tab = wild_at_half_past(60, 1)
+  tab = lay_and_leave(1, 60, is_wild: true)
+  wait_half_an_hour()
   expect ask_for("Ladder 7–12", tab) == "Base camp would wait for the gale, and take it in 10 h"
   expect ask_for("Ladder 7–12", tab)
     == "If you ask again, base camp would wait for the gale, and take it in 10 h"

@@ -1,6 +1,6 @@
 // What the cards and the menus say in wild weather.
 import test_tabs { BrowserTab, css }
-import ../player { lay_suggested, open_game, wait_for_keeper, wait_until }
+import ../page_steps { lay_and_leave, lay_suggested, open_game, wait_for_keeper, wait_until }
 
 with test_tabs
 
@@ -66,10 +66,7 @@ test "a menu of all four jobs, and a forecast of two storms, fit a phone either 
   set_time_limit(5m)
 
   // Snow falls from hour 40 to 52, and a gale blows from 59 to 71.
-  tab = open_game(is_wild: true)
-  lay_suggested(tab)
-  tab.click("Fast")
-  wait_until(45, tab)
+  tab = lay_and_leave(1, 45, is_wild: true)
   tab.click("Pause")
   expect tab.count(css(".forecast li")) == 2
   for (width, height) in [(360, 740), (740, 360)] {

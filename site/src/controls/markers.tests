@@ -1,5 +1,5 @@
 import test_tabs { BrowserTab, becomes_true, css, wait }
-import ../player { first_marker, lay_suggested, open_game, wait_for_keeper }
+import ../page_steps { first_marker, lay_suggested, open_game, wait_for_keeper }
 
 with test_tabs
 

@@ -1,5 +1,5 @@
 import test_tabs { css, role, wait }
-import ../player { finish_season, lay_suggested, open_game }
+import ../page_steps { finish_season, lay_suggested, open_game }
 
 with test_tabs
 

@@ -2,7 +2,7 @@
 import test_tabs { BrowserTab, css, wait }
 import ../ice/outline { Outline }
 import ../ice/point { Point, Pose }
-import ../player { first_marker, lay_suggested, open_game, wait_for_keeper, wait_until }
+import ../page_steps { first_marker, lay_suggested, open_game, wait_for_keeper, wait_until }
 
 with test_tabs
 

@@ -1,5 +1,5 @@
 import test_tabs { BrowserTab, css, wait }
-import ../player { open_game, wait_until }
+import ../page_steps { open_game, wait_until }
 
 with test_tabs
 

@@ -1,5 +1,5 @@
 import test_tabs { css, open_tab, wait }
-import ../player { finish_season, open_game }
+import ../page_steps { finish_season, open_game }
 
 with test_tabs
 

@@ -1,33 +1,24 @@
 // What the glowing gaps, the flags and the advice say together, once a route has been left to
 // decay.
-import test_tabs { BrowserTab, css, wait }
-import ../player {
-  first_marker, follow_scout_until, hurry_until, lay_suggested, open_game, wait_for_keeper,
-  wait_until,
+import test_tabs { css, wait }
+import ../page_steps {
+  first_marker, follow_scout_until, hurry_until, lay_and_leave, lay_suggested, open_game,
+  wait_for_keeper, wait_until,
 }
 
 with test_tabs
 
-fn lay_and_hurry(glacier: Int, gaps: [(Int, Int)]) -> BrowserTab {
-  tab = open_game(glacier: glacier)
-  for (first, second) in gaps { tab.click(css("#gap-{first}-{second}")) }
-  tab.hover(css("h1"))
-  tab.click("Fast")
-  tab
-}
-
 test "the advice says when too few ladders are left, and when to salvage first" {
   set_time_limit(5m)
-  tab = lay_and_hurry(20, [(8, 13), (13, 18), (18, 24), (24, 29)])
-  wait_until(50, tab)
+  tab = lay_and_leave(20, 50)
   expect tab.texts(css("#gap-8-13 .flag")) == ["lost in 14 h · salvage"]
   expect tab.is_visible("A ladder is loose")
 
-  wait_until(80, tab)
+  hurry_until(80, tab)
   expect tab.texts(css(".tally .lost dd")) == ["3"] and tab.count(css(".suggested")) == 0
   expect tab.has_text(css(".advice"), "Too few ladders are left for any line just now.")
 
-  wait_until(90, tab)
+  hurry_until(90, tab)
   expect tab.texts(css(".tally dd")) == ["2", "0", "2", "3"] and tab.count(css(".suggested")) == 4
   expect tab.has_text(css(".advice"), "Salvage first")
   for ladder in ["Ladder 13–18", "Ladder 24–29"] { expect tab.has_text(ladder, "salvage") }
@@ -35,11 +26,10 @@ test "the advice says when too few ladders are left, and when to salvage first" 
 
 test "the advice says when the ice leaves no line, and the season goes on" {
   set_time_limit(5m)
-  tab = lay_and_hurry(97, [(5, 6), (6, 12), (12, 18), (18, 24), (24, 29)])
-  wait_until(70, tab)
+  tab = lay_and_leave(97, 70)
   expect tab.texts(css("#gap-6-12 .flag")) == ["loose in 5 h · reseat"]
 
-  wait_until(102, tab)
+  hurry_until(102, tab)
   expect tab.count(css(".suggested")) == 0
   expect tab.has_text(css(".advice"), "The ice leaves no line just now.")
   wait_until(103, tab)
@@ -74,8 +64,7 @@ test "ladders that are laid on glowing gaps ahead of time aren't flagged as off 
 
 test "a collection stands in for the scout's salvage, on the flag and in the advice" {
   set_time_limit(5m)
-  tab = lay_and_hurry(20, [(8, 13), (13, 18), (18, 24), (24, 29)])
-  wait_until(50, tab)
+  tab = lay_and_leave(20, 50)
   tab.click("Ladder 8–13")
   tab.click(css(".job-collect"))
   expect tab.texts(css("#gap-8-13 .flag")) == ["lost in 14 h · being collected"]
@@ -83,7 +72,7 @@ test "a collection stands in for the scout's salvage, on the flag and in the adv
   tab.click("Cancel the order")
   expect tab.texts(css("#gap-8-13 .flag")) == ["lost in 14 h · salvage"]
 
-  wait_until(90, tab)
+  hurry_until(90, tab)
   tab.click("Pause")
   for ladder in ["Ladder 13–18", "Ladder 24–29"] {
     tab.click(ladder)
@@ -114,19 +103,12 @@ test "a porter who is cut off is flagged and named in the advice, until a ladder
   expect not tab.has_text(css(".markers"), "cut off") and not tab.is_visible("Porters are cut off")
 }
 
-// The way is shut, and the line needs one ladder more than the three that are spare.
-fn glacier_31_at_48() -> BrowserTab {
-  tab = open_game(glacier: 31)
-  lay_suggested(tab)
-  hurry_until(48, tab)
-  expect tab.has_text(css(".advice"), "Salvage first") and tab.has_text("Ladder 8–14", "salvage")
-  tab.click("Ladder 8–14")
-  tab
-}
-
 test "while the line waits for a collection, the advice and a refusal say so" {
   set_time_limit(5m)
-  tab = glacier_31_at_48()
+
+  // The way is shut, and the line needs one ladder more than the three that are spare.
+  tab = lay_and_leave(31, 48)
+  tab.click("Ladder 8–14")
   tab.click(css(".job-collect"))
   expect tab.has_text(css(".advice"), "Base camp is bringing ladders")
   for gap in ["9–14", "14–19", "30–36"] { tab.click("Suggested gap {gap}") }
@@ -139,7 +121,9 @@ test "while the line waits for a collection, the advice and a refusal say so" {
 
 test "once the salvage is ordered, the advice goes on to the glowing gaps" {
   set_time_limit(5m)
-  tab = glacier_31_at_48()
+  tab = lay_and_leave(31, 48)
+  expect tab.has_text(css(".advice"), "Salvage first") and tab.has_text("Ladder 8–14", "salvage")
+  tab.click("Ladder 8–14")
   tab.click(css(".job-salvage"))
   expect tab.has_text(css(".advice"), "Bridge the glowing gaps")
 }

@@ -1,5 +1,5 @@
 import test_tabs { BrowserTab, css, open_tab, wait }
-import ../player { finish_season, lay_suggested, open_game, wait_until }
+import ../page_steps { finish_season, lay_suggested, open_game, wait_until }
 
 with test_tabs
 

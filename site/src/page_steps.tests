@@ -34,6 +34,17 @@ pub fn hurry_until(hour: Int, tab: BrowserTab) {
   wait_until(hour, tab)
 }
 
+// Orders the glowing gaps at the start, as Tab visits them, and nothing else until `hour` begins.
+pub fn lay_and_leave(glacier: Int, hour: Int, is_wild: Bool = false) -> BrowserTab {
+  tab = open_game(glacier: glacier, is_wild: is_wild)
+  lay_suggested(tab)
+  hurry_until(hour, tab)
+  tab
+}
+
+// At the usual speed, this gets from the start of an hour to about its middle.
+pub fn wait_half_an_hour() { wait(600ms) }
+
 // Lets a season that's under way run to its end.
 pub fn finish_season(tab: BrowserTab) {
   tab.click("Fast")
