@@ -17,6 +17,21 @@ test "the ice creeps only while the clock runs" {
   expect first_block(tab) != at_first
 }
 
+test "the map says Paused only once a season has been stopped, and the help stops the clock too" {
+  tab = open_game(glacier: 42)
+  expect not tab.is_visible("Paused")
+  tab.press("p")
+  wait(1s)
+  tab.press("p")
+  expect tab.texts(css(".stage .paused")) == ["Paused"]
+
+  tab.press("p")
+  tab.press("?")
+  expect tab.texts(css("dialog h2")) == ["How to play"] and tab.count(css(".paused")) == 0
+  wait(4s)
+  expect tab.attribute(css("progress"), "value") == "0"
+}
+
 test "with no ladders laid, the first line of porters waits at base camp" {
   tab = open_tab("/?glacier=1")
   expect tab.count(css(".keeper .spare")) == 3 and tab.count(css(".store .spare")) == 4

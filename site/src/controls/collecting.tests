@@ -74,6 +74,19 @@ test "a collection can be canceled or asked for again, and swaps places with the
   expect tab.count(css("#gap-7-13.bridged")) == 0 and tab.texts(css(".tally .lost dd")) == ["0"]
 }
 
+test "a collection outlasts the orders that are given and canceled at other gaps" {
+  set_time_limit(5m)
+  tab = lay_and_leave(31, 48)
+  choose(css(".job-collect"), "Ladder 8–14", tab)
+  for gap in ["9–14", "14–19"] { tab.click("Suggested gap {gap}") }
+  choose("Cancel the order", css("#gap-9-14"), tab)
+  wait_until(49, tab)
+  expect tab.has_text(css("#gap-8-14 .flag"), "being collected")
+  wait_until(51, tab)
+  expect tab.count(css("#gap-8-14.bridged")) == 0
+  expect tab.texts(css(".tally dd")) == ["4", "0", "2", "1"]
+}
+
 test "a message says that a collection was dropped, if the glacier takes the ladder first" {
   set_time_limit(5m)
   tab = lay_and_leave(42, 69)
@@ -175,4 +188,21 @@ test "the menu gives the real wait when a gale would delay base camp" {
   expect tab.count(css("#gap-7-12.bridged")) == 1
   wait_until(72, tab)
   expect tab.count(css("#gap-7-12.bridged")) == 0 and tab.texts(css(".tally .lost dd")) == ["0"]
+}
+
+test "the menu says when the season would end before base camp came" {
+  set_time_limit(10m)
+  tab = open_game(glacier: 42)
+  tab.click("Play")
+  hurry_until(228, tab)
+  tab.click(css("#gap-16-22"))
+  wait_until(237, tab)
+  tab.click("Ladder 16–22")
+  expect tab.texts(css(".job-collect small")) == ["Base camp takes 2 h to come for it"]
+  tab.press("escape")
+
+  wait_until(239, tab)
+  expect ask_for("Ladder 16–22", tab) == "The season would end before base camp could take it"
+  expect ask_for("Ladder 16–22", tab)
+    == "If you ask again, the season would end before base camp could take it"
 }

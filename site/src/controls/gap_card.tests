@@ -1,12 +1,47 @@
-// What the cards and the menus say in wild weather.
+// What the cards and the menus say.
 import test_tabs { BrowserTab, css }
-import ../page_steps { lay_and_leave, lay_suggested, open_game, wait_for_keeper, wait_until }
+import ../page_steps {
+  lay_and_leave, lay_suggested, open_game, wait_for_keeper, wait_half_an_hour, wait_until,
+}
 
 with test_tabs
 
 fn open_menu_at(hour: Int, ladder: Str, tab: BrowserTab) {
   wait_until(hour, tab)
   tab.click(ladder)
+}
+
+test "a job that the ice rules out says why, and can't be chosen" {
+  set_time_limit(5m)
+  tab = lay_and_leave(42, 40)
+  expect tab.texts(css(".advice strong")) == ["The top block is breaking away"]
+  tab.click("Ladder 7–13")
+  expect tab.texts(css(".facts p"))[0] == "Sinks into the rubble in 14 h · bears everyone"
+  for job in [".job-reseat", ".job-lash"] {
+    expect tab.texts(css("{job} small")) == ["It wouldn't rest on ice at both ends."]
+    expect tab.is_disabled(css(job))
+  }
+
+  expect tab.is_enabled(css(".job-salvage"))
+}
+
+test "a loose ladder's menu counts down to its loss, and says that a sweep wouldn't save it" {
+  set_time_limit(5m)
+  tab = lay_and_leave(23, 53, is_wild: true)
+  tab.click("Ladder 7–13")
+  expect tab.texts(css(".facts > *")) == ["One ladder, loose", "Lost in 8 h", "180 kg of snow"]
+  expect tab.texts(css(".job-sweep small")) == ["It would still be loose"]
+  expect tab.texts(css(".job-salvage small")) == ["Take it up, to use somewhere else"]
+}
+
+test "in a gale, a menu says that only a sweep is done, and what the ladder would then bear" {
+  set_time_limit(5m)
+  tab = lay_and_leave(1, 60, is_wild: true)
+  wait_half_an_hour()
+  tab.click("Ladder 7–12")
+  expect tab.has_text(css(".facts"), "Only a sweep is done before the gale ends.")
+  expect tab.texts(css(".sag")) == ["32 cm", "34 cm", "37 cm"]
+  expect tab.texts(css(".job-sweep .in-gale")) == ["In a gale: light packs only"]
 }
 
 test "a card says what a ladder would bear in a gale, from a day ahead until it's over" {

@@ -3,6 +3,20 @@ import ../page_steps { finish_season, lay_suggested, open_game }
 
 with test_tabs
 
+test "the verdict changes at 100 loads, at 180 and at 240" {
+  for (loads, said) in [
+    (1, "A thin season. The ice had the better of it."),
+    (99, "A thin season. The ice had the better of it."),
+    (100, "The high camp got by, and the porters know your name."),
+    (179, "The high camp got by, and the porters know your name."),
+    (180, "A fine season. They'll ask for you next year."),
+    (239, "A fine season. They'll ask for you next year."),
+    (240, "A true Keeper of the Icefall."),
+  ] {
+    expect verdict(loads) == said
+  }
+}
+
 test "a season ends with its loads, and a time-lapse of its trail" {
   set_time_limit(5m)
   tab = open_game()
@@ -61,4 +75,23 @@ test "a wild season's storms are in its time-lapse, and mark their days" {
 
   tab.resize(360, 740)
   expect not tab.overflows_horizontally(css("html"))
+}
+
+test "with reduced motion, the time-lapse stands at its end until P plays it from the start" {
+  set_time_limit(10m)
+  tab = open_game(glacier: 42)
+  tab.set_reduced_motion(true)
+  lay_suggested(tab)
+  finish_season(tab)
+  expect tab.texts(css(".score")) == ["36 loads delivered"]
+  expect tab.texts(css(".verdict")) == ["A thin season. The ice had the better of it."]
+  expect tab.value("Hour of the season") == "240" and tab.is_visible("Play time-lapse")
+  expect tab.texts(css(".moment")) == ["Day 10 · 36 loads"]
+
+  tab.press("p")
+  expect tab.value("Hour of the season") == "0" and tab.is_visible("Pause time-lapse")
+  wait(1210ms)
+  tab.press("p")
+  wait(1s)
+  expect tab.value("Hour of the season") == "20" and tab.is_visible("Play time-lapse")
 }
