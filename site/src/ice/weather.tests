@@ -1,4 +1,4 @@
-import ./fixtures { one_storm }
+import ./ice_fixtures { one_storm }
 
 // The snowfall lasts from tick 1200 to 1680, and the gale from 1920 to 2400.
 const stormy = Weather {

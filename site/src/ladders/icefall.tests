@@ -1,8 +1,7 @@
-import ../ice/calendar { ticks_per_hour }
-import ../ice/fixtures { one_crevasse, slab }
+import ../ice/ice_fixtures { one_crevasse, slab }
+import ./ladder_fixtures { below, creep_for, creep_to, tally }
 
 const gap = Gap { first: 0, second: 1 }
-const below = Point(30.0, 40.0)
 const heavy = Porter { id: 1, pack: :heavy }
 const light = Porter { id: 2, pack: :light }
 
@@ -10,14 +9,6 @@ fn bridged(width: F64, rig: Rig, widening: F64 = 0.0) -> Icefall {
   var icefall = Icefall(one_crevasse(width, widening: widening))
   icefall.lay(gap, rig)
   icefall
-}
-
-fn pass(edit icefall: Icefall, ticks: Int) {
-  for _ in 0..ticks { icefall.creep() }
-}
-
-fn tally(icefall: Icefall) -> (Int, Int, Int, Int) {
-  (icefall.placed(), icefall.carried, icefall.stored, icefall.lost)
 }
 
 test "ladders move between the ice, the keeper's back and the store" {
@@ -36,12 +27,12 @@ test "ladders move between the ice, the keeper's back and the store" {
 test "an occupied ladder can't be lifted, and takes nobody else" {
   var icefall = bridged(2.0, :single)
   expect icefall.board(gap, heavy, below)
-  pass(edit icefall, Rig.single.ticks_to_cross - 1)
+  creep_for(edit icefall, ticks: Rig.single.ticks_to_cross - 1)
   expect not icefall.board(gap, light, below)
   expect icefall.salvage(gap) fails Refusal.occupied
   expect icefall.collect(gap) fails Refusal.occupied
   expect icefall.reseat(gap, each(Rig.single, Rig.lashed)) fails Refusal.occupied
-  pass(edit icefall, 1)
+  creep_for(edit icefall, ticks: 1)
   icefall.salvage(gap)
 }
 
@@ -58,7 +49,7 @@ test "each load leaves a long span lower, until it has to be reseated" {
   var icefall = bridged(4.4, :lashed)
   for _ in 0..2 {
     expect icefall.board(gap, heavy, below)
-    pass(edit icefall, Rig.lashed.ticks_to_cross)
+    creep_for(edit icefall, ticks: Rig.lashed.ticks_to_cross)
   }
 
   expect icefall.bridges[gap].slack == 14
@@ -70,17 +61,17 @@ test "each load leaves a long span lower, until it has to be reseated" {
 
 test "nobody steps onto a ladder that will slip before they're across" {
   var icefall = bridged(2.0, :single, widening: 0.1)
-  pass(edit icefall, 10 * ticks_per_hour - 5)
+  creep_to(edit icefall, 10, ticks: -5)
   expect icefall.holds_now(icefall.bridges[gap], :light)
   expect not icefall.board(gap, light, below)
 }
 
 test "a ladder that slips hangs for 16 hours, and is then lost" {
   var icefall = bridged(2.0, :single, widening: 0.1)
-  pass(edit icefall, 26 * ticks_per_hour - 2)
+  creep_to(edit icefall, 26, ticks: -2)
   expect tally(icefall) == (1, 2, 4, 0)
   expect icefall.reseat(gap, :single) fails Refusal.no_foothold
-  pass(edit icefall, 3)
+  creep_for(edit icefall, ticks: 3)
   expect tally(icefall) == (0, 2, 4, 1)
 }
 
@@ -97,7 +88,7 @@ test "a ladder that has slipped stays loose if the crevasse closes again, until 
   lower.track[2].center.y += 1.5
   var icefall = Icefall(Glacier([lower, slab(5.0, 28.0)]))
   icefall.lay(gap, :single)
-  pass(edit icefall, 3 * ticks_per_hour)
+  creep_to(edit icefall, 3)
   expect icefall.bridges[gap].seat.span(icefall.glacier, icefall.tick) == 200
   expect not icefall.board(gap, light, below)
   icefall.reseat(gap, :single)
@@ -108,6 +99,6 @@ test "a lighter porter leaves less sag behind" {
   (porter, millimeters) = each((light, 3), (heavy, 6))
   var icefall = bridged(4.0, :lashed)
   expect icefall.board(gap, porter, below)
-  pass(edit icefall, Rig.lashed.ticks_to_cross)
+  creep_for(edit icefall, ticks: Rig.lashed.ticks_to_cross)
   expect icefall.bridges[gap].slack == millimeters
 }

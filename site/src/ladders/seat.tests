@@ -1,5 +1,5 @@
 import ../ice/calendar { ticks_per_hour }
-import ../ice/fixtures { one_crevasse, slab }
+import ../ice/ice_fixtures { one_crevasse, slab }
 import ../ice/flow
 import ./site { survey }
 

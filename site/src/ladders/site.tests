@@ -1,4 +1,4 @@
-import ../ice/fixtures { one_crevasse, slab }
+import ../ice/ice_fixtures { one_crevasse, slab }
 
 fn rigs_across(width: F64) -> List<Rig?> {
   glacier = one_crevasse(width)

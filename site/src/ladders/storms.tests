@@ -1,38 +1,12 @@
-// Ladders in snow and in gales, over a span of 3 meters.
+// Ladders in snow and in gales, over a span of 3 meters. Each storm lasts from hour 30 to hour 42.
 import ../ice/calendar { ticks_per_hour }
-import ../ice/fixtures { one_crevasse, one_storm }
-import ../ice/point { Point }
-import ../ice/weather { Kind }
 import ./bridge { Porter }
+import ./ladder_fixtures { before_storm, below, creep_to, cross, slacken_by_20 }
 import ./icefall { Icefall, Refusal }
 import ./sag { Pack }
 import ./site { Gap, Rig }
 
 const gap = Gap { first: 0, second: 1 }
-const below = Point(30.0, 40.0)
-
-// The storm lasts from hour 30 to hour 42.
-pub fn before_storm(kind: Kind, rig: Rig = :single) -> Icefall {
-  var icefall = Icefall(one_crevasse(3.0), weather: one_storm(kind, 30))
-  icefall.lay(gap, rig)
-  icefall
-}
-
-pub fn creep_to(edit icefall: Icefall, hour: Int, ticks: Int = 0) {
-  while icefall.tick < hour * ticks_per_hour + ticks { icefall.creep() }
-}
-
-fn cross(edit icefall: Icefall, pack: Pack) {
-  expect icefall.board(gap, Porter { id: 0, pack }, below)
-  while icefall.bridges[gap].is_occupied() { icefall.creep() }
-}
-
-// A medium or a heavy porter leaves 2 or 3 millimeters behind.
-pub fn slacken_by_20(edit icefall: Icefall) {
-  for _ in 0..6 { cross(edit icefall, :heavy) }
-  cross(edit icefall, :medium)
-  expect icefall.bridges[gap].slack == 20
-}
 
 fn heaviest(icefall: Icefall) -> Pack? {
   Pack.all.last_where(pack => icefall.would_hold(icefall.bridges[gap], pack))

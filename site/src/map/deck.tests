@@ -1,4 +1,4 @@
-import ../ice/fixtures { one_crevasse }
+import ../ice/ice_fixtures { one_crevasse }
 import ../ladders/bridge { Porter }
 import ../ladders/icefall { Icefall }
 import ../ladders/site { Gap }

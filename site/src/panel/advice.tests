@@ -1,17 +1,17 @@
 import ../ice/calendar { ticks_per_hour }
-import ../ice/fixtures { one_crevasse, one_storm, slab }
+import ../ice/ice_fixtures { one_crevasse, one_storm, slab }
 import ../ice/glacier { Glacier }
 import ../ice/weather { Weather }
 import ../ladders/icefall { Icefall }
 import ../ladders/site { Gap }
-import ../ladders/storms { before_storm, creep_to, slacken_by_20 }
+import ../ladders/ladder_fixtures { before_storm, creep_to, slacken_by_20 }
 import ../season/order { Job }
 import ../season/players { lay_and_leave }
 
 fn hours_after_laying(glacier: Glacier, hours: Int) -> Advice {
   var icefall = Icefall(glacier)
   Order { gap: Gap { first: 0, second: 1 }, job: :lay }.carry_out(edit icefall)
-  for _ in 0..hours * ticks_per_hour { icefall.creep() }
+  creep_to(edit icefall, hours)
   advise(Report(icefall, []), [], true)
 }
 
@@ -40,7 +40,7 @@ test "the advice asks for a mend, if that's all that keeps the way shut" {
   gap = Gap { first: 0, second: 1 }
   var icefall = Icefall(one_crevasse(2.0, widening: 0.025))
   icefall.lay(gap, :single)
-  for _ in 0..40 * ticks_per_hour - 10 { icefall.creep() }
+  creep_to(edit icefall, 40, ticks: -10)
   report = Report(icefall, [])
   expect report.suggestion.orders() == [Order { gap, job: :reseat }]
   expect advise(report, [], true) == :mend

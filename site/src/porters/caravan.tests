@@ -1,12 +1,12 @@
-import ../ice/fixtures { one_crevasse, slab }
+import ../ice/ice_fixtures { one_crevasse, slab }
 import ../ice/glacier { Glacier }
 import ../ladders/site { Gap }
-import ../ladders/storms { before_storm, creep_to, slacken_by_20 }
+import ../ladders/ladder_fixtures { before_storm, creep_to, slacken_by_20 }
 import ./ground { Ground }
 
 const gap = Gap { first: 0, second: 1 }
 
-fn pass(edit caravan: Caravan, edit icefall: Icefall, hours: Int) {
+fn climb_for(edit caravan: Caravan, edit icefall: Icefall, hours: Int = 0) {
   for _ in 0..hours * ticks_per_hour {
     for bridge in icefall.creep() { caravan.step_off(bridge, icefall) }
     caravan.advance(edit icefall)
@@ -15,7 +15,7 @@ fn pass(edit caravan: Caravan, edit icefall: Icefall, hours: Int) {
 
 test "with no route, eight of each pack wait at base camp and the rest turn back" {
   var caravan = Caravan(), icefall = Icefall(one_crevasse(2.0))
-  pass(edit caravan, edit icefall, 48)
+  climb_for(edit caravan, edit icefall, hours: 48)
   expect (caravan.arrivals, caravan.walkers.size, caravan.turned_back) == (30, 24, 6)
   expect caravan.walkers.all(walker => walker.plan == :wait and walker.ground == :moraine)
 }
@@ -23,14 +23,14 @@ test "with no route, eight of each pack wait at base camp and the rest turn back
 test "the first line delivers its 1, 2, 3, 1 and 2 loads" {
   var caravan = Caravan(), icefall = Icefall(one_crevasse(2.0))
   icefall.lay(gap, :single)
-  pass(edit caravan, edit icefall, 20)
+  climb_for(edit caravan, edit icefall, hours: 20)
   expect (caravan.finished, caravan.loads) == (5, 9)
 }
 
 test "lighter porters pass those whom the only ladder can't bear" {
   var caravan = Caravan(), icefall = Icefall(one_crevasse(5.2))
   icefall.lay(gap, :lashed)
-  pass(edit caravan, edit icefall, 20)
+  climb_for(edit caravan, edit icefall, hours: 20)
   expect (caravan.finished, caravan.loads) == (2, 2)
   expect caravan.walkers.all(walker => (walker.plan == :wait) == (walker.porter.pack != :light))
 }
@@ -41,22 +41,22 @@ test "porters who are cut off wait on their block, and go on when the route is m
   var icefall = Icefall(Glacier([slab(44.0, 53.0), slab(15.0, 42.0), slab(5.0, 13.0)]))
   icefall.lay(gap, :single)
   icefall.lay(upper, :single)
-  pass(edit caravan, edit icefall, 8)
+  climb_for(edit caravan, edit icefall, hours: 8)
   icefall.salvage(upper)
-  pass(edit caravan, edit icefall, 20)
+  climb_for(edit caravan, edit icefall, hours: 20)
   expect caravan.finished == 0 and caravan.walkers.all(walker => walker.plan == :wait)
   expect caravan.walkers.count(walker => walker.ground == :block(1)) == 4
 
   icefall.lay(upper, :single)
-  pass(edit caravan, edit icefall, 8)
+  climb_for(edit caravan, edit icefall, hours: 8)
   expect caravan.finished > 0
 }
 
 test "a crowd at a busy ladder stands in a line" {
   var caravan = Caravan(), icefall = Icefall(one_crevasse(2.0))
-  pass(edit caravan, edit icefall, 12)
+  climb_for(edit caravan, edit icefall, hours: 12)
   icefall.lay(gap, :lashed)
-  pass(edit caravan, edit icefall, 7)
+  climb_for(edit caravan, edit icefall, hours: 7)
 
   // The ladder's foot is at y = 32.5.
   line =

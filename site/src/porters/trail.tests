@@ -1,4 +1,4 @@
-import ../ice/fixtures { one_crevasse, slab }
+import ../ice/ice_fixtures { one_crevasse, slab }
 
 const gap = Gap { first: 0, second: 1 }
 

@@ -1,4 +1,4 @@
-import ../ice/fixtures { one_storm, slab }
+import ../ice/ice_fixtures { one_storm, slab }
 import ../ice/glacier { Glacier }
 import ../ice/weather { Weather }
 import ../ladders/icefall { Refusal }

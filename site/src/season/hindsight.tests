@@ -1,7 +1,8 @@
 // Holds each forecast to what then happens, as the ice creeps on a tick at a time.
 import ../ice/calendar { ticks_per_hour }
-import ../ice/fixtures { slab }
+import ../ice/ice_fixtures { slab }
 import ../ice/glacier { Block, Glacier }
+import ../ladders/ladder_fixtures { creep_for }
 import ../ladders/icefall { Icefall }
 import ../ladders/site { Gap }
 import ../porters/trail
@@ -26,7 +27,7 @@ fn lurching(take block: Block, lurches: [Lurch]) -> Block {
 
 fn icefall_at(start: Start, glacier: Glacier) -> Icefall {
   var icefall = Icefall(glacier)
-  for _ in 0..start { icefall.creep() }
+  creep_for(edit icefall, ticks: start)
   icefall
 }
 
@@ -62,7 +63,7 @@ test "a break is foretold to the hour, however the ice moves" (start: Start, lur
 test "a slip is foretold to the hour, however the ice moves" (start: Start, lurches: [Lurch]) {
   var icefall = Icefall(Glacier([lurching(slab(30.0, 53.0), lurches), slab(5.0, 28.0)]))
   icefall.lay(gap, :single)
-  for _ in 0..start { icefall.creep() }
+  creep_for(edit icefall, ticks: start)
   expect Outlook.of(icefall.bridges[gap], icefall).hours_left()
     == hours_until(icefall, hours_foreseen, later => later.bridges[gap].loose_since is not none)
 }

@@ -1,6 +1,6 @@
 // The keeper in a gale.
 import ../ice/calendar { ticks_per_hour }
-import ../ice/fixtures { one_storm, slab }
+import ../ice/ice_fixtures { one_storm, slab }
 import ../ice/glacier { Glacier }
 import ../ice/weather { Storm, Weather }
 import ../words

@@ -1,4 +1,4 @@
-import ../ice/fixtures { one_crevasse }
+import ../ice/ice_fixtures { one_crevasse }
 
 const gap = Gap { first: 0, second: 1 }
 

@@ -1,6 +1,7 @@
-import ../ice/fixtures { one_crevasse, slab }
+import ../ice/ice_fixtures { one_crevasse, slab }
 import ../ice/flow
 import ../ice/glacier { Glacier }
+import ../ladders/ladder_fixtures { creep_for }
 import ../ladders/site { Gap }
 
 const gap = Gap { first: 0, second: 1 }
@@ -28,7 +29,7 @@ test "the countdown starts twelve hours before a slip, and then counts to the fa
   var countdowns = List<Int?>()
   for _ in 0..5 {
     countdowns.push(Outlook.of(icefall.bridges[gap], icefall).countdown())
-    for _ in 0..5 * ticks_per_hour { icefall.creep() }
+    creep_for(edit icefall, hours: 5)
   }
 
   expect countdowns == [none, some(9), some(4), some(15), some(10)]
@@ -37,11 +38,11 @@ test "the countdown starts twelve hours before a slip, and then counts to the fa
 test "a slip is foreseen even if the crevasse closes again within the hour" {
   narrow = Gap { first: 23, second: 29 }
   var icefall = Icefall(flow.generate(107))
-  for _ in 0..3300 { icefall.creep() }
+  creep_for(edit icefall, ticks: 3300)
   Order { gap: narrow, job: :lay }.carry_out(edit icefall)
   foreseen = Outlook.of(icefall.bridges[narrow], icefall).hours_left()
 
-  for _ in 0..37 * ticks_per_hour { icefall.creep() }
+  creep_for(edit icefall, hours: 37)
   expect icefall.bridges[narrow].loose_since == 3300 + 36 * ticks_per_hour + 8
   expect foreseen == 36
 }

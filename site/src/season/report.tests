@@ -1,4 +1,4 @@
-import ../ice/fixtures { slab }
+import ../ice/ice_fixtures { slab }
 import ../ice/glacier { Glacier }
 
 test "a report says who can get up, and which ladders they use" {

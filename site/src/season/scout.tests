@@ -1,10 +1,10 @@
 import ../ice/calendar { season_hours }
-import ../ice/fixtures { one_crevasse, one_storm, slab }
+import ../ice/ice_fixtures { one_crevasse, one_storm, slab }
 import ../ice/flow
 import ../ice/glacier { Glacier }
 import ../ice/weather { Climate, Weather }
 import ../ladders/sag { Pack }
-import ../ladders/storms { before_storm, creep_to, slacken_by_20 }
+import ../ladders/ladder_fixtures { before_storm, creep_to, slacken_by_20 }
 import ../porters/trail
 import ./opening
 import ./order { Order }
@@ -69,7 +69,7 @@ test "the opening line bears everyone, if a line can" {
 fn jobs_after(hours: Int, width: F64, widening: F64) -> List<Job> {
   var icefall = Icefall(one_crevasse(width, widening: widening))
   icefall.lay(Gap { first: 0, second: 1 }, :single)
-  for _ in 0..hours * ticks_per_hour { icefall.creep() }
+  creep_to(edit icefall, hours)
   suggest(icefall, open_sites(icefall)).orders().map(order => order.job)
 }
 

@@ -1,4 +1,4 @@
-import ../ice/fixtures { one_crevasse, one_storm, slab }
+import ../ice/ice_fixtures { one_crevasse, one_storm, slab }
 import ../words
 import ./keeper { Activity }
 import ./opening
