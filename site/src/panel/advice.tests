@@ -1,4 +1,3 @@
-import ../ice/calendar { ticks_per_hour }
 import ../ice/ice_fixtures { one_crevasse, one_storm, slab }
 import ../ice/glacier { Glacier }
 import ../ice/weather { Weather }
@@ -7,6 +6,7 @@ import ../ladders/site { Gap }
 import ../ladders/ladder_fixtures { before_storm, creep_to, slacken_by_20 }
 import ../season/order { Job }
 import ../season/players { lay_and_leave }
+import ../season/season_fixtures { run_to }
 
 fn hours_after_laying(glacier: Glacier, hours: Int) -> Advice {
   var icefall = Icefall(glacier)
@@ -85,7 +85,7 @@ test "the advice asks for no sweep or mend that a collection has replaced" {
   gap = Gap { first: 0, second: 1 }
   var season = Season(Glacier([slab(50.0, 56.0), slab(5.0, 50.0 - width)]), weather: weather)
   season.give(Order { gap, job: :lay })
-  while season.icefall.tick < hour * ticks_per_hour { season.advance() }
+  run_to(edit season, hour)
   report = Report.of(season)
   expect Advice.of(season, report) == before
   season.have_collected(gap)

@@ -2,24 +2,16 @@ import ../ice/ice_fixtures { one_storm, slab }
 import ../ice/glacier { Glacier }
 import ../ice/weather { Weather }
 import ../ladders/icefall { Refusal }
+import ../ladders/ladder_fixtures { tally }
 import ../words
 import ./order { Order }
 import ./prospect { Prospect }
 import ./season { Mishap, Season }
+import ./season_fixtures { run_for, run_to }
 
 const pair = Gap { first: 0, second: 1 }
 const single = Gap { first: 2, second: 3 }
 const upper = Gap { first: 4, second: 5 }
-
-fn run_to(edit season: Season, hour: Int, ticks: Int = 0) -> ignorable List<Mishap> {
-  var mishaps = List<Mishap>()
-  while season.icefall.tick < hour * ticks_per_hour + ticks { mishaps += season.advance() }
-  mishaps
-}
-
-fn tally(season: Season) -> (Int, Int, Int, Int) {
-  (season.icefall.placed(), season.icefall.carried, season.icefall.stored, season.icefall.lost)
-}
 
 // A lashed pair and a single ladder sink into the rubble at hour 30, and will be lost at hour 46.
 // The keeper carries three ladders, and one is stored.
@@ -39,7 +31,7 @@ fn in_rubble(hour: Int, weather: Weather = Weather {}) -> Season {
   run_to(edit season, 15)
   season.give(Order { gap: upper, job: :salvage })
   run_to(edit season, hour)
-  expect tally(season) == (3, 3, 1, 0)
+  expect tally(season.icefall) == (3, 3, 1, 0)
   expect season.icefall.bridges.map((_, bridge) => bridge.falls_at()) == [46 * 40, 46 * 40]
   season
 }
@@ -52,17 +44,17 @@ test "each ladder has its own two hours, and goes to the store however many the 
   for (ticks, counts) in [
     (-1, (3, 3, 1, 0)), (0, (1, 3, 3, 0)), (19, (1, 3, 3, 0)), (20, (0, 3, 4, 0)),
   ] {
-    expect run_to(edit season, 38, ticks: ticks).is_empty() and tally(season) == counts
+    expect run_to(edit season, 38, ticks: ticks).is_empty() and tally(season.icefall) == counts
     expect season.keeper.orders.is_empty() and season.keeper.activity == :resting
   }
 
-  expect run_to(edit season, 50).is_empty() and tally(season) == (0, 3, 4, 0)
+  expect run_to(edit season, 50).is_empty() and tally(season.icefall) == (0, 3, 4, 0)
 }
 
 test "ladders that are asked for together are stored together" {
   var season = in_rubble(36)
   for gap in [pair, single] { season.have_collected(gap) }
-  expect run_to(edit season, 38).is_empty() and tally(season) == (0, 3, 4, 0)
+  expect run_to(edit season, 38).is_empty() and tally(season.icefall) == (0, 3, 4, 0)
 }
 
 test "a collection is dropped with a message if the glacier takes the ladder first, or on a tie" {
@@ -71,14 +63,14 @@ test "a collection is dropped with a message if the glacier takes the ladder fir
   expect run_to(edit season, 46, ticks: -1).is_empty()
   expect season.advance().map(words.mishap)
     == ["The glacier has taken 3 ladders.", "The collection was dropped. That ladder has gone."]
-  expect run_to(edit season, 60).is_empty() and tally(season) == (0, 3, 1, 3)
+  expect run_to(edit season, 60).is_empty() and tally(season.icefall) == (0, 3, 1, 3)
 }
 
 test "a ladder is saved with one tick to spare" {
   var season = in_rubble(43)
   run_to(edit season, 44, ticks: -1)
   season.have_collected(single)
-  expect run_to(edit season, 60) == [Mishap.lost(2)] and tally(season) == (0, 3, 2, 2)
+  expect run_to(edit season, 60) == [Mishap.lost(2)] and tally(season.icefall) == (0, 3, 2, 2)
 }
 
 test "a collection can be canceled, and asking again starts a fresh two hours" {
@@ -88,8 +80,8 @@ test "a collection can be canceled, and asking again starts a fresh two hours" {
   season.cancel(single)
   run_to(edit season, 38)
   season.have_collected(single)
-  expect run_to(edit season, 40, ticks: -1).is_empty() and tally(season) == (3, 3, 1, 0)
-  expect season.advance().is_empty() and tally(season) == (2, 3, 2, 0)
+  expect run_to(edit season, 40, ticks: -1).is_empty() and tally(season.icefall) == (3, 3, 1, 0)
+  expect season.advance().is_empty() and tally(season.icefall) == (2, 3, 2, 0)
 }
 
 test "asking again starts afresh even if the collection wasn't canceled" {
@@ -97,8 +89,8 @@ test "asking again starts afresh even if the collection wasn't canceled" {
   season.have_collected(single)
   run_to(edit season, 37)
   season.have_collected(single)
-  expect run_to(edit season, 39, ticks: -1).is_empty() and tally(season) == (3, 3, 1, 0)
-  expect run_to(edit season, 45).is_empty() and tally(season) == (2, 3, 2, 0)
+  expect run_to(edit season, 39, ticks: -1).is_empty() and tally(season.icefall) == (3, 3, 1, 0)
+  expect run_to(edit season, 45).is_empty() and tally(season.icefall) == (2, 3, 2, 0)
 }
 
 test "a collection replaces the keeper's order, and a new order replaces the collection" {
@@ -115,7 +107,7 @@ test "a collection replaces the keeper's order, and a new order replaces the col
     expect season.icefall.bridges.has(single) and season.advance().is_empty()
   }
 
-  expect season.icefall.tick > 36 * ticks_per_hour and tally(season) == (3, 3, 1, 0)
+  expect season.icefall.tick > 36 * ticks_per_hour and tally(season.icefall) == (3, 3, 1, 0)
   expect season.icefall.bridges.keys() == [pair, upper]
 }
 
@@ -140,15 +132,15 @@ test "a gale keeps base camp waiting until it ends, but the two hours pass in it
   (asked, stored) = each((30, 43), (35, 43), (42, 44))
   var season = in_rubble(asked, weather: one_storm(:gale, 31))
   season.have_collected(single)
-  expect run_to(edit season, stored, ticks: -1).is_empty() and tally(season) == (3, 3, 1, 0)
-  expect season.advance().is_empty() and tally(season) == (2, 3, 2, 0)
+  expect run_to(edit season, stored, ticks: -1).is_empty() and tally(season.icefall) == (3, 3, 1, 0)
+  expect season.advance().is_empty() and tally(season.icefall) == (2, 3, 2, 0)
 }
 
 test "a ladder can be lost while base camp waits out a gale" {
   var season = in_rubble(36, weather: one_storm(:gale, 37))
   for gap in [pair, single] { season.have_collected(gap) }
   expect run_to(edit season, 60) == [Mishap.lost(3), :collection_dropped, :collection_dropped]
-  expect tally(season) == (0, 3, 1, 3)
+  expect tally(season.icefall) == (0, 3, 1, 3)
 }
 
 // The only way up is by a ladder whose foot is on the moraine, at y = 51. Its blocks may slide.
@@ -163,13 +155,12 @@ fn on_the_route(speed: F64 = 0.0, weather: Weather = Weather {}) -> Season {
 test "base camp waits for a porter to step off, and takes the ladder before the next steps on" {
   var season = on_the_route()
   while not season.icefall.bridges[pair].is_occupied() { season.advance() }
-  boarded = season.icefall.tick
-  run_to(edit season, 0, ticks: boarded + 10)
+  run_for(edit season, ticks: 10)
   season.have_collected(pair)
 
   // The third porter is crossing as the two hours end.
-  expect run_to(edit season, 0, ticks: boarded + 119).is_empty() and tally(season) == (1, 2, 4, 0)
-  expect season.advance().is_empty() and tally(season) == (0, 2, 5, 0)
+  expect run_for(edit season, ticks: 109).is_empty() and tally(season.icefall) == (1, 2, 4, 0)
+  expect season.advance().is_empty() and tally(season.icefall) == (0, 2, 5, 0)
   expect season.caravan.walkers.count(walker => walker.ground == :moraine) == 2
   expect season.caravan.walkers.size == 5
 }
@@ -181,7 +172,7 @@ test "whether a ladder can be collected is judged when the player asks" {
   season.have_collected(pair)
   run_to(edit season, 5)
   expect season.have_collected(pair) fails Refusal.off_moraine
-  expect run_to(edit season, 7).is_empty() and tally(season) == (0, 2, 5, 0)
+  expect run_to(edit season, 7).is_empty() and tally(season.icefall) == (0, 2, 5, 0)
 }
 
 test "a request that's refused leaves the keeper's order as it was" {
@@ -216,6 +207,6 @@ test "it's foreseen that a porter would hold base camp up until a gale starts" {
   expect Prospect.of_asking(pair, season) == Prospect.after_gale(14)
 
   season.have_collected(pair)
-  expect run_to(edit season, 17, ticks: -1).is_empty() and tally(season) == (1, 2, 4, 0)
-  expect season.advance().is_empty() and tally(season) == (0, 2, 5, 0)
+  expect run_to(edit season, 17, ticks: -1).is_empty() and tally(season.icefall) == (1, 2, 4, 0)
+  expect season.advance().is_empty() and tally(season.icefall) == (0, 2, 5, 0)
 }

@@ -3,14 +3,16 @@ import ../ice/calendar { ticks_per_hour }
 import ../ice/ice_fixtures { one_storm, slab }
 import ../ice/glacier { Glacier }
 import ../ice/weather { Storm, Weather }
+import ../ladders/ladder_fixtures { tally }
 import ../words
 import ./order { Job }
-import ./season { Mishap, Season }
+import ./season { Season }
+import ./season_fixtures { run_to }
 
 const lower = Gap { first: 0, second: 1 }
 const upper = Gap { first: 1, second: 2 }
 
-// The gale lasts from tick 1200 to 1680.
+// The gale lasts from hour 30 to hour 42.
 const snow_then_gale = Weather {
   storms: [Storm { kind: :snowfall, hour: 12 }, Storm { kind: :gale, hour: 30 }],
 }
@@ -23,15 +25,9 @@ fn two_ladders(weather: Weather, widening: F64 = 0.0) -> Season {
   season
 }
 
-fn run_to(edit season: Season, tick: Int) -> ignorable List<Mishap> {
-  var mishaps = List<Mishap>()
-  while season.icefall.tick < tick { mishaps += season.advance() }
-  mishaps
-}
-
 test "a sweep goes ahead in a gale, even under a porter, and a salvage waits for its end" {
   var season = two_ladders(snow_then_gale)
-  run_to(edit season, 1200)
+  run_to(edit season, 30)
   season.give(Order { gap: upper, job: :salvage })
   season.give(Order { gap: lower, job: :sweep })
   var before = copy season.icefall.bridges[lower]
@@ -43,14 +39,14 @@ test "a sweep goes ahead in a gale, even under a porter, and a salvage waits for
   expect season.icefall.tick < 1300 and before.is_occupied() and before.slack > 0
   expect before.snow == 180 and season.icefall.bridges[lower] == before.swept()
 
-  expect run_to(edit season, 1679).is_empty() and season.icefall.bridges.has(upper)
+  expect run_to(edit season, 42, ticks: -1).is_empty() and season.icefall.bridges.has(upper)
   expect words.activity(season.keeper.activity) == "The keeper waits out the gale"
-  expect run_to(edit season, 1800).is_empty() and season.icefall.bridges.keys() == [lower]
+  expect run_to(edit season, 45).is_empty() and season.icefall.bridges.keys() == [lower]
 }
 
 test "outside a gale, a sweep waits its turn" {
   var season = two_ladders(snow_then_gale)
-  run_to(edit season, 1000)
+  run_to(edit season, 25)
   season.give(Order { gap: lower, job: :reseat })
   season.give(Order { gap: upper, job: :sweep })
   while season.keeper.orders.size == 2 { season.advance() }
@@ -60,20 +56,20 @@ test "outside a gale, a sweep waits its turn" {
 // Has the keeper 10 ticks into a job on the upper ladder as the gale starts.
 fn caught_halfway(job: Job) -> Season {
   var season = two_ladders(snow_then_gale)
-  run_to(edit season, 1100)
+  run_to(edit season, 27, ticks: 20)
   var trial = copy season
   trial.give(Order { gap: upper, job })
   while trial.keeper.ticks_worked() < 10 { trial.advance() }
-  run_to(edit season, 1199 - (trial.icefall.tick - 1100))
+  run_to(edit season, 30, ticks: -1 - (trial.icefall.tick - season.icefall.tick))
   season.give(Order { gap: upper, job })
-  run_to(edit season, 1199)
+  run_to(edit season, 30, ticks: -1)
   expect season.keeper.ticks_worked() == 10
   season
 }
 
 // The first tick's work that the keeper does after the gale.
 fn work_resumes_at(edit season: Season) -> Int {
-  expect run_to(edit season, 1679).is_empty()
+  expect run_to(edit season, 42, ticks: -1).is_empty()
   while season.keeper.ticks_worked() == 0 { season.advance() }
   season.keeper.ticks_worked()
 }
@@ -87,7 +83,7 @@ test "a job that's half done waits out the gale, and then goes on from where it 
 test "the work on a job that's put off counts for no sweep, and no order that replaces it" {
   var season = caught_halfway(:reseat)
   season.give(Order { gap: lower, job: :sweep })
-  run_to(edit season, 1200)
+  run_to(edit season, 30)
   while season.keeper.ticks_worked() == 0 { season.advance() }
   expect season.keeper.ticks_worked() == 1
   season.give(Order { gap: upper, job: :salvage })
@@ -96,23 +92,21 @@ test "the work on a job that's put off counts for no sweep, and no order that re
 
 test "an order to lay is taken in a gale, and the ladder is laid after it" {
   var season = Season(two_ladders(Weather {}).icefall.glacier, weather: one_storm(:gale, 30))
-  run_to(edit season, 1300)
+  run_to(edit season, 32, ticks: 20)
   expect season.refusal(Order { gap: lower, job: :lay }) is none
   season.give(Order { gap: lower, job: :lay })
-  expect run_to(edit season, 1679).is_empty() and season.icefall.placed() == 0
-  expect run_to(edit season, 1800).is_empty() and season.icefall.placed() == 1
+  expect run_to(edit season, 42, ticks: -1).is_empty() and season.icefall.placed() == 0
+  expect run_to(edit season, 45).is_empty() and season.icefall.placed() == 1
 }
 
 test "a ladder that comes loose 6 hours before a gale is lost 10 hours into it, with its order" {
   // The lower ladder's head has a meter of ice under it, which is gone at hour 24.
   var season = two_ladders(one_storm(:gale, 30), widening: 0.04286)
-  run_to(edit season, 31 * ticks_per_hour)
+  run_to(edit season, 31)
   expect season.icefall.bridges[lower].loose_since == 24 * ticks_per_hour
   season.give(Order { gap: lower, job: :salvage })
-  expect run_to(edit season, 40 * ticks_per_hour - 1).is_empty()
+  expect run_to(edit season, 40, ticks: -1).is_empty()
   expect season.advance().map(words.mishap)
     == ["The glacier has taken 1 ladder.", "The keeper dropped an order. That ladder has gone."]
-  icefall = season.icefall
-  expect (icefall.placed(), icefall.carried, icefall.stored, icefall.lost) == (1, 1, 4, 1)
-  expect season.keeper.orders.is_empty()
+  expect tally(season.icefall) == (1, 1, 4, 1) and season.keeper.orders.is_empty()
 }
