@@ -1,8 +1,4 @@
-import ../ice/calendar { ticks_per_hour }
-import ../ice/weather { Weather }
-import ../season/opening
-import ../season/players { follow_scout }
-import ../season/season { Season }
+import ../season/players { Script }
 
 // A porter is 1.04 meters wide and up to 2.4 tall, and the keeper 1.25 wide and 2.9 tall.
 fn covers(keeper: Point, porter: Point) -> Bool {
@@ -12,18 +8,16 @@ fn covers(keeper: Point, porter: Point) -> Bool {
 test "an idle keeper is drawn on solid ground, and clear of every waiting porter" {
   set_time_limit(5m)
   var steps_taken = 0
-  for seed in 1..=8 {
+  for glacier in 1..=8 {
     // After three days, the route is left to decay.
-    var season = Season(opening.glacier(seed), weather: Weather.of(:wild, seed))
-    while season.icefall.tick < 140 * ticks_per_hour {
-      if season.icefall.tick < 72 * ticks_per_hour { follow_scout(edit season) }
-      season.advance()
+    script = Script { glacier, climate: :wild, player: :follower, hours_on: 72, hours: 140 }
+    script.watch(season => {
       (keeper, icefall) = (season.keeper, season.icefall)
-      if icefall.tick % 10 != 0 or keeper.is_in_crevasse { continue }
+      if icefall.tick % 10 != 0 or keeper.is_in_crevasse { return }
       step = step_aside(keeper, season.caravan.walkers, icefall)
       if keeper.activity is not :resting | :waiting_out_gale {
         expect step == Point {}
-        continue
+        return
       }
 
       for walker in season.caravan.walkers.filter(it => it.plan == :wait) {
@@ -34,7 +28,7 @@ test "an idle keeper is drawn on solid ground, and clear of every waiting porter
         expect Ground.at(keeper.position + step, icefall.glacier, icefall.tick) is not none
         steps_taken += 1
       }
-    }
+    })
   }
 
   expect steps_taken > 100

@@ -48,7 +48,7 @@ test "the advice asks for a mend, if that's all that keeps the way shut" {
 }
 
 test "the advice is to salvage first, until each flagged salvage has been ordered" {
-  season = lay_and_leave(20, [(8, 13), (13, 18), (18, 24), (24, 29)], 90)
+  season = lay_and_leave(20, 90)
   report = Report(season.icefall, [])
   orders = report.suggestion.orders()
   expect orders.map(order => order.job) == [Job.salvage, :salvage, :lay, :lay, :lay, :lay]
@@ -59,7 +59,7 @@ test "the advice is to salvage first, until each flagged salvage has been ordere
 }
 
 test "the advice counts a collection as a salvage that has been ordered" {
-  var season = lay_and_leave(20, [(8, 13), (13, 18), (18, 24), (24, 29)], 90)
+  var season = lay_and_leave(20, 90)
   report = Report(season.icefall, [])
   orders = report.suggestion.orders()
   expect orders[0] == Order { gap: Gap { first: 13, second: 18 }, job: :salvage }

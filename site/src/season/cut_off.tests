@@ -1,14 +1,12 @@
 // Holds what the player is told about porters who are cut off to the porters' model, every hour of
 // whole seasons.
-import random
 import ../ice/calendar { ticks_per_hour }
-import ../ice/weather { Climate, Weather }
+import ../ice/weather { Climate }
 import ../ladders/site { Gap }
 import ../panel/advice { Advice }
 import ../porters/chart { Chart }
-import ./opening
 import ./order { Order }
-import ./players { follow_scout, play_erratically }
+import ./players { Player, Script }
 import ./report { Report }
 import ./season { Season }
 
@@ -41,29 +39,15 @@ fn check(season: Season) -> Bool {
 test "the player is told that the way is open only if nobody is cut off, however they play" {
   set_time_limit(10m)
   climate = each(Climate.fair, Climate.wild)
-  is_erratic = each(false, true)
+  player = each(Player.follower, Player.erratic)
   var hours_told = 0
-  for seed in 1..=4 {
-    var season = Season(opening.glacier(seed), weather: Weather.of(climate, seed))
-    var rng = random.new(seed)
-    while not season.is_over() {
-      if is_erratic { play_erratically(edit season, edit rng) } else { follow_scout(edit season) }
-      season.advance()
+  for glacier in 1..=4 {
+    Script { glacier, climate, player }.watch(season => {
       if season.icefall.tick % ticks_per_hour == 0 and check(season) { hours_told += 1 }
-    }
+    })
   }
 
   expect hours_told > 0
-}
-
-fn following_scout(glacier: Int, hours: Int) -> Season {
-  var season = Season(opening.glacier(glacier))
-  for _ in 0..hours * ticks_per_hour {
-    follow_scout(edit season)
-    season.advance()
-  }
-
-  season
 }
 
 fn flags(season: Season) -> List<(Int, Int)> {
@@ -73,7 +57,7 @@ fn flags(season: Season) -> List<(Int, Int)> {
 test "a block has one flag, whatever packs its porters carry" {
   set_time_limit(2m)
   (glacier, hours, block, packs) = each((39, 100, 28, "light"), (17, 210, 35, "light medium"))
-  season = following_scout(glacier, hours)
+  season = Script { glacier, player: :follower, hours }.play()
   waiting = season.caravan.walkers.filter(walker => walker.plan == :wait)
   expect waiting.map(walker => walker.porter.pack.name).sorted().join(" ") == packs
   expect flags(season) == [(block, waiting.size)]
@@ -81,7 +65,7 @@ test "a block has one flag, whatever packs its porters carry" {
 
 test "no block is flagged when no pack has a way up from base camp" {
   set_time_limit(2m)
-  var season = following_scout(39, 100)
+  var season = Script { glacier: 39, player: :follower, hours: 100 }.play()
   season.give(Order { gap: Gap { first: 29, second: 34 }, job: :salvage })
   while not season.keeper.orders.is_empty() { season.advance() }
   expect season.caravan.walkers.any(it => it.ground == :block(28) and it.plan == :wait)

@@ -1,18 +1,13 @@
 // Holds fair seasons to figures that were taken from the game before it had any weather.
-import random
-import ../ice/flow
-import ./players { play_erratically }
-import ./season { Season }
+import ./players { Script }
 
 // The loads, the porters who turned back and the ladders that were lost. Last comes the sum of the
 // ticks at which the keeper was at work, which shifts if any errand does.
 fn outcome_of(seed: Int) -> (Int, Int, Int, Int) {
-  var season = Season(flow.generate(seed)), rng = random.new(seed), work = 0
-  while not season.is_over() {
-    play_erratically(edit season, edit rng)
-    season.advance()
-    if season.keeper.activity is :working(_) { work += season.icefall.tick }
-  }
+  var work = 0
+  season = Script { glacier: seed, player: :erratic }.watch(now => {
+    if now.keeper.activity is :working(_) { work += now.icefall.tick }
+  })
 
   (season.caravan.loads, season.caravan.turned_back, season.icefall.lost, work)
 }

@@ -1,13 +1,13 @@
-import ../ice/weather { Climate, Weather }
+import ../ice/weather { Climate }
 import ../ladders/sag { Pack }
 import ../porters/chart { Chart }
-import ./players { suggested_gaps }
+import ./players { in_tab_order, new_season, suggested_gaps }
 
 // Orders the glowing gaps as Tab visits them, before the clock moves. Each has to be laid, and the
 // porters' model then has to find a way up.
 pub fn check_opening(seed: Int, climate: Climate) {
-  var season = Season(glacier(seed), weather: Weather.of(climate, seed))
-  gaps = suggested_gaps(season.icefall).sorted_by(gap => (gap.first, gap.second))
+  var season = new_season(seed, climate)
+  gaps = in_tab_order(suggested_gaps(season.icefall))
   for gap in gaps {
     expect season.refusal(Order { gap, job: :lay }) is none
     season.give(Order { gap, job: :lay })

@@ -1,8 +1,8 @@
 import ../ice/ice_fixtures { one_crevasse, slab }
-import ../ice/flow
 import ../ice/glacier { Glacier }
 import ../ladders/ladder_fixtures { creep_for }
 import ../ladders/site { Gap }
+import ./opening
 
 const gap = Gap { first: 0, second: 1 }
 
@@ -37,7 +37,7 @@ test "the countdown starts twelve hours before a slip, and then counts to the fa
 
 test "a slip is foreseen even if the crevasse closes again within the hour" {
   narrow = Gap { first: 23, second: 29 }
-  var icefall = Icefall(flow.generate(107))
+  var icefall = Icefall(opening.glacier(107))
   creep_for(edit icefall, ticks: 3300)
   Order { gap: narrow, job: :lay }.carry_out(edit icefall)
   foreseen = Outlook.of(icefall.bridges[narrow], icefall).hours_left()

@@ -1,6 +1,7 @@
-// Scripted players, for the tests that run whole seasons.
+// Scripted players, for the tests that play long seasons on the glaciers that the page gives.
 import random { Rng }
-import ../ice/calendar { day_of, ticks_per_hour }
+import ../ice/calendar { day_of, season_hours, ticks_per_hour }
+import ../ice/weather { Climate, Weather }
 import ../ladders/bridge { Bridge }
 import ../ladders/icefall { Icefall }
 import ../ladders/site { Gap, survey }
@@ -9,24 +10,82 @@ import ./order { Job, Order }
 import ./outlook { Outlook }
 import ./scout { open_sites, suggest }
 import ./season { Season }
+import ./season_fixtures { run_to }
 
-// Orders these gaps at the start, and then only watches for so many hours.
-pub fn lay_and_leave(glacier: Int, gaps: [(Int, Int)], hours: Int) -> Season {
-  var season = Season(opening.glacier(glacier))
-  for (first, second) in gaps { season.give(Order { gap: Gap { first, second }, job: :lay }) }
-  for _ in 0..hours * ticks_per_hour { season.advance() }
+pub type Player = steady | follower | bracing_follower | erratic
+
+// The player works for `hours_on`, rests for `hours_off`, and so on until `hours` have passed. The
+// glacier's number also seeds whatever they do at random.
+pub data Script {
+  glacier: Int,
+  climate: Climate = :fair,
+  player: Player,
+  hours_on: Int = season_hours,
+  hours_off: Int = season_hours,
+  hours: Int = season_hours,
+}
+
+pub fn new_season(glacier: Int, climate: Climate) -> Season {
+  Season(opening.glacier(glacier), weather: Weather.of(climate, glacier))
+}
+
+pub fn Script.play(self) -> Season {
+  @play_by((edit season) => { season.advance() })
+}
+
+// Shows the season to `look` after every tick.
+pub fn Script.watch(self, look: fn(Season)) -> ignorable Season {
+  @play_by((edit season) => {
+    season.advance()
+    look(season)
+  })
+}
+
+// `advance` has to run one tick, and is called after the player's turn.
+pub fn Script.play_by(self, advance: fn(edit Season)) -> ignorable Season {
+  var season = new_season(@glacier, @climate), rng = random.new(@glacier)
+  for tick in 0..@hours * ticks_per_hour {
+    if tick / ticks_per_hour % (@hours_on + @hours_off) < @hours_on {
+      take_turn(@player, edit season, edit rng)
+    }
+
+    advance(edit season)
+  }
+
   season
 }
 
+fn take_turn(player: Player, edit season: Season, edit rng: Rng) {
+  match player {
+    :steady => play_steadily(edit season)
+    :follower => follow_scout(edit season)
+    :bracing_follower => {
+      follow_scout(edit season)
+      brace_for_gales(edit season)
+    }
+    :erratic => play_erratically(edit season, edit rng)
+  }
+}
+
+// Orders the glowing gaps at the start, as Tab visits them, and nothing else until `hour` begins.
+pub fn lay_and_leave(glacier: Int, hour: Int) -> Season {
+  var season = new_season(glacier, :fair)
+  for gap in in_tab_order(suggested_gaps(season.icefall)) { season.give(Order { gap, job: :lay }) }
+  run_to(edit season, hour)
+  season
+}
+
+pub fn in_tab_order(gaps: [Gap]) -> List<Gap> { gaps.sorted_by(gap => (gap.first, gap.second)) }
+
 // Each hour that the keeper is free, this mends what's flagged, salvages what's unused or lays
 // what's suggested.
-pub fn play_steadily(edit season: Season) {
+fn play_steadily(edit season: Season) {
   is_free = season.icefall.tick % ticks_per_hour == 0 and season.keeper.orders.is_empty()
   if is_free and next_order(season.icefall) is some(order) { season.give(order) }
 }
 
 // Each hour that the keeper is free, this does all that the glowing gaps and the flags say.
-pub fn follow_scout(edit season: Season) {
+fn follow_scout(edit season: Season) {
   is_free = season.icefall.tick % ticks_per_hour == 0 and season.keeper.orders.is_empty()
   if not is_free { return }
   for order in suggest(season.icefall, open_sites(season.icefall)).orders() {
@@ -37,7 +96,7 @@ pub fn follow_scout(edit season: Season) {
 
 // In each of the five hours before a gale, this reseats every ladder that would then bear more in
 // it, and has no order yet.
-pub fn brace_for_gales(edit season: Season) {
+fn brace_for_gales(edit season: Season) {
   icefall = copy season.icefall
   is_near = icefall.weather.storms.any(
     storm => storm.kind == :gale and 0 < storm.starts() - icefall.tick <= 5 * ticks_per_hour
@@ -59,7 +118,7 @@ fn loads_in_gale(bridge: Bridge, icefall: Icefall) -> Int {
 // Keeps up a route as the steady player does, but neglects it for two days. Every few hours, it
 // cancels an order or gives one at random, which may be useless, harmful or impossible. Now
 // and then it sweeps a ladder.
-pub fn play_erratically(edit season: Season, edit rng: Rng) {
+fn play_erratically(edit season: Season, edit rng: Rng) {
   if day_of(season.icefall.tick) is not 7..=8 { play_steadily(edit season) }
   match rng.below(16 * ticks_per_hour) {
     0 => if rng.choice(survey(season.icefall.glacier, season.icefall.tick)) is some(site) {
@@ -87,7 +146,7 @@ fn cancel(edit season: Season, order: Order) {
   expect season.keeper.orders == others
 }
 
-// It doesn't think of sweeping in fair weather, so that it gives the orders that it always has.
+// Fair weather leaves nothing to sweep.
 fn any_job(edit rng: Rng, icefall: Icefall) -> Job {
   jobs = Job.all.filter(job => job != :sweep or not icefall.weather.storms.is_empty())
   jobs[rng.below(jobs.size)]

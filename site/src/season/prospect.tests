@@ -1,9 +1,8 @@
 // Holds what the menu says of a collection to what then happens, by the referee's list of requests.
-import ../ice/weather { Climate, Weather }
+import ../ice/weather { Climate }
 import ../words
 import ./base_camp { can_collect }
-import ./opening
-import ./players { follow_scout }
+import ./players { Script }
 import ./requests { Requests }
 
 // Asks for the ladder and watches. Returns what the menu should have said.
@@ -36,16 +35,14 @@ fn check(gap: Gap, season: Season) -> Text {
 // The player follows the scout, but takes 40 hours off in every 80, so that ladders sink. Seventy
 // ticks pass between checks, so that they fall all round the hour.
 fn said_in_season(seed: Int, climate: Climate) -> List<Text> {
-  var season = Season(opening.glacier(seed), weather: Weather.of(climate, seed))
   var said = List<Text>()
-  while not season.is_over() {
-    if season.icefall.tick / (40 * ticks_per_hour) % 2 == 0 { follow_scout(edit season) }
-    season.advance()
-    if season.icefall.tick % 70 != 0 { continue }
+  script = Script { glacier: seed, climate, player: :follower, hours_on: 40, hours_off: 40 }
+  script.watch(season => {
+    if season.icefall.tick % 70 != 0 { return }
     for gap in season.icefall.bridges.keys() {
       if can_collect(gap, season.icefall) { said.push(check(gap, season)) }
     }
-  }
+  })
 
   said
 }

@@ -2,10 +2,8 @@
 // tries every line, and takes the ramps, the landings and what a ladder bears from the porters'
 // model.
 import graph
-import random
 import ../ice/calendar { ticks_per_hour }
-import ../ice/flow
-import ../ice/weather { Climate, Weather }
+import ../ice/weather { Climate }
 import ../ladders/bridge { Bridge }
 import ../ladders/icefall { Icefall }
 import ../ladders/sag { Pack }
@@ -15,7 +13,7 @@ import ../porters/ground { Ground }
 import ../porters/route { Link }
 import ./line { Hop }
 import ./order { Order }
-import ./players { lay_and_leave, play_erratically }
+import ./players { Script, lay_and_leave, new_season }
 import ./report { Report }
 import ./scout { open_sites }
 import ./season { Season }
@@ -157,13 +155,10 @@ fn check(season: Season) {
 }
 
 fn check_season(seed: Int, climate: Climate) {
-  var season = Season(flow.generate(seed), weather: Weather.of(climate, seed))
-  var rng = random.new(seed)
-  while not season.is_over() {
+  check(new_season(seed, climate))
+  Script { glacier: seed, climate, player: :erratic }.watch(season => {
     if season.icefall.tick % (5 * ticks_per_hour) == 0 { check(season) }
-    play_erratically(edit season, edit rng)
-    season.advance()
-  }
+  })
 }
 
 // A season takes some seconds, so the seeds are listed and not generated.
@@ -179,6 +174,6 @@ test "they agree in wild weather" {
 
 test "they agree too when too few ladders are left, and when the ice leaves no line" {
   set_time_limit(2m)
-  check(lay_and_leave(20, [(8, 13), (13, 18), (18, 24), (24, 29)], 80))
-  check(lay_and_leave(97, [(5, 6), (6, 12), (12, 18), (18, 24), (24, 29)], 102))
+  check(lay_and_leave(20, 80))
+  check(lay_and_leave(97, 102))
 }

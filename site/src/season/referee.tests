@@ -1,8 +1,7 @@
 // Plays whole seasons on generated glaciers, and holds every tick to the rules in README.md.
 import random
 import ../ice/calendar { ticks_per_hour }
-import ../ice/flow
-import ../ice/weather { Climate, Weather }
+import ../ice/weather { Climate }
 import ../ladders/bridge { Bridge }
 import ../ladders/icefall { Icefall }
 import ../ladders/sag { Pack }
@@ -10,9 +9,8 @@ import ../ladders/site { Gap }
 import ../porters/chart { Chart, bears_for, is_stormy, snow_at }
 import ../porters/route { Spot }
 import ../porters/walker { Walker }
-import ./opening
 import ./order { Order }
-import ./players { follow_scout, play_erratically }
+import ./players { Script, new_season }
 import ./requests { Outcome, Requests }
 import ./roster { Roster, check_stride }
 import ./season { Mishap, Season }
@@ -44,7 +42,9 @@ pub type Referee {
   incidents: Set<Incident> = Set(),
 }
 
-pub fn Referee.new(season: Season) -> Referee { Referee { charts: charts_of(season.icefall) } }
+pub fn Referee.new(script: Script) -> Referee {
+  Referee { charts: charts_of(new_season(script.glacier, script.climate).icefall) }
+}
 
 fn charts_of(icefall: Icefall) -> List<Chart> { Pack.all.map(pack => Chart(icefall, pack)) }
 
@@ -192,14 +192,9 @@ fn check_footing(walker: Walker, icefall: Icefall) {
 }
 
 fn erratic_season(seed: Int, climate: Climate) -> ignorable Set<Incident> {
-  var season = Season(flow.generate(seed), weather: Weather.of(climate, seed))
-  var rng = random.new(seed)
-  var referee = Referee(season)
-  while not season.is_over() {
-    play_erratically(edit season, edit rng)
-    referee.advance(edit season)
-  }
-
+  script = Script { glacier: seed, climate, player: :erratic }
+  var referee = Referee(script)
+  script.play_by((edit season) => referee.advance(edit season))
   referee.incidents
 }
 
@@ -222,11 +217,9 @@ test "the rules hold through storms, and each of the weather's incidents comes u
 
 // The player follows the scout, and meanwhile asks for collections and cancels them at random.
 fn collecting_season(seed: Int, climate: Climate) -> Set<Outcome> {
-  var season = Season(opening.glacier(seed), weather: Weather.of(climate, seed))
-  var rng = random.new(seed)
-  var referee = Referee(season)
-  while not season.is_over() {
-    follow_scout(edit season)
+  script = Script { glacier: seed, climate, player: :follower }
+  var referee = Referee(script), rng = random.new(seed)
+  script.play_by((edit season) => {
     if rng.chance(0.01) and rng.choice(season.icefall.bridges.keys()) is some(gap) {
       referee.requests.ask(gap, edit season)
     } else if rng.chance(0.002) and rng.choice(season.pending_orders()) is some(order) {
@@ -234,7 +227,7 @@ fn collecting_season(seed: Int, climate: Climate) -> Set<Outcome> {
     }
 
     referee.advance(edit season)
-  }
+  })
 
   referee.requests.outcomes
 }

@@ -1,17 +1,15 @@
 import ../ice/calendar { season_hours }
 import ../ice/ice_fixtures { one_crevasse, one_storm, slab }
-import ../ice/flow
 import ../ice/glacier { Glacier }
-import ../ice/weather { Climate, Weather }
+import ../ice/weather { Climate }
 import ../ladders/sag { Pack }
 import ../ladders/ladder_fixtures { before_storm, creep_to, slacken_by_20 }
 import ../porters/trail
 import ./opening
 import ./order { Order }
 import ./outlook { Outlook }
-import ./players { brace_for_gales, follow_scout, lay_and_leave, play_steadily, suggested_gaps }
+import ./players { Player, Script, lay_and_leave, suggested_gaps }
 import ./referee { Referee }
-import ./season { Season }
 
 test "every glacier can be opened on its first day with the ladders that there are" (seed: u16) {
   set_time_limit(2m)
@@ -47,7 +45,7 @@ test "wherever a crevasse is, it glows just when a ladder there would open the w
 }
 
 test "the scout's line takes no more ladders than are left, and bears everyone" {
-  icefall = lay_and_leave(13, [(7, 12), (12, 18), (18, 23), (23, 28)], 32).icefall
+  icefall = lay_and_leave(13, 32).icefall
   expect (icefall.placed(), icefall.carried + icefall.stored) == (5, 2)
   expect Pack.all.filter(pack => trail.trace_way(icefall, pack) is not none) == [Pack.light]
   line = suggest(icefall, open_sites(icefall)).hops()
@@ -105,14 +103,9 @@ test "the scout asks for nothing before or during a gale that bars heavy packs" 
 
 // Plays a season under a referee. Returns the loads that were delivered.
 fn play(seed: Int, hours_at_work: Int) -> Int {
-  var season = Season(flow.generate(seed))
-  var referee = Referee(season)
-  while not season.is_over() {
-    if season.icefall.tick < hours_at_work * ticks_per_hour { play_steadily(edit season) }
-    referee.advance(edit season)
-  }
-
-  season.caravan.loads
+  script = Script { glacier: seed, player: :steady, hours_on: hours_at_work }
+  var referee = Referee(script)
+  script.play_by((edit season) => referee.advance(edit season)).caravan.loads
 }
 
 test "a route that's kept up delivers far more than one that's laid and left" {
@@ -136,53 +129,39 @@ fn only_weak_ladder(icefall: Icefall, job: Job) -> Gap? {
   if hours_left.all(hours => hours >= 24) { weak.seat.gap } else { none }
 }
 
-test "the scout asks for a reseat and nothing else, when that's all that heavy packs need" {
-  set_time_limit(2m)
-  var season = Season(opening.glacier(each(13, 17, 30, 88))), times = 0
-  for _ in 0..100 * ticks_per_hour {
+// Returns the hours at which this job was all that heavy packs needed.
+fn check_cures(job: Job, script: Script) -> Int {
+  var times = 0
+  script.watch(season => {
     icefall = season.icefall
-    if icefall.tick % ticks_per_hour == 0 and only_weak_ladder(icefall, :reseat) is some(gap) {
-      expect suggest(icefall, open_sites(icefall)).orders() == [Order { gap, job: :reseat }]
+    is_due = icefall.tick % ticks_per_hour == 0 and not icefall.is_in_gale()
+    if is_due and only_weak_ladder(icefall, job) is some(gap) {
+      expect suggest(icefall, open_sites(icefall)).orders() == [Order { gap, job }]
       times += 1
     }
+  })
 
-    follow_scout(edit season)
-    season.advance()
-  }
+  times
+}
 
-  expect times > 0
+test "the scout asks for a reseat and nothing else, when that's all that heavy packs need" {
+  set_time_limit(2m)
+  script = Script { glacier: each(13, 17, 30, 88), player: :follower, hours: 100 }
+  expect check_cures(:reseat, script) > 0
 }
 
 test "the scout asks for a sweep and nothing else, when that's all that heavy packs need" {
   set_time_limit(5m)
   var times = 0
-  for seed in 1..=6 {
-    var season = Season(opening.glacier(seed), weather: Weather.of(:wild, seed))
-    while not season.is_over() {
-      icefall = season.icefall
-      is_due = icefall.tick % ticks_per_hour == 0 and not icefall.is_in_gale()
-      if is_due and only_weak_ladder(icefall, :sweep) is some(gap) {
-        expect suggest(icefall, open_sites(icefall)).orders() == [Order { gap, job: :sweep }]
-        times += 1
-      }
-
-      follow_scout(edit season)
-      season.advance()
-    }
+  for glacier in 1..=6 {
+    times += check_cures(:sweep, Script { glacier, climate: :wild, player: :follower })
   }
 
   expect times > 0
 }
 
-fn loads_by_following(seed: Int, climate: Climate, braces: Bool = false) -> Int {
-  var season = Season(opening.glacier(seed), weather: Weather.of(climate, seed))
-  while not season.is_over() {
-    follow_scout(edit season)
-    if braces { brace_for_gales(edit season) }
-    season.advance()
-  }
-
-  season.caravan.loads
+fn loads_on_first_30(player: Player, climate: Climate) -> List<Int> {
+  List.filled_by(30, index => Script { glacier: index + 1, climate, player }.play().caravan.loads)
 }
 
 // These are from before the game had any weather. They add up to 7327, where the steady player
@@ -196,13 +175,13 @@ expect fair_loads.sum() == 7327
 
 test "a player who does what the glowing gaps and the flags say delivers the same loads as ever" {
   set_time_limit(10m)
-  expect List.filled_by(30, index => loads_by_following(index + 1, :fair)) == fair_loads
+  expect loads_on_first_30(:follower, :fair) == fair_loads
 }
 
 test "that player delivers fewer in wild weather, and wins some back by bracing for gales" {
   set_time_limit(20m)
-  unready = List.filled_by(30, index => loads_by_following(index + 1, :wild)).sum()
-  braced = List.filled_by(30, index => loads_by_following(index + 1, :wild, braces: true)).sum()
+  unready = loads_on_first_30(:follower, :wild).sum()
+  braced = loads_on_first_30(:bracing_follower, :wild).sum()
   expect unready == 6148
   expect unready < fair_loads.sum() and unready < braced
 }

@@ -2,14 +2,13 @@
 // whichever orders have been given and whichever ladders have been asked for.
 import random { Rng }
 import ../ice/calendar { ticks_per_hour }
-import ../ice/weather { Climate, Weather }
+import ../ice/weather { Climate }
 import ../ladders/site { Gap }
 import ../panel/advice { Advice }
 import ../words
 import ./base_camp { can_collect }
-import ./opening
 import ./order { Order }
-import ./players { follow_scout }
+import ./players { Script }
 import ./report { Report }
 import ./season { Season }
 
@@ -92,15 +91,13 @@ fn check_some_orders(take season: Season, report: Report, edit rng: Rng, edit se
 
 // The player follows the scout, but takes 40 hours off in every 60, so that the way shuts.
 fn check_season(seed: Int, climate: Climate, edit seen: Set<Incident>) {
-  var season = Season(opening.glacier(seed), weather: Weather.of(climate, seed))
   var rng = random.new(seed)
-  while not season.is_over() {
-    if season.icefall.tick / (20 * ticks_per_hour) % 3 == 0 { follow_scout(edit season) }
-    season.advance()
-    if season.icefall.tick % ticks_per_hour != 0 { continue }
+  script = Script { glacier: seed, climate, player: :follower, hours_on: 20, hours_off: 40 }
+  script.watch(season => {
+    if season.icefall.tick % ticks_per_hour != 0 { return }
     report = Report.of(season)
     for _ in 0..4 { check_some_orders(season, report, edit rng, edit seen) }
-  }
+  })
 }
 
 // A season takes some seconds, so the seeds are listed and not generated.
