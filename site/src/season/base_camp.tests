@@ -1,40 +1,11 @@
 import ../ice/ice_fixtures { one_storm, slab }
 import ../ice/glacier { Glacier }
-import ../ice/weather { Weather }
 import ../ladders/icefall { Refusal }
 import ../ladders/ladder_fixtures { tally }
 import ../words
 import ./order { Order }
-import ./prospect { Prospect }
 import ./season { Mishap, Season }
-import ./season_fixtures { run_for, run_to }
-
-const pair = Gap { first: 0, second: 1 }
-const single = Gap { first: 2, second: 3 }
-const upper = Gap { first: 4, second: 5 }
-
-// A lashed pair and a single ladder sink into the rubble at hour 30, and will be lost at hour 46.
-// The keeper carries three ladders, and one is stored.
-fn in_rubble(hour: Int, weather: Weather = Weather {}) -> Season {
-  // The head of each is at y = 41, with 9 meters to go.
-  speed = 9.001 / 30.0
-  glacier = Glacier([
-    slab(46.5, 52.0, x: 15.0, speed: speed),
-    slab(37.0, 42.5, x: 15.0, speed: speed),
-    slab(44.0, 49.0, speed: speed),
-    slab(37.0, 42.0, speed: speed),
-    slab(22.0, 30.0),
-    slab(12.0, 20.0),
-  ])
-  var season = Season(glacier, weather: weather)
-  for gap in [pair, single, upper] { season.give(Order { gap, job: :lay }) }
-  run_to(edit season, 15)
-  season.give(Order { gap: upper, job: :salvage })
-  run_to(edit season, hour)
-  expect tally(season.icefall) == (3, 3, 1, 0)
-  expect season.icefall.bridges.map((_, bridge) => bridge.falls_at()) == [46 * 40, 46 * 40]
-  season
-}
+import ./season_fixtures { in_rubble, on_the_route, pair, run_for, run_to, single, upper }
 
 test "each ladder has its own two hours, and goes to the store however many the keeper carries" {
   var season = in_rubble(36)
@@ -143,15 +114,6 @@ test "a ladder can be lost while base camp waits out a gale" {
   expect tally(season.icefall) == (0, 3, 1, 3)
 }
 
-// The only way up is by a ladder whose foot is on the moraine, at y = 51. Its blocks may slide.
-fn on_the_route(speed: F64 = 0.0, weather: Weather = Weather {}) -> Season {
-  glacier = Glacier([slab(50.0, 56.0, speed: speed), slab(5.0, 48.0, speed: speed)])
-  var season = Season(glacier, weather: weather)
-  season.give(Order { gap: pair, job: :lay })
-  while season.icefall.bridges.is_empty() { season.advance() }
-  season
-}
-
 test "base camp waits for a porter to step off, and takes the ladder before the next steps on" {
   var season = on_the_route()
   while not season.icefall.bridges[pair].is_occupied() { season.advance() }
@@ -180,33 +142,4 @@ test "a request that's refused leaves the keeper's order as it was" {
   season.give(Order { gap: upper, job: :lay })
   expect season.have_collected(upper) fails Refusal.off_moraine
   expect season.keeper.orders.size == 1 and season.base_camp.asked_at.is_empty()
-}
-
-test "asking again is foreseen afresh, and can lose a ladder that would have been saved" {
-  var season = in_rubble(43)
-  run_to(edit season, 44, ticks: -1)
-  expect Prospect.of_asking(single, season) == Prospect.on_time
-  season.have_collected(single)
-  season.advance()
-  expect Prospect.of(single, season) == :on_time
-  expect Prospect.of_asking(single, season) == Prospect.lost_first
-  expect Prospect.of_asking(upper, season) is none
-}
-
-test "a gale is only blamed if it's still blowing when the two hours are up" {
-  // The gale lasts from hour 31 to hour 43.
-  (ticks, prospect) = each((-1, Prospect.after_gale(2)), (0, Prospect.on_time))
-  var season = in_rubble(40, weather: one_storm(:gale, 31))
-  run_to(edit season, 41, ticks: ticks)
-  expect Prospect.of_asking(single, season) == prospect
-}
-
-test "it's foreseen that a porter would hold base camp up until a gale starts" {
-  var season = on_the_route(weather: one_storm(:gale, 5))
-  run_to(edit season, 3, ticks: -1)
-  expect Prospect.of_asking(pair, season) == Prospect.after_gale(14)
-
-  season.have_collected(pair)
-  expect run_to(edit season, 17, ticks: -1).is_empty() and tally(season.icefall) == (1, 2, 4, 0)
-  expect season.advance().is_empty() and tally(season.icefall) == (0, 2, 5, 0)
 }

@@ -1,11 +1,43 @@
-// Holds what the menu says of a collection to what then happens, by the referee's list of requests.
+import ../ice/ice_fixtures { one_storm }
 import ../ice/weather { Climate }
+import ../ladders/ladder_fixtures { tally }
 import ../words
 import ./base_camp { can_collect }
 import ./players { Script }
 import ./requests { Requests }
+import ./season_fixtures { in_rubble, on_the_route, pair, run_to, single, upper }
 
-// Asks for the ladder and watches. Returns what the menu should have said.
+test "asking again is foreseen afresh, and can lose a ladder that would have been saved" {
+  var season = in_rubble(43)
+  run_to(edit season, 44, ticks: -1)
+  expect Prospect.of_asking(single, season) == Prospect.on_time
+  season.have_collected(single)
+  season.advance()
+  expect Prospect.of(single, season) == :on_time
+  expect Prospect.of_asking(single, season) == Prospect.lost_first
+  expect Prospect.of_asking(upper, season) is none
+}
+
+test "a gale is only blamed if it's still blowing when the two hours are up" {
+  // The gale lasts from hour 31 to hour 43.
+  (ticks, prospect) = each((-1, Prospect.after_gale(2)), (0, Prospect.on_time))
+  var season = in_rubble(40, weather: one_storm(:gale, 31))
+  run_to(edit season, 41, ticks: ticks)
+  expect Prospect.of_asking(single, season) == prospect
+}
+
+test "it's foreseen that a porter would hold base camp up until a gale starts" {
+  var season = on_the_route(weather: one_storm(:gale, 5))
+  run_to(edit season, 3, ticks: -1)
+  expect Prospect.of_asking(pair, season) == Prospect.after_gale(14)
+
+  season.have_collected(pair)
+  expect run_to(edit season, 17, ticks: -1).is_empty() and tally(season.icefall) == (1, 2, 4, 0)
+  expect season.advance().is_empty() and tally(season.icefall) == (0, 2, 5, 0)
+}
+
+// Asks for the ladder and watches it, by the referee's list of requests. Returns what the menu
+// should have said.
 fn in_hindsight(gap: Gap, take season: Season) -> Text {
   var requests = Requests(), ticks = 0
   requests.ask(gap, edit season)
