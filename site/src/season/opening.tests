@@ -8,6 +8,7 @@ import ./players { in_tab_order, new_season, suggested_gaps }
 pub fn check_opening(seed: Int, climate: Climate) {
   var season = new_season(seed, climate)
   gaps = in_tab_order(suggested_gaps(season.icefall))
+  expect 2 <= gaps.sum(gap => Order { gap, job: :lay }.ladders_needed(season.icefall)) <= 7
   for gap in gaps {
     expect season.refusal(Order { gap, job: :lay }) is none
     season.give(Order { gap, job: :lay })

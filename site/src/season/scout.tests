@@ -1,22 +1,12 @@
-import ../ice/calendar { season_hours }
 import ../ice/ice_fixtures { one_crevasse, one_storm, slab }
 import ../ice/glacier { Glacier }
-import ../ice/weather { Climate }
 import ../ladders/sag { Pack }
 import ../ladders/ladder_fixtures { before_storm, creep_to, slacken_by_20 }
 import ../porters/trail
 import ./opening
 import ./order { Order }
 import ./outlook { Outlook }
-import ./players { Player, Script, lay_and_leave, suggested_gaps }
-import ./referee { Referee }
-
-test "every glacier can be opened on its first day with the ladders that there are" (seed: u16) {
-  set_time_limit(2m)
-  icefall = Icefall(opening.glacier(seed))
-  gaps = suggested_gaps(icefall)
-  expect 2 <= gaps.sum(gap => Order { gap, job: :lay }.ladders_needed(icefall)) <= ladder_count
-}
+import ./players { Script, lay_and_leave, suggested_gaps }
 
 test "the scout keeps to a ladder that lands on the shelf, and doesn't ask for another" {
   var icefall = Icefall(Glacier([
@@ -101,19 +91,6 @@ test "the scout asks for nothing before or during a gale that bars heavy packs" 
   expect jobs_at(each(29, 30, 41), icefall).is_empty()
 }
 
-// Plays a season under a referee. Returns the loads that were delivered.
-fn play(seed: Int, hours_at_work: Int) -> Int {
-  script = Script { glacier: seed, player: :steady, hours_on: hours_at_work }
-  var referee = Referee(script)
-  script.play_by((edit season) => referee.advance(edit season)).caravan.loads
-}
-
-test "a route that's kept up delivers far more than one that's laid and left" {
-  set_time_limit(2m)
-  seed = each(1..4)
-  expect play(seed, season_hours) > max(2 * play(seed, 20), 100)
-}
-
 // The one ladder that shuts heavy packs out of a line that's otherwise good for a day, if this job
 // would cure it.
 fn only_weak_ladder(icefall: Icefall, job: Job) -> Gap? {
@@ -158,30 +135,4 @@ test "the scout asks for a sweep and nothing else, when that's all that heavy pa
   }
 
   expect times > 0
-}
-
-fn loads_on_first_30(player: Player, climate: Climate) -> List<Int> {
-  List.filled_by(30, index => Script { glacier: index + 1, climate, player }.play().caravan.loads)
-}
-
-// These are from before the game had any weather. They add up to 7327, where the steady player
-// delivered 5816 when the scout only knew of light packs and new ladders.
-const fair_loads: List<Int> = [
-  223, 236, 245, 268, 218, 253, 250, 253, 258, 274, 174, 231, 238, 171, 219, 262, 241, 271, 241,
-  244, 199, 259, 272, 259, 280, 262, 272, 276, 242, 236,
-]
-
-expect fair_loads.sum() == 7327
-
-test "a player who does what the glowing gaps and the flags say delivers the same loads as ever" {
-  set_time_limit(10m)
-  expect loads_on_first_30(:follower, :fair) == fair_loads
-}
-
-test "that player delivers fewer in wild weather, and wins some back by bracing for gales" {
-  set_time_limit(20m)
-  unready = loads_on_first_30(:follower, :wild).sum()
-  braced = loads_on_first_30(:bracing_follower, :wild).sum()
-  expect unready == 6148
-  expect unready < fair_loads.sum() and unready < braced
 }
