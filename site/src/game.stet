@@ -9,6 +9,7 @@ import ./season/opening
 import ./season/order { Order }
 import ./season/report { Report }
 import ./season/season { Season }
+import ./season/what_if { objection_to }
 import ./words
 
 // The clock stands still while the player reads one of these.
@@ -81,8 +82,8 @@ pub fn cancel(gap: Gap) { @season.cancel(gap) }
 
 // The first order starts the season.
 pub fn give(order: Order) {
-  if @season.refusal(order) is some(reason) {
-    toasts.show(words.refusal(reason), kind: :warning)
+  if objection_to(order, @season) is some(reason) {
+    toasts.show(words.objection(reason), kind: :warning)
     return
   }
 

@@ -9,6 +9,7 @@ import ./season/order { Job }
 import ./season/outlook { Fate }
 import ./season/prospect { Prospect }
 import ./season/season { Mishap }
+import ./season/what_if { Objection }
 
 pub fn loads(count: Int) -> Str {
   if count == 1 { "load" } else { "loads" }
@@ -87,11 +88,15 @@ pub table refusal(reason: Refusal) -> Str {
   :no_foothold       => "It wouldn't rest on ice at both ends."
   :bears_nobody      => "Nobody could cross a ladder there."
   :none_in_hand      => "Too few spare ladders. Salvage some first."
-  :not_yet_collected => "Base camp is bringing the ladders for that. Wait for them."
   :hands_full        => "The keeper can't carry any more."
   :no_snow           => "There's no snow on that ladder."
   :gale              => "No ladder can be laid or lifted in a gale."
   :off_moraine       => "Base camp only collects a ladder with an end on the moraine."
+}
+
+pub table objection(reason: Objection) -> Str {
+  :refused(why)      => refusal(why)
+  :not_yet_collected => "Base camp is bringing the ladders for that. Wait for them."
 }
 
 pub fn mishap(what: Mishap) -> Text {

@@ -10,6 +10,7 @@ import ../ladders/site { Gap }
 import ../season/order { Job, Order }
 import ../season/outlook { Outlook }
 import ../season/prospect { Prospect }
+import ../season/what_if { objection_to }
 import ../words
 import ./pointing
 
@@ -131,18 +132,18 @@ pub view GapMenu(gap: Gap, anchor: floating.Anchor) {
 }
 
 view JobItem(order: Order) {
-  live refusal = game.season.refusal(order)
+  live objection = objection_to(order, game.season)
 
   <menus.MenuItem
     class="job-{order.job.name}"
-    disabled={@refusal is not none}
+    disabled={@objection is not none}
     on.click={game.give(order)}
   >
     <span class="job">
       <b>{words.job(order.job)}</b>
       <small>
-        if @refusal is some(reason) {
-          {words.refusal(reason)}
+        if @objection is some(reason) {
+          {words.objection(reason)}
         } else if Outlook.after(order, game.season.icefall) is some(:resting(_, heaviest, fate)) {
           "{words.fate(fate)} · {words.bearing(heaviest)}"
         } else if order.job == :sweep {
@@ -151,7 +152,7 @@ view JobItem(order: Order) {
           "Take it up, to use somewhere else"
         }
       </small>
-      if @refusal is none and order.preview(game.season.icefall) is some(bridge) {
+      if @objection is none and order.preview(game.season.icefall) is some(bridge) {
         if in_gale(bridge) is some(bearing) { <small class="in-gale">{bearing}</small> }
       }
     </span>

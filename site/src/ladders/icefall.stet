@@ -19,7 +19,6 @@ pub type Refusal =
   | no_foothold
   | bears_nobody
   | none_in_hand
-  | not_yet_collected
   | hands_full
   | no_snow
   | gale

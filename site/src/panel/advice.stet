@@ -4,6 +4,7 @@ import ../season/base_camp { BaseCamp }
 import ../season/order { Order }
 import ../season/report { Report }
 import ../season/season { Season }
+import ../season/what_if { must_wait_for_base_camp }
 
 pub table Advice | is_urgent: Bool | headline: Str                    | detail: Str {
   begin          | false           | "Lay a line of ladders"          | "Click the glowing gaps, or any others, to join base camp to the high camp. Your first order starts the season."
@@ -45,7 +46,7 @@ pub fn Advice.of(season: Season, report: Report) -> Advice {
     season.pending_orders(),
     season.icefall.tick > 0,
     base_camp: season.base_camp,
-    is_short: season.needs_collections_for(report.suggestion.orders()),
+    is_short: must_wait_for_base_camp(report.suggestion.orders(), season),
   )
 }
 

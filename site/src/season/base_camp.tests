@@ -1,5 +1,4 @@
-import ../ice/ice_fixtures { one_storm, slab }
-import ../ice/glacier { Glacier }
+import ../ice/ice_fixtures { one_storm }
 import ../ladders/icefall { Refusal }
 import ../ladders/ladder_fixtures { tally }
 import ../words
@@ -80,22 +79,6 @@ test "a collection replaces the keeper's order, and a new order replaces the col
 
   expect season.icefall.tick > 36 * ticks_per_hour and tally(season.icefall) == (3, 3, 1, 0)
   expect season.icefall.bridges.keys() == [pair, upper]
-}
-
-test "a ladder isn't spare until it's in the store" {
-  // Three pairs leave one ladder, and the lowest pair has its foot on the moraine.
-  var season =
-    Season(Glacier(List.filled_by(5, i => slab(50.0 - 10.0 * F64(i), 56.0 - 10.0 * F64(i)))))
-  lays = List.filled_by(4, first => Order { gap: Gap { first, second: first + 1 }, job: :lay })
-  for order in lays[..3] { season.give(order) }
-  run_to(edit season, 23)
-  season.have_collected(pair)
-  while season.icefall.bridges.has(pair) {
-    expect season.refusal(lays[3]) == Refusal.not_yet_collected
-    season.advance()
-  }
-
-  expect season.refusal(lays[3]) is none
 }
 
 test "a gale keeps base camp waiting until it ends, but the two hours pass in it" {

@@ -9,6 +9,7 @@ import ./order { Job }
 import ./players { new_season }
 import ./season { Mishap, Season }
 import ./season_fixtures { gap_after, order_to, run_for, run_to, staircase }
+import ./what_if { Objection, objection_to }
 
 test "the keeper goes to the store for more ladders, and to make room for a salvaged one" {
   var season = staircase(2.0)
@@ -109,7 +110,7 @@ test "an order for a ladder that nobody could cross is dropped, and its ladders 
   var season = new_season(84, :fair)
   for (first, second) in [(4, 10), (14, 19)] {
     wanted = Order { gap: Gap { first, second }, job: :lay }
-    expect season.refusal(wanted) is none
+    expect objection_to(wanted, season) is none
     season.give(wanted)
   }
 
@@ -154,13 +155,13 @@ fn ticks_at_work(edit season: Season) -> Int {
 
 test "a sweep takes half as long as a reseat, and is only for a ladder with snow on it" {
   var season = Season(one_crevasse(3.0), weather: one_storm(:snowfall, 30))
-  expect season.refusal(order_to(:sweep, 0)) == Refusal.no_ladder_there
+  expect objection_to(order_to(:sweep, 0), season) == Objection.refused(:no_ladder_there)
   season.give(order_to(:lay, 0))
   run_for(edit season, hours: 30)
-  expect season.refusal(order_to(:sweep, 0)) == Refusal.no_snow
+  expect objection_to(order_to(:sweep, 0), season) == Objection.refused(:no_snow)
   run_for(edit season, hours: 12)
   (job, ticks) = each((Job.sweep, 12), (Job.reseat, 24))
-  expect season.refusal(order_to(job, 0)) is none
+  expect objection_to(order_to(job, 0), season) is none
   season.give(order_to(job, 0))
   expect ticks_at_work(edit season) == ticks and season.icefall.bridges[gap_after(0)].snow == 0
 }
@@ -170,7 +171,8 @@ test "a ladder that's loose, and too short to reseat, gathers snow and can be sw
   season.give(order_to(:lay, 0))
   expect run_for(edit season, hours: 14) == [Mishap.came_loose]
   before = copy season.icefall.bridges[gap_after(0)]
-  expect before.snow == 180 and season.refusal(order_to(:reseat, 0)) == Refusal.no_foothold
+  expect before.snow == 180
+    and objection_to(order_to(:reseat, 0), season) == Objection.refused(:no_foothold)
   season.give(order_to(:sweep, 0))
   expect run_for(edit season, hours: 2).is_empty()
     and season.icefall.bridges[gap_after(0)] == before.swept()
@@ -260,7 +262,7 @@ test "the work on a job that's put off counts for no sweep, and no order that re
 test "an order to lay is taken in a gale, and the ladder is laid after it" {
   var season = Season(two_ladders(Weather {}).icefall.glacier, weather: one_storm(:gale, 30))
   run_to(edit season, 32, ticks: 20)
-  expect season.refusal(Order { gap: lower, job: :lay }) is none
+  expect objection_to(Order { gap: lower, job: :lay }, season) is none
   season.give(Order { gap: lower, job: :lay })
   expect run_to(edit season, 42, ticks: -1).is_empty() and season.icefall.placed() == 0
   expect run_to(edit season, 45).is_empty() and season.icefall.placed() == 1

@@ -7,6 +7,7 @@ import ../porters/trail
 import ./order { Order }
 import ./report { Report }
 import ./season { Season }
+import ./what_if { objection_to }
 
 // A crossing takes under two hours, so until this tick a season is the same in either weather.
 const last_calm_tick = (earliest_hour - 2) * ticks_per_hour
@@ -31,7 +32,7 @@ fn opens_when_played(ice: Glacier) -> Bool {
   if glowing.is_empty() { return false }
   for marker in glowing {
     order = Order { gap: marker.gap, job: :lay }
-    if season.refusal(order) is not none { return false }
+    if objection_to(order, season) is not none { return false }
     season.give(order)
   }
 

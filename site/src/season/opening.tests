@@ -10,7 +10,7 @@ pub fn check_opening(seed: Int, climate: Climate) {
   gaps = in_tab_order(suggested_gaps(season.icefall))
   expect 2 <= gaps.sum(gap => Order { gap, job: :lay }.ladders_needed(season.icefall)) <= 7
   for gap in gaps {
-    expect season.refusal(Order { gap, job: :lay }) is none
+    expect objection_to(Order { gap, job: :lay }, season) is none
     season.give(Order { gap, job: :lay })
   }
 

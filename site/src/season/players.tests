@@ -11,6 +11,7 @@ import ./outlook { Outlook }
 import ./scout { open_sites, suggest }
 import ./season { Season }
 import ./season_fixtures { run_to }
+import ./what_if { objection_to }
 
 pub type Player = steady | follower | bracing_follower | erratic
 
@@ -89,7 +90,7 @@ fn follow_scout(edit season: Season) {
   is_free = season.icefall.tick % ticks_per_hour == 0 and season.keeper.orders.is_empty()
   if not is_free { return }
   for order in suggest(season.icefall, open_sites(season.icefall)).orders() {
-    expect season.refusal(order) is none
+    expect objection_to(order, season) is none
     season.give(order)
   }
 }

@@ -17,6 +17,7 @@ import ./players { Script, lay_and_leave, new_season }
 import ./report { Report }
 import ./scout { open_sites }
 import ./season { Season }
+import ./what_if { objection_to }
 
 type Crossing { link: Link, ladders: Int }
 
@@ -136,7 +137,7 @@ fn check_orders(orders: [Order], suggested: [Bridge], take season: Season) {
 
   while season.keeper.orders.first() is some(order) { season.cancel(order.gap) }
   for order in orders {
-    expect season.refusal(order) is none
+    expect objection_to(order, season) is none
     season.give(order)
   }
 }

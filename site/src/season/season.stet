@@ -12,7 +12,6 @@ import ./base_camp { BaseCamp, can_collect }
 import ./film { Frame }
 import ./keeper { Keeper }
 import ./order { Order }
-import ./prospect { Prospect }
 
 pub type Mishap = came_loose | lost(ladders: Int) | gave_up(Refusal) | collection_dropped
 
@@ -98,35 +97,6 @@ pub fn Season.cancel(edit self, gap: Gap) {
 
   @keeper.cancel(gap)
   @base_camp.cancel(gap)
-}
-
-// Why an order isn't worth giving, as the ice is now and counting the orders that are ahead of it.
-pub fn Season.refusal(self, order: Order) -> Refusal? {
-  needed = order.ladders_needed(@icefall) catch reason { return reason }
-  spare = @spare_after(@keeper.orders.filter(other => other.gap != order.gap))
-  if needed <= max(spare, 0) { return none }
-
-  // The order would replace any collection at its own gap, and the glacier may take others first.
-  coming = @base_camp.asked_at.keys()
-    .filter(gap => gap != order.gap and Prospect.of(gap, self).is_stored())
-    .sum(gap => @icefall.bridges[gap].ladders())
-  if needed <= spare + coming { :not_yet_collected } else { :none_in_hand }
-}
-
-// Whether some ladder is being collected, and too few are spare for these orders and the keeper's.
-pub fn Season.needs_collections_for(self, wanted: [Order]) -> Bool {
-  if @base_camp.asked_at.is_empty() { return false }
-  others = @keeper.orders.filter(order => wanted.all(it => it.gap != order.gap))
-  @spare_after(others + wanted.filter(order => not @base_camp.is_collecting(order.gap))) < 0
-}
-
-// It's negative if the orders take more ladders than are spare.
-fn Season.spare_after(self, orders: [Order]) -> Int {
-  // An order that the ice has since ruled out will be dropped, and take no ladders.
-  kept = orders.filter(order => not order.is_wasteful(@icefall))
-  @icefall.carried
-    + @icefall.stored
-    - kept.sum(order => order.ladders_needed(@icefall) catch _ { 0 })
 }
 
 // Runs one tick, and returns what went wrong in it.

@@ -11,6 +11,7 @@ import ./order { Order }
 import ./players { Script }
 import ./report { Report }
 import ./season { Season }
+import ./what_if { objection_to }
 
 // What has to come up for the checks to have been put to use.
 type Incident = salvage_flagged | line_short | mend_replaced | told_to_wait | collection_doomed
@@ -24,7 +25,7 @@ fn will_be_stored(gap: Gap, take season: Season) -> Bool {
 // A refusal says to wait just when the order would be taken, were the ladders that base camp will
 // bring the keeper's to salvage.
 fn check_refusal(order: Order, season: Season, edit seen: Set<Incident>) {
-  reason = season.refusal(order) else return
+  reason = objection_to(order, season) else return
   var supplied = copy season
   for gap, _ in season.base_camp.asked_at {
     if will_be_stored(gap, season) {
@@ -34,8 +35,8 @@ fn check_refusal(order: Order, season: Season, edit seen: Set<Incident>) {
     }
   }
 
-  is_possible = supplied.refusal(order) is none
-  expect words.refusal(reason).contains("Base camp is bringing") == is_possible
+  is_possible = objection_to(order, supplied) is none
+  expect words.objection(reason).contains("Base camp is bringing") == is_possible
   if is_possible { seen.add(:told_to_wait) }
 }
 
@@ -78,7 +79,7 @@ fn check_some_orders(take season: Season, report: Report, edit rng: Rng, edit se
   while season.keeper.orders.first() is some(order) { season.cancel(order.gap) }
   wanted = report.suggestion.orders()
   for order in wanted {
-    if rng.chance(0.5) and season.refusal(order) is none { season.give(order) }
+    if rng.chance(0.5) and objection_to(order, season) is none { season.give(order) }
   }
 
   for gap in season.icefall.bridges.keys() {
