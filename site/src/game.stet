@@ -5,6 +5,7 @@ import ./ice/calendar { ticks_per_hour }
 import ./ice/weather { Climate, Weather }
 import ./ladders/site { Gap }
 import ./records
+import ./season/base_camp { OffMoraine }
 import ./season/opening
 import ./season/order { Order }
 import ./season/report { Report }
@@ -92,7 +93,7 @@ pub fn give(order: Order) {
 }
 
 pub fn have_collected(gap: Gap) {
-  @season.have_collected(gap) catch reason { toasts.show(words.refusal(reason), kind: :warning) }
+  @season.have_collected(gap) catch OffMoraine(_) { toasts.show(words.off_moraine, kind: :warning) }
 }
 
 fn advance() {

@@ -82,17 +82,18 @@ pub fn collection(prospect: Prospect, is_again: Bool) -> Text {
 }
 
 pub table refusal(reason: Refusal) -> Str {
-  :occupied          => "A porter is on that ladder."
-  :no_ladder_there   => "That ladder has gone."
-  :already_bridged   => "That gap has a ladder already."
-  :no_foothold       => "It wouldn't rest on ice at both ends."
-  :bears_nobody      => "Nobody could cross a ladder there."
-  :none_in_hand      => "Too few spare ladders. Salvage some first."
-  :hands_full        => "The keeper can't carry any more."
-  :no_snow           => "There's no snow on that ladder."
-  :gale              => "No ladder can be laid or lifted in a gale."
-  :off_moraine       => "Base camp only collects a ladder with an end on the moraine."
+  :occupied        => "A porter is on that ladder."
+  :no_ladder_there => "That ladder has gone."
+  :already_bridged => "That gap has a ladder already."
+  :no_foothold     => "It wouldn't rest on ice at both ends."
+  :bears_nobody    => "Nobody could cross a ladder there."
+  :none_in_hand    => "Too few spare ladders. Salvage some first."
+  :hands_full      => "The keeper can't carry any more."
+  :no_snow         => "There's no snow on that ladder."
+  :gale            => "No ladder can be laid or lifted in a gale."
 }
+
+pub const off_moraine = "Base camp only collects a ladder with an end on the moraine."
 
 pub table objection(reason: Objection) -> Str {
   :refused(why)      => refusal(why)

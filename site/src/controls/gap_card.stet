@@ -109,7 +109,7 @@ pub view GapMenu(gap: Gap, anchor: floating.Anchor) {
 
   // On an upright phone, a menu goes above or below its ladder. The moraine is halfway down the
   // screen, which would cut off the last choices. So that menu rises from the bottom corner.
-  live is_cramped = @prospect is not none and viewport.width < narrowest_beside
+  live is_cramped = viewport.width < narrowest_beside and game.season.icefall.is_on_moraine(gap)
 
   <menus.ContextMenu
     anchor={if @is_cramped { :point(0.0, F64(viewport.height)) } else { anchor }}

@@ -22,7 +22,6 @@ pub type Refusal =
   | hands_full
   | no_snow
   | gale
-  | off_moraine
 
 pub type Icefall {
   pub readonly glacier: Glacier,
@@ -77,6 +76,11 @@ pub fn Icefall.is_in_gale(self) -> Bool { @weather.has(:gale, @tick) }
 
 pub fn Icefall.is_gale_forecast(self) -> Bool {
   @weather.forecast(@tick).any(storm => storm.kind == :gale)
+}
+
+// Whether this gap has a ladder with an end on the moraine.
+pub fn Icefall.is_on_moraine(self, gap: Gap) -> Bool {
+  @bridges.get(gap) is some(bridge) and bridge.seat.ends(@glacier, @tick).reaches_moraine()
 }
 
 // How things would stand if no gale ever blew.

@@ -5,15 +5,13 @@ import ../ladders/site { Gap }
 
 pub const hours_to_collect = 2
 
+// Base camp was asked for a ladder that has no end on the moraine.
+pub data OffMoraine {}
+
 // The ladders that are waiting to be collected, each with the tick at which it was asked for.
 pub type BaseCamp { pub readonly asked_at: Map<Gap, Int> = Map() }
 
 pub fn BaseCamp.new() -> BaseCamp { BaseCamp {} }
-
-pub fn can_collect(gap: Gap, icefall: Icefall) -> Bool {
-  icefall.bridges.get(gap) is some(bridge)
-    and bridge.seat.ends(icefall.glacier, icefall.tick).reaches_moraine()
-}
 
 pub fn BaseCamp.is_collecting(self, gap: Gap) -> Bool { @asked_at.has(gap) }
 pub fn BaseCamp.ask(edit self, gap: Gap, tick: Int) { @asked_at[gap] = tick }

@@ -1,5 +1,4 @@
 import ../ice/ice_fixtures { one_storm }
-import ../ladders/icefall { Refusal }
 import ../ladders/ladder_fixtures { tally }
 import ../words
 import ./order { Order }
@@ -116,13 +115,13 @@ test "whether a ladder can be collected is judged when the player asks" {
   run_to(edit season, 4)
   season.have_collected(pair)
   run_to(edit season, 5)
-  expect season.have_collected(pair) fails Refusal.off_moraine
+  expect season.have_collected(pair) fails OffMoraine {}
   expect run_to(edit season, 7).is_empty() and tally(season.icefall) == (0, 2, 5, 0)
 }
 
 test "a request that's refused leaves the keeper's order as it was" {
   var season = in_rubble(36)
   season.give(Order { gap: upper, job: :lay })
-  expect season.have_collected(upper) fails Refusal.off_moraine
+  expect season.have_collected(upper) fails OffMoraine {}
   expect season.keeper.orders.size == 1 and season.base_camp.asked_at.is_empty()
 }

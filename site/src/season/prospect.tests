@@ -2,7 +2,6 @@ import ../ice/ice_fixtures { one_storm }
 import ../ice/weather { Climate }
 import ../ladders/ladder_fixtures { tally }
 import ../words
-import ./base_camp { can_collect }
 import ./players { Script }
 import ./requests { Requests }
 import ./season_fixtures { in_rubble, on_the_route, pair, run_to, single, upper }
@@ -72,7 +71,7 @@ fn said_in_season(seed: Int, climate: Climate) -> List<Text> {
   script.watch(season => {
     if season.icefall.tick % 70 != 0 { return }
     for gap in season.icefall.bridges.keys() {
-      if can_collect(gap, season.icefall) { said.push(check(gap, season)) }
+      if season.icefall.is_on_moraine(gap) { said.push(check(gap, season)) }
     }
   })
 

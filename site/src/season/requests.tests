@@ -1,8 +1,9 @@
 // Keeps its own list of the ladders that the player has asked base camp for, and works out what
 // has to become of each.
-import ../ladders/icefall { Icefall, Refusal }
+import ../ladders/icefall { Icefall }
 import ../ladders/site { Gap }
 import ../porters/chart { foot_to_head, is_stormy }
+import ./base_camp { OffMoraine }
 import ./season { Mishap, Season }
 
 // What has to come up for the checks to have been put to use.
@@ -28,7 +29,7 @@ pub fn Requests.new() -> Requests { Requests {} }
 pub fn Requests.ask(edit self, gap: Gap, edit season: Season) {
   link = foot_to_head(season.icefall.bridges[gap], season.icefall, season.icefall.tick)
   if link.from.ground != :moraine and link.to.ground != :moraine {
-    expect season.have_collected(gap) fails Refusal.off_moraine
+    expect season.have_collected(gap) fails OffMoraine {}
     @outcomes.add(:refused)
     return
   }

@@ -8,7 +8,7 @@ import ../ladders/icefall { Icefall, Refusal }
 import ../ladders/seat { Ends }
 import ../ladders/site { Gap }
 import ../porters/caravan { Caravan }
-import ./base_camp { BaseCamp, can_collect }
+import ./base_camp { BaseCamp, OffMoraine }
 import ./film { Frame }
 import ./keeper { Keeper }
 import ./order { Order }
@@ -87,7 +87,7 @@ pub fn Season.have_collected(edit self, gap: Gap) {
     other == gap or @base_camp.asked_at.get(other) == (old @base_camp).asked_at.get(other)
   }
 
-  if not can_collect(gap, @icefall) { fail Refusal.off_moraine }
+  if not @icefall.is_on_moraine(gap) { fail OffMoraine {} }
   @keeper.cancel(gap)
   @base_camp.ask(gap, @icefall.tick)
 }

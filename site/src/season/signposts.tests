@@ -6,7 +6,6 @@ import ../ice/weather { Climate }
 import ../ladders/site { Gap }
 import ../panel/advice { Advice }
 import ../words
-import ./base_camp { can_collect }
 import ./order { Order }
 import ./players { Script }
 import ./report { Report }
@@ -83,7 +82,7 @@ fn check_some_orders(take season: Season, report: Report, edit rng: Rng, edit se
   }
 
   for gap in season.icefall.bridges.keys() {
-    if can_collect(gap, season.icefall) and rng.chance(0.7) { season.have_collected(gap) }
+    if season.icefall.is_on_moraine(gap) and rng.chance(0.7) { season.have_collected(gap) }
   }
 
   check_advice(season, report, edit seen)
