@@ -1,17 +1,20 @@
-// The ice, the weather and every ladder, at one tick. Only this file can move a ladder or put a
+// The ice, the weather and every ladder, at one tick. Only this module can move a ladder or put a
 // porter on one.
 import ../ice/calendar { ticks_per_hour }
 import ../ice/glacier { Glacier }
+import ../ice/point { Point }
 import ../ice/weather { Weather }
 import ./bridge { Bridge, Crossing, Porter, times_on }
 import ./sag { Pack }
 import ./seat { Ends, Seat }
 import ./site { Gap, Rig }
-import ../ice/point { Point }
+
+part comparisons, creep
 
 pub const ladder_count = 7
 pub const most_carried = 3
 
+// Why a move can't be made.
 pub type Refusal =
   | occupied
   | no_ladder_there
@@ -102,67 +105,22 @@ pub fn Icefall.placed(self) -> Int {
 
 fn ladders_in(bridges: [Bridge]) -> Int { bridges.sum(bridge => bridge.ladders()) }
 
-// Every bridge that had someone on it is exactly as it was, unless it has been swept.
-pub spec fn Icefall.spares_porters_of(self, before: Icefall) -> Bool {
-  every gap, bridge in before.bridges {
-    if bridge.is_occupied() {
-      @bridges.get(gap) is some(now)
-        and (identical(now, bridge) or identical(now, Bridge { ..bridge, snow: 0 }))
-    }
+pub fn Icefall.holds_now(self, bridge: Bridge, pack: Pack) -> Bool {
+  bridge.holds(pack, @glacier, @weather, @tick, @tick)
+}
+
+// Whether a bridge would hold a porter who stepped on now, all the way across, in the
+// weather to come.
+pub fn Icefall.would_hold(self, bridge: Bridge, pack: Pack) -> Bool {
+  claim result == every tick in @tick..@tick + bridge.seat.rig.ticks_to_cross {
+    bridge.holds(pack, @glacier, @weather, @tick, tick)
   }
-}
 
-// Each porter who had more than a tick to go is still on the same ladder, which hasn't been moved.
-pub spec fn Icefall.keeps_crossings_of(self, before: Icefall) -> Bool {
-  every gap, bridge in before.bridges {
-    if bridge.crossing is some(crossing) and before.tick + 1 < crossing.ends {
-      @bridges.get(gap) is some(now)
-        and identical(now.seat, bridge.seat)
-        and now.crossing == crossing
-    }
+  for tick in @tick..@tick + bridge.seat.rig.ticks_to_cross {
+    if not bridge.holds(pack, @glacier, @weather, @tick, tick) { return false }
   }
-}
 
-// The same gaps have ladders, and none has been moved, tightened or saved from falling.
-pub spec fn Icefall.has_ladders_of(self, before: Icefall) -> Bool {
-  every gap: Gap {
-    (now, then) = (@bridges.get(gap), before.bridges.get(gap))
-    identical(now?.seat, then?.seat)
-      and now?.slack == then?.slack
-      and now?.loose_since == then?.loose_since
-  }
-}
-
-// Every ladder lies just where it did, apart from any that hung loose and have been lost.
-pub spec fn Icefall.has_only_lost_from(self, before: Icefall) -> Bool {
-  every gap: Gap {
-    (now, then) = (@bridges.get(gap), before.bridges.get(gap))
-    identical(now?.seat, then?.seat)
-      or (now is none and then is some(bridge) and bridge.has_fallen_by(@tick))
-  }
-}
-
-pub spec fn Icefall.has_porters_of(self, before: Icefall) -> Bool {
-  every porter: Porter { @times_aboard(porter) == before.times_aboard(porter) }
-}
-
-pub spec fn Icefall.times_aboard(self, porter: Porter) -> Int {
-  times_on(@bridges.values(), porter)
-}
-
-// The store, and the bridges at all other gaps, are exactly as they were.
-pub spec fn Icefall.differs_only_at(self, gap: Gap, before: Icefall) -> Bool {
-  @stored == before.stored and every other: Gap {
-    other == gap or identical(@bridges.get(other), before.bridges.get(other))
-  }
-}
-
-// The gap has a bridge that's centered on it, taut, free and clear of snow.
-pub spec fn Icefall.is_newly_laid(self, gap: Gap, rig: Rig) -> Bool {
-  Seat.fit(@glacier, gap, rig, @tick) is some(seat)
-    and seat.rig == rig
-    and @bridges.get(gap) is some(bridge)
-    and identical(bridge, Bridge { seat })
+  true
 }
 
 // Takes ladders from the store or leaves them there, to carry as near to `wanted` as it can.
@@ -272,24 +230,6 @@ fn Icefall.ladders_to_lift(self, gap: Gap) -> Int {
   bridge.ladders()
 }
 
-pub fn Icefall.holds_now(self, bridge: Bridge, pack: Pack) -> Bool {
-  bridge.holds(pack, @glacier, @weather, @tick, @tick)
-}
-
-// Whether a bridge would hold a porter who stepped on now, all the way across, in the
-// weather to come.
-pub fn Icefall.would_hold(self, bridge: Bridge, pack: Pack) -> Bool {
-  claim result == every tick in @tick..@tick + bridge.seat.rig.ticks_to_cross {
-    bridge.holds(pack, @glacier, @weather, @tick, tick)
-  }
-
-  for tick in @tick..@tick + bridge.seat.rig.ticks_to_cross {
-    if not bridge.holds(pack, @glacier, @weather, @tick, tick) { return false }
-  }
-
-  true
-}
-
 // Puts a porter on the end of a bridge that's nearer to `from`. Returns false if they have to wait.
 pub fn Icefall.board(edit self, gap: Gap, porter: Porter, from: Point) -> Bool {
   claim @differs_only_at(gap, old self) and @carried == old @carried
@@ -325,107 +265,4 @@ pub fn Icefall.board(edit self, gap: Gap, porter: Porter, from: Point) -> Bool {
 
   @bridges[gap] = Bridge { ..bridge, crossing }
   true
-}
-
-// Moves the ice on by a tick, in which snow may settle, ladders come loose and loose ones fall.
-// Returns the bridges whose crossings have now ended, as they were with their porters on them.
-pub fn Icefall.creep(edit self) -> ignorable List<Bridge> {
-  claim @tick == old @tick + 1 and @carried == old @carried and @stored == old @stored
-
-  // A ladder is lost just when it has been loose for 16 hours, and the others only age.
-  claim every gap, bridge in old @bridges {
-    @bridges.has(gap) == (bridge.loose_since != @tick - 16 * ticks_per_hour)
-  }
-
-  claim every gap, bridge in @bridges {
-    (old @bridges).get(gap) is some(before)
-      and identical(bridge, before.aged(@glacier, @weather, @tick))
-  }
-
-  // A ladder is never lost without first hanging loose, so it never falls from under anyone.
-  claim every gap, bridge in old @bridges {
-    if bridge.loose_since is none { @bridges.has(gap) }
-  }
-
-  claim @keeps_crossings_of(old self)
-  claim identical(result, (old @bridges).values().filter(bridge => bridge.crossing?.ends == @tick))
-
-  // Whoever was on a ladder is either still on it or handed back, and never both.
-  claim every porter: Porter {
-    (old self).times_aboard(porter) == @times_aboard(porter) + times_on(result, porter)
-  }
-
-  (tick, placed) = (@tick + 1, @placed())
-  crossed = ending_at(@bridges.values(), tick)
-  @tick = tick
-  age(edit @bridges, @glacier, @weather, tick)
-  drop_fallen(edit @bridges, tick)
-  @lost += placed - ladders_in(@bridges.values())
-  crossed
-}
-
-fn ending_at(bridges: [Bridge], tick: Int) -> List<Bridge> {
-  proved require every bridge in bridges {
-    if bridge.crossing is some(crossing) { tick <= crossing.ends }
-  }
-
-  claim every porter: Porter {
-    times_on(bridges, porter) == times_on(result, porter) + times_still_on(bridges, porter, tick)
-  }
-
-  bridges.filter(bridge => bridge.crossing?.ends == tick)
-}
-
-spec fn times_still_on(bridges: [Bridge], porter: Porter, tick: Int) -> Int {
-  bridges.count(bridge => bridge.crossing_at(tick)?.porter == porter)
-}
-
-fn age(edit bridges: Map<Gap, Bridge>, glacier: Glacier, weather: Weather, tick: Int) {
-  proved require tick > 0
-  proved require every _, bridge in bridges { bridge.is_safe_from(glacier, weather, tick - 1) }
-  proved require every _, bridge in bridges { bridge.slack >= 0 and bridge.snow >= 0 }
-  claim every _, bridge in bridges { bridge.is_safe_from(glacier, weather, tick) }
-  claim every gap, _ in old bridges { bridges.has(gap) }
-  claim every gap, bridge in bridges {
-    (old bridges).get(gap) is some(before)
-      and identical(bridge, before.aged(glacier, weather, tick))
-      and identical(bridge.seat, before.seat)
-      and bridge.crossing == before.crossing_at(tick)
-      and (bridge.loose_since == before.loose_since
-        or (before.loose_since is none and bridge.loose_since == tick))
-  }
-
-  claim every _, bridge in bridges { bridge.slack >= 0 and bridge.snow >= 0 }
-  claim ladders_in(bridges.values()) == ladders_in((old bridges).values())
-  claim every porter: Porter {
-    times_on(bridges.values(), porter) == times_still_on((old bridges).values(), porter, tick)
-  }
-
-  for _, edit bridge in bridges {
-    bridge = bridge.aged(glacier, weather, tick)
-    prove bridge.is_safe_from(glacier, weather, tick)
-    prove bridge.slack >= 0 and bridge.snow >= 0
-  }
-}
-
-fn drop_fallen(edit bridges: Map<Gap, Bridge>, tick: Int) {
-  proved require every _, bridge in bridges {
-    bridge.loose_since is none or not bridge.is_occupied()
-  }
-
-  claim every gap, bridge in old bridges {
-    bridges.has(gap) != (bridge.loose_since is some(since) and since + 16 * ticks_per_hour <= tick)
-  }
-
-  claim every gap, bridge in bridges {
-    (old bridges).get(gap) is some(before) and identical(before, bridge)
-  }
-
-  claim every porter: Porter {
-    times_on(bridges.values(), porter) == times_on((old bridges).values(), porter)
-  }
-
-  claim ladders_in(bridges.values()) <= ladders_in((old bridges).values())
-
-  bridges.retain((_, bridge) => not bridge.has_fallen_by(tick))
 }
