@@ -6,13 +6,14 @@ import ../ladders/site { Gap }
 import ../ladders/ladder_fixtures { before_storm, creep_to, slacken_by_20 }
 import ../season/order { Job }
 import ../season/players { lay_and_leave }
+import ../season/season { season_on }
 import ../season/season_fixtures { run_to }
 
 fn hours_after_laying(glacier: Glacier, hours: Int) -> Advice {
   var icefall = Icefall(glacier)
   Order { gap: Gap { first: 0, second: 1 }, job: :lay }.carry_out(edit icefall)
   creep_to(edit icefall, hours)
-  advise(Report(icefall, []), [], true)
+  advise(Report.of(season_on(icefall)), [], true)
 }
 
 expect hours_after_laying(one_crevasse(2.0, widening: 0.05), 1) == :open
@@ -30,7 +31,7 @@ expect hours_after_laying(
 ) == :spare
 
 test "the player isn't told to bridge gaps that are ordered already" {
-  report = Report(Icefall(one_crevasse(2.0)), [])
+  report = Report.of(Season(one_crevasse(2.0)))
   expect advise(report, [], true) == :closed
   expect advise(report, [Order { gap: Gap { first: 0, second: 1 }, job: :lay }], true) == :in_hand
 }
@@ -41,7 +42,7 @@ test "the advice asks for a mend, if that's all that keeps the way shut" {
   var icefall = Icefall(one_crevasse(2.0, widening: 0.025))
   icefall.lay(gap, :single)
   creep_to(edit icefall, 40, ticks: -10)
-  report = Report(icefall, [])
+  report = Report.of(season_on(icefall))
   expect report.suggestion.orders() == [Order { gap, job: :reseat }]
   expect advise(report, [], true) == :mend
   expect advise(report, [Order { gap, job: :reseat }], true) == :in_hand
@@ -49,7 +50,7 @@ test "the advice asks for a mend, if that's all that keeps the way shut" {
 
 test "the advice is to salvage first, until each flagged salvage has been ordered" {
   season = lay_and_leave(20, 90)
-  report = Report(season.icefall, [])
+  report = Report.of(season)
   orders = report.suggestion.orders()
   expect orders.map(order => order.job) == [Job.salvage, :salvage, :lay, :lay, :lay, :lay]
   expect advise(report, orders[2..], true) == :salvage
@@ -60,7 +61,7 @@ test "the advice is to salvage first, until each flagged salvage has been ordere
 
 test "the advice counts a collection as a salvage that has been ordered" {
   var season = lay_and_leave(20, 90)
-  report = Report(season.icefall, [])
+  report = Report.of(season)
   orders = report.suggestion.orders()
   expect orders[0] == Order { gap: Gap { first: 13, second: 18 }, job: :salvage }
   for order in orders[1..] { season.give(order) }
@@ -99,7 +100,7 @@ test "a ladder that lands on the shelf isn't taken for a block that's breaking a
 
 fn advice_at(hour: Int, take icefall: Icefall, ticks: Int = 0) -> Advice {
   creep_to(edit icefall, hour, ticks: ticks)
-  advise(Report(icefall, []), [], true)
+  advise(Report.of(season_on(icefall)), [], true)
 }
 
 test "the advice blames a gale from when it holds a porter back until it ends" {
@@ -146,7 +147,7 @@ test "a ladder that's laid ahead of time on the scout's line isn't called off th
     slab(5.0, 53.0, speed: 0.2),
   ]))
   icefall.lay(gap, :single)
-  report = Report(icefall, [])
+  report = Report.of(season_on(icefall))
   expect report.way.all(point => point.x == 30.0)
   expect report.suggestion.hops().any(hop => hop.gap == gap)
   expect report.markers.map(marker => marker.standing is :bridged(_, true)) == [true]

@@ -8,6 +8,7 @@ import ../ladders/site { Gap }
 import ../porters/trail
 import ./outlook { Outlook, hours_foreseen, hours_of_warning }
 import ./report { Report }
+import ./season { season_on }
 
 const gap = Gap { first: 0, second: 1 }
 
@@ -42,7 +43,7 @@ fn hours_until(take icefall: Icefall, hours: Int, has_happened: fn(Icefall) -> B
 }
 
 fn check_break(icefall: Icefall) {
-  expect Report(icefall, []).coming_break?.hours
+  expect Report.of(season_on(icefall)).coming_break?.hours
     == hours_until(icefall, hours_of_warning, later => trail.trace_way(later, :light) is none)
 }
 

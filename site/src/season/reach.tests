@@ -144,7 +144,7 @@ fn check_orders(orders: [Order], suggested: [Bridge], take season: Season) {
 
 fn check(season: Season) {
   icefall = season.icefall
-  report = Report(icefall, [])
+  report = Report.of(season)
   suggested = bridges_on(report.suggestion.hops(), icefall)
   check_scout(suggested, icefall)
   check_orders(report.suggestion.orders(), suggested, season)

@@ -5,7 +5,6 @@ import ../ladders/sag { Pack }
 import ../ladders/site { Gap, Site }
 import ../porters/route { Link }
 import ../porters/trail
-import ../porters/walker { Walker }
 import ./base_camp { BaseCamp }
 import ./cut_off { CutOff }
 import ./order { Order }
@@ -36,29 +35,26 @@ pub data Report {
 }
 
 pub fn Report.of(season: Season) -> Report {
+  // A player can only act through a marker, so every ladder and every order has one.
+  claim every gap, _ in season.icefall.bridges { is_marked(gap, result.markers) }
+  claim every order in season.keeper.orders { is_marked(order.gap, result.markers) }
   claim cut_off.lists_all(result.cut_off, season.caravan.walkers, season.icefall)
 
-  Report(season.icefall, season.keeper.orders, walkers: season.caravan.walkers)
-}
-
-pub fn Report.new(icefall: Icefall, orders: [Order], walkers: [Walker] = []) -> Report {
-  // A player can only act through a marker, so every ladder and every order has one.
-  claim every gap, _ in icefall.bridges { is_marked(gap, result.markers) }
-  claim every order in orders { is_marked(order.gap, result.markers) }
-
+  icefall = season.icefall
   ways = ways_up(icefall)
   calm_ways = if icefall.is_gale_forecast() { ways_up(icefall.without_gales()) } else { [] }
   links = (ways + calm_ways).flat_map(way => copy way else [])
   sites = scout.open_sites(icefall)
   suggestion = scout.suggest(icefall, sites)
   used = links.filter_map(link => link.ladder) + suggestion.hops().filter_map(hop => hop.gap)
+  dots = site_markers(sites, suggestion.orders())
   Report {
-    markers: markers_of(icefall, orders, used, site_markers(sites, suggestion.orders())),
+    markers: markers_of(icefall, season.keeper.orders, used, dots),
     open_to: Pack.all.filter(pack => ways[Int(pack)] is not none),
     is_shut_by_gale: calm_ways.count(way => way is not none) > ways.count(way => way is not none),
     way: trail.trace_way(icefall, :light) else [],
     coming_break: links.filter_map(link => break_at(link, icefall)).min_by(it => it.hours),
-    cut_off: cut_off.find(walkers, icefall),
+    cut_off: cut_off.find(season.caravan.walkers, icefall),
     suggestion,
   }
 }
