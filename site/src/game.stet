@@ -97,10 +97,10 @@ pub fn have_collected(gap: Gap) {
 }
 
 fn advance() {
-  orders_before = @season.pending_orders().size
+  orders_before = @season.orders_pending()
   mishaps = @season.advance()
   for mishap in mishaps { toasts.show(words.mishap(mishap), kind: :warning) }
-  is_eventful = @season.pending_orders().size != orders_before or not mishaps.is_empty()
+  is_eventful = @season.orders_pending() != orders_before or not mishaps.is_empty()
   if is_eventful or @tick % (ticks_per_hour / 2) == 0 { @report = Report.of(@season) }
   if @is_over { records.add(@seed, @climate, @season.caravan.loads) }
 }

@@ -1,6 +1,6 @@
 import ../ice/calendar { ticks_per_hour }
-import ../ice/ice_fixtures { one_crevasse, slab }
 import ../ice/flow
+import ../ice/ice_fixtures { one_crevasse, slab }
 import ./site { survey }
 
 const gap = Gap { first: 0, second: 1 }

@@ -1,8 +1,8 @@
 // Ladders in snow and in gales, over a span of 3 meters. Each storm lasts from hour 30 to hour 42.
 import ../ice/calendar { ticks_per_hour }
 import ./bridge { Porter }
-import ./ladder_fixtures { before_storm, below, creep_to, cross, slacken_by_20 }
 import ./icefall { Icefall, Refusal }
+import ./ladder_fixtures { before_storm, below, creep_to, cross, slacken_by_20 }
 import ./sag { Pack }
 import ./site { Gap, Rig }
 

@@ -5,8 +5,8 @@ import ../ice/calendar { day_of, season_days, season_hours, ticks_per_hour }
 import ../ladders/sag { Pack }
 import ../map/ladders { SpareLadder }
 import ../map/people { PorterIcon }
+import ../season/advice { Advice }
 import ../words
-import ./advice { Advice }
 import ./sky { Forecast, WeatherChoice }
 
 pub view Dashboard() {

@@ -1,7 +1,7 @@
-import ../ice/ice_fixtures { one_crevasse, slab }
 import ../ice/glacier { Glacier }
-import ../ladders/site { Gap }
+import ../ice/ice_fixtures { one_crevasse, slab }
 import ../ladders/ladder_fixtures { before_storm, creep_to, slacken_by_20 }
+import ../ladders/site { Gap }
 import ./ground { Ground }
 
 const gap = Gap { first: 0, second: 1 }

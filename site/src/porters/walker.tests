@@ -1,5 +1,5 @@
-import ../ice/ice_fixtures { slab }
 import ../ice/glacier { Glacier }
+import ../ice/ice_fixtures { slab }
 import ../ladders/ladder_fixtures { creep_to }
 
 test "a stranded porter rides their block down, and steps off at the moraine" {

@@ -3,8 +3,8 @@
 import ../ice/calendar { ticks_per_hour }
 import ../ice/weather { Climate }
 import ../ladders/site { Gap }
-import ../panel/advice { Advice }
 import ../porters/chart { Chart }
+import ./advice { Advice }
 import ./order { Order }
 import ./players { Player, Script }
 import ./report { Report }

@@ -1,9 +1,9 @@
 // Holds each forecast to what then happens, as the ice creeps on a tick at a time.
 import ../ice/calendar { ticks_per_hour }
-import ../ice/ice_fixtures { slab }
 import ../ice/glacier { Block, Glacier }
-import ../ladders/ladder_fixtures { creep_for }
+import ../ice/ice_fixtures { slab }
 import ../ladders/icefall { Icefall }
+import ../ladders/ladder_fixtures { creep_for }
 import ../ladders/site { Gap }
 import ../porters/trail
 import ./outlook { Outlook, hours_foreseen, hours_of_warning }

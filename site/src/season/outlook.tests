@@ -1,5 +1,5 @@
-import ../ice/ice_fixtures { one_crevasse, slab }
 import ../ice/glacier { Glacier }
+import ../ice/ice_fixtures { one_crevasse, slab }
 import ../ladders/ladder_fixtures { creep_for }
 import ../ladders/site { Gap }
 import ./opening

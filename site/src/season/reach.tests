@@ -7,10 +7,10 @@ import ../ice/weather { Climate }
 import ../ladders/bridge { Bridge }
 import ../ladders/icefall { Icefall }
 import ../ladders/sag { Pack }
-import ../panel/advice { advise }
 import ../porters/chart { bears_all_the_way, both_ways, foot_to_head }
 import ../porters/ground { Ground }
 import ../porters/route { Link }
+import ./advice { Advice }
 import ./line { Hop }
 import ./order { Order }
 import ./players { Script, lay_and_leave, new_season }
@@ -135,20 +135,24 @@ fn check_orders(orders: [Order], suggested: [Bridge], take season: Season) {
       == (is_unused and needs_more_than_spare(suggested, season.icefall))
   }
 
-  while season.keeper.orders.first() is some(order) { season.cancel(order.gap) }
   for order in orders {
     expect objection_to(order, season) is none
     season.give(order)
   }
 }
 
-fn check(season: Season) {
-  icefall = season.icefall
+// The model knows nothing of orders, so any that are waiting are canceled.
+fn check(take season: Season) {
+  while season.keeper.orders.first() is some(order) { season.cancel(order.gap) }
+  icefall = copy season.icefall
   report = Report.of(season)
   suggested = bridges_on(report.suggestion.hops(), icefall)
   check_scout(suggested, icefall)
   check_orders(report.suggestion.orders(), suggested, season)
-  given = advise(report, [], true)
+
+  // Until the clock moves, the only advice is how to begin.
+  if icefall.tick == 0 { season.advance() }
+  given = Advice.of(season, report)
   match words_due(suggested, icefall) {
     some(due) => expect "{given.headline}. {given.detail}".contains(due)
     none => expect given.headline != "There's no way up" and given != :gale

@@ -215,6 +215,10 @@ test "the rules hold through storms, and each of the weather's incidents comes u
   for incident in Incident.all { expect incidents.any(seen => seen.has(incident)) }
 }
 
+fn ordered_gaps(season: Season) -> List<Gap> {
+  season.keeper.orders.map(order => order.gap) + season.base_camp.asked_at.keys()
+}
+
 // The player follows the scout, and meanwhile asks for collections and cancels them at random.
 fn collecting_season(seed: Int, climate: Climate) -> Set<Outcome> {
   script = Script { glacier: seed, climate, player: :follower }
@@ -222,8 +226,8 @@ fn collecting_season(seed: Int, climate: Climate) -> Set<Outcome> {
   script.play_by((edit season) => {
     if rng.chance(0.01) and rng.choice(season.icefall.bridges.keys()) is some(gap) {
       referee.requests.ask(gap, edit season)
-    } else if rng.chance(0.002) and rng.choice(season.pending_orders()) is some(order) {
-      referee.requests.cancel(order.gap, edit season)
+    } else if rng.chance(0.002) and rng.choice(ordered_gaps(season)) is some(gap) {
+      referee.requests.cancel(gap, edit season)
     }
 
     referee.advance(edit season)

@@ -1,5 +1,5 @@
-import ../ice/ice_fixtures { slab }
 import ../ice/glacier { Glacier }
+import ../ice/ice_fixtures { slab }
 import ./season { season_on }
 
 test "a report says who can get up, and which ladders they use" {

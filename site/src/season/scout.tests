@@ -1,7 +1,7 @@
-import ../ice/ice_fixtures { one_crevasse, one_storm, slab }
 import ../ice/glacier { Glacier }
-import ../ladders/sag { Pack }
+import ../ice/ice_fixtures { one_crevasse, one_storm, slab }
 import ../ladders/ladder_fixtures { before_storm, creep_to, slacken_by_20 }
+import ../ladders/sag { Pack }
 import ../porters/trail
 import ./opening
 import ./order { Order }

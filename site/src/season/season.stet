@@ -59,10 +59,8 @@ pub fn Season.new(glacier: Glacier, weather: Weather = Weather {}) -> Season {
 
 pub fn Season.is_over(self) -> Bool { @icefall.tick >= last_tick }
 
-// All that the player has ordered and is waiting for, with each collection counted as a salvage.
-pub fn Season.pending_orders(self) -> List<Order> {
-  @keeper.orders + @base_camp.asked_at.map((gap, _) => Order { gap, job: :salvage })
-}
+// How many orders the player is waiting for, from the keeper or from base camp.
+pub fn Season.orders_pending(self) -> Int { @keeper.orders.size + @base_camp.asked_at.size }
 
 // A gap has one order at most, whether it's for the keeper or for base camp.
 pub fn Season.give(edit self, order: Order) {

@@ -4,8 +4,8 @@ import random { Rng }
 import ../ice/calendar { ticks_per_hour }
 import ../ice/weather { Climate }
 import ../ladders/site { Gap }
-import ../panel/advice { Advice }
 import ../words
+import ./advice { Advice }
 import ./order { Order }
 import ./players { Script }
 import ./report { Report }

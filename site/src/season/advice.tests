@@ -1,19 +1,30 @@
-import ../ice/ice_fixtures { one_crevasse, one_storm, slab }
 import ../ice/glacier { Glacier }
+import ../ice/ice_fixtures { one_crevasse, one_storm, slab }
 import ../ice/weather { Weather }
 import ../ladders/icefall { Icefall }
-import ../ladders/site { Gap }
 import ../ladders/ladder_fixtures { before_storm, creep_to, slacken_by_20 }
-import ../season/order { Job }
-import ../season/players { lay_and_leave }
-import ../season/season { season_on }
-import ../season/season_fixtures { run_to }
+import ../ladders/site { Gap }
+import ./order { Job }
+import ./players { lay_and_leave }
+import ./season { season_on }
+import ./season_fixtures { run_to }
+
+// The orders count at once, as on the page, where the report is only worked out again later.
+fn advice_after(orders: [Order], take season: Season) -> Advice {
+  report = Report.of(season)
+  for order in orders { season.give(order) }
+  Advice.of(season, report)
+}
+
+fn advice_at(hour: Int, take icefall: Icefall, ticks: Int = 0) -> Advice {
+  creep_to(edit icefall, hour, ticks: ticks)
+  advice_after([], season_on(icefall))
+}
 
 fn hours_after_laying(glacier: Glacier, hours: Int) -> Advice {
   var icefall = Icefall(glacier)
   Order { gap: Gap { first: 0, second: 1 }, job: :lay }.carry_out(edit icefall)
-  creep_to(edit icefall, hours)
-  advise(Report.of(season_on(icefall)), [], true)
+  advice_at(hours, icefall)
 }
 
 expect hours_after_laying(one_crevasse(2.0, widening: 0.05), 1) == :open
@@ -31,9 +42,11 @@ expect hours_after_laying(
 ) == :spare
 
 test "the player isn't told to bridge gaps that are ordered already" {
-  report = Report.of(Season(one_crevasse(2.0)))
-  expect advise(report, [], true) == :closed
-  expect advise(report, [Order { gap: Gap { first: 0, second: 1 }, job: :lay }], true) == :in_hand
+  var season = Season(one_crevasse(2.0))
+  expect advice_after([], season) == :begin
+  season.advance()
+  expect advice_after([], season) == :closed
+  expect advice_after([Order { gap: Gap { first: 0, second: 1 }, job: :lay }], season) == :in_hand
 }
 
 test "the advice asks for a mend, if that's all that keeps the way shut" {
@@ -42,21 +55,20 @@ test "the advice asks for a mend, if that's all that keeps the way shut" {
   var icefall = Icefall(one_crevasse(2.0, widening: 0.025))
   icefall.lay(gap, :single)
   creep_to(edit icefall, 40, ticks: -10)
-  report = Report.of(season_on(icefall))
-  expect report.suggestion.orders() == [Order { gap, job: :reseat }]
-  expect advise(report, [], true) == :mend
-  expect advise(report, [Order { gap, job: :reseat }], true) == :in_hand
+  season = season_on(icefall)
+  expect Report.of(season).suggestion.orders() == [Order { gap, job: :reseat }]
+  expect advice_after([], season) == :mend
+  expect advice_after([Order { gap, job: :reseat }], season) == :in_hand
 }
 
 test "the advice is to salvage first, until each flagged salvage has been ordered" {
   season = lay_and_leave(20, 90)
-  report = Report.of(season)
-  orders = report.suggestion.orders()
+  orders = Report.of(season).suggestion.orders()
   expect orders.map(order => order.job) == [Job.salvage, :salvage, :lay, :lay, :lay, :lay]
-  expect advise(report, orders[2..], true) == :salvage
-  expect advise(report, orders[1..], true) == :salvage
-  expect advise(report, orders[..2], true) == :closed
-  expect advise(report, orders, true) == :in_hand
+  expect advice_after(orders[2..], season) == :salvage
+  expect advice_after(orders[1..], season) == :salvage
+  expect advice_after(orders[..2], season) == :closed
+  expect advice_after(orders, season) == :in_hand
 }
 
 test "the advice counts a collection as a salvage that has been ordered" {
@@ -67,19 +79,19 @@ test "the advice counts a collection as a salvage that has been ordered" {
   for order in orders[1..] { season.give(order) }
   expect Advice.of(season, report) == :salvage
   season.have_collected(orders[0].gap)
-  expect Advice.of(season, report) == :nearly_in_hand
+  expect Advice.of(season, report) == :base_camp_brings_last
   season.cancel(orders[5].gap)
-  expect Advice.of(season, report) == :short
+  expect Advice.of(season, report) == :base_camp_brings_some
 }
 
 test "the advice asks for no sweep or mend that a collection has replaced" {
   // The ladder is under snow in the first two, and has gone slack in the others.
   snowfall = one_storm(:snowfall, 2)
   (width, weather, hour, before, after) = each(
-    (2.8, snowfall, 14, Advice.snow_laden, Advice.weak_recalled),
-    (3.4, snowfall, 14, Advice.snowed_in, Advice.recalled),
-    (3.4, Weather {}, 90, Advice.sagging, Advice.weak_recalled),
-    (3.4, Weather {}, 200, Advice.mend, Advice.recalled),
+    (2.8, snowfall, 14, Advice.snow_laden, Advice.base_camp_takes_span),
+    (3.4, snowfall, 14, Advice.snowed_in, Advice.base_camp_takes_line),
+    (3.4, Weather {}, 90, Advice.sagging, Advice.base_camp_takes_span),
+    (3.4, Weather {}, 200, Advice.mend, Advice.base_camp_takes_line),
   )
 
   // The only way up is by a ladder whose foot is on the moraine.
@@ -96,11 +108,6 @@ test "the advice asks for no sweep or mend that a collection has replaced" {
 test "a ladder that lands on the shelf isn't taken for a block that's breaking away" {
   // The ladder's head is at y = 7.2, on the shelf.
   expect hours_after_laying(Glacier([slab(10.0, 53.0), slab(0.0, 8.4)]), 1) == :open
-}
-
-fn advice_at(hour: Int, take icefall: Icefall, ticks: Int = 0) -> Advice {
-  creep_to(edit icefall, hour, ticks: ticks)
-  advise(Report.of(season_on(icefall)), [], true)
 }
 
 test "the advice blames a gale from when it holds a porter back until it ends" {
@@ -147,9 +154,11 @@ test "a ladder that's laid ahead of time on the scout's line isn't called off th
     slab(5.0, 53.0, speed: 0.2),
   ]))
   icefall.lay(gap, :single)
-  report = Report.of(season_on(icefall))
+  icefall.creep()
+  season = season_on(icefall)
+  report = Report.of(season)
   expect report.way.all(point => point.x == 30.0)
   expect report.suggestion.hops().any(hop => hop.gap == gap)
   expect report.markers.map(marker => marker.standing is :bridged(_, true)) == [true]
-  expect advise(report, [], true) == :open
+  expect Advice.of(season, report) == :open
 }
