@@ -4,10 +4,12 @@ import ./ladders/icefall { Refusal }
 import ./ladders/sag { Pack }
 import ./ladders/site { Rig }
 import ./season/base_camp { hours_to_collect }
+import ./season/flag { Flag, Warning }
 import ./season/keeper { Activity }
 import ./season/order { Job }
 import ./season/outlook { Fate }
 import ./season/prospect { Prospect }
+import ./season/report { Marker, Work }
 import ./season/season { Mishap }
 import ./season/what_if { Objection }
 
@@ -67,6 +69,38 @@ pub fn fate(foreseen: Fate) -> Text {
     :meets_rubble(count) => "Sinks into the rubble in {hours(count)}"
   }
 }
+
+pub fn marker(place: Marker) -> Text {
+  blocks = "{place.gap.first}–{place.gap.second}"
+  match place.standing {
+    :open(true) => "Suggested gap {blocks}"
+    :open(false) => "Gap {blocks}"
+    :bridged(_, _) => "Ladder {blocks}"
+  }
+}
+
+pub fn flag(shown: Flag) -> Text {
+  [shown.warning.map(warning), shown.work.map(work)].filter_map(part => copy part).join(" · ")
+}
+
+fn warning(given: Warning) -> Text {
+  match given {
+    :lost_in(count) => "lost in {hours(count)}"
+    :loose_in(count) => "loose in {hours(count)}"
+    :sagging => "sagging"
+    :off_route => "off route"
+  }
+}
+
+fn work(due: Work) -> Text {
+  match due {
+    :wanted(order) => order.job.name
+    :being_collected => "being collected"
+  }
+}
+
+pub fn break_away(count: Int) -> Text { "breaks away in {hours(count)}" }
+pub fn cut_off(porters: Int) -> Text { "{porters} cut off" }
 
 pub fn collection(prospect: Prospect, is_again: Bool) -> Text {
   usual = hours(hours_to_collect)

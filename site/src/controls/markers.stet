@@ -4,8 +4,9 @@ import ../game
 import ../ice/valley
 import ../ladders/site { Gap }
 import ../season/cut_off { CutOff }
+import ../season/flag { Flag }
 import ../season/order { Order }
-import ../season/report { Break, Marker }
+import ../season/report { Break, Marker, Work }
 import ../words
 import ./gap_card { GapFacts, GapMenu }
 import ./pointing
@@ -30,36 +31,10 @@ pub view Markers() {
 fn anchor_of(gap: Gap) -> floating.Anchor { :element("#gap-{gap.first}-{gap.second}") }
 fn percent(meters: F64, whole: F64) -> F64 { (meters / whole * 100.0).round_to(2) }
 
-fn name_of(marker: Marker) -> Text {
-  place = "{marker.gap.first}–{marker.gap.second}"
-  match marker.standing {
-    :open(true) => "Suggested gap {place}"
-    :open(false) => "Gap {place}"
-    :bridged(_, _) => "Ladder {place}"
-  }
-}
-
-// The few words that hang beside a ladder when it needs attention.
-fn flag_of(marker: Marker) -> Text? {
-  warning = warning_of(marker)
-  work = work_for(marker) else return warning
-  if warning is some(text) { "{text} · {work}" } else { work }
-}
-
-fn work_for(marker: Marker) -> Text? {
-  if game.season.base_camp.is_collecting(marker.gap) { return "being collected" }
-  game.report.flagged(game.season.base_camp).first_where(order => order.gap == marker.gap)?.job.name
-}
-
-fn warning_of(marker: Marker) -> Text? {
-  :bridged(outlook, is_used) = marker.standing else return none
-  match outlook {
-    :loose(hours) => "lost in {words.hours(hours)}"
-    _ if outlook.countdown() is some(hours) => "loose in {words.hours(hours)}"
-    :resting(_, heaviest, _) if heaviest != :heavy => "sagging"
-    _ if not is_used and not game.report.open_to.is_empty() => "off route"
-    else => none
-  }
+// The share of the map's width that a flag may need, with these words at its end.
+table room_for(work: Work?) -> F64 {
+  some(:being_collected) => 0.5
+  _                      => 0.4
 }
 
 // A finger can't hover to read about a gap, so it always gets the menu.
@@ -75,20 +50,18 @@ fn press(marker: Marker, is_touch: Bool) {
 
 view MarkerButton(marker: Marker) {
   live turn = game.season.keeper.orders.find_where(order => order.gap == marker.gap)
-
-  // A flag that says "being collected" is longer, and needs half the map.
-  live room_for_flag = if game.season.base_camp.is_collecting(marker.gap) { 0.5 } else { 0.4 }
+  live flag = Flag.of(marker, game.report, game.season.base_camp)
 
   <button
     id="gap-{marker.gap.first}-{marker.gap.second}"
     class="plain marker"
     class.free={marker.standing is :open(_) and @turn is none}
     class.suggested={marker.standing == :open(true) and @turn is none}
-    class.far-right={marker.at.x > valley.width * (1.0 - @room_for_flag)}
+    class.far-right={marker.at.x > valley.width * (1.0 - room_for(@flag?.work))}
     class.bridged={marker.standing is :bridged(_, _)}
     style.left="{percent(marker.at.x, valley.width)}%"
     style.top="{percent(marker.at.y, valley.height)}%"
-    aria-label={name_of(marker)}
+    aria-label={words.marker(marker)}
     aria-describedby={if pointing.hovered == marker.gap { "gap-facts" } else { none }}
     on.click={press(marker, event.touch)}
     on.pointerenter={if not event.touch { pointing.enter(marker.gap) }}
@@ -97,13 +70,13 @@ view MarkerButton(marker: Marker) {
     on.blur={pointing.leave()}
   >
     if @turn is some(place) { <span class="turn">"{place + 1}"</span> }
-    if marker.standing is :bridged(outlook, _) and flag_of(marker) is some(flag) {
+    if @flag is some(flag) {
       <span
         class="flag"
-        class.soon={outlook.countdown() is not none}
-        class.dire={outlook is :loose(_)}
+        class.soon={flag.is_counting_down()}
+        class.dire={flag.warning is some(:lost_in(_))}
       >
-        {flag}
+        {words.flag(flag)}
       </span>
     }
   </button>
@@ -116,7 +89,7 @@ view BreakWarning(coming: Break) {
     style.--across="{percent(coming.at.x, valley.width)}%"
     style.top="{percent(valley.shelf_edge - 2.0, valley.height)}%"
   >
-    "breaks away in {words.hours(coming.hours)}"
+    {words.break_away(coming.hours)}
   </span>
 }
 
@@ -127,6 +100,6 @@ view CutOffFlag(place: CutOff) {
     style.--across="{percent(place.at.x, valley.width)}%"
     style.top="{percent(place.at.y + 1.8, valley.height)}%"
   >
-    "{place.porters} cut off"
+    {words.cut_off(place.porters)}
   </span>
 }

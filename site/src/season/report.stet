@@ -18,6 +18,9 @@ pub type Standing = open(is_suggested: Bool) | bridged(outlook: Outlook, is_used
 
 pub data Marker { key gap: Gap, at: Point, standing: Standing }
 
+// What a ladder's flag says is to be done with it.
+pub type Work = wanted(Order) | being_collected
+
 // The place where the route's last block will soon break away from the shelf.
 pub data Break { at: Point, hours: Int }
 
@@ -59,15 +62,21 @@ pub fn Report.of(season: Season) -> Report {
   }
 }
 
-// What the ladders' flags ask for. "Being collected" takes the place of the scout's word.
+// "Being collected" takes the place of the scout's word.
+pub fn Report.work_for(self, marker: Marker, base_camp: BaseCamp) -> Work? {
+  if marker.standing is :open(_) { return none }
+  if base_camp.is_collecting(marker.gap) { return :being_collected }
+  :wanted(try @suggestion.orders().first_where(order => order.gap == marker.gap))
+}
+
+// What the ladders' flags ask for.
 pub fn Report.flagged(self, base_camp: BaseCamp) -> List<Order> {
   claim every order in result {
     @suggestion.orders().has(order) and not base_camp.is_collecting(order.gap)
   }
 
   @markers.filter_map(marker => {
-    if marker.standing is :open(_) or base_camp.is_collecting(marker.gap) { return none }
-    @suggestion.orders().first_where(order => order.gap == marker.gap)
+    if @work_for(marker, base_camp) is some(:wanted(order)) { some(order) } else { none }
   })
 }
 
