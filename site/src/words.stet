@@ -1,5 +1,6 @@
 // How the page puts the game's facts into words.
 import ./ice/weather { Kind }
+import ./ladders/bridge { Bridge }
 import ./ladders/icefall { Refusal }
 import ./ladders/sag { Pack }
 import ./ladders/site { Rig }
@@ -7,7 +8,7 @@ import ./season/base_camp { hours_to_collect }
 import ./season/flag { Flag, Warning }
 import ./season/keeper { Activity }
 import ./season/order { Job }
-import ./season/outlook { Fate }
+import ./season/outlook { Fate, Outlook }
 import ./season/prospect { Prospect }
 import ./season/report { Marker, Work }
 import ./season/season { Mishap }
@@ -21,13 +22,13 @@ pub fn hours(count: Int) -> Text {
   if count == 0 { "<1 h" } else { "{count} h" }
 }
 
-pub fn meters(centimeters: Int) -> Text { "{(F64(centimeters) / 100.0).to_fixed(1)} m" }
+fn meters(centimeters: Int) -> Text { "{(F64(centimeters) / 100.0).to_fixed(1)} m" }
 
 pub fn snow(kilograms: Int) -> Text {
   if kilograms == 0 { "No snow" } else { "{kilograms} kg of snow" }
 }
 
-pub table rig(kind: Rig) -> Str {
+table rig(kind: Rig) -> Str {
   :single => "One ladder"
   :lashed => "Two lashed ladders"
 }
@@ -45,6 +46,9 @@ pub table job(kind: Job) -> Str {
   :sweep   => "Sweep"
 }
 
+pub const collect = "Have it collected"
+pub const cancel = "Cancel the order"
+
 pub table activity(doing: Activity) -> Str {
   :resting            => "The keeper awaits orders"
   :fetching           => "The keeper is fetching more"
@@ -55,19 +59,59 @@ pub table activity(doing: Activity) -> Str {
   :waiting_out_gale   => "The keeper waits out the gale"
 }
 
-pub table bearing(heaviest: Pack?) -> Str {
+table bearing(heaviest: Pack?) -> Str {
   some(:heavy)  => "bears everyone"
   some(:medium) => "no heavy packs"
   some(:light)  => "light packs only"
   none          => "nobody can cross"
 }
 
-pub fn fate(foreseen: Fate) -> Text {
+pub fn bearing_in_gale(heaviest: Pack?) -> Text { "In a gale: {bearing(heaviest)}" }
+
+fn fate(foreseen: Fate) -> Text {
   match foreseen {
     :lasts => "No slip in sight"
     :slips(count) => "Slips in {hours(count)}"
     :meets_rubble(count) => "Sinks into the rubble in {hours(count)}"
   }
+}
+
+pub fn title(kind: Rig, foreseen: Outlook, is_laid: Bool) -> Text {
+  :resting(span, _, _) = foreseen else return "{rig(kind)}, loose"
+  "{rig(kind)} {if is_laid { "over" } else { "would span" }} {meters(span)}"
+}
+
+pub fn outlook(foreseen: Outlook) -> Text {
+  match foreseen {
+    :loose(count) => "Lost in {hours(count)}"
+    :resting(_, heaviest, end) => "{fate(end)} · {bearing(heaviest)}"
+  }
+}
+
+// What a job would leave. Only a sweep leaves a ladder loose, and only a salvage leaves none.
+pub fn outcome(after: Outlook?) -> Text {
+  match after {
+    some(:loose(_)) => "It would still be loose"
+    some(resting) => outlook(resting)
+    none => "Take it up, to use somewhere else"
+  }
+}
+
+// Rounding up keeps a sag that's past the limit from seeming to be within it.
+fn centimeters(millimeters: Int) -> Int { millimeters.ceil_div(10) }
+
+pub fn sag(millimeters: Int) -> Text { "{centimeters(millimeters)} cm" }
+pub fn sag_limit(limit: Int) -> Text { "Sag under each pack. The limit is {sag(limit)}." }
+
+pub fn worst_sag(millimeters: Int, limit: Int) -> Text {
+  "sags up to {centimeters(millimeters)} of {sag(limit)}"
+}
+
+pub const held_up_by_gale = "Only a sweep is done before the gale ends."
+
+pub fn held_up_by_porter(occupied: Bridge) -> Text {
+  exception = if occupied.snow > 0 { ", except to sweep" } else { "" }
+  "A porter is on it. The keeper will wait until it's clear{exception}."
 }
 
 pub fn marker(place: Marker) -> Text {
@@ -115,7 +159,7 @@ pub fn collection(prospect: Prospect, is_again: Bool) -> Text {
   if is_again { "If you ask again, {outcome.lower_ascii()}" } else { outcome }
 }
 
-pub table refusal(reason: Refusal) -> Str {
+table refusal(reason: Refusal) -> Str {
   :occupied        => "A porter is on that ladder."
   :no_ladder_there => "That ladder has gone."
   :already_bridged => "That gap has a ladder already."

@@ -19,49 +19,61 @@ const beside = floating.Placement { side: :right, align: :center, gap: 10 }
 // The pixels that a window needs, to have room for a menu on one side of any ladder.
 const narrowest_beside = 660
 
-pub view GapFacts(gap: Gap, is_brief: Bool = false) {
-  is_laid = game.season.icefall.bridges.has(gap)
-  bridge = game.season.icefall.bridges.get(gap) else pointing.if_laid(gap) else return
+// The card that follows the pointer.
+pub view HoverCard(gap: Gap) {
+  bridge = bridge_at(gap) else return
+  outlook = Outlook.of(bridge, game.season.icefall)
 
-  <div class="facts" class.brief={is_brief}>
-    match Outlook.of(bridge, game.season.icefall) {
-      :loose(hours) => {
-        <strong>"{words.rig(bridge.seat.rig)}, loose"</strong>
-        <p>"Lost in {words.hours(hours)}"</p>
-        if game.climate == :wild { <p class="snow">{words.snow(bridge.snow)}</p> }
-      }
-      :resting(span, heaviest, fate) => {
-        <strong>
-          "{words.rig(bridge.seat.rig)} {if is_laid { "over" } else { "would span" }} {words.meters(span)}"
-        </strong>
-        <p>"{words.fate(fate)} · {words.bearing(heaviest)}"</p>
-        if game.climate == :wild and is_laid {
-          <p class="snow">
-            {words.snow(bridge.snow)}
-            if is_brief {
-              " · sags up to {centimeters(sag_of(bridge, span, :heavy))} of {limit_of(bridge) / 10} cm"
-            }
-          </p>
+  <div class="facts brief">
+    <Condition bridge={bridge} outlook={outlook}/>
+    if can_have_snow(gap) {
+      <p class="snow">
+        {words.snow(bridge.snow)}
+        if outlook is :resting(span, _, _) {
+          " · {words.worst_sag(sag_of(bridge, span, :heavy), limit_of(bridge))}"
         }
-        if in_gale(bridge) is some(bearing) { <p class="in-gale">{bearing}</p> }
-        if not is_brief { <Sags span={span} bridge={bridge}/> }
-      }
-    }
-    if game.season.icefall.is_in_gale() and not is_brief {
-      <p>"Only a sweep is done before the gale ends."</p>
-    } else if bridge.is_occupied() and not is_brief {
-      <p>
-        "A porter is on it. The keeper will wait until it's clear{if bridge.snow > 0 { ", except to sweep" } else { "" }}."
       </p>
+    }
+    if in_gale(bridge) is some(bearing) { <p class="in-gale">{bearing}</p> }
+  </div>
+}
+
+// The card at the top of a menu.
+view MenuCard(gap: Gap) {
+  bridge = bridge_at(gap) else return
+  outlook = Outlook.of(bridge, game.season.icefall)
+
+  <div class="facts">
+    <Condition bridge={bridge} outlook={outlook}/>
+    if can_have_snow(gap) { <p class="snow">{words.snow(bridge.snow)}</p> }
+    if in_gale(bridge) is some(bearing) { <p class="in-gale">{bearing}</p> }
+    if outlook is :resting(span, _, _) { <Sags span={span} bridge={bridge}/> }
+    if game.season.icefall.is_in_gale() {
+      <p>{words.held_up_by_gale}</p>
+    } else if bridge.is_occupied() {
+      <p>{words.held_up_by_porter(bridge)}</p>
     }
   </div>
 }
+
+view Condition(bridge: Bridge, outlook: Outlook) {
+  <strong>{words.title(bridge.seat.rig, outlook, is_laid(bridge.seat.gap))}</strong>
+  <p>{words.outlook(outlook)}</p>
+}
+
+// The ladder that's there, or else the one that would be laid.
+fn bridge_at(gap: Gap) -> Bridge? {
+  game.season.icefall.bridges.get(gap) else pointing.if_laid(gap)
+}
+
+fn is_laid(gap: Gap) -> Bool { game.season.icefall.bridges.has(gap) }
+fn can_have_snow(gap: Gap) -> Bool { game.climate == :wild and is_laid(gap) }
 
 // What a bridge would bear in a gale, once one is forecast.
 fn in_gale(bridge: Bridge) -> Text? {
   if not game.season.icefall.is_gale_forecast() or bridge.loose_since is not none { return none }
   span = try bridge.seat.span(game.glacier, game.tick)
-  "In a gale: {words.bearing(bridge.heaviest_in_gale(span))}"
+  words.bearing_in_gale(bridge.heaviest_in_gale(span))
 }
 
 fn sag_of(bridge: Bridge, span: Span, pack: Pack) -> Int {
@@ -69,9 +81,6 @@ fn sag_of(bridge: Bridge, span: Span, pack: Pack) -> Int {
 }
 
 fn limit_of(bridge: Bridge) -> Int { sag.limit(bridge.seat.rig, game.season.icefall.is_in_gale()) }
-
-// Rounding up keeps a sag that's past the limit from seeming to be within it.
-fn centimeters(millimeters: Int) -> Int { millimeters.ceil_div(10) }
 
 view Sags(span: Span, bridge: Bridge) {
   limit = limit_of(bridge)
@@ -86,10 +95,10 @@ view Sags(span: Span, bridge: Bridge) {
           style.width="{min(100 * millimeters / limit, 100)}%"
         ></span>
       </span>
-      <span class="sag">"{centimeters(millimeters)} cm"</span>
+      <span class="sag">{words.sag(millimeters)}</span>
     }
   </div>
-  <small>"Sag under each pack. The limit is {limit / 10} cm."</small>
+  <small>{words.sag_limit(limit)}</small>
 }
 
 fn jobs_at(gap: Gap) -> List<Job> {
@@ -117,7 +126,7 @@ pub view GapMenu(gap: Gap, anchor: floating.Anchor) {
     popup_label="Orders"
     on.close={game.close_overlay()}
   >
-    <GapFacts gap={gap}/>
+    <MenuCard gap={gap}/>
     <hr/>
     for job in jobs_at(gap) {
       if job != @ordered { <JobItem order={Order { gap, job }}/> }
@@ -126,7 +135,7 @@ pub view GapMenu(gap: Gap, anchor: floating.Anchor) {
       <CollectItem gap={gap} prospect={prospect} is_again={@is_collecting}/>
     }
     if @ordered is not none or @is_collecting {
-      <menus.MenuItem on.click={game.cancel(gap)}>"Cancel the order"</menus.MenuItem>
+      <menus.MenuItem on.click={game.cancel(gap)}>{words.cancel}</menus.MenuItem>
     }
   </menus.ContextMenu>
 }
@@ -144,12 +153,8 @@ view JobItem(order: Order) {
       <small>
         if @objection is some(reason) {
           {words.objection(reason)}
-        } else if Outlook.after(order, game.season.icefall) is some(:resting(_, heaviest, fate)) {
-          "{words.fate(fate)} · {words.bearing(heaviest)}"
-        } else if order.job == :sweep {
-          "It would still be loose"
         } else {
-          "Take it up, to use somewhere else"
+          {words.outcome(Outlook.after(order, game.season.icefall))}
         }
       </small>
       if @objection is none and order.preview(game.season.icefall) is some(bridge) {
@@ -162,7 +167,7 @@ view JobItem(order: Order) {
 view CollectItem(gap: Gap, prospect: Prospect, is_again: Bool) {
   <menus.MenuItem class="job-collect" on.click={game.have_collected(gap)}>
     <span class="job">
-      <b>"Have it collected"</b>
+      <b>{words.collect}</b>
       <small>{words.collection(prospect, is_again)}</small>
     </span>
   </menus.MenuItem>

@@ -8,7 +8,7 @@ import ../season/flag { Flag }
 import ../season/order { Order }
 import ../season/report { Break, Marker, Work }
 import ../words
-import ./gap_card { GapFacts, GapMenu }
+import ./gap_card { GapMenu, HoverCard }
 import ./pointing
 
 const below = floating.Placement { align: :center, gap: 12 }
@@ -23,7 +23,7 @@ pub view Markers() {
     <GapMenu gap={gap} anchor={anchor_of(gap)}/>
   } else if pointing.hovered is some(gap) {
     <floating.Panel key={gap} id="gap-facts" anchor={anchor_of(gap)} placement={below}>
-      <GapFacts gap={gap} is_brief={true}/>
+      <HoverCard gap={gap}/>
     </floating.Panel>
   }
 }
