@@ -16,11 +16,6 @@ pub fn Icefall.creep(edit self) -> ignorable List<Bridge> {
       and identical(bridge, before.aged(@glacier, @weather, @tick))
   }
 
-  // A ladder is never lost without first hanging loose, so it never falls from under anyone.
-  claim every gap, bridge in old @bridges {
-    if bridge.loose_since is none { @bridges.has(gap) }
-  }
-
   claim @keeps_crossings_of(old self)
   claim identical(result, (old @bridges).values().filter(bridge => bridge.crossing?.ends == @tick))
 

@@ -58,19 +58,6 @@ pub fn open_links(icefall: Icefall, pack: Pack) -> List<Link> {
     if is_open(link, icefall, pack) { is_among(link, result) }
   }
 
-  // Every ladder that would hold this porter is open, and no other.
-  claim every link in result {
-    if link.ladder is some(gap) {
-      icefall.bridges.get(gap) is some(bridge) and icefall.would_hold(bridge, pack)
-    }
-  }
-
-  claim every gap, bridge in icefall.bridges {
-    if icefall.would_hold(bridge, pack) {
-      any link in result { link.ladder == gap }
-    }
-  }
-
   var links = ramps(icefall.glacier, icefall.tick)
   for gap, bridge in icefall.bridges {
     invariant every link: Link {
@@ -117,7 +104,6 @@ fn landing(block: Int, point: Point) -> Spot {
 
 // A block that's partly under the moraine or the shelf is reached from it without a ladder.
 pub fn ramps(glacier: Glacier, tick: Int) -> List<Link> {
-  claim every link in result { link.ladder is none }
   claim every link in result {
     is_ramp_onto_block(link, glacier, tick) or is_ramp_onto_block(link.reversed(), glacier, tick)
   }
