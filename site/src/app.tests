@@ -77,6 +77,46 @@ test "the glowing gaps can be ordered as Tab visits them, and then open a way" {
   expect tab.count(css(".ladder")) == glowing and tab.count(css(".way")) == 1
 }
 
+// The names of the glowing dots, from the bottom of the map up.
+fn glowing_dots(tab: BrowserTab) -> List<Text> {
+  markers = List.filled_by(tab.count(css(".marker")), i => css(".marker:nth-child({i + 1})"))
+  names = markers.map(marker => tab.name_of(marker)).filter(name => name.starts_with("Suggested"))
+  names.sorted_by(name => -tab.bounding_box(name).y.to_int_clamped(0, 800))
+}
+
+// Returns the hour at which the page first shows these words. It then waits as a player would.
+fn hour_of_reading(said: Str, tab: BrowserTab) -> Text? {
+  while not tab.is_visible(said) { wait(200ms) }
+  hour = tab.attribute(css("progress"), "value")
+  wait(2s)
+  hour
+}
+
+test "the first season in README.md goes as it says" {
+  set_time_limit(5m)
+  tab = open_game(glacier: 42)
+  dots = glowing_dots(tab)
+  expect dots == ["7–13", "12–13", "12–18", "18–23", "23–28"].map(gap => "Suggested gap {gap}")
+  tab.click(dots[0])
+  wait(1s)
+  tab.press("p")
+  for dot in dots[1..] { tab.click(dot) }
+  tab.press("p")
+  expect hour_of_reading("The way is open", tab) == "10" and tab.count(css(".ladder")) == 5
+
+  expect hour_of_reading("The top block is breaking away", tab) == "30"
+  expect glowing_dots(tab) == ["Suggested gap 27–28"]
+  tab.click("Suggested gap 27–28")
+
+  expect hour_of_reading("loose in 11 h", tab) == "42"
+  expect tab.has_text("Ladder 7–13", "loose in") and tab.count(css(".way")) == 1
+  tab.click("Ladder 7–13")
+  expect tab.has_text(css(".facts"), "Sinks into the rubble")
+  tab.click(css(".job-collect"))
+  wait(4s)
+  expect tab.texts(css(".tally dd")) == ["5", "0", "2", "0"]
+}
+
 test "the map can be played on in a small, wide window" {
   set_time_limit(5m)
   (width, height) = each((412, 380), (360, 330), (427, 267), (568, 320), (320, 568))
